@@ -1,0 +1,107 @@
+import ./model
+import ./samples { OddStill, small_still }
+import ./still { Compound }
+
+// Boils a fresh charge in every lane, and returns what's left in each, in the model's order.
+fn boil_for(still: Still, minutes: fn(Int) -> Int) -> List<List<F64>> {
+  fresh = model.fresh_amounts(still).map(amount => [amount; lanes])
+  before = Pots { alcohol: fresh[0], water: fresh[1], compounds: copy fresh[2..] }
+  var after = copy before, heat = [0.0; lanes], boiler = Boiler.new(still)
+  for k in 0..lanes { heat[k] = still.heat_in(minutes(k)) }
+  boiler.boil(before, heat, edit after)
+  List.filled_by(lanes, k => {
+    liquids: List<F64> = [after.alcohol[k], after.water[k]]
+    liquids + after.compounds.map(row => row[k])
+  })
+}
+
+test "constant volatilities follow Rayleigh's equation" {
+  still = Still {
+    ..small_still(),
+    pot_abv: [30.0],
+    alcohol_volatility: [8.0],
+    compounds: [
+      Compound { name: "light", mg_per_litre: 1.0, volatility: [20.0] },
+      Compound { name: "fixed", mg_per_litre: 1.0, volatility: [0.0] },
+    ],
+  }
+
+  for left in boil_for(still, k => 4 * k) {
+    water_share = left[1] / 750.0
+    expect (left[0] / 250.0).is_near(water_share.pow(8.0), 5e-4)
+    expect (left[2] / 1000.0).is_near(water_share.pow(20.0), 5e-4)
+    expect left[3] == 1000.0
+  }
+}
+
+test "every lane agrees with the plain still" {
+  still = small_still()
+  fresh = model.fresh_amounts(still)
+  for k, left in boil_for(still, k => 4 * k) {
+    for i, expected in model.boil(still, fresh, 4 * k, 6) {
+      expect (left[i] / fresh[i]).is_near(expected / fresh[i], 5e-4)
+    }
+  }
+}
+
+fn expect_near_the_plain_still(odd: OddStill) {
+  still = odd.still()
+  fresh = model.fresh_amounts(still)
+  left = boil_for(still, _ => 2)[0]
+
+  // A charge can sit exactly on an azeotrope, where rounding decides when it leaves. So the model
+  // boils a charge on either side of this one. Anywhere else, its two answers are the same.
+  weaker = model.boil(still, [fresh[0] * (1.0 - 1e-12), fresh[1], fresh[2]], 2, 400)
+  stronger = model.boil(still, [fresh[0] * (1.0 + 1e-12), fresh[1], fresh[2]], 2, 400)
+  for i, amount in left {
+    expect amount >= min(weaker[i], stronger[i]) - 0.01 * fresh[i]
+    expect amount <= max(weaker[i], stronger[i]) + 0.01 * fresh[i]
+  }
+}
+
+test "odd tables agree with the plain still too" (odd: OddStill) {
+  expect_near_the_plain_still(odd)
+}
+
+test "a step doesn't leap over a steep part of a table" {
+  expect_near_the_plain_still(OddStill {
+    abv: 2,
+    percent_boiled: 2,
+    rows: [(2, 19, 0), (2, 1, 0), (1, 1, 204)],
+    mg_per_litre: 1,
+  })
+}
+
+test "a steep alcohol table is followed closely" {
+  expect_near_the_plain_still(OddStill {
+    abv: 6,
+    percent_boiled: 5,
+    rows: [(5, 50, 0), (1, 1, 0), (6, 2, 0)],
+    mg_per_litre: 0,
+  })
+}
+
+test "a charge on an unstable azeotrope" {
+  expect_near_the_plain_still(OddStill {
+    abv: 2,
+    percent_boiled: 95,
+    rows: [(2, 1, 0), (2, 1, 0), (1, 45, 0)],
+    mg_per_litre: 0,
+  })
+}
+
+test "boiling uses exactly its heat, and every amount only falls" (odd: OddStill) {
+  still = odd.still()
+  fresh = model.fresh_amounts(still)
+  for k, left in boil_for(still, k => k % 7) {
+    used = 668.0 * (fresh[0] - left[0]) + 2253.0 * (fresh[1] - left[1])
+    expect used.is_near(still.heating_kw * 60.0 * F64(k % 7), 1e-6)
+    expect left[0] > 0.0 and left[1] > 0.0
+    for i, amount in left { expect 0.0 <= amount <= fresh[i] }
+  }
+}
+
+test "a lane isn't affected by its neighbors" {
+  alone = boil_for(small_still(), _ => 7)[0]
+  expect boil_for(small_still(), k => if k == 5 { 7 } else { 4 * k })[5] == alone
+}
