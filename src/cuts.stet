@@ -1,0 +1,59 @@
+// The pairs of cuts to try.
+import json { Json }
+
+// Minutes are counted from when spirit first runs.
+pub type Minute = Int where 0 <= it <= 1_000_000
+
+// The foreshots run until `first`, the heart until `second`, and the feints after that.
+pub type Cuts { pub readonly first: Minute, pub readonly second: Minute }
+  claim @first < @second
+
+pub fn Cuts.of(first: Minute, second: Minute) -> Cuts? {
+  if first < second { Cuts { first, second } } else { none }
+}
+
+// Both ends are included.
+pub data Window { from: Minute, to: Minute } where from <= to, "`from` is after `to`"
+
+pub Window is Json
+
+// Every pair with a cut in each window, the first before the second. They're in order of their
+// first cuts, and then of their second.
+pub data Grid { first: Window, second: Window }
+
+pub spec fn Grid.has(self, cuts: Cuts) -> Bool {
+  @first.from <= cuts.first <= @first.to and @second.from <= cuts.second <= @second.to
+}
+
+spec fn is_before(a: Cuts, b: Cuts) -> Bool {
+  a.first < b.first or (a.first == b.first and a.second < b.second)
+}
+
+// Returns none if the grid has no pairs.
+pub fn Grid.earliest(self) -> Cuts? {
+  claim if result is some(start) { @has(start) }
+  claim every other: Cuts {
+    if @has(other) { result is some(start) and not is_before(other, start) }
+  }
+
+  @earliest_with(@first.from)
+}
+
+pub fn Grid.next_after(self, cuts: Cuts) -> Cuts? {
+  claim if @has(cuts) and result is some(next) { @has(next) and is_before(cuts, next) }
+
+  // No pair is skipped.
+  claim every other: Cuts {
+    if @has(cuts) and @has(other) and is_before(cuts, other) {
+      result is some(next) and not is_before(other, next)
+    }
+  }
+
+  if cuts.second < @second.to { return Cuts { first: cuts.first, second: cuts.second + 1 } }
+  if cuts.first < @first.to { @earliest_with(cuts.first + 1) } else { none }
+}
+
+fn Grid.earliest_with(self, first: Minute) -> Cuts? {
+  if first >= @second.to { return none }
+  Cuts { first, second: max(first + 1, @second.from) }
+}
