@@ -47,3 +47,27 @@ pub fn boil(still: Still, start: [F64], minutes: Int, steps_per_minute: Int) -> 
 
   pot
 }
+
+pub data Run { peak_litres: F64, collected: List<F64>, recycled: List<F64>, discarded: List<F64> }
+
+// Returns the last of this many batches.
+pub fn run_batches(still: Still, first: Int, second: Int, batches: Int) -> Run {
+  fresh = fresh_amounts(still)
+  nothing = List.filled(fresh.size, 0.0)
+  var run = Run { peak_litres: 0.0, collected: nothing, recycled: nothing, discarded: nothing }
+  for _ in 0..batches {
+    var pot = List.filled_by(fresh.size, i => fresh[i] + run.recycled[i])
+    var collected = copy nothing, recycled = copy nothing
+    peak_litres = max(run.peak_litres, pot[0] + pot[1])
+    for minute in 0..still.run_minutes {
+      left = boil(still, pot, 1, 3)
+      edit receiver = if first <= minute < second { collected } else { recycled }
+      for i in 0..pot.size { receiver[i] += pot[i] - left[i] }
+      pot = left
+    }
+
+    run = Run { peak_litres, collected, recycled, discarded: pot }
+  }
+
+  run
+}

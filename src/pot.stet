@@ -12,8 +12,11 @@ pub const lanes = 16
 // One number for each lane.
 pub type Row = [F64; lanes]
 
-// Alcohol and water are in litres, and compounds are in milligrams.
-pub data Pots { alcohol: Row, water: Row, compounds: List<Row> }
+// The pots' contents are a row for each substance, at these positions. Alcohol and water are in
+// litres, and compounds are in milligrams.
+pub const alcohol_row = 0
+pub const water_row = 1
+pub const first_compound_row = 2
 
 // A step boils off at most these shares of the pot's heat content and of its alcohol.
 const max_step_of_heat = 0.02
@@ -81,11 +84,9 @@ fn step_share(still: Still) -> F64 {
 
 // Puts `heat` kilojoules into each of the pots `before`, and sets `after` to what's left in them.
 // The heat must be less than would boil a pot dry.
-pub fn Boiler.boil(edit self, before: Pots, heat: Row, edit after: Pots) {
-  after.alcohol = before.alcohol
-  after.water = before.water
-  @boil_liquids(heat, edit after.alcohol, edit after.water)
-  @boil_compounds(before.compounds, edit after.compounds)
+pub fn Boiler.boil(edit self, before: [Row], heat: Row, edit after: [Row]) {
+  @boil_liquids(before, heat, edit after)
+  @boil_compounds(before[first_compound_row..], edit after[first_compound_row..])
 }
 
 // Returns how far `strength` is along the span, from 0 at or below it to 1 at or above it.
@@ -98,9 +99,10 @@ inline fn Span.progress(self, strength: F64) -> F64 {
 // This is the midpoint method, with each midpoint predicted from the previous step's vapor. So the
 // first step has no heat, and only finds the vapor. A lane that has used all of its heat also takes
 // steps with none, which change nothing, so no lane's answer depends on its neighbors.
-simd fn Boiler.boil_liquids(edit self, heat: Row, edit pot_alcohol: Row, edit pot_water: Row) {
+simd fn Boiler.boil_liquids(edit self, before: [Row], heat: Row, edit after: [Row]) {
   @exposure_from.fill([0.0; lanes])
-  var alcohol = pot_alcohol, water = pot_water, heat_left = heat, step = [0.0; lanes]
+  var alcohol = before[alcohol_row], water = before[water_row]
+  var heat_left = heat, step = [0.0; lanes]
   var alcohol_per_kj = [0.0; lanes], water_per_kj = [0.0; lanes]
   loop {
     var mid_alcohol = [0.0; lanes], mid_water = [0.0; lanes], strength = [0.0; lanes]
@@ -146,8 +148,8 @@ simd fn Boiler.boil_liquids(edit self, heat: Row, edit pot_alcohol: Row, edit po
     if any_heat == 0 { break }
   }
 
-  pot_alcohol = alcohol
-  pot_water = water
+  after[alcohol_row] = alcohol
+  after[water_row] = water
 }
 
 simd fn Boiler.boil_compounds(self, before: [Row], edit after: [Row]) {

@@ -4,15 +4,11 @@ import ./still { Compound }
 
 // Boils a fresh charge in every lane, and returns what's left in each, in the model's order.
 fn boil_for(still: Still, minutes: fn(Int) -> Int) -> List<List<F64>> {
-  fresh = model.fresh_amounts(still).map(amount => [amount; lanes])
-  before = Pots { alcohol: fresh[0], water: fresh[1], compounds: copy fresh[2..] }
+  before = model.fresh_amounts(still).map(amount => [amount; lanes])
   var after = copy before, heat = [0.0; lanes], boiler = Boiler.new(still)
   for k in 0..lanes { heat[k] = still.heat_in(minutes(k)) }
   boiler.boil(before, heat, edit after)
-  List.filled_by(lanes, k => {
-    liquids: List<F64> = [after.alcohol[k], after.water[k]]
-    liquids + after.compounds.map(row => row[k])
-  })
+  List.filled_by(lanes, k => after.map(row => row[k]))
 }
 
 test "constant volatilities follow Rayleigh's equation" {

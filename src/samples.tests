@@ -1,4 +1,5 @@
 // Stills for the tests to share.
+import ./cuts { Cuts }
 import ./still { Charge, Compound, Still }
 
 // A small still with realistic tables, whose hour of heating boils off about half the charge.
@@ -46,4 +47,8 @@ pub fn OddStill.still(self) -> Still {
       },
     ],
   }
+}
+
+pub fn cuts_at(first: Int, second: Int) -> Cuts {
+  Cuts.of(first, second) else panic("the first cut comes before the second")
 }
