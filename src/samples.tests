@@ -1,5 +1,7 @@
 // Stills for the tests to share.
 import ./cuts { Cuts }
+import ./ledger { Ledger }
+import ./recipe { Recipe }
 import ./still { Charge, Compound, Still }
 
 // A small still with realistic tables, whose hour of heating boils off about half the charge.
@@ -51,4 +53,27 @@ pub fn OddStill.still(self) -> Still {
 
 pub fn cuts_at(first: Int, second: Int) -> Cuts {
   Cuts.of(first, second) else panic("the first cut comes before the second")
+}
+
+// A ledger that balances, and has settled unless its leftovers are growing.
+fn ledger_of(collected: F64, growth: F64) -> Ledger {
+  Ledger {
+    fresh: collected + growth + 1.0,
+    returned: 9.0,
+    collected,
+    recycled: 9.0 + growth,
+    discarded: 1.0,
+  }
+}
+
+// A made-up recipe that collects 200 litres of spirit, with 8,000 mg of its one compound.
+pub fn made_up_recipe(abv: F64, is_settled: Bool = true, second_cut: Int = 20) -> Recipe {
+  Recipe {
+    cuts: cuts_at(0, second_cut),
+    batches: 9,
+    peak_litres: 1500.0,
+    alcohol: ledger_of(2.0 * abv, 0.0),
+    water: ledger_of(200.0 - 2.0 * abv, 0.0),
+    compounds: [ledger_of(8000.0, if is_settled { 0.0 } else { 100.0 })],
+  }
 }
