@@ -1,0 +1,39 @@
+import ./criteria { Limit, Target }
+import ./samples { made_up_recipe }
+
+type Abv = Int where 62 <= it <= 72
+type FewPlaces = Int where 1 <= it <= 4
+
+// The style is nearest to strengths that the limit rules out.
+fn empty_list(places: Places) -> Shortlist {
+  criteria = Criteria {
+    tolerance: 1e-4,
+    limits: [Limit { measure: :abv, max: 69.0 }],
+    house_style: [Target { measure: :abv, value: 68.0, margin: 1.0 }],
+  }
+
+  Shortlist(criteria, places)
+}
+
+test "the list is the start of the eligible recipes, sorted by distance" (
+  offers: List<(Abv, Bool)>,
+  places: FewPlaces,
+) {
+  var shortlist = empty_list(places), expected = List<(Int, Int)>()
+  for i, (abv, is_settled) in offers {
+    shortlist.offer(made_up_recipe(F64(abv), is_settled, second_cut: i + 1))
+    if is_settled and abv <= 69 { expected.push(((abv - 68).abs(), i + 1)) }
+  }
+
+  expect shortlist.entries.map(entry => Int(entry.recipe.cuts.second))
+    == expected.sorted().first_items(places).map(pair => pair.1)
+}
+
+test "a perfect match that hasn't settled loses to a poor one that has" {
+  var shortlist = empty_list(5)
+  shortlist.offer(made_up_recipe(68.0, is_settled: false))
+  expect shortlist.entries.is_empty()
+
+  shortlist.offer(made_up_recipe(20.0))
+  expect shortlist.entries.map(entry => F64(entry.distance)) == [48.0]
+}
