@@ -1,0 +1,122 @@
+// Reads the distiller's file, and checks that its parts fit together.
+import json { Json }
+import ./criteria { Criteria, Figure, Limit, Margin, Measure, Target }
+import ./cuts { Grid, Window }
+import ./ledger { Settling }
+import ./still { Still }
+
+pub data Study { still: Still, grid: Grid, settling: Settling, criteria: Criteria }
+
+pub data Invalid { message: Text }
+
+// The file as it's written, in which targets and limits go by name.
+data StudyFile {
+  still: Still,
+  cuts: Windows = Windows {},
+  settling: Settling = Settling {},
+  house_style: Map<Text, Aim>,
+  limits: Map<Text, Bounds> = Map(),
+}
+
+data Windows { first: Window? = none, second: Window? = none }
+data Aim { target: Figure, margin: Margin }
+data Bounds { min: Figure?, max: Figure? }
+
+StudyFile is Json
+
+pub fn read(source: [u8]) -> Study {
+  claim if succeeds { result.grid.second.to <= result.still.run_minutes }
+
+  file = json.decode_strict<StudyFile>(source) catch e { fail Invalid { message: describe(e) } }
+  named = measures_by_name(file.still)
+  house_style = targets(file.house_style, named)
+  criteria = Criteria {
+    tolerance: file.settling.tolerance,
+    limits: limits(file.limits, named),
+    house_style,
+  }
+
+  Study { still: file.still, grid: file.cuts.grid(file.still), settling: file.settling, criteria }
+}
+
+// The error's own text is meant for logs, and hides the names of targets and limits.
+fn describe(error: json.Error) -> Text {
+  if error.path.is_empty() { "{error.reason}" } else { "{error.path}: {error.reason}" }
+}
+
+// Returns every measure, in the order that a report shows them.
+pub fn measures(still: Still) -> List<Measure> {
+  first: List<Measure> = [:yield, :abv, :peak_charge]
+  first + List.filled_by(still.compounds.size, index => Measure.compound(index))
+}
+
+pub fn name_of(measure: Measure, still: Still) -> Str {
+  match measure {
+    :yield => "yield"
+    :abv => "abv"
+    :peak_charge => "peak_charge"
+    :compound(index) => still.compounds[index].name
+  }
+}
+
+fn measures_by_name(still: Still) -> Map<Text, Measure> {
+  var named = Map<Text, Measure>()
+  for measure in measures(still) {
+    name = name_of(measure, still)
+    if name.is_blank() { fail Invalid { message: "a compound has no name" } }
+    if named.has(name) {
+      fail Invalid { message: "the name {json.quote(name)} is already in use" }
+    }
+
+    named[name] = measure
+  }
+
+  named
+}
+
+fn look_up(name: Str, named: Map<Text, Measure>, section: Str) -> Measure {
+  named.get(name) else fail Invalid {
+    message: "{section}: {json.quote(name)} isn't one of {named.keys().join(", ")}",
+  }
+}
+
+fn targets(aims: Map<Text, Aim>, named: Map<Text, Measure>) -> List<Target> {
+  if aims.is_empty() {
+    fail Invalid { message: "house_style needs at least one target" }
+  }
+
+  aims.map((name, aim) => Target {
+    measure: look_up(name, named, "house_style"),
+    value: aim.target,
+    margin: aim.margin,
+  })
+}
+
+fn limits(all_bounds: Map<Text, Bounds>, named: Map<Text, Measure>) -> List<Limit> {
+  all_bounds.map((name, bounds) => {
+    if bounds.min is none and bounds.max is none {
+      fail Invalid { message: "limits: {json.quote(name)} needs a min or a max" }
+    }
+
+    if bounds.min is some(lowest) and bounds.max is some(highest) and lowest > highest {
+      fail Invalid { message: "limits: {json.quote(name)} has a min above its max" }
+    }
+
+    Limit { measure: look_up(name, named, "limits"), min: bounds.min, max: bounds.max }
+  })
+}
+
+// A window that's left out is the whole run.
+fn Windows.grid(self, still: Still) -> Grid {
+  whole_run = Window { from: 0, to: still.run_minutes }
+  grid = Grid { first: @first else whole_run, second: @second else whole_run }
+  if max(grid.first.to, grid.second.to) > still.run_minutes {
+    fail Invalid { message: "cuts: a window goes past the end of the run" }
+  }
+
+  if grid.earliest() is none {
+    fail Invalid { message: "cuts: no first cut is before a second cut" }
+  }
+
+  grid
+}

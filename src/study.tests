@@ -1,0 +1,73 @@
+const glen: [u8] = embed "../examples/glen.json"
+
+// Returns why the example is refused once `from` is changed to `to`.
+fn refusal(from: Str, to: Str) -> Text {
+  _ = read(glen.replace(from, to)) catch e { return e.message }
+  "accepted"
+}
+
+test "targets and limits are matched to their measures by name" {
+  study = read(glen)
+  expect study.grid
+    == Grid { first: Window { from: 5, to: 90 }, second: Window { from: 60, to: 300 } }
+  expect study.criteria.house_style.map(target => target.measure)
+    == [:abv, :compound(3), :compound(4)]
+  expect study.criteria.house_style[2] == Target { measure: :compound(4), value: 9.0, margin: 0.5 }
+  expect study.criteria.limits == [
+    Limit { measure: :yield, min: 1720.0 },
+    Limit { measure: :peak_charge, max: 13_000.0 },
+    Limit { measure: :compound(2), max: 3100.0 },
+  ]
+}
+
+const bare_still = `
+  "still": {
+    "charge": {"litres": 10, "abv": 20}, "heating_kw": 1, "run_minutes": 9,
+    "pot_abv": [0], "alcohol_volatility": [8], "compounds": []
+  }
+  `
+
+test "cuts, settling and limits may be left out" {
+  study = read("\{{bare_still}, " + `"house_style": {"abv": {"target": 70, "margin": 1}}}`)
+  whole_run = Window { from: 0, to: 9 }
+  expect study.grid == Grid { first: whole_run, second: whole_run }
+  expect study.settling == Settling { tolerance: 1e-4, max_batches: 200 }
+  expect study.criteria.limits.is_empty()
+}
+
+test "the house style can't be empty" {
+  expect read("\{{bare_still}, " + `"house_style": {}}`) fails Invalid {
+    message: "house_style needs at least one target",
+  }
+}
+
+test "recipes are judged by the file's tolerance" {
+  expect read(glen.replace("0.0001", "0.002")).criteria.tolerance == 0.002
+}
+
+test "cuts are whole minutes within the run, with a first before a second" {
+  expect refusal(`"from": 5,`, each(`"from": 5.5,`, `"from": -1,`)).contains("cuts.first.from")
+  expect refusal(`"from": 5,`, `"from": 91,`).contains("`from` is after `to`")
+  expect refusal(`"to": 300`, `"to": 420`) == "accepted"
+  expect refusal(each(`"to": 300`, `"to": 90`), `"to": 421`)
+    == "cuts: a window goes past the end of the run"
+  expect refusal(`60, "to": 300`, `0, "to": 6`) == "accepted"
+  expect refusal(`60, "to": 300`, `0, "to": 5`) == "cuts: no first cut is before a second cut"
+}
+
+test "a mistyped or repeated limit is refused, and never ignored" {
+  expect refusal(`"fusels": {`, `"fusel": {`)
+    .starts_with(`limits: "fusel" isn't one of yield, abv,`)
+  expect refusal(`"limits"`, `"limit"`).contains("limit isn't allowed here")
+  expect refusal(`"max": 3100`, `"most": 3100`).starts_with("limits.fusels")
+  expect refusal(`"fusels": {`, `"yield": {`) == "limits.yield: appears twice"
+  expect refusal(`"max": 3100`, "") == `limits: "fusels" needs a min or a max`
+  expect refusal(`"max": 3100`, `"max": 1, "min": 2`) == `limits: "fusels" has a min above its max`
+  expect refusal(`"max": 3100`, `"max": "NaN"`) == "limits.fusels.max: must be 0 to 1e9"
+}
+
+test "each compound has a name of its own" {
+  expect refusal("aldehydes", "esters") == `the name "esters" is already in use`
+  expect refusal("aldehydes", "yield") == `the name "yield" is already in use`
+  expect refusal("aldehydes", " ") == "a compound has no name"
+}
