@@ -1,0 +1,62 @@
+import ./criteria { Criteria, Limit, Target }
+import ./cuts { Grid, Window }
+import ./ledger { Settling }
+import ./model
+import ./samples { cuts_at, small_still }
+
+// It has 39 pairs, which is two full groups of lanes and part of a third.
+fn small_study(limits: List<Limit> = []) -> Study {
+  Study {
+    still: small_still(),
+    grid: Grid { first: Window { from: 2, to: 8 }, second: Window { from: 7, to: 12 } },
+    settling: Settling { max_batches: 80 },
+    criteria: Criteria {
+      tolerance: 1e-4,
+      limits,
+      house_style: [Target { measure: :abv, value: 80.0, margin: 1.0 }],
+    },
+  }
+}
+
+fn one_at_a_time(study: Study) -> List<Recipe> {
+  var recipes = List<Recipe>()
+  for first in 2..=8 {
+    for second in max(7, first + 1)..=12 {
+      recipes.append(batches.settle(study.still, study.settling, [cuts_at(first, second)]))
+    }
+  }
+
+  recipes
+}
+
+test "every pair is tried once and in order, whatever the size of a block" {
+  expected = one_at_a_time(small_study())
+  expect expected.size == 39
+  for block_size in [5, 13, 17, 39, 100] {
+    var recipes = List<Recipe>()
+    each_recipe(small_study(), recipe => recipes.push(recipe), block_size)
+    expect recipes == expected
+  }
+}
+
+test "the search recommends the closest recipe that has settled within the limits" {
+  study = small_study([Limit { measure: :peak_charge, max: 1750.0 }])
+  all = one_at_a_time(study)
+  settled = all.filter(recipe => recipe.is_settled(1e-4))
+  allowed = settled.filter(recipe => recipe.peak_litres <= 1750.0)
+  expect 3 < allowed.size < settled.size < all.size
+
+  findings = search(study, 3)
+  expect findings.eligible == allowed.size
+  expect findings.unsettled == all.size - settled.size
+  expect findings.outside_limit.get(:peak_charge) == settled.size - allowed.size
+
+  by_miss = allowed.sorted_by(recipe => (Measure.abv.value_in(recipe) - 80.0).abs())
+  expect findings.shortlist.entries.map(entry => entry.recipe) == by_miss[..3]
+
+  // Left to run far longer on the plain still, it still gives the same spirit.
+  best = by_miss[0]
+  run = model.run_batches(study.still, best.cuts.first, best.cuts.second, 300)
+  expect run.collected[0].is_near(best.alcohol.collected, 0.1)
+  expect run.collected[2].is_near(best.compounds[0].collected, 1e-3 * run.collected[2])
+}
