@@ -1,0 +1,116 @@
+// Lays out the findings for a person to read.
+import printf
+import unicode
+import ./criteria { Measure }
+import ./ledger { Ledger }
+import ./recipe { Recipe }
+import ./search { Findings }
+import ./shortlist { Entry }
+import ./study { Study, measures, name_of }
+
+pub fn text(study: Study, findings: Findings) -> Text {
+  entries = findings.shortlist.entries
+  best = entries.first() else return "No cuts can be recommended.\n\n{tally(study, findings)}"
+  cuts = best.recipe.cuts
+  sections: List<Text> = [
+    "Cut at minutes {cuts.first} and {cuts.second}.\n",
+    ranking(study, entries),
+    balance(study, best.recipe),
+    tally(study, findings),
+  ]
+
+  sections.join("\n")
+}
+
+fn ranking(study: Study, entries: [Entry]) -> Text {
+  shown = measures(study.still)
+  var rows = List<List<Text>>()
+  rows.push(row(["first", "second", "batches", "distance"], shown, m => name_of(m, study.still)))
+  rows.push(row(["min", "min", "", ""], shown, unit))
+  for entry in entries {
+    recipe = entry.recipe
+    start: List<Text> = [
+      "{recipe.cuts.first}",
+      "{recipe.cuts.second}",
+      "{recipe.batches}",
+      entry.distance.to_fixed(3),
+    ]
+    rows.push(row(start, shown, measure => figure(measure.value_in(recipe))))
+  }
+
+  rows.push(row(["", "", "", "target"], shown, measure => target(study, measure)))
+  aligned = unicode.format_table(rows, List.filled(rows[0].size, unicode.Align.right))
+  "Closest to the house style, once settled (LPA is litres of pure alcohol):\n{aligned}"
+}
+
+fn row(take start: List<Text>, shown: [Measure], cell: fn(Measure) -> Text) -> List<Text> {
+  start + shown.map(cell)
+}
+
+fn unit(measure: Measure) -> Text {
+  match measure {
+    :yield => "LPA"
+    :abv => "%"
+    :peak_charge => "L"
+    :compound(_) => "mg/LPA"
+  }
+}
+
+fn target(study: Study, measure: Measure) -> Text {
+  found = study.criteria.house_style.first_where(each => each.measure == measure) else return "-"
+  figure(found.value)
+}
+
+fn balance(study: Study, recipe: Recipe) -> Text {
+  var rows: List<List<Text>> = [
+    ["", "fresh", "+ returned", "= collected", "+ recycled", "+ discarded"],
+    ledger_row("alcohol, L", recipe.alcohol),
+    ledger_row("water, L", recipe.water),
+  ]
+  for index, ledger in recipe.compounds {
+    rows.push(ledger_row("{study.still.compounds[index].name}, mg", ledger))
+  }
+
+  aligned = unicode.format_table(rows, [:left, :right, :right, :right, :right, :right])
+  "Where everything goes in batch {recipe.batches}, with the recommended cuts:\n{aligned}"
+}
+
+fn ledger_row(take label: Text, ledger: Ledger) -> List<Text> {
+  amounts = [ledger.fresh, ledger.returned, ledger.collected, ledger.recycled, ledger.discarded]
+  places = places_for(ledger.fresh)
+  var cells: List<Text> = [label]
+  for amount in amounts { cells.push(amount.to_fixed(places)) }
+  cells
+}
+
+fn tally(study: Study, findings: Findings) -> Text {
+  patience = study.settling.max_batches.with_noun("batch", "batches")
+  var counts: List<(Int, Text)> = [
+    (findings.eligible, "settled within every limit"),
+    (findings.unsettled, "didn't settle in {patience}"),
+  ]
+  for limit in study.criteria.limits {
+    name = printf.replace_control_chars(name_of(limit.measure, study.still))
+    counts.push((findings.outside_limit.get(limit.measure) else 0, "broke the limit on {name}"))
+  }
+
+  total = counts.sum(count => count.0).with_commas()
+  var lines = "Pairs of cuts tried: {total}\n"
+  for (count, outcome) in counts {
+    lines.add("  {count.with_commas().pad_start(total.size)} {outcome}\n")
+  }
+
+  lines
+}
+
+fn figure(value: F64) -> Text { value.to_fixed(places_for(value)) }
+
+// Returns the decimal places, up to twelve, that show at least five significant digits.
+fn places_for(value: F64) -> Int {
+  if value == 0.0 { 0 } else { (4.0 - value.log10().floor()).to_int_clamped(0, 12) }
+}
+
+expect figure(0.0) == "0"
+expect figure(0.001_234_56) == "0.0012346"
+expect figure(68.5) == "68.500"
+expect figure(1_234_567.8) == "1234568"
