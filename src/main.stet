@@ -2,6 +2,7 @@
 import cli
 import io
 import system
+import ./listing
 import ./report
 import ./search
 import ./shortlist { Places }
@@ -15,6 +16,7 @@ const lost_output_code: u8 = 3
 data Options {
   file: cli.FileOrDash,  // the study, in JSON, or - for standard input
   top: Places = 5,       // how many recipes to list
+  csv: Bool,             // print every recipe as CSV, in place of the report
 }
 
 Options is cli.Cli { file as "STUDY", top as "-n --top" }
@@ -29,8 +31,13 @@ fn read_study(file: cli.FileOrDash) -> Study {
 }
 
 // Returns the exit code.
-fn recommend(given: Study, top: Places) -> u8 {
-  findings = search.search(given, top)
+fn print_results(given: Study, options: Options) -> u8 {
+  if options.csv {
+    io.with_stdout(add => listing.write(given, add))
+    return 0
+  }
+
+  findings = search.search(given, options.top)
   io.with_stdout(add => add(report.text(given, findings)))
   if findings.shortlist.entries.is_empty() { no_recommendation_code } else { 0 }
 }
@@ -44,7 +51,7 @@ fn main() -> u8 {
     }
   }
 
-  recommend(given, options.top) catch e {
+  print_results(given, options) catch e {
     complain(lost_output_code, "the output is incomplete: {e}")
   }
 }

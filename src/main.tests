@@ -1,4 +1,5 @@
 // These tests run the real main on a simulated machine.
+import csv
 import server/scenarios { CommandResult, run_command, start_command }
 
 const small: Str = embed "../examples/small.json"
@@ -40,6 +41,36 @@ test "nothing is recommended if every recipe breaks a limit, or none settles" wi
 
     impatient = small.replace(`"limits"`, `"settling": {"max_batches": 3}, "limits"`)
     expect run_command("-", input: impatient) == refusal("15 didn't settle in 3 batches", " 0")
+  })
+}
+
+test "--csv lists every recipe, and gives a distance only to the eligible ones" with scenarios {
+  with_tool(() => {
+    strict = small.replace(`"max": 6}}`, `"max": 4.35}}`)
+    result = run_command("- --csv", input: strict)
+    expect result.exit_code == 0
+    rows = csv.rows(result.stdout, ',')
+    expect rows[0].join(" ") == "first second batches status distance yield abv peak_charge phenols"
+    expect rows.size == 16
+    expect rows[5][..5] == ["2", "24", "17", "breaks phenols", ""]
+
+    // This is the second recipe in the report.
+    expect rows[10][..4] == ["3", "24", "18", "eligible"]
+    for i, expected in [4.639, 219.74, 74.639, 1445.2, 4.3025] {
+      expect rows[10][4 + i].to_float() is some(value) and value.is_near(expected, 1e-4 * expected)
+    }
+
+    impatient = small.replace(`"limits"`, `"settling": {"max_batches": 17}, "limits"`)
+    cut_short = csv.rows(run_command("- --csv", input: impatient).stdout, ',')
+    expect cut_short[10][..5] == ["3", "24", "17", "unsettled", ""]
+  })
+}
+
+test "a compound's name can't become a formula or split a cell" with scenarios {
+  with_tool(() => {
+    rows = csv.rows(run_command("- --csv", input: small.replace("phenols", "=a,b")).stdout, ',')
+    expect rows.all(row => row.size == 9)
+    expect rows[0][8].ends_with("=a,b") and not rows[0][8].starts_with("=")
   })
 }
 
