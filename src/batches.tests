@@ -79,3 +79,11 @@ test "a recipe is the same in any lane of any group as it is alone" {
     expect recipe == settle_one(group[k].first, group[k].second)
   }
 }
+
+test "with odd tables too, a recipe doesn't depend on its neighbors" (odd: OddStill) {
+  settling = Settling { max_batches: 3 }
+  group = [cuts_at(0, 6), cuts_at(5, 6), cuts_at(0, 1), cuts_at(2, 4)]
+  for k, recipe in settle(odd.still(), settling, group) {
+    expect [recipe] == settle(odd.still(), settling, [group[k]])
+  }
+}

@@ -96,6 +96,17 @@ inline fn Span.progress(self, strength: F64) -> F64 {
   if not_below < 1.0 { not_below } else { 1.0 }
 }
 
+// Boiling only weakens a pot, so a span that starts above every pot's strength would only add
+// zeros.
+inline fn spans_in_reach(spans: [Span], strengths: Row) -> [Span] {
+  var strongest = 0.0
+  for strength in strengths {
+    if strength > strongest { strongest = strength }
+  }
+
+  spans[..spans.count(span => span.start < strongest)]
+}
+
 // This is the midpoint method, with each midpoint predicted from the previous step's vapor. So the
 // first step has no heat, and only finds the vapor. A lane that has used all of its heat also takes
 // steps with none, which change nothing, so no lane's answer depends on its neighbors.
@@ -104,19 +115,31 @@ simd fn Boiler.boil_liquids(edit self, before: [Row], heat: Row, edit after: [Ro
   var alcohol = before[alcohol_row], water = before[water_row]
   var heat_left = heat, step = [0.0; lanes]
   var alcohol_per_kj = [0.0; lanes], water_per_kj = [0.0; lanes]
+
+  // The heat content is kept apart from the amounts, so that choosing a step needn't wait for them.
+  var heat_content = [0.0; lanes], first_strength = [0.0; lanes]
+  for k in 0..lanes {
+    heat_content[k] = heat_to_boil(alcohol[k], water[k])
+    first_strength[k] = alcohol[k] / (alcohol[k] + water[k])
+  }
+
+  spans = spans_in_reach(@spans, first_strength)
   loop {
     var mid_alcohol = [0.0; lanes], mid_water = [0.0; lanes], strength = [0.0; lanes]
     for k in 0..lanes {
-      mid_alcohol[k] = alcohol[k] - 0.5 * step[k] * alcohol_per_kj[k]
-      mid_water[k] = water[k] - 0.5 * step[k] * water_per_kj[k]
-      strength[k] = mid_alcohol[k] / (mid_alcohol[k] + mid_water[k])
+      mid_alcohol[k] = alcohol_per_kj[k].mul_add(-0.5 * step[k], alcohol[k])
+      mid_water[k] = water_per_kj[k].mul_add(-0.5 * step[k], water[k])
+
+      // A step's error mustn't lift a lane into a span that's only in reach for its neighbors.
+      predicted = mid_alcohol[k] / (mid_alcohol[k] + mid_water[k])
+      strength[k] = if predicted < first_strength[k] { predicted } else { first_strength[k] }
     }
 
     // Adding up the spans reads the table with no gather and no branch.
     var volatility = [@weakest_alcohol_volatility; lanes]
-    for span in @spans {
+    for span in spans {
       for k in 0..lanes {
-        volatility[k] += span.progress(strength[k]) * span.alcohol_rise
+        volatility[k] = span.progress(strength[k]).mul_add(span.alcohol_rise, volatility[k])
       }
     }
 
@@ -132,17 +155,20 @@ simd fn Boiler.boil_liquids(edit self, before: [Row], heat: Row, edit after: [Ro
     }
 
     for k in 0..lanes { @exposure_from[0][k] += exposure[k] }
-    for j, span in @spans {
+    for j, span in spans {
       edit stronger = @exposure_from[j + 1]
-      for k in 0..lanes { stronger[k] += span.progress(strength[k]) * exposure[k] }
+      for k in 0..lanes {
+        stronger[k] = span.progress(strength[k]).mul_add(exposure[k], stronger[k])
+      }
     }
 
     var any_heat: u64 = 0
     for k in 0..lanes {
-      longest = @step_share * heat_to_boil(alcohol[k], water[k])
+      longest = @step_share * heat_content[k]
       step[k] = if heat_left[k] < longest { heat_left[k] } else { longest }
       heat_left[k] -= step[k]
-      any_heat |= if step[k] > 0.0 { 1 } else { 0 }
+      heat_content[k] -= step[k]
+      any_heat |= if step[k] > 0.0 { u64(1) << k } else { 0 }
     }
 
     if any_heat == 0 { break }
