@@ -3,6 +3,7 @@ import ./cuts { Grid, Window }
 import ./ledger { Settling }
 import ./model
 import ./samples { cuts_at, small_still }
+import ./still { Charge, Compound, Still, heat_to_boil }
 
 // It has 39 pairs, which is two full groups of lanes and part of a third.
 fn small_study(limits: List<Limit> = []) -> Study {
@@ -59,4 +60,40 @@ test "the search recommends the closest recipe that has settled within the limit
   run = model.run_batches(study.still, best.cuts.first, best.cuts.second, 300)
   expect run.collected[0].is_near(best.alcohol.collected, 0.1)
   expect run.collected[2].is_near(best.compounds[0].collected, 1e-3 * run.collected[2])
+}
+
+test "every corner of the allowed ranges balances and gives finite figures" {
+  charge = Charge { litres: each(0.1, 1e6), abv: each(0.1, 96.0) }
+  run_minutes = each(2, 100, 1_000_000)
+  kw_to_boil_dry =
+    heat_to_boil(charge.alcohol_litres(), charge.water_litres()) / 60.0 / F64(run_minutes)
+  heating_kw = each(0.01, min(1e6, 0.9899 * kw_to_boil_dry))
+  if not 0.01 <= heating_kw < 0.99 * kw_to_boil_dry { return }  // A study file can't have these.
+
+  compound = Compound {
+    name: "x",
+    mg_per_litre: each(0.0, 5e-324, 1e6),
+    volatility: [each(0.0, 1.0, 1e4)],
+  }
+
+  still = Still {
+    charge,
+    heating_kw,
+    run_minutes,
+    pot_abv: [0.0],
+    alcohol_volatility: [each(1.0, 50.0)],
+    compounds: [compound],
+  }
+
+  criteria = Criteria {
+    ..small_study().criteria,
+    house_style: [Target { measure: :compound(0), value: 1e9, margin: 1e-9 }],
+  }
+
+  group = [cuts_at(0, 1), cuts_at(run_minutes - 1, run_minutes), cuts_at(0, run_minutes)]
+  for recipe in batches.settle(still, Settling { max_batches: 3 }, group) {
+    expect recipe.is_balanced() and recipe.alcohol.collected > 0.0
+    expect 0.0 < Measure.abv.value_in(recipe) <= 100.0
+    expect criteria.distance(recipe).is_finite()
+  }
 }
