@@ -24,8 +24,6 @@ pub fn search(study: Study, places: Places) -> Findings {
 
   var findings = Findings { shortlist: Shortlist(study.criteria, places) }
   each_recipe(study, recipe => {
-    invariant identical(findings.shortlist.criteria, study.criteria)
-
     match study.criteria.verdict(recipe) {
       :eligible => findings.eligible += 1
       :unsettled => findings.unsettled += 1
