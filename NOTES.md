@@ -12,3 +12,16 @@
 4. A recipe that breaks one of my limits is never recommended.
 5. Of the recipes that are left, none is closer to my house style than the one that's recommended.
 6. A recipe's figures are what the still would give under those cuts, whichever other cuts are tried beside it.
+
+## Other rules
+- A table is read along straight lines between its rows, and keeps its end values beyond them.
+- A run that would use more than 99% of the heat that boils the fresh charge dry is refused, since the first batch has no leftovers to fill the pot.
+- Alcohol's volatility is at least 1, so the vapor is never weaker than the pot. Other numbers have wide ranges, which a refusal names.
+- A study is refused if it has an unknown or repeated name, a limit with no bound or a min above its max, a window past the end of the run, or no pair of cuts.
+- A compound's name can't be blank, another compound's, or a built-in measure's.
+- A first cut at minute 0 leaves no foreshots, and a second cut at the end of the run leaves no feints.
+- A recipe's figures are from its first settled batch. In the CSV, an unsettled recipe has its last batch's figures.
+- A figure may equal its limit. It's compared before it's rounded for the report.
+- Of equally close recipes, the one with the earlier first cut wins, and then the earlier second cut.
+- A recipe that's passed over is counted once: as unsettled, or else under the first limit in the file that it breaks.
+- The CSV is in order of cuts, ignores `--top`, and gives a distance only to eligible recipes.
