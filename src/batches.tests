@@ -1,5 +1,6 @@
 import sim
 import ./model
+import ./plain
 import ./samples { OddStill, cuts_at, small_still }
 
 fn settle_one(first: Int, second: Int, settling: Settling = Settling {}) -> Recipe {
@@ -86,4 +87,24 @@ test "with odd tables too, a recipe doesn't depend on its neighbors" (odd: OddSt
   for k, recipe in settle(odd.still(), settling, group) {
     expect [recipe] == settle(odd.still(), settling, [group[k]])
   }
+}
+
+fn expect_the_plain_answers(still: Still, settling: Settling, group: [Cuts]) {
+  expect settle(still, settling, group) == group.map(cuts => plain.settle(still, settling, cuts))
+}
+
+test "neighbors and scattered cuts get the plain version's answers, to the last bit" {
+  first = each(0, 4, 25, 40)
+  stride = each(1, 7)
+  group = List.filled_by(lanes, k => {
+    cut = first + k / 8 * stride % 10
+    cuts_at(cut, cut + 1 + k * stride % (60 - cut))
+  })
+
+  expect_the_plain_answers(small_still(), Settling { max_batches: 120 }, group)
+}
+
+test "odd tables get the plain version's answers too" (odd: OddStill) {
+  group = [cuts_at(0, 6), cuts_at(5, 6), cuts_at(0, 1), cuts_at(2, 4)]
+  expect_the_plain_answers(odd.still(), Settling { max_batches: 3 }, group)
 }
