@@ -48,10 +48,11 @@ pub fn settle(still: Still, settling: Settling, group: [Cuts]) -> List<Recipe> {
   recipes.map(recipe => recipe else panic("the last batch finishes every lane"))
 }
 
-// Spare lanes get no heat.
+// Spare lanes repeat the last pair, so that they stay in step with the others.
 fn Heats.of(still: Still, group: [Cuts]) -> Heats {
   var heats = Heats { foreshots: [0.0; lanes], heart: [0.0; lanes], feints: [0.0; lanes] }
-  for k, cuts in group {
+  for k in 0..lanes {
+    cuts = group[min(k, group.size - 1)]
     heats.foreshots[k] = still.heat_in(cuts.first)
     heats.heart[k] = still.heat_in(cuts.second - cuts.first)
     heats.feints[k] = still.heat_in(still.run_minutes - cuts.second)

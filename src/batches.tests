@@ -75,7 +75,7 @@ test "over all batches, what came fresh was collected, discarded or is still rec
 }
 
 test "a recipe is the same in any lane of any group as it is alone" {
-  group = List.filled_by(each(2, lanes - 1, lanes), k => cuts_at((k * 7) % 11, 60 - 3 * k))
+  group = List.filled_by(each(2, lanes - 1, lanes), k => cuts_at((k * 7) % 11, 60 - 3 * k / 2))
   for k, recipe in settle(small_still(), Settling {}, group) {
     expect recipe == settle_one(group[k].first, group[k].second)
   }

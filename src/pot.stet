@@ -7,7 +7,8 @@
 // That then gives each compound's loss at once.
 import ./still { Still, heat_to_boil }
 
-pub const lanes = 16
+// A step waits on two divisions, so it takes several vectors' worth of lanes to keep a core busy.
+pub const lanes = 32
 
 // One number for each lane.
 pub type Row = [F64; lanes]
@@ -30,33 +31,62 @@ const max_step_blur = 0.04
 const alcohol_blur_weight = 8.0
 
 // The strengths between two neighboring rows of the tables, as fractions.
-data Span { start: F64, per_width: F64, alcohol_rise: F64 }
+data Span {
+  start: F64,
+  past_end: F64,  // From here on, `progress` is 1 despite rounding.
+  per_width: F64,
+  alcohol_at_start: F64,
+  alcohol_rise: F64,
+}
 
 // A still's tables, in the form that the lanes read, and room for their working.
 pub type Boiler {
   spans: List<Span>,
-  weakest_alcohol_volatility: F64,
   compound_volatilities: List<List<F64>>,
   step_share: F64,
 
-  // Item j is the exposure that counts toward row j of the tables or a stronger one. The last item
-  // is past the last row, and stays 0.
+  // The last boil read only the rows of the tables from `weakest_row` to `strongest_row`. For those
+  // and the next, item j is the exposure that counts toward row j or a stronger one.
   exposure_from: List<Row>,
+  weakest_row: Size = 0,
+  strongest_row: Size = 0,
 }
 
 pub fn Boiler.new(still: Still) -> Boiler {
-  volatility = still.alcohol_volatility
   Boiler {
-    spans: List.filled_by(still.pot_abv.size - 1, j => Span {
-      start: still.pot_abv[j] / 100.0,
-      per_width: 100.0 / (still.pot_abv[j + 1] - still.pot_abv[j]),
-      alcohol_rise: volatility[j + 1] - volatility[j],
-    }),
-    weakest_alcohol_volatility: volatility[0],
+    spans: spans_of(still),
     compound_volatilities: still.compounds.map(compound => compound.volatility.map(v => F64(v))),
     step_share: step_share(still),
     exposure_from: List.filled(still.pot_abv.size + 1, [0.0; lanes]),
   }
+}
+
+// Returns a span for each row of the tables. No pot ever enters the last.
+fn spans_of(still: Still) -> List<Span> {
+  var spans = List<Span>(), volatility: F64 = still.alcohol_volatility[0]
+  for j in 0..still.pot_abv.size - 1 {
+    rise = still.alcohol_volatility[j + 1] - still.alcohol_volatility[j]
+    spans.push(Span {
+      start: still.pot_abv[j] / 100.0,
+      past_end: still.pot_abv[j + 1] / 100.0 + 1e-12,
+      per_width: 100.0 / (still.pot_abv[j + 1] - still.pot_abv[j]),
+      alcohol_at_start: volatility,
+      alcohol_rise: rise,
+    })
+
+    volatility += rise
+  }
+
+  never_reached = F64.infinity()
+  spans.push(Span {
+    start: never_reached,
+    past_end: never_reached,
+    per_width: 0.0,
+    alcohol_at_start: volatility,
+    alcohol_rise: 0.0,
+  })
+
+  spans
 }
 
 // Returns the share of a pot's heat content that one step may use. A step reads the tables at just
@@ -96,22 +126,51 @@ inline fn Span.progress(self, strength: F64) -> F64 {
   if not_below < 1.0 { not_below } else { 1.0 }
 }
 
-// Boiling only weakens a pot, so a span that starts above every pot's strength would only add
-// zeros.
-inline fn spans_in_reach(spans: [Span], strengths: Row) -> [Span] {
-  var strongest = 0.0
-  for strength in strengths {
-    if strength > strongest { strongest = strength }
+// Testing every lane is slow, so a row is first folded into one vector of its extremes.
+const vector_lanes = 8
+
+inline fn any_above(row: Row, bound: F64) -> Bool {
+  var highest = [0.0; vector_lanes], found: u8 = 0
+  for k in 0..vector_lanes { highest[k] = row[k] }
+  for part in 1..lanes / vector_lanes {
+    for k in 0..vector_lanes {
+      value = row[part * vector_lanes + k]
+      highest[k] = if value > highest[k] { value } else { highest[k] }
+    }
   }
 
-  spans[..spans.count(span => span.start < strongest)]
+  for k in 0..vector_lanes {
+    found |= if highest[k] > bound { u8(1) << k } else { 0 }
+  }
+
+  found != 0
+}
+
+inline fn any_below(row: Row, bound: F64) -> Bool {
+  var lowest = [0.0; vector_lanes], found: u8 = 0
+  for k in 0..vector_lanes { lowest[k] = row[k] }
+  for part in 1..lanes / vector_lanes {
+    for k in 0..vector_lanes {
+      value = row[part * vector_lanes + k]
+      lowest[k] = if value < lowest[k] { value } else { lowest[k] }
+    }
+  }
+
+  for k in 0..vector_lanes {
+    found |= if lowest[k] < bound { u8(1) << k } else { 0 }
+  }
+
+  found != 0
 }
 
 // This is the midpoint method, with each midpoint predicted from the previous step's vapor. So the
 // first step has no heat, and only finds the vapor. A lane that has used all of its heat also takes
 // steps with none, which change nothing, so no lane's answer depends on its neighbors.
+//
+// A table's value is its first row plus each span's rise times the progress along it. Neighboring
+// lanes have nearly the same strength, so a step visits only the one or two spans that they're in.
+// Progress has been 1 all along in the spans before `low`, and is 0 in those from `high` on.
 simd fn Boiler.boil_liquids(edit self, before: [Row], heat: Row, edit after: [Row]) {
-  @exposure_from.fill([0.0; lanes])
   var alcohol = before[alcohol_row], water = before[water_row]
   var heat_left = heat, step = [0.0; lanes]
   var alcohol_per_kj = [0.0; lanes], water_per_kj = [0.0; lanes]
@@ -123,7 +182,14 @@ simd fn Boiler.boil_liquids(edit self, before: [Row], heat: Row, edit after: [Ro
     first_strength[k] = alcohol[k] / (alcohol[k] + water[k])
   }
 
-  spans = spans_in_reach(@spans, first_strength)
+  spans = @spans[..]
+  edit exposure_from = @exposure_from[..]
+  step_share = @step_share
+  var top = 0
+  while any_above(first_strength, spans[top].start) { top += 1 }
+  var low = top
+  exposure_from[top] = [0.0; lanes]
+  exposure_from[top + 1] = [0.0; lanes]
   loop {
     var mid_alcohol = [0.0; lanes], mid_water = [0.0; lanes], strength = [0.0; lanes]
     for k in 0..lanes {
@@ -135,12 +201,19 @@ simd fn Boiler.boil_liquids(edit self, before: [Row], heat: Row, edit after: [Ro
       strength[k] = if predicted < first_strength[k] { predicted } else { first_strength[k] }
     }
 
-    // Adding up the spans reads the table with no gather and no branch.
-    var volatility = [@weakest_alcohol_volatility; lanes]
-    for span in spans {
+    while low > 0 and any_below(strength, spans[low - 1].past_end) {
+      exposure_from[low - 1] = exposure_from[low]
+      low -= 1
+    }
+
+    var volatility = [spans[low].alcohol_at_start; lanes], high = low
+    while any_above(strength, spans[high].start) {
+      span = spans[high]
       for k in 0..lanes {
         volatility[k] = span.progress(strength[k]).mul_add(span.alcohol_rise, volatility[k])
       }
+
+      high += 1
     }
 
     var exposure = [0.0; lanes]
@@ -154,26 +227,27 @@ simd fn Boiler.boil_liquids(edit self, before: [Row], heat: Row, edit after: [Ro
       exposure[k] = step[k] * exposure_per_kj
     }
 
-    for k in 0..lanes { @exposure_from[0][k] += exposure[k] }
-    for j, span in spans {
-      edit stronger = @exposure_from[j + 1]
+    edit total = exposure_from[low]
+    for k in 0..lanes { total[k] += exposure[k] }
+    for j in low..high {
+      span = spans[j]
+      edit stronger = exposure_from[j + 1]
       for k in 0..lanes {
         stronger[k] = span.progress(strength[k]).mul_add(exposure[k], stronger[k])
       }
     }
 
-    var any_heat: u64 = 0
     for k in 0..lanes {
-      longest = @step_share * heat_content[k]
+      longest = step_share * heat_content[k]
       step[k] = if heat_left[k] < longest { heat_left[k] } else { longest }
       heat_left[k] -= step[k]
       heat_content[k] -= step[k]
-      any_heat |= if step[k] > 0.0 { u64(1) << k } else { 0 }
     }
 
-    if any_heat == 0 { break }
+    if not any_above(step, 0.0) { break }
   }
 
+  (@weakest_row, @strongest_row) = (low, top)
   after[alcohol_row] = alcohol
   after[water_row] = water
 }
@@ -181,10 +255,10 @@ simd fn Boiler.boil_liquids(edit self, before: [Row], heat: Row, edit after: [Ro
 simd fn Boiler.boil_compounds(self, before: [Row], edit after: [Row]) {
   for c, volatilities in @compound_volatilities {
     var fall = [0.0; lanes]
-    for j, volatility in volatilities {
+    for j in @weakest_row..=@strongest_row {
       // No term is negative, even after rounding, so a compound never grows.
       for k in 0..lanes {
-        fall[k] += volatility * (@exposure_from[j][k] - @exposure_from[j + 1][k])
+        fall[k] += volatilities[j] * (@exposure_from[j][k] - @exposure_from[j + 1][k])
       }
     }
 

@@ -22,7 +22,7 @@ test "constant volatilities follow Rayleigh's equation" {
     ],
   }
 
-  for left in boil_for(still, k => 4 * k) {
+  for left in boil_for(still, k => 2 * k) {
     water_share = left[1] / 750.0
     expect (left[0] / 250.0).is_near(water_share.pow(8.0), 5e-4)
     expect (left[2] / 1000.0).is_near(water_share.pow(20.0), 5e-4)
@@ -33,8 +33,8 @@ test "constant volatilities follow Rayleigh's equation" {
 test "every lane agrees with the plain still" {
   still = small_still()
   fresh = model.fresh_amounts(still)
-  for k, left in boil_for(still, k => 4 * k) {
-    for i, expected in model.boil(still, fresh, 4 * k, 6) {
+  for k, left in boil_for(still, k => 2 * k) {
+    for i, expected in model.boil(still, fresh, 2 * k, 6) {
       expect (left[i] / fresh[i]).is_near(expected / fresh[i], 5e-4)
     }
   }
@@ -99,5 +99,5 @@ test "boiling uses exactly its heat, and every amount only falls" (odd: OddStill
 
 test "a lane isn't affected by its neighbors" {
   alone = boil_for(small_still(), _ => 7)[0]
-  expect boil_for(small_still(), k => if k == 5 { 7 } else { 4 * k })[5] == alone
+  expect boil_for(small_still(), k => if k == 5 { 7 } else { 2 * k })[5] == alone
 }

@@ -5,7 +5,7 @@ import ./model
 import ./samples { cuts_at, small_still }
 import ./still { Charge, Compound, Still, heat_to_boil }
 
-// It has 39 pairs, which is two full groups of lanes and part of a third.
+// It has 39 pairs, which is a full group of lanes and part of a second.
 fn small_study(limits: List<Limit> = []) -> Study {
   Study {
     still: small_still(),
