@@ -1,21 +1,20 @@
 // Boils batch after batch under a different pair of cuts in each lane, until each has settled.
 import ./cuts { Cuts }
 import ./ledger { Ledger, Settling }
-import ./pot { Boiler, Row, alcohol_row, first_compound_row, lanes, water_row }
+import ./pot { Liquids, Row, lanes }
 import ./recipe { Recipe }
+import ./runs { Run, Runs }
 import ./still { Still }
 
-// The heat that goes into each portion of a run.
-data Heats { foreshots: Row, heart: Row, feints: Row }
+// The foreshots and feints of a batch in every lane. Compounds are in milligrams.
+data Leftovers { liquids: Liquids = Liquids {}, compounds: List<Row> }
 
-// The current batch in every lane. Each list has an item for each substance.
+// What goes into the current batch in every lane.
 type Batch {
-  fresh: List<F64>,
-  returned: List<Row>,
-  charge: List<Row>,
-  at_first_cut: List<Row>,
-  at_second_cut: List<Row>,
-  at_end: List<Row>,
+  fresh_alcohol: F64,
+  fresh_water: F64,
+  fresh_compounds: List<F64>,
+  returned: Leftovers,
   peak_litres: Row = [0.0; lanes],
 }
 
@@ -24,115 +23,138 @@ pub fn settle(still: Still, settling: Settling, group: [Cuts]) -> List<Recipe> {
   require 1 <= group.size <= lanes
   require group.all(cuts => cuts.second <= still.run_minutes)
 
-  heats = Heats.of(still, group)
-  var boiler = Boiler.new(still), batch = Batch.first(still)
+  var still_runs = Runs.new(still, group), batch = Batch.first(still)
+  var recycled = copy batch.returned
   var recipes = List<Recipe?>(), running = (u64(1) << group.size) - 1
   recipes.grow_to(group.size, none)
   for count in 1..=settling.max_batches {
-    batch.run(edit boiler, heats)
+    still_runs.run(batch.charge(), running)
+    run = still_runs.latest()
+    unsettled = batch.recycle(run, settling.tolerance, running, edit recycled)
 
-    // A lane that has finished boils on beside the others, but it's never read again.
-    continuing = if count < settling.max_batches { batch.unsettled(settling.tolerance) } else { 0 }
+    // A lane that has finished goes on beside the others, but it's never read again.
+    continuing = if count < settling.max_batches { unsettled } else { 0 }
     var finished = running & ~continuing
     while finished != 0 {
       lane = finished.trailing_zeros()
-      recipes[lane] = batch.recipe(lane, group[lane], count)
+      recipes[lane] = batch.recipe(run, lane, group[lane], count)
       finished &= finished - 1
     }
 
     running &= continuing
     if running == 0 { break }
-    batch.recycle()
+    swap(edit batch.returned, edit recycled)
   }
 
-  recipes.map(recipe => recipe else panic("the last batch finishes every lane"))
-}
-
-// Spare lanes repeat the last pair, so that they stay in step with the others.
-fn Heats.of(still: Still, group: [Cuts]) -> Heats {
-  var heats = Heats { foreshots: [0.0; lanes], heart: [0.0; lanes], feints: [0.0; lanes] }
-  for k in 0..lanes {
-    cuts = group[min(k, group.size - 1)]
-    heats.foreshots[k] = still.heat_in(cuts.first)
-    heats.heart[k] = still.heat_in(cuts.second - cuts.first)
-    heats.feints[k] = still.heat_in(still.run_minutes - cuts.second)
-  }
-
-  heats
-}
-
-// The first batch has no leftovers.
-fn Batch.first(still: Still) -> Batch {
-  var fresh: List<F64> = [still.charge.alcohol_litres(), still.charge.water_litres()]
-  for compound in still.compounds { fresh.push(compound.mg_per_litre * still.charge.litres) }
-  empty = List.filled(fresh.size, [0.0; lanes])
-  Batch {
-    fresh,
-    returned: empty,
-    charge: empty,
-    at_first_cut: empty,
-    at_second_cut: empty,
-    at_end: empty,
-  }
-}
-
-simd fn Batch.run(edit self, edit boiler: Boiler, heats: Heats) {
-  for s, fresh in @fresh {
-    for k in 0..lanes { @charge[s][k] = fresh + @returned[s][k] }
-  }
-
-  for k in 0..lanes {
-    @peak_litres[k] = max(@peak_litres[k], @charge[alcohol_row][k] + @charge[water_row][k])
-  }
-
-  boiler.boil(@charge, heats.foreshots, edit @at_first_cut)
-  boiler.boil(@at_first_cut, heats.heart, edit @at_second_cut)
-  boiler.boil(@at_second_cut, heats.feints, edit @at_end)
-}
-
-inline fn Batch.ledger(self, substance: Int, lane: Int) -> Ledger {
-  Ledger.of(
-    @fresh[substance],
-    @returned[substance][lane],
-    @at_first_cut[substance][lane],
-    @at_second_cut[substance][lane],
-    @at_end[substance][lane],
-  )
-}
-
-// Returns a bit for each lane in which some substance hasn't settled.
-simd fn Batch.unsettled(self, tolerance: F64) -> u64 {
-  var found: u64 = 0
-  for s in 0..@fresh.size {
-    for k in 0..lanes {
-      found |= if @ledger(s, k).is_settled(tolerance) { 0 } else { u64(1) << k }
-    }
+  var found = List<Recipe>()
+  for recipe in take recipes {
+    found.push(recipe else panic("the last batch finishes every lane"))
   }
 
   found
 }
 
-simd fn Batch.recycle(edit self) {
-  for s in 0..@fresh.size {
-    var recycled = [0.0; lanes]
-    for k in 0..lanes { recycled[k] = @ledger(s, k).recycled }
-    @returned[s] = recycled
+// The first batch has no leftovers.
+fn Batch.first(still: Still) -> Batch {
+  Batch {
+    fresh_alcohol: still.charge.alcohol_litres(),
+    fresh_water: still.charge.water_litres(),
+    fresh_compounds: still.compounds.map(compound => compound.mg_per_litre * still.charge.litres),
+    returned: Leftovers { compounds: List.filled(still.compounds.size, [0.0; lanes]) },
   }
 }
 
-fn Batch.recipe(self, lane: Int, cuts: Cuts, batches: Int) -> Recipe {
+simd fn Batch.charge(edit self) -> Liquids {
+  var charge = Liquids {}
+  for k in 0..lanes {
+    charge.alcohol[k] = @fresh_alcohol + @returned.liquids.alcohol[k]
+    charge.water[k] = @fresh_water + @returned.liquids.water[k]
+    @peak_litres[k] = max(@peak_litres[k], charge.alcohol[k] + charge.water[k])
+  }
+
+  charge
+}
+
+inline fn Batch.alcohol(self, run: Run, lane: Int) -> Ledger {
+  Ledger.of(
+    @fresh_alcohol,
+    @returned.liquids.alcohol[lane],
+    run.at_first_cut.alcohol[lane],
+    run.at_second_cut.alcohol[lane],
+    run.at_end.alcohol[lane],
+  )
+}
+
+inline fn Batch.water(self, run: Run, lane: Int) -> Ledger {
+  Ledger.of(
+    @fresh_water,
+    @returned.liquids.water[lane],
+    run.at_first_cut.water[lane],
+    run.at_second_cut.water[lane],
+    run.at_end.water[lane],
+  )
+}
+
+inline fn Batch.compound(self, run: Run, c: Int, lane: Int) -> Ledger {
+  fresh = @fresh_compounds[c]
+  returned = @returned.compounds[c][lane]
+  at_first = (fresh + returned) * run.kept_by_foreshots[c][lane]
+  at_second = at_first * run.kept_by_heart[c][lane]
+  Ledger.of(fresh, returned, at_first, at_second, at_second * run.kept_by_feints[c][lane])
+}
+
+// Sets `recycled` to this batch's leftovers. Returns a bit for each running lane in which some
+// substance hasn't settled.
+simd fn Batch.recycle(
+  self,
+  run: Run,
+  tolerance: F64,
+  running: u64,
+  edit recycled: Leftovers,
+) -> u64 {
+  var found = recycle_one(k => @alcohol(run, k), tolerance, running, edit recycled.liquids.alcohol)
+  found |= recycle_one(
+    k => @water(run, k),
+    tolerance,
+    running & ~found,
+    edit recycled.liquids.water,
+  )
+  for c, edit row in recycled.compounds {
+    found |= recycle_one(k => @compound(run, c, k), tolerance, running & ~found, edit row)
+  }
+
+  found & running
+}
+
+// Only the lanes that are `in_doubt` need to be asked whether this substance has settled.
+inline fn recycle_one(
+  ledger: fn(Int) -> Ledger,
+  tolerance: F64,
+  in_doubt: u64,
+  edit recycled: Row,
+) -> u64 {
+  var row = [0.0; lanes], unsettled: u64 = 0
+  for k in 0..lanes { row[k] = ledger(k).recycled }
+  if in_doubt != 0 {
+    for k in 0..lanes {
+      unsettled |= if ledger(k).is_settled(tolerance) { 0 } else { u64(1) << k }
+    }
+  }
+
+  recycled = row
+  unsettled
+}
+
+fn Batch.recipe(self, run: Run, lane: Int, cuts: Cuts, batches: Int) -> Recipe {
   claim result.is_balanced()
 
   recipe = Recipe {
     cuts,
     batches,
     peak_litres: @peak_litres[lane],
-    alcohol: @ledger(alcohol_row, lane),
-    water: @ledger(water_row, lane),
-    compounds: List.filled_by(
-      @fresh.size - first_compound_row,
-      c => @ledger(first_compound_row + c, lane),
-    ),
+    alcohol: @alcohol(run, lane),
+    water: @water(run, lane),
+    compounds: List.filled_by(@fresh_compounds.size, c => @compound(run, c, lane)),
   }
 
   if not recipe.is_balanced() { panic("a batch lost or gained a substance") }

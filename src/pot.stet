@@ -13,11 +13,8 @@ pub const lanes = 32
 // One number for each lane.
 pub type Row = [F64; lanes]
 
-// The pots' contents are a row for each substance, at these positions. Alcohol and water are in
-// litres, and compounds are in milligrams.
-pub const alcohol_row = 0
-pub const water_row = 1
-pub const first_compound_row = 2
+// The litres in each pot.
+pub data Liquids { alcohol: Row = [0.0; lanes], water: Row = [0.0; lanes] }
 
 // A step boils off at most these shares of the pot's heat content and of its alcohol.
 const max_step_of_heat = 0.02
@@ -112,11 +109,12 @@ fn step_share(still: Still) -> F64 {
   share
 }
 
-// Puts `heat` kilojoules into each of the pots `before`, and sets `after` to what's left in them.
-// The heat must be less than would boil a pot dry.
-pub fn Boiler.boil(edit self, before: [Row], heat: Row, edit after: [Row]) {
+// Puts `heat` kilojoules into each of the pots `before`. Sets `after` to what's left in them, and
+// `kept` to the share of each compound that's left. The heat must be less than would boil a pot
+// dry.
+pub fn Boiler.boil(edit self, before: Liquids, heat: Row, edit after: Liquids, edit kept: [Row]) {
   @boil_liquids(before, heat, edit after)
-  @boil_compounds(before[first_compound_row..], edit after[first_compound_row..])
+  @boil_compounds(edit kept)
 }
 
 // Returns how far `strength` is along the span, from 0 at or below it to 1 at or above it.
@@ -170,8 +168,8 @@ inline fn any_below(row: Row, bound: F64) -> Bool {
 // A table's value is its first row plus each span's rise times the progress along it. Neighboring
 // lanes have nearly the same strength, so a step visits only the one or two spans that they're in.
 // Progress has been 1 all along in the spans before `low`, and is 0 in those from `high` on.
-simd fn Boiler.boil_liquids(edit self, before: [Row], heat: Row, edit after: [Row]) {
-  var alcohol = before[alcohol_row], water = before[water_row]
+simd fn Boiler.boil_liquids(edit self, before: Liquids, heat: Row, edit after: Liquids) {
+  var alcohol = before.alcohol, water = before.water
   var heat_left = heat, step = [0.0; lanes]
   var alcohol_per_kj = [0.0; lanes], water_per_kj = [0.0; lanes]
 
@@ -248,20 +246,25 @@ simd fn Boiler.boil_liquids(edit self, before: [Row], heat: Row, edit after: [Ro
   }
 
   (@weakest_row, @strongest_row) = (low, top)
-  after[alcohol_row] = alcohol
-  after[water_row] = water
+  after = Liquids { alcohol, water }
 }
 
-simd fn Boiler.boil_compounds(self, before: [Row], edit after: [Row]) {
+// The second loop is apart from the first so that its long sums overlap.
+simd fn Boiler.boil_compounds(self, edit kept: [Row]) {
+  exposure_from = @exposure_from[@weakest_row..@strongest_row + 2]
   for c, volatilities in @compound_volatilities {
     var fall = [0.0; lanes]
-    for j in @weakest_row..=@strongest_row {
+    for j, volatility in volatilities[@weakest_row..@strongest_row + 1] {
       // No term is negative, even after rounding, so a compound never grows.
       for k in 0..lanes {
-        fall[k] += volatilities[j] * (@exposure_from[j][k] - @exposure_from[j + 1][k])
+        fall[k] += volatility * (exposure_from[j][k] - exposure_from[j + 1][k])
       }
     }
 
-    for k in 0..lanes { after[c][k] = before[c][k] * (-fall[k]).exp() }
+    kept[c] = fall
+  }
+
+  for edit row in kept {
+    for k in 0..lanes { row[k] = (-row[k]).exp() }
   }
 }

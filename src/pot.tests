@@ -4,11 +4,17 @@ import ./still { Compound }
 
 // Boils a fresh charge in every lane, and returns what's left in each, in the model's order.
 fn boil_for(still: Still, minutes: fn(Int) -> Int) -> List<List<F64>> {
-  before = model.fresh_amounts(still).map(amount => [amount; lanes])
-  var after = copy before, heat = [0.0; lanes], boiler = Boiler.new(still)
+  fresh = model.fresh_amounts(still)
+  before = Liquids { alcohol: [fresh[0]; lanes], water: [fresh[1]; lanes] }
+  var after = Liquids {}, kept = List.filled(still.compounds.size, [0.0; lanes])
+  var heat = [0.0; lanes], boiler = Boiler.new(still)
   for k in 0..lanes { heat[k] = still.heat_in(minutes(k)) }
-  boiler.boil(before, heat, edit after)
-  List.filled_by(lanes, k => after.map(row => row[k]))
+  boiler.boil(before, heat, edit after, edit kept)
+  List.filled_by(lanes, k => {
+    var left: List<F64> = [after.alcohol[k], after.water[k]]
+    for c, shares in kept { left.push(fresh[2 + c] * shares[k]) }
+    left
+  })
 }
 
 test "constant volatilities follow Rayleigh's equation" {
