@@ -1,42 +1,106 @@
 // Lists every recipe as CSV, for a plot or a spreadsheet.
 import csv
+import parallel
+import ./blocks { pairs_per_block }
 import ./criteria { Measure }
+import ./cuts { Cuts }
+import ./pot { lanes }
 import ./recipe { Recipe }
-import ./search { each_recipe }
 import ./study { Study, measures, name_of }
 
 const bytes_per_piece = 64 * 1024
+const usual_cell_bytes = 20
+
+// What every line has in common. `breaks` has the status cell for each limit, quoted if need be.
+data Layout { shown: List<Measure>, breaks: Map<Measure, Text> }
+
+// One group's lines. Lane k's runs from `bounds[k]` to `bounds[k + 1]`.
+data Lines { text: Text = "", bounds: [Int; lanes + 1] = [0; lanes + 1] }
+
+// One block's lines. `places` says where each pair's is, counting through the groups' lanes.
+data Page { groups: List<Lines> = [], places: List<Int> = [] }
 
 // Passes the text to `add` a piece at a time.
-pub fn write<E>(study: Study, add: fn([u8]) fails E) {
-  shown = measures(study.still)
+pub fn write<E>(
+  study: Study,
+  add: nonblocking fn([u8]) fails E,
+  block_size: Int = pairs_per_block,
+) {
+  require block_size >= 1
+
+  layout = Layout.of(study)
 
   // Only the header has names from the study, which a spreadsheet mustn't run as formulas.
   var header = csv.Writer.for_people(',', line_ending: :lf)
   for name in ["first", "second", "batches", "status", "distance"] { header.write_cell(name) }
-  for measure in shown { header.write_cell(name_of(measure, study.still)) }
+  for measure in layout.shown { header.write_cell(name_of(measure, study.still)) }
   header.end_row()
   add(header.take_text())
 
-  var rows = csv.Writer.for_programs(',', :lf)
-  each_recipe(study, recipe => {
-    write_recipe(edit rows, study, shown, recipe)
-    if rows.pending_bytes() >= bytes_per_piece { add(rows.take_text()) }
+  // Each page is written while the next is worked out.
+  var page = Page {}
+  blocks.each_block(study.grid, block_size, block => {
+    (_, next) = parallel.both_complete(() => page.write(add), () => Page.of(study, layout, block))
+    page = next
   })
 
-  add(rows.take_text())
+  page.write(add)
+}
+
+fn Layout.of(study: Study) -> Layout {
+  breaks = Map.of(study.criteria.limits, limit => {
+    var row = csv.Writer.for_programs(',', :lf)
+    row.write_row(["breaks {name_of(limit.measure, study.still)}"])
+    var cell = row.take_text()
+    _ = cell.pop()  // This drops the line's ending.
+    (limit.measure, cell)
+  })
+
+  Layout { shown: measures(study.still), breaks }
+}
+
+fn Page.of(study: Study, layout: Layout, block: [Cuts]) -> Page {
+  order = blocks.lane_order(block)
+  var places = List.filled(block.size, 0)
+  for place, position in order { places[position] = place }
+  groups = blocks.settle(study, order.map(position => block[position]), recipes => {
+    var lines = Lines {}
+    lines.text.reserve(recipes.size * (layout.shown.size + 2) * usual_cell_bytes)
+    for k, recipe in recipes {
+      write_recipe(edit lines.text, study, layout, recipe)
+      lines.bounds[k + 1] = lines.text.size
+    }
+
+    lines
+  })
+
+  Page { groups, places }
+}
+
+fn Page.write<E>(self, add: nonblocking fn([u8]) fails E) {
+  var piece = List<u8>()
+  for place in @places {
+    lines = @groups[place / lanes]
+    piece.extend(lines.text.bytes[lines.bounds[place % lanes]..lines.bounds[place % lanes + 1]])
+    if piece.size >= bytes_per_piece {
+      add(piece)
+      piece.clear()
+    }
+  }
+
+  add(piece)
 }
 
 // Only an eligible recipe has a distance, so that sorting by it can't put another on top.
-fn write_recipe(edit rows: csv.Writer, study: Study, shown: [Measure], recipe: Recipe) {
-  (status, distance) = match study.criteria.verdict(recipe) {
-    :eligible => ("eligible", "{study.criteria.distance(recipe)}")
-    :unsettled => ("unsettled", "")
-    :breaks(limit) => ("breaks {name_of(limit.measure, study.still)}", "")
+fn write_recipe(edit out: Text, study: Study, layout: Layout, recipe: Recipe) {
+  out.add("{recipe.cuts.first},{recipe.cuts.second},{recipe.batches},")
+  match study.criteria.verdict(recipe) {
+    :eligible => out.add("eligible,{study.criteria.distance(recipe)}")
+    :unsettled => out.add("unsettled,")
+    :breaks(limit) =>
+      out.add("{layout.breaks.get(limit.measure) else panic("each limit has a cell")},")
   }
 
-  rows.write_row(
-    ["{recipe.cuts.first}", "{recipe.cuts.second}", "{recipe.batches}", status, distance]
-      + shown.map(measure => "{measure.value_in(recipe)}")
-  )
+  for measure in layout.shown { out.add(",{measure.value_in(recipe)}") }
+  out.push('\n')
 }

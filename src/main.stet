@@ -30,15 +30,17 @@ fn read_study(file: cli.FileOrDash) -> Study {
   study.read(reader.read_all())
 }
 
+fn print(bytes: [u8]) { io.with_stdout(add => add(bytes)) }
+
 // Returns the exit code.
 fn print_results(given: Study, options: Options) -> u8 {
   if options.csv {
-    io.with_stdout(add => listing.write(given, add))
+    listing.write(given, print)
     return 0
   }
 
   findings = search.search(given, options.top)
-  io.with_stdout(add => add(report.text(given, findings)))
+  print(report.text(given, findings))
   if findings.shortlist.entries.is_empty() { no_recommendation_code } else { 0 }
 }
 
