@@ -88,7 +88,7 @@ fn spans_of(still: Still) -> List<Span> {
 
 // Returns the share of a pot's heat content that one step may use. A step reads the tables at just
 // one strength, so it has to be shorter where they're steep.
-fn step_share(still: Still) -> F64 {
+pub fn step_share(still: Still) -> F64 {
   alcohol = still.alcohol_volatility
   most_volatile = alcohol.max() else panic("a table has at least one row")
   var share = min(max_step_of_heat, max_step_of_alcohol / most_volatile)
@@ -113,8 +113,20 @@ fn step_share(still: Still) -> F64 {
 // `kept` to the share of each compound that's left. The heat must be less than would boil a pot
 // dry.
 pub fn Boiler.boil(edit self, before: Liquids, heat: Row, edit after: Liquids, edit kept: [Row]) {
+  @boil_for_falls(before, heat, edit after, edit kept)
+  falls_to_shares(edit kept)
+}
+
+// The same as `boil`, but gives how far each compound's logarithm falls.
+pub fn Boiler.boil_for_falls(
+  edit self,
+  before: Liquids,
+  heat: Row,
+  edit after: Liquids,
+  edit falls: [Row],
+) {
   @boil_liquids(before, heat, edit after)
-  @boil_compounds(edit kept)
+  @find_falls(edit falls)
 }
 
 // Returns how far `strength` is along the span, from 0 at or below it to 1 at or above it.
@@ -249,8 +261,7 @@ simd fn Boiler.boil_liquids(edit self, before: Liquids, heat: Row, edit after: L
   after = Liquids { alcohol, water }
 }
 
-// The second loop is apart from the first so that its long sums overlap.
-simd fn Boiler.boil_compounds(self, edit kept: [Row]) {
+simd fn Boiler.find_falls(self, edit falls: [Row]) {
   exposure_from = @exposure_from[@weakest_row..@strongest_row + 2]
   for c, volatilities in @compound_volatilities {
     var fall = [0.0; lanes]
@@ -261,10 +272,12 @@ simd fn Boiler.boil_compounds(self, edit kept: [Row]) {
       }
     }
 
-    kept[c] = fall
+    falls[c] = fall
   }
+}
 
-  for edit row in kept {
+simd fn falls_to_shares(edit rows: [Row]) {
+  for edit row in rows {
     for k in 0..lanes { row[k] = (-row[k]).exp() }
   }
 }

@@ -1,0 +1,195 @@
+// The one curve that every pot of a still follows as it boils.
+//
+// A pot's size doesn't affect how its strength changes. So if we measure boiling by how far the
+// logarithm of the heat content falls, any boil is a move along the same curve, and reading two
+// points of it stands in for all of the boiler's steps. That's only close to what the boiler gives,
+// so it's used to rule recipes out, and never for a figure that's printed.
+//
+// Here, alcohol is measured by the heat that boils it off, and the fresh charge's heat content is
+// 1. A pot's share is the part of its heat content that's in alcohol.
+import parallel
+import ./pot { Boiler, Liquids, lanes }
+import ./still { Still, alcohol_kj_per_litre, heat_to_boil, water_kj_per_litre }
+
+// A position on the curve is a number of cells from its strong end.
+pub const cells = 1024
+
+// Closer than this to an azeotrope, a pot hardly moves along the curve.
+const min_alcohol_volatility = 1.1
+
+// Any further down, the heat content that's left would be lost in rounding.
+const max_logs = 16.0
+
+pub data Line { at_zero: F32 = 0.0, slope: F32 = 0.0 }
+
+// A function on 0 to `cells`, which is straight within each cell.
+pub type Graph = [Line; cells]
+
+pub data Curve {
+  fresh_alcohol: F64,
+  run_heat: F64,
+  cells_per_log: F64,
+
+  // Every charge's share is between these.
+  weakest: F64,
+  strongest: F64,
+
+  // The pot's share and each compound's fall so far, by position.
+  share: Graph,
+  falls: List<Graph>,
+
+  // The position, by where the share is from `weakest` to `strongest`.
+  position: Graph,
+}
+
+pub inline fn Line.at(self, x: F32) -> F32 { @slope.mul_add(x, @at_zero) }
+
+// The first and last lines carry on past the ends.
+pub inline fn line_at(graph: Graph, x: F32) -> Line { graph[x.to_int_clamped(0, cells - 1)] }
+
+// Returns none if the still's tables aren't regular enough for a curve to stand in for the boiler.
+pub fn Curve.of(still: Still) -> Curve? {
+  fresh_heat = heat_to_boil(still.charge.alcohol_litres(), still.charge.water_litres())
+  fresh_alcohol = still.charge.alcohol_litres() * alcohol_kj_per_litre / fresh_heat
+  run_heat = still.heat_in(still.run_minutes) / fresh_heat
+
+  // At the extremes, the whole run is returned, as water or as the charge's own first vapor.
+  weakest = 0.9 * fresh_alcohol / (1.0 + run_heat)
+  var strongest = fresh_alcohol
+  for _ in 0..100 {
+    strongest = (fresh_alcohol + run_heat * vapor_share(still, strongest)) / (1.0 + run_heat)
+  }
+
+  strongest += 0.02 * strongest * (1.0 - strongest)
+  if not is_regular(still, abv_of(strongest)) { return none }
+
+  longest_run = -(1.0 - run_heat).ln()
+  logs = 1.02 * logs_between(still, strongest, weakest) + longest_run
+  if not logs <= max_logs { return none }
+
+  cells_per_log = F64(cells) / logs
+  points = trace_points(still, strongest, cells_per_log)
+  shares = List.filled_by(cells + 1, j => points[j / lanes].shares[j % lanes])
+  positions = try positions_of(shares, weakest)
+  if not positions[0] + longest_run * cells_per_log <= F64(cells) { return none }
+
+  Curve {
+    fresh_alcohol,
+    run_heat,
+    cells_per_log,
+    weakest,
+    strongest,
+    share: graph_of(j => shares[j]),
+    falls: List.filled_by(
+      still.compounds.size,
+      c => graph_of(j => points[j / lanes].falls[c][j % lanes]),
+    ),
+    position: graph_of(j => positions[j]),
+  }
+}
+
+fn abv_of(share: F64) -> F64 {
+  alcohol = share / alcohol_kj_per_litre
+  100.0 * alcohol / (alcohol + (1.0 - share) / water_kj_per_litre)
+}
+
+fn alcohol_volatility(still: Still, abv: F64) -> F64 {
+  (rows, values) = (still.pot_abv[..], still.alcohol_volatility[..])
+  above = rows.partition_point(row => row <= abv)
+  if above == 0 { return values[0] }
+  if above == rows.size { return values[above - 1] }
+  along = (abv - rows[above - 1]) / (rows[above] - rows[above - 1])
+  values[above - 1] + along * (values[above] - values[above - 1])
+}
+
+// Returns the share of the vapor that comes off a pot with this share.
+pub fn vapor_share(still: Still, share: F64) -> F64 {
+  weighted = alcohol_volatility(still, abv_of(share)) * share
+  weighted / (weighted + 1.0 - share)
+}
+
+// Says whether, up to this strength, boiling weakens a pot, a stronger pot has a stronger vapor,
+// and no part of a table is so narrow that the boiler's steps would only sometimes see it.
+fn is_regular(still: Still, top_abv: F64) -> Bool {
+  (rows, values) = (still.pot_abv[..], still.alcohol_volatility[..])
+  if values[0] < min_alcohol_volatility { return false }
+  step_share = pot.step_share(still)
+  for j in 1..rows.size {
+    if rows[j - 1] >= top_abv { break }
+
+    // Where the volatility falls, the top of a span comes closest to breaking the first two rules.
+    abv = min(rows[j], top_abv)
+    volatility = alcohol_volatility(still, abv)
+    width = rows[j] - rows[j - 1]
+    mixedness = abv * (1.0 - abv / 100.0)
+    abv_per_step = mixedness * (max(values[j - 1], volatility) - 1.0) * step_share
+    if volatility < min_alcohol_volatility { return false }
+    if (values[j - 1] - values[j]) / width * mixedness > 0.95 * volatility { return false }
+    if width < 0.5 * abv_per_step { return false }
+  }
+
+  true
+}
+
+// Returns roughly how far the heat content's logarithm falls between these shares.
+fn logs_between(still: Still, stronger: F64, weaker: F64) -> F64 {
+  parts = 64
+  width = (stronger / weaker).ln() / F64(parts)
+  var logs = 0.0
+  for part in 0..parts {
+    share = weaker * ((F64(part) + 0.5) * width).exp()
+    logs += width * share / (vapor_share(still, share) - share)
+  }
+
+  logs
+}
+
+// The curve at `lanes` positions in a row.
+data Points { shares: pot.Row, falls: List<pot.Row> }
+
+// Each point is boiled from the strong end, so that it has the same errors as a real boil.
+fn trace_points(still: Still, strongest: F64, cells_per_log: F64) -> List<Points> {
+  before = Liquids {
+    alcohol: [strongest / alcohol_kj_per_litre; lanes],
+    water: [(1.0 - strongest) / water_kj_per_litre; lanes],
+  }
+
+  parallel.filled_by((cells + 1).ceil_div(lanes), group => {
+    var heat = [0.0; lanes], after = Liquids {}, boiler = Boiler.new(still)
+    var points = Points { shares: heat, falls: List.filled(still.compounds.size, heat) }
+    for k in 0..lanes {
+      heat[k] = -(-F64(min(group * lanes + k, cells)) / cells_per_log).expm1()
+    }
+
+    boiler.boil_for_falls(before, heat, edit after, edit points.falls)
+    for k in 0..lanes {
+      alcohol = after.alcohol[k]
+      points.shares[k] = alcohol * alcohol_kj_per_litre / heat_to_boil(alcohol, after.water[k])
+    }
+
+    points
+  })
+}
+
+// Returns where the falling `shares` reach each of `cells + 1` even steps from `weakest` up to the
+// first of them. Returns none if they never fall that far.
+fn positions_of(shares: [F64], weakest: F64) -> List<F64>? {
+  var positions = List.filled(cells + 1, 0.0), j = 0
+  for step in reverse 0..cells {
+    share = weakest + (shares[0] - weakest) * F64(step) / F64(cells)
+    while (try shares.get(j + 1)) > share { j += 1 }
+    positions[step] = F64(j) + (shares[j] - share) / (shares[j] - shares[j + 1])
+  }
+
+  positions
+}
+
+inline fn graph_of(value: fn(Int) -> F64) -> Graph {
+  var graph = [Line {}; cells]
+  for j, edit line in graph {
+    slope = F32(value(j + 1) - value(j))
+    line = Line { at_zero: F32(value(j) - F64(slope) * F64(j)), slope }
+  }
+
+  graph
+}
