@@ -1,4 +1,5 @@
 // Stills for the tests to share.
+import random
 import ./cuts { Cuts }
 import ./ledger { Ledger }
 import ./recipe { Recipe }
@@ -48,6 +49,52 @@ pub fn OddStill.still(self) -> Still {
         volatility: rows.map(row => F64(row.2)),
       },
     ],
+  }
+}
+
+// Returns a number whose logarithm is evenly spread.
+pub fn any_between(edit rng: random.Rng, low: F64, high: F64) -> F64 {
+  low * (high / low).pow(rng.float())
+}
+
+// Returns a table that goes from `weak` to `strong`. One in four is bumpy.
+fn any_table(edit rng: random.Rng, pot_abv: [F64], weak: F64, strong: F64) -> List<F64> {
+  bumps = if rng.below(4) == 0 { any_between(edit rng, 0.01, 0.3) } else { 0.0 }
+  pot_abv.map(abv => weak * (strong / weak).pow(abv / 90.0) * (1.0 + bumps * rng.float()))
+}
+
+// Returns a still whose tables mostly fall smoothly, though its figures range well beyond a real
+// one's.
+pub fn working_still(edit rng: random.Rng) -> Still {
+  var pot_abv: List<F64> = [if rng.below(4) == 0 { 5.0 * rng.float() } else { 0.0 }]
+  rows = rng.between(2, 21)
+  for j in 1..rows {
+    pot_abv.push(5.0 + 85.0 * (F64(j) - 0.8 * rng.float()) / F64(rows - 1))
+  }
+
+  weak_alcohol = any_between(edit rng, 4.0, 25.0)
+  alcohol = any_table(edit rng, pot_abv, weak_alcohol, any_between(edit rng, 1.0, 4.0))
+  compounds = List.filled_by(rng.below(4), c => {
+    weak = any_between(edit rng, 0.2, 200.0)
+    volatility = any_table(edit rng, pot_abv, weak, weak * any_between(edit rng, 0.01, 1.5))
+    Compound {
+      name: "compound {c}",
+      mg_per_litre: if rng.below(10) == 0 { 0.0 } else { any_between(edit rng, 0.01, 1000.0) },
+      volatility: volatility.map(value => still.Volatility(value)),
+    }
+  })
+
+  abv = if rng.below(4) == 0 { any_between(edit rng, 1.0, 70.0) } else { 18.0 + 10.0 * rng.float() }
+  charge = Charge { litres: any_between(edit rng, 1000.0, 30000.0), abv }
+  run_minutes = rng.between(30, 600)
+  heat = still.heat_to_boil(charge.alcohol_litres(), charge.water_litres())
+  Still {
+    charge,
+    heating_kw: heat * (0.1 + 0.88 * rng.float()) / 60.0 / F64(run_minutes),
+    run_minutes,
+    pot_abv: pot_abv.map(value => still.PotAbv(value)),
+    alcohol_volatility: alcohol.map(value => still.AlcoholVolatility(value)),
+    compounds,
   }
 }
 
