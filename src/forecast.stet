@@ -1,0 +1,415 @@
+// Follows a pair of cuts in each lane, batch after batch along the curve, until it's clear whether
+// the boiler would settle and roughly what it would collect. A lane that's too close to call is
+// left in doubt. Every test here is written so that a NaN leaves its lane in doubt too.
+//
+// From the second batch on, a charge's heat content is fixed by the cuts, so only its alcohol
+// varies. With more alcohol in the charge, more leaves, but not all of the extra. So the alcohol
+// moves steadily toward the amount at which as much leaves as comes fresh.
+import arrays
+import cpu/simd
+import ./criteria { Measure }
+import ./cuts { Cuts }
+import ./ledger { Settling }
+import ./pot { lanes }
+import ./sketch { Falls, Plan, Row, Sketch, Start, rounding, zeros }
+import ./still { Still, alcohol_kj_per_litre, heat_to_boil, water_kj_per_litre }
+
+// The alcohol is followed until it changes by this share of the fresh amount, or for this long.
+const calm_change: F32 = 2e-3
+const max_followed = 64
+
+// Below this, the boiler's own rounding could decide whether a compound settles.
+const min_mg_per_litre = 1e-30
+
+// A bit for each lane.
+pub type Lanes = u32
+
+pub data Bounds { low: F32, high: F32 }
+pub data Ranges { low: Row = zeros, high: Row = zeros }
+
+// What all the forecasts for a study have in common.
+pub type Forecaster {
+  sketch: Sketch,
+  fresh: F32,
+  minute_heat: F64,
+  run_minutes: Int,
+  tolerance: F32,
+  max_batches: Int,
+  litres_per_alcohol: F32,
+  litres_per_water: F32,
+  fresh_mg: List<F32>,
+
+  // The compounds that are in the charge. The most volatile, and likeliest to be trapped, is first.
+  suspects: List<Size>,
+}
+
+// Returns none if this still can't be forecast.
+pub fn Forecaster.of(still: Still, settling: Settling) -> Forecaster? {
+  if still.compounds.any(compound => 0.0 < compound.mg_per_litre < min_mg_per_litre) { return none }
+  sketch = try Sketch.of(still)
+  fresh_heat = heat_to_boil(still.charge.alcohol_litres(), still.charge.water_litres())
+  var suspects = List<Size>()
+  for c, compound in still.compounds {
+    if compound.mg_per_litre > 0.0 { suspects.push(c) }
+  }
+
+  suspects.sort_by(c => -still.compounds[c].volatility.sum())
+  Forecaster {
+    fresh: F32(sketch.curve.fresh_alcohol),
+    sketch,
+    minute_heat: still.heat_in(1) / fresh_heat,
+    run_minutes: still.run_minutes,
+    tolerance: F32(settling.tolerance),
+    max_batches: settling.max_batches,
+    litres_per_alcohol: F32(fresh_heat / alcohol_kj_per_litre),
+    litres_per_water: F32(fresh_heat / water_kj_per_litre),
+    fresh_mg: still.compounds.map(compound => F32(compound.mg_per_litre * still.charge.litres)),
+    suspects,
+  }
+}
+
+// What's known about a group of lanes. One is reused from group to group.
+pub type Forecast {
+  pub readonly settles: Lanes = 0,
+  pub readonly never_settles: Lanes = 0,
+  heart_heat: Row = zeros,
+  returned_heat: Row = zeros,
+  first_plan: Plan = Plan {},
+  plan: Plan = Plan {},
+
+  // The alcohol in each batch that was followed.
+  charges: [Row; max_followed] = [zeros; max_followed],
+  followed: Size = 0,
+
+  // In the lanes that are `pinned`, these hold for any batch in which the alcohol has settled.
+  pinned: Lanes = 0,
+  settled_charge: Ranges = Ranges {},
+  collected: Ranges = Ranges {},
+  settled_start: Starts = Starts {},
+
+  // In the lanes that are `calm`, these hold from the last batch that was followed. Each batch
+  // closes at least `pace` of the alcohol's distance from its final amount.
+  calm: Lanes = 0,
+  later_start: Starts = Starts {},
+  pace: Row = zeros,
+}
+
+data Starts { middle: Row = zeros, spread: Row = zeros }
+
+inline fn Starts.at(self, k: Int) -> Start { Start { middle: @middle[k], spread: @spread[k] } }
+
+inline fn Starts.set(edit self, k: Int, start: Start) {
+  (@middle[k], @spread[k]) = (start.middle, start.spread)
+}
+
+pub inline fn lanes_where(test: fn(Int) -> Bool) -> Lanes {
+  var found: Lanes = 0
+  for k in 0..lanes {
+    found |= if test(k) { u32(1) << k } else { 0 }
+  }
+
+  found
+}
+
+// Unlike `min` and `max`, these are one instruction. They return `b` if either is a NaN.
+pub inline fn lesser(a: F32, b: F32) -> F32 {
+  if a < b { a } else { b }
+}
+
+pub inline fn greater(a: F32, b: F32) -> F32 {
+  if a > b { a } else { b }
+}
+
+pub fn Forecast.new() -> Forecast { Forecast {} }
+
+// Lane k has the second cut k minutes after that of `cuts`. Spare lanes repeat the last of `count`.
+pub fn Forecaster.run(self, cuts: Cuts, count: Int, edit forecast: Forecast) {
+  require 1 <= count <= lanes, cuts.second + count - 1 <= @run_minutes
+
+  @plan_runs(cuts, count, edit forecast)
+  @follow_alcohol(edit forecast)
+  @decide_settling(edit forecast)
+}
+
+const lane_numbers: Row = arrays.filled_by(k => F32(k))
+
+simd fn Forecaster.plan_runs(self, cuts: Cuts, count: Int, edit forecast: Forecast) {
+  (first, second, run) = (F32(cuts.first), F32(cuts.second), F32(@run_minutes))
+  minute_heat = F32(@minute_heat)
+  var by_second = zeros
+  for k in 0..lanes {
+    minute = second + lesser(lane_numbers[k], F32(count - 1))
+    by_second[k] = minute * minute_heat
+    forecast.heart_heat[k] = (minute - first) * minute_heat
+    forecast.returned_heat[k] = (run - (minute - first)) * minute_heat
+  }
+
+  by_first = [first * minute_heat; lanes]
+  forecast.first_plan = Plan.of(@sketch.curve, by_first, by_second, zeros)
+  forecast.plan = Plan.of(@sketch.curve, by_first, by_second, forecast.returned_heat)
+}
+
+simd fn Forecaster.follow_alcohol(self, edit forecast: Forecast) {
+  simd.enable_gathers()
+  fresh = @fresh
+  var charge = zeros, change = zeros, response = zeros, followed = 1
+  forecast.charges[0] = [fresh; lanes]
+  for k in 0..lanes {
+    charge[k] = 2.0 * fresh - @sketch.outflow(forecast.first_plan, k, fresh).total()
+  }
+
+  loop {
+    forecast.charges[followed] = charge
+    followed += 1
+    for k in 0..lanes {
+      outflow = @sketch.outflow(forecast.plan, k, charge[k])
+      change[k] = fresh - outflow.total()
+      response[k] = outflow.response
+    }
+
+    forecast.calm = lanes_where(k => change[k].abs() <= calm_change * fresh)
+    if forecast.calm == Lanes.max_value() or followed == max_followed { break }
+    for k in 0..lanes { charge[k] += change[k] }
+  }
+
+  forecast.followed = followed
+  @pin_alcohol(charge, change, response, edit forecast)
+}
+
+// Guesses a range around the alcohol's final amount, and checks that a batch at either end of it
+// would be unsettled. So would any beyond them.
+inline fn Forecaster.pin_alcohol(
+  self,
+  charge: Row,
+  change: Row,
+  response: Row,
+  edit forecast: Forecast,
+) {
+  (fresh, error) = (@fresh, @sketch.alcohol_error)
+  leeway = @tolerance * fresh + error
+  drift = F32(forecast.followed) * error
+  plan = forecast.plan
+  var clearance = zeros
+  for k in 0..lanes {
+    per_change = 1.0 / response[k]
+    middle = change[k].mul_add(per_change, charge[k])
+    radius = (1.2 * leeway + 0.1 * change[k].abs()) * per_change
+    (least, most) = (middle - radius, middle + radius)
+    (lean, rich) = (@sketch.outflow(plan, k, least), @sketch.outflow(plan, k, most))
+    is_covered = @sketch.covers(plan, k, least) & @sketch.covers(plan, k, most) & (least < most)
+    gap = lesser(fresh - lean.total(), rich.total() - fresh)
+    clearance[k] = if is_covered { gap } else { 0.0 }
+    (forecast.settled_charge.low[k], forecast.settled_charge.high[k]) = (least, most)
+
+    // What's collected is also what comes fresh, less what's discarded, which is often tighter.
+    forecast.collected.low[k] = greater(lean.collected - error, fresh - rich.discarded - leeway)
+    forecast.collected.high[k] = lesser(rich.collected + error, fresh - lean.discarded + leeway)
+    slowest = lesser(response[k], lesser(lean.response, rich.response))
+    forecast.pace[k] = 0.8 * slowest - @sketch.response_error
+  }
+
+  for k in 0..lanes {
+    (least, most) = (forecast.settled_charge.low[k], forecast.settled_charge.high[k])
+    forecast.settled_start.set(k, @sketch.start(plan, k, least, most))
+    (lowest, highest) = (lesser(charge[k] - drift, least), greater(charge[k] + drift, most))
+    forecast.later_start.set(k, @sketch.start(plan, k, lowest, highest))
+  }
+
+  // With next to no leftovers, the first batch could settle, and it has a plan of its own.
+  forecast.pinned = lanes_where(k => {
+    (clearance[k] > leeway) & (forecast.returned_heat[k] > 2.0 * @tolerance)
+  })
+
+  forecast.calm &= forecast.pinned
+}
+
+// Returns the share of a compound that stays in the pot through this fall.
+inline fn kept_through(fall: F32, error: F32) -> Bounds {
+  Bounds { low: (-fall - error).exp(), high: lesser(1.0, (error - fall).exp()) }
+}
+
+// Returns the share of a compound's charge that's collected or discarded, and so doesn't return.
+inline fn Forecaster.leaving(self, c: Int, plan: Plan, k: Int, start: Start) -> Bounds {
+  (falls, errors) = @sketch.falls(c, plan, k, start)
+  foreshots = kept_through(falls.foreshots, errors.foreshots)
+  heart = kept_through(falls.heart, errors.heart)
+  feints = kept_through(falls.feints, errors.feints)
+  Bounds {
+    low: foreshots.low * (1.0 - rounding - heart.high * (1.0 - feints.low)),
+    high: foreshots.high * (1.0 + rounding - heart.low * (1.0 - feints.high)),
+  }
+}
+
+simd fn Forecaster.leaving_in_lanes(self, c: Int, plan: Plan, starts: Starts) -> Ranges {
+  simd.enable_gathers()
+  var shares = Ranges {}
+  for k in 0..lanes {
+    share = @leaving(c, plan, k, starts.at(k))
+    (shares.low[k], shares.high[k]) = (share.low, share.high)
+  }
+
+  shares
+}
+
+// Once the alcohol is steady, the gap between what comes fresh of a compound and what leaves
+// shrinks in each batch by the share that leaves. Most compounds' shares are so large or so small
+// that their history can't matter.
+simd fn Forecaster.decide_settling(self, edit forecast: Forecast) {
+  remaining = F32(@max_batches - forecast.followed)
+  tolerance = @tolerance
+  var settles: Lanes = 0, never_settles: Lanes = 0, ample_share = F32.infinity()
+  if remaining > 0.0 {
+    // Water changes by as much heat as alcohol does, so the scarcer one is the last to settle.
+    liquids_gap = (calm_change * @fresh + 2.0 * F32(forecast.followed) * @sketch.alcohol_error)
+      / lesser(@fresh, 1.0 - @fresh)
+    least_pace = greater(0.0, (liquids_gap / tolerance).ln() / remaining)
+    settles = forecast.calm & lanes_where(k => forecast.pace[k] > least_pace)
+
+    // This is the widest gap that a compound can have, if its share varies by no more than double.
+    widest_gap = F32(1 + forecast.followed) * (1.0 + 2.0 * remaining)
+    ample_share = (widest_gap / tolerance).ln() / remaining
+  }
+
+  // A charge never holds more than has come fresh in all the batches so far.
+  trapped_share = 0.99 * (1.0 - tolerance) / F32(@max_batches)
+  for c in @suspects {
+    later = @leaving_in_lanes(c, forecast.plan, forecast.later_start)
+    never_settles |= forecast.pinned & lanes_where(k => later.high[k] < trapped_share)
+    is_quick = lanes_where(k => {
+      (later.low[k] > ample_share)
+        & (forecast.pace[k] > ample_share)
+        & (later.high[k] < 2.0 * later.low[k])
+    })
+
+    if remaining > 0.0 and forecast.calm & ~never_settles & ~is_quick != 0 {
+      (closes, stays_open) = @follow_compound(c, forecast, later)
+      settles &= is_quick | closes
+      never_settles |= forecast.calm & stays_open
+    }
+
+    if never_settles == Lanes.max_value() { break }
+  }
+
+  (forecast.settles, forecast.never_settles) = (settles & ~never_settles, never_settles)
+}
+
+// Follows a slow compound through the batches in which the alcohol was followed, and projects its
+// gap from there to the last batch. Returns the lanes in which the gap is then surely within the
+// tolerance, and those in which it surely never has been. Amounts are in fresh charges.
+simd fn Forecaster.follow_compound(
+  self,
+  c: Int,
+  forecast: Forecast,
+  later: Ranges,
+) -> (Lanes, Lanes) {
+  simd.enable_gathers()
+  var held = Ranges { low: [1.0; lanes], high: [1.0; lanes] }
+  for batch in 0..forecast.followed - 1 {
+    plan = if batch == 0 { forecast.first_plan } else { forecast.plan }
+    drift = F32(batch) * @sketch.alcohol_error
+    var starts = Starts {}
+    for k in 0..lanes {
+      charge = forecast.charges[batch][k]
+      starts.set(k, @sketch.start(plan, k, charge - drift, charge + drift))
+    }
+
+    shares = @leaving_in_lanes(c, plan, starts)
+    for k in 0..lanes {
+      held.low[k] = held.low[k].mul_add(1.0 - shares.high[k], 1.0)
+      held.high[k] = held.high[k].mul_add(1.0 - shares.low[k], 1.0)
+    }
+  }
+
+  settled = @leaving_in_lanes(c, forecast.plan, forecast.settled_start)
+  remaining = F32(@max_batches - forecast.followed)
+  var last_gap = Ranges {}
+  for k in 0..lanes {
+    (least, most, pace) = (settled.low[k], settled.high[k], forecast.pace[k])
+    gap = Bounds { low: 1.0 - later.high[k] * held.high[k], high: 1.0 - later.low[k] * held.low[k] }
+
+    // The share's remaining changes push the gap about, for as long as the alcohol takes to settle.
+    swing = if later.low[k] > 0.0 { later.high[k] / later.low[k] } else { F32.infinity() }
+    alcohol_leads = most < 0.8 * pace
+    lag = if alcohol_leads { pace / (pace - most) } else { remaining }
+    push = (swing - 1.0) * swing * greater(1.0, 1.0 - gap.low) * (lag + most / pace)
+
+    // For a share s, -ln(1 - s) is between s + s²/2 and s + s²/(2 - 2s).
+    slowest = lesser(pace, least)
+    widest = greater(gap.high, -gap.low) + push
+    narrowest = if alcohol_leads { greater(gap.low, -gap.high) - push } else { 0.0 }
+    last_gap.high[k] = widest * (-remaining * (slowest + 0.5 * slowest * slowest)).exp()
+    last_gap.low[k] = narrowest * (-remaining * (most + 0.5 * most * most / (1.0 - most))).exp()
+  }
+
+  (
+    lanes_where(k => (forecast.pace[k] > 0.0) & (last_gap.high[k] < 0.99 * @tolerance)),
+    lanes_where(k => last_gap.low[k] > 1.01 * @tolerance),
+  )
+}
+
+// Returns the range of a measure in each lane that settles.
+pub simd fn Forecaster.figures(self, measure: Measure, forecast: Forecast) -> Ranges {
+  simd.enable_gathers()
+  collected = forecast.collected
+  match measure {
+    :yield => padded(k => Bounds {
+      low: collected.low[k] * @litres_per_alcohol,
+      high: collected.high[k] * @litres_per_alcohol,
+    })
+    :abv => padded(k => Bounds {
+      low: @abv(greater(0.0, collected.low[k]), forecast.heart_heat[k]),
+      high: @abv(collected.high[k], forecast.heart_heat[k]),
+    })
+    :peak_charge => padded(k => {
+      // The alcohol either rises to the end, or falls from the second batch.
+      (second, error) = (forecast.charges[1][k], @sketch.alcohol_error)
+      heat = 1.0 + forecast.returned_heat[k]
+      Bounds {
+        low: @litres(greater(second - error, forecast.settled_charge.low[k]), heat),
+        high: @litres(greater(second + error, forecast.settled_charge.high[k]), heat),
+      }
+    })
+    :compound(c) => {
+      mg_per_litre = @fresh_mg[c] / @litres_per_alcohol
+      padded(k => {
+        share = @collected_share(c, forecast, k)
+        Bounds {
+          low: mg_per_litre * (1.0 - @tolerance) * share.low / collected.high[k],
+          high: mg_per_litre * (1.0 + @tolerance) * share.high / greater(0.0, collected.low[k]),
+        }
+      })
+    }
+  }
+}
+
+// Widens the bounds to cover their own rounding and underflow.
+inline fn padded(bounds: fn(Int) -> Bounds) -> Ranges {
+  var ranges = Ranges {}
+  for k in 0..lanes {
+    found = bounds(k)
+    ranges.low[k] = found.low.mul_add(1.0 - 2.0 * rounding, -1e-20)
+    ranges.high[k] = found.high.mul_add(1.0 + 2.0 * rounding, 1e-20)
+  }
+
+  ranges
+}
+
+inline fn Forecaster.litres(self, alcohol: F32, heat: F32) -> F32 {
+  alcohol * @litres_per_alcohol + (heat - alcohol) * @litres_per_water
+}
+
+inline fn Forecaster.abv(self, alcohol: F32, heat: F32) -> F32 {
+  100.0 * alcohol * @litres_per_alcohol / @litres(alcohol, heat)
+}
+
+// In a settled batch, what comes fresh of a compound leaves. Returns the heart's share of it.
+inline fn Forecaster.collected_share(self, c: Int, forecast: Forecast, k: Int) -> Bounds {
+  (falls, errors) = @sketch.falls(c, forecast.plan, k, forecast.settled_start.at(k))
+  heart = kept_through(falls.heart, errors.heart)
+  feints = kept_through(falls.feints, errors.feints)
+  (least, most) = (greater(0.0, 1.0 - rounding - heart.high), 1.0 + rounding - heart.low)
+  Bounds {
+    low: least / heart.high.mul_add(feints.high, least),
+    high: most / heart.low.mul_add(feints.low, most),
+  }
+}

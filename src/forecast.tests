@@ -1,0 +1,60 @@
+import random
+import ./batches
+import ./samples { any_between, cuts_at, small_still, working_still }
+import ./study { measures }
+
+// Checks all that's forecast for a group against the boiler, and returns the lanes left in doubt.
+fn check_group(
+  still: Still,
+  settling: Settling,
+  forecaster: Forecaster,
+  first: Int,
+  second: Int,
+) -> Int {
+  count = min(lanes, still.run_minutes - second + 1)
+  var forecast = Forecast.new(), doubtful = 0
+  forecaster.run(cuts_at(first, second), count, edit forecast)
+  recipes = batches.settle(still, settling, List.filled_by(count, k => cuts_at(first, second + k)))
+  for k, recipe in recipes {
+    (settles, never_settles) =
+      (forecast.settles >> k & 1 == 1, forecast.never_settles >> k & 1 == 1)
+    expect not (if recipe.is_settled(settling.tolerance) { never_settles } else { settles })
+    if not settles and not never_settles { doubtful += 1 }
+  }
+
+  for measure in measures(still) {
+    ranges = forecaster.figures(measure, forecast)
+    for k, recipe in recipes {
+      if forecast.settles >> k & 1 == 0 { continue }
+      expect F64(ranges.low[k]) <= measure.value_in(recipe) <= F64(ranges.high[k])
+    }
+  }
+
+  doubtful
+}
+
+test "with realistic tables, forecasts are right, and few lanes are left in doubt" {
+  still = small_still()
+  forecaster = Forecaster.of(still, Settling {}) else panic("the tables are regular")
+  var doubtful = 0
+  for first in 0..28 {
+    doubtful += check_group(still, Settling {}, forecaster, first, first + 1)
+  }
+
+  expect doubtful < 28 * lanes / 50
+}
+
+test "whatever is forecast for any still is what the boiler gives" (seed: u32) {
+  var rng = random.new(seed)
+  still = working_still(edit rng)
+  settling = Settling {
+    tolerance: any_between(edit rng, 1e-9, 0.01),
+    max_batches: any_between(edit rng, 5.0, 500.0).to_int_clamped(),
+  }
+
+  forecaster = Forecaster.of(still, settling) else return
+  for _ in 0..2 {
+    first = rng.below(1 + rng.below(still.run_minutes))
+    _ = check_group(still, settling, forecaster, first, rng.between(first + 1, still.run_minutes))
+  }
+}
