@@ -25,7 +25,7 @@ pub spec fn Grid.has(self, cuts: Cuts) -> Bool {
   @first.from <= cuts.first <= @first.to and @second.from <= cuts.second <= @second.to
 }
 
-spec fn is_before(a: Cuts, b: Cuts) -> Bool {
+pub fn is_before(a: Cuts, b: Cuts) -> Bool {
   a.first < b.first or (a.first == b.first and a.second < b.second)
 }
 

@@ -86,12 +86,14 @@ fn ledger_row(take label: Text, ledger: Ledger) -> List<Text> {
 fn tally(study: Study, findings: Findings) -> Text {
   patience = study.settling.max_batches.with_noun("batch", "batches")
   var counts: List<(Int, Text)> = [
-    (findings.eligible, "settled within every limit"),
-    (findings.unsettled, "didn't settle in {patience}"),
+    (findings.tally.eligible, "settled within every limit"),
+    (findings.tally.unsettled, "didn't settle in {patience}"),
   ]
   for limit in study.criteria.limits {
     name = printf.replace_control_chars(name_of(limit.measure, study.still))
-    counts.push((findings.outside_limit.get(limit.measure) else 0, "broke the limit on {name}"))
+    counts.push(
+      (findings.tally.outside_limit.get(limit.measure) else 0, "broke the limit on {name}")
+    )
   }
 
   total = counts.sum(count => count.0).with_commas()

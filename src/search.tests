@@ -1,4 +1,5 @@
-import ./criteria { Criteria, Limit, Target }
+import ./batches
+import ./criteria { Criteria, Limit, Measure, Target }
 import ./cuts { Grid, Window }
 import ./ledger { Settling }
 import ./model
@@ -30,13 +31,15 @@ fn one_at_a_time(study: Study) -> List<Recipe> {
   recipes
 }
 
-test "every pair is tried once and in order, whatever the size of a block" {
-  expected = one_at_a_time(small_study())
+test "every pair is tried once, whatever the size of a block" {
+  patient = Study { ..small_study(), settling: Settling { max_batches: 1000 } }
+  expected = one_at_a_time(patient)
   expect expected.size == 39
   for block_size in [5, 13, 17, 39, 100] {
-    var recipes = List<Recipe>()
-    each_recipe(small_study(), recipe => recipes.push(recipe), block_size)
-    expect recipes == expected
+    findings = search(patient, 100, block_size)
+    expect findings.tally == Tally { eligible: 39 }
+    recipes = findings.shortlist.entries.map(entry => entry.recipe)
+    expect recipes.sorted_by(recipe => (recipe.cuts.first, recipe.cuts.second)) == expected
   }
 }
 
@@ -48,9 +51,9 @@ test "the search recommends the closest recipe that has settled within the limit
   expect 3 < allowed.size < settled.size < all.size
 
   findings = search(study, 3)
-  expect findings.eligible == allowed.size
-  expect findings.unsettled == all.size - settled.size
-  expect findings.outside_limit.get(:peak_charge) == settled.size - allowed.size
+  expect findings.tally.eligible == allowed.size
+  expect findings.tally.unsettled == all.size - settled.size
+  expect findings.tally.outside_limit.get(:peak_charge) == settled.size - allowed.size
 
   by_miss = allowed.sorted_by(recipe => (Measure.abv.value_in(recipe) - 80.0).abs())
   expect findings.shortlist.entries.map(entry => entry.recipe) == by_miss[..3]

@@ -1,5 +1,6 @@
 // The recipes closest to the house style. Only these are ever recommended.
 import ./criteria { Criteria, Distance }
+import ./cuts { Cuts, is_before }
 import ./recipe { Recipe }
 
 pub type Places = Int where it >= 1
@@ -26,7 +27,11 @@ spec fn Shortlist.has_one_within(self, distance: F64) -> Bool {
   @entries.size > 0 and @entries[0].distance <= distance
 }
 
-// Of recipes that are equally close, the one that was offered first stays ahead.
+// Of recipes that are equally close, the one with the earlier cuts is ahead.
+fn Entry.is_ahead_of(self, distance: Distance, cuts: Cuts) -> Bool {
+  @distance < distance or (@distance == distance and is_before(@recipe.cuts, cuts))
+}
+
 pub fn Shortlist.offer(edit self, take recipe: Recipe) {
   // The leader is as close as any eligible recipe that has been offered, now or earlier.
   claim if @criteria.is_met_by(old recipe) { @has_one_within(@criteria.distance(old recipe)) }
@@ -34,7 +39,7 @@ pub fn Shortlist.offer(edit self, take recipe: Recipe) {
 
   if @criteria.verdict(recipe) is not :eligible { return }
   distance = @criteria.distance(recipe)
-  place = @entries.partition_point(entry => entry.distance <= distance)
+  place = @entries.partition_point(entry => entry.is_ahead_of(distance, recipe.cuts))
   if place >= @places { return }
   @entries.insert(place, Entry { recipe, distance })
   @entries.truncate(@places)

@@ -37,3 +37,12 @@ test "a perfect match that hasn't settled loses to a poor one that has" {
   shortlist.offer(made_up_recipe(20.0))
   expect shortlist.entries.map(entry => F64(entry.distance)) == [48.0]
 }
+
+test "a tie goes to the earlier cuts, whichever is offered first" {
+  var shortlist = empty_list(2)
+  for second_cut in each([1, 2, 3], [3, 2, 1], [2, 3, 1]) {
+    shortlist.offer(made_up_recipe(66.0, second_cut: second_cut))
+  }
+
+  expect shortlist.entries.map(entry => Int(entry.recipe.cuts.second)) == [1, 2]
+}
