@@ -17,6 +17,8 @@ pub data Window { from: Minute, to: Minute } where from <= to, "`from` is after 
 
 pub Window is Json
 
+pub fn Window.size(self) -> Int { @to - @from + 1 }
+
 // Every pair with a cut in each window, the first before the second. They're in order of their
 // first cuts, and then of their second.
 pub data Grid { first: Window, second: Window }
@@ -53,7 +55,7 @@ pub fn Grid.next_after(self, cuts: Cuts) -> Cuts? {
   if cuts.first < @first.to { @earliest_with(cuts.first + 1) } else { none }
 }
 
-fn Grid.earliest_with(self, first: Minute) -> Cuts? {
+pub fn Grid.earliest_with(self, first: Minute) -> Cuts? {
   if first >= @second.to { return none }
   Cuts { first, second: max(first + 1, @second.from) }
 }

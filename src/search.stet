@@ -1,22 +1,70 @@
 // Tries every pair of cuts in a study, on all cores.
 import ./blocks { pairs_per_block }
-import ./cuts { Cuts }
+import ./cuts { Cuts, Grid, Window }
+import ./forecast { Forecaster }
 import ./recipe { Recipe }
 import ./shortlist { Places, Shortlist }
+import ./sieve { Sieve }
 import ./study { Study }
 import ./tally { Tally }
 
+// A grid that's smaller than this is quicker to boil than to make a forecaster for.
+const min_pairs_to_sift = 512
+
+// These bound the memory that candidates take, however many pairs there are.
+const pairs_per_band = 1 << 18
+const max_waiting = 1 << 15
+
 pub data Findings { shortlist: Shortlist, tally: Tally = Tally {} }
 
-pub fn search(study: Study, places: Places, block_size: Int = pairs_per_block) -> Findings {
-  require block_size >= 1
-
+pub fn search(study: Study, places: Places) -> Findings {
   // What's recommended has settled, and keeps every limit in this study.
   tested claim every entry in result.shortlist.entries { study.criteria.is_met_by(entry.recipe) }
 
   var findings = Findings { shortlist: Shortlist(study.criteria, places) }
-  blocks.each_block(study.grid, block_size, block => findings.try_pairs(study, places, block))
+  is_large = study.grid.first.size() * study.grid.second.size() >= min_pairs_to_sift
+  if is_large and Forecaster.of(study.still, study.settling) is some(forecaster) {
+    findings.sift_and_try(study, places, forecaster, pairs_per_band, max_waiting)
+  } else {
+    findings.try_all(study, places, pairs_per_block)
+  }
+
   findings
+}
+
+fn Findings.try_all(edit self, study: Study, places: Places, block_size: Int) {
+  require block_size >= 1
+
+  blocks.each_block(study.grid, block_size, block => @try_pairs(study, places, block))
+}
+
+// Finds the same as `try_all`, but boils only the pairs that the sieve keeps.
+fn Findings.sift_and_try(
+  edit self,
+  study: Study,
+  places: Places,
+  forecaster: Forecaster,
+  band_size: Int,
+  most_waiting: Int,
+) {
+  require band_size >= 1
+
+  grid = study.grid
+  firsts_per_band = band_size.ceil_div(grid.second.size())
+  var sieve = Sieve.new(places), from: Int = grid.first.from
+  while from <= grid.first.to {
+    to = min(from + firsts_per_band - 1, grid.first.to)
+    sieve.sift(forecaster, study.criteria, Grid { ..grid, first: Window { from, to } })
+    if to == grid.first.to or sieve.candidate_count() > most_waiting {
+      for block in sieve.take_candidates().chunks(pairs_per_block) {
+        @try_pairs(study, places, block)
+      }
+    }
+
+    from = to + 1
+  }
+
+  @tally.add(sieve.tally)
 }
 
 // Boils each of these pairs until it settles, and judges it.

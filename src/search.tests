@@ -1,10 +1,11 @@
+import random
 import ./batches
 import ./criteria { Criteria, Limit, Measure, Target }
-import ./cuts { Grid, Window }
 import ./ledger { Settling }
 import ./model
-import ./samples { cuts_at, small_still }
+import ./samples { any_between, cuts_at, small_still, working_still }
 import ./still { Charge, Compound, Still, heat_to_boil }
+import ./study { measures }
 
 // It has 39 pairs, which is a full group of lanes and part of a second.
 fn small_study(limits: List<Limit> = []) -> Study {
@@ -31,12 +32,18 @@ fn one_at_a_time(study: Study) -> List<Recipe> {
   recipes
 }
 
+fn boil_all(study: Study, places: Places, block_size: Int = pairs_per_block) -> Findings {
+  var findings = Findings { shortlist: Shortlist(study.criteria, places) }
+  findings.try_all(study, places, block_size)
+  findings
+}
+
 test "every pair is tried once, whatever the size of a block" {
   patient = Study { ..small_study(), settling: Settling { max_batches: 1000 } }
   expected = one_at_a_time(patient)
   expect expected.size == 39
   for block_size in [5, 13, 17, 39, 100] {
-    findings = search(patient, 100, block_size)
+    findings = boil_all(patient, 100, block_size)
     expect findings.tally == Tally { eligible: 39 }
     recipes = findings.shortlist.entries.map(entry => entry.recipe)
     expect recipes.sorted_by(recipe => (recipe.cuts.first, recipe.cuts.second)) == expected
@@ -99,4 +106,73 @@ test "every corner of the allowed ranges balances and gives finite figures" {
     expect 0.0 < Measure.abv.value_in(recipe) <= 100.0
     expect criteria.distance(recipe).is_finite()
   }
+}
+
+fn expect_sifting_changes_nothing(study: Study, places: Places, band_size: Int, most_waiting: Int) {
+  forecaster = Forecaster.of(study.still, study.settling) else return
+  var sifted = Findings { shortlist: Shortlist(study.criteria, places) }
+  sifted.sift_and_try(study, places, forecaster, band_size, most_waiting)
+  boiled = boil_all(study, places)
+  expect sifted.tally == boiled.tally
+  expect sifted.shortlist.entries == boiled.shortlist.entries
+}
+
+test "sifting finds the same as boiling every pair, whatever the size of a band" {
+  study = Study {
+    ..small_study([
+      Limit { measure: :yield, min: 150.0 },
+      Limit { measure: :compound(1), max: 9.0 },
+    ]),
+    grid: Grid { first: Window { from: 0, to: 14 }, second: Window { from: 5, to: 45 } },
+  }
+
+  expect search(study, 4).tally == boil_all(study, 4).tally
+  (places, band_size, most_waiting) = each((1, 1, 0), (4, 100, 5), (1000, 1000, 1000))
+  expect_sifting_changes_nothing(study, places, band_size, most_waiting)
+}
+
+// The limits and targets are figures from one recipe, so that others come close and that one ties.
+fn any_study(edit rng: random.Rng) -> Study {
+  still = working_still(edit rng)
+  first = rng.below(1 + rng.below(still.run_minutes - 4))
+  second = rng.between(first + 1, still.run_minutes)
+  settling = Settling {
+    tolerance: any_between(edit rng, 1e-6, 0.01),
+    max_batches: rng.between(10, 200),
+  }
+
+  recipe = batches.settle(still, settling, [cuts_at(first, second)])[0]
+  var limits = List<Limit>(), house_style = List<Target>()
+  for measure in measures(still) {
+    value = min(1e9, measure.value_in(recipe))
+    match rng.below(6) {
+      0 => limits.push(Limit { measure, min: value })
+      1 => limits.push(Limit { measure, max: value })
+      else => {}
+    }
+
+    if house_style.is_empty() or rng.below(3) == 0 {
+      house_style.push(Target {
+        measure,
+        value,
+        margin: 1e-9 + value * any_between(edit rng, 1e-3, 0.1),
+      })
+    }
+  }
+
+  Study {
+    grid: Grid {
+      first: Window { from: first, to: first + 2 },
+      second: Window { from: max(0, second - 20), to: min(still.run_minutes, second + 20) },
+    },
+    criteria: Criteria { tolerance: settling.tolerance, limits, house_style },
+    still,
+    settling,
+  }
+}
+
+test "sifting finds the same as boiling every pair of any study" (seed: u32) {
+  var rng = random.new(seed)
+  study = any_study(edit rng)
+  expect_sifting_changes_nothing(study, rng.between(1, 8), rng.between(1, 150), rng.below(20))
 }
