@@ -8,6 +8,7 @@
 // Here, alcohol is measured by the heat that boils it off, and the fresh charge's heat content is
 // 1. A pot's share is the part of its heat content that's in alcohol.
 import parallel
+import cpu/simd
 import ./pot { Boiler, Liquids, lanes }
 import ./still { Still, alcohol_kj_per_litre, heat_to_boil, water_kj_per_litre }
 
@@ -20,10 +21,21 @@ const min_alcohol_volatility = 1.1
 // Any further down, the heat content that's left would be lost in rounding.
 const max_logs = 16.0
 
-pub data Line { at_zero: F32 = 0.0, slope: F32 = 0.0 }
+// The bits of a line's slope and of its value at 0, which one gather then reads together.
+type Line = u64
 
 // A function on 0 to `cells`, which is straight within each cell.
 pub type Graph = [Line; cells]
+
+// One number for each lane.
+pub type Row = [F32; lanes]
+
+// A bit for each lane.
+pub type Lanes = u32
+
+pub const zeros: Row = [0.0; lanes]
+
+pub data Readings { value: Row = zeros, slope: Row = zeros }
 
 pub data Curve {
   fresh_alcohol: F64,
@@ -42,10 +54,36 @@ pub data Curve {
   position: Graph,
 }
 
-pub inline fn Line.at(self, x: F32) -> F32 { @slope.mul_add(x, @at_zero) }
+pub inline fn slope_of(line: Line) -> F32 { F32.from_bits(u32(line >> 32)) }
 
 // The first and last lines carry on past the ends.
-pub inline fn line_at(graph: Graph, x: F32) -> Line { graph[x.to_int_clamped(0, cells - 1)] }
+pub inline fn read_graph(graph: Graph, at: Row) -> Readings {
+  simd.enable_gathers()
+  var cell = [u32(0); lanes], lines = [u64(0); lanes], found = Readings {}
+  for k in 0..lanes { cell[k] = u32(at[k].to_int_clamped(0, cells - 1)) }
+  for k in 0..lanes { lines[k] = graph[Int(cell[k] & (cells - 1))] }
+  for k in 0..lanes {
+    found.slope[k] = slope_of(lines[k])
+    found.value[k] = found.slope[k].mul_add(at[k], F32.from_bits(u32.wrap(lines[k])))
+  }
+
+  found
+}
+
+pub inline fn lanes_where(test: fn(Int) -> Bool) -> Lanes {
+  var found: Lanes = 0
+  for k in 0..lanes {
+    found |= if test(k) { u32(1) << k } else { 0 }
+  }
+
+  found
+}
+
+pub inline fn row_of(value: fn(Int) -> F32) -> Row {
+  var row = zeros
+  for k in 0..lanes { row[k] = value(k) }
+  row
+}
 
 // Returns none if the still's tables aren't regular enough for a curve to stand in for the boiler.
 pub fn Curve.of(still: Still) -> Curve? {
@@ -185,10 +223,11 @@ fn positions_of(shares: [F64], weakest: F64) -> List<F64>? {
 }
 
 inline fn graph_of(value: fn(Int) -> F64) -> Graph {
-  var graph = [Line {}; cells]
+  var graph = [u64(0); cells]
   for j, edit line in graph {
     slope = F32(value(j + 1) - value(j))
-    line = Line { at_zero: F32(value(j) - F64(slope) * F64(j)), slope }
+    at_zero = F32(value(j) - F64(slope) * F64(j))
+    line = (u64(slope.bits()) << 32) | u64(at_zero.bits())
   }
 
   graph

@@ -1,7 +1,7 @@
 import ./model
 import ./samples { small_still }
 
-fn read(graph: Graph, x: F64) -> F64 { F64(line_at(graph, F32(x)).at(F32(x))) }
+fn read(graph: Graph, x: F64) -> F64 { F64(read_graph(graph, [F32(x); lanes]).value[0]) }
 
 test "moving along the curve from the fresh charge agrees with the plain still" {
   still = small_still()

@@ -6,23 +6,24 @@
 // varies. With more alcohol in the charge, more leaves, but not all of the extra. So the alcohol
 // moves steadily toward the amount at which as much leaves as comes fresh.
 import arrays
-import cpu/simd
+import cpu/simd512
 import ./criteria { Measure }
+import ./curve { Lanes, Row, lanes_where, row_of, zeros }
 import ./cuts { Cuts }
 import ./ledger { Settling }
 import ./pot { lanes }
-import ./sketch { Falls, Plan, Row, Sketch, Start, rounding, zeros }
+import ./sketch { Plan, Sketch, Start, rounding }
 import ./still { Still, alcohol_kj_per_litre, heat_to_boil, water_kj_per_litre }
 
 // The alcohol is followed until it changes by this share of the fresh amount, or for this long.
 const calm_change: F32 = 2e-3
 const max_followed = 64
 
+// A longer fall is taken as this one or more, since numbers that underflow are slow.
+const max_fall: F32 = 25.0
+
 // Below this, the boiler's own rounding could decide whether a compound settles.
 const min_mg_per_litre = 1e-30
-
-// A bit for each lane.
-pub type Lanes = u32
 
 pub data Bounds { low: F32, high: F32 }
 pub data Ranges { low: Row = zeros, high: Row = zeros }
@@ -85,30 +86,13 @@ pub type Forecast {
   pinned: Lanes = 0,
   settled_charge: Ranges = Ranges {},
   collected: Ranges = Ranges {},
-  settled_start: Starts = Starts {},
+  settled_start: Start = Start {},
 
   // In the lanes that are `calm`, these hold from the last batch that was followed. Each batch
   // closes at least `pace` of the alcohol's distance from its final amount.
   calm: Lanes = 0,
-  later_start: Starts = Starts {},
+  later_start: Start = Start {},
   pace: Row = zeros,
-}
-
-data Starts { middle: Row = zeros, spread: Row = zeros }
-
-inline fn Starts.at(self, k: Int) -> Start { Start { middle: @middle[k], spread: @spread[k] } }
-
-inline fn Starts.set(edit self, k: Int, start: Start) {
-  (@middle[k], @spread[k]) = (start.middle, start.spread)
-}
-
-pub inline fn lanes_where(test: fn(Int) -> Bool) -> Lanes {
-  var found: Lanes = 0
-  for k in 0..lanes {
-    found |= if test(k) { u32(1) << k } else { 0 }
-  }
-
-  found
 }
 
 // Unlike `min` and `max`, these are one instruction. They return `b` if either is a NaN.
@@ -150,30 +134,26 @@ simd fn Forecaster.plan_runs(self, cuts: Cuts, count: Int, edit forecast: Foreca
 }
 
 simd fn Forecaster.follow_alcohol(self, edit forecast: Forecast) {
-  simd.enable_gathers()
+  simd512.enable()
   fresh = @fresh
-  var charge = zeros, change = zeros, response = zeros, followed = 1
   forecast.charges[0] = [fresh; lanes]
-  for k in 0..lanes {
-    charge[k] = 2.0 * fresh - @sketch.outflow(forecast.first_plan, k, fresh).total()
-  }
-
+  first = @sketch.outflow(forecast.first_plan, [fresh; lanes])
+  var charge = row_of(k => 2.0 * fresh - first.total(k)), followed = 1
   loop {
     forecast.charges[followed] = charge
     followed += 1
-    for k in 0..lanes {
-      outflow = @sketch.outflow(forecast.plan, k, charge[k])
-      change[k] = fresh - outflow.total()
-      response[k] = outflow.response
+    outflow = @sketch.outflow(forecast.plan, charge)
+    change = row_of(k => fresh - outflow.total(k))
+    calm = lanes_where(k => change[k].abs() <= calm_change * fresh)
+    if calm == Lanes.max_value() or followed == max_followed {
+      forecast.followed = followed
+      @pin_alcohol(charge, change, outflow.response, edit forecast)
+      forecast.calm = calm & forecast.pinned
+      return
     }
 
-    forecast.calm = lanes_where(k => change[k].abs() <= calm_change * fresh)
-    if forecast.calm == Lanes.max_value() or followed == max_followed { break }
     for k in 0..lanes { charge[k] += change[k] }
   }
-
-  forecast.followed = followed
-  @pin_alcohol(charge, change, response, edit forecast)
 }
 
 // Guesses a range around the alcohol's final amount, and checks that a batch at either end of it
@@ -187,68 +167,64 @@ inline fn Forecaster.pin_alcohol(
 ) {
   (fresh, error) = (@fresh, @sketch.alcohol_error)
   leeway = @tolerance * fresh + error
-  drift = F32(forecast.followed) * error
-  plan = forecast.plan
-  var clearance = zeros
+  var least = zeros, most = zeros
   for k in 0..lanes {
     per_change = 1.0 / response[k]
     middle = change[k].mul_add(per_change, charge[k])
     radius = (1.2 * leeway + 0.1 * change[k].abs()) * per_change
-    (least, most) = (middle - radius, middle + radius)
-    (lean, rich) = (@sketch.outflow(plan, k, least), @sketch.outflow(plan, k, most))
-    is_covered = @sketch.covers(plan, k, least) & @sketch.covers(plan, k, most) & (least < most)
-    gap = lesser(fresh - lean.total(), rich.total() - fresh)
-    clearance[k] = if is_covered { gap } else { 0.0 }
-    (forecast.settled_charge.low[k], forecast.settled_charge.high[k]) = (least, most)
-
-    // What's collected is also what comes fresh, less what's discarded, which is often tighter.
-    forecast.collected.low[k] = greater(lean.collected - error, fresh - rich.discarded - leeway)
-    forecast.collected.high[k] = lesser(rich.collected + error, fresh - lean.discarded + leeway)
-    slowest = lesser(response[k], lesser(lean.response, rich.response))
-    forecast.pace[k] = 0.8 * slowest - @sketch.response_error
+    (least[k], most[k]) = (middle - radius, middle + radius)
   }
 
-  for k in 0..lanes {
-    (least, most) = (forecast.settled_charge.low[k], forecast.settled_charge.high[k])
-    forecast.settled_start.set(k, @sketch.start(plan, k, least, most))
-    (lowest, highest) = (lesser(charge[k] - drift, least), greater(charge[k] + drift, most))
-    forecast.later_start.set(k, @sketch.start(plan, k, lowest, highest))
-  }
+  (lean, rich) = (@sketch.outflow(forecast.plan, least), @sketch.outflow(forecast.plan, most))
+  is_between = lanes_where(k => (fresh - lean.total(k) > leeway) & (rich.total(k) - fresh > leeway))
 
   // With next to no leftovers, the first batch could settle, and it has a plan of its own.
-  forecast.pinned = lanes_where(k => {
-    (clearance[k] > leeway) & (forecast.returned_heat[k] > 2.0 * @tolerance)
+  has_leftovers = lanes_where(k => forecast.returned_heat[k] > 2.0 * @tolerance)
+  forecast.pinned = is_between & has_leftovers & @sketch.covers(forecast.plan, least, most)
+  forecast.settled_charge = Ranges { low: least, high: most }
+  forecast.settled_start = @sketch.start(forecast.plan, least, most)
+
+  // What's collected is also what comes fresh, less what's discarded, which is often tighter.
+  forecast.collected = Ranges {
+    low: row_of(k => greater(lean.collected[k] - error, fresh - rich.discarded[k] - leeway)),
+    high: row_of(k => lesser(rich.collected[k] + error, fresh - lean.discarded[k] + leeway)),
+  }
+
+  forecast.pace = row_of(k => {
+    0.8 * lesser(response[k], lesser(lean.response[k], rich.response[k])) - @sketch.response_error
   })
 
-  forecast.calm &= forecast.pinned
+  drift = F32(forecast.followed) * error
+  forecast.later_start = @sketch.start(
+    forecast.plan,
+    row_of(k => lesser(charge[k] - drift, least[k])),
+    row_of(k => greater(charge[k] + drift, most[k])),
+  )
 }
 
-// Returns the share of a compound that stays in the pot through this fall.
-inline fn kept_through(fall: F32, error: F32) -> Bounds {
-  Bounds { low: (-fall - error).exp(), high: lesser(1.0, (error - fall).exp()) }
+// Returns the share of a compound that stays in the pot through each fall. The low end needs no
+// `exp` of its own, since exp(-x) is at least 1 - x.
+inline fn kept_through(falls: Row, errors: Row) -> Ranges {
+  least = row_of(k => falls[k] - errors[k])
+  high = row_of(k => (-lesser(max_fall, greater(0.0, least[k]))).exp())
+  low = row_of(k => {
+    if least[k] >= max_fall { 0.0 } else { high[k] * greater(0.0, 1.0 - 2.0 * errors[k]) }
+  })
+
+  Ranges { low, high }
 }
 
 // Returns the share of a compound's charge that's collected or discarded, and so doesn't return.
-inline fn Forecaster.leaving(self, c: Int, plan: Plan, k: Int, start: Start) -> Bounds {
-  (falls, errors) = @sketch.falls(c, plan, k, start)
+simd fn Forecaster.leaving(self, c: Int, plan: Plan, start: Start) -> Ranges {
+  simd512.enable()
+  (falls, errors) = @sketch.falls(c, plan, start)
   foreshots = kept_through(falls.foreshots, errors.foreshots)
   heart = kept_through(falls.heart, errors.heart)
   feints = kept_through(falls.feints, errors.feints)
-  Bounds {
-    low: foreshots.low * (1.0 - rounding - heart.high * (1.0 - feints.low)),
-    high: foreshots.high * (1.0 + rounding - heart.low * (1.0 - feints.high)),
+  Ranges {
+    low: row_of(k => foreshots.low[k] * (1.0 - rounding - heart.high[k] * (1.0 - feints.low[k]))),
+    high: row_of(k => foreshots.high[k] * (1.0 + rounding - heart.low[k] * (1.0 - feints.high[k]))),
   }
-}
-
-simd fn Forecaster.leaving_in_lanes(self, c: Int, plan: Plan, starts: Starts) -> Ranges {
-  simd.enable_gathers()
-  var shares = Ranges {}
-  for k in 0..lanes {
-    share = @leaving(c, plan, k, starts.at(k))
-    (shares.low[k], shares.high[k]) = (share.low, share.high)
-  }
-
-  shares
 }
 
 // Once the alcohol is steady, the gap between what comes fresh of a compound and what leaves
@@ -273,7 +249,7 @@ simd fn Forecaster.decide_settling(self, edit forecast: Forecast) {
   // A charge never holds more than has come fresh in all the batches so far.
   trapped_share = 0.99 * (1.0 - tolerance) / F32(@max_batches)
   for c in @suspects {
-    later = @leaving_in_lanes(c, forecast.plan, forecast.later_start)
+    later = @leaving(c, forecast.plan, forecast.later_start)
     never_settles |= forecast.pinned & lanes_where(k => later.high[k] < trapped_share)
     is_quick = lanes_where(k => {
       (later.low[k] > ample_share)
@@ -281,8 +257,9 @@ simd fn Forecaster.decide_settling(self, edit forecast: Forecast) {
         & (later.high[k] < 2.0 * later.low[k])
     })
 
-    if remaining > 0.0 and forecast.calm & ~never_settles & ~is_quick != 0 {
-      (closes, stays_open) = @follow_compound(c, forecast, later)
+    slow = forecast.calm & ~never_settles & ~is_quick
+    if remaining > 0.0 and slow != 0 {
+      (closes, stays_open) = @judge_slow_compound(c, forecast, later, slow)
       settles &= is_quick | closes
       never_settles |= forecast.calm & stays_open
     }
@@ -293,34 +270,50 @@ simd fn Forecaster.decide_settling(self, edit forecast: Forecast) {
   (forecast.settles, forecast.never_settles) = (settles & ~never_settles, never_settles)
 }
 
-// Follows a slow compound through the batches in which the alcohol was followed, and projects its
-// gap from there to the last batch. Returns the lanes in which the gap is then surely within the
-// tolerance, and those in which it surely never has been. Amounts are in fresh charges.
-simd fn Forecaster.follow_compound(
+// Returns the lanes in which a compound has surely settled by the last batch, and those in which it
+// surely never has. It's only followed batch by batch if one of the `slow` lanes needs that.
+fn Forecaster.judge_slow_compound(
   self,
   c: Int,
   forecast: Forecast,
   later: Ranges,
+  slow: Lanes,
 ) -> (Lanes, Lanes) {
-  simd.enable_gathers()
+  settled = @leaving(c, forecast.plan, forecast.settled_start)
+  any_amount = Ranges { low: [1.0; lanes], high: [F32(forecast.followed); lanes] }
+  (closes, stays_open) = @project_gap(forecast, any_amount, later, settled)
+  if slow & ~closes & ~stays_open == 0 { return (closes, stays_open) }
+  @project_gap(forecast, @follow_compound(c, forecast), later, settled)
+}
+
+// Returns how many fresh charges of a compound the last batch that was followed holds.
+simd fn Forecaster.follow_compound(self, c: Int, forecast: Forecast) -> Ranges {
+  simd512.enable()
   var held = Ranges { low: [1.0; lanes], high: [1.0; lanes] }
   for batch in 0..forecast.followed - 1 {
     plan = if batch == 0 { forecast.first_plan } else { forecast.plan }
-    drift = F32(batch) * @sketch.alcohol_error
-    var starts = Starts {}
-    for k in 0..lanes {
-      charge = forecast.charges[batch][k]
-      starts.set(k, @sketch.start(plan, k, charge - drift, charge + drift))
-    }
-
-    shares = @leaving_in_lanes(c, plan, starts)
+    (charge, drift) = (forecast.charges[batch], F32(batch) * @sketch.alcohol_error)
+    start = @sketch.start(plan, row_of(k => charge[k] - drift), row_of(k => charge[k] + drift))
+    shares = @leaving(c, plan, start)
     for k in 0..lanes {
       held.low[k] = held.low[k].mul_add(1.0 - shares.high[k], 1.0)
       held.high[k] = held.high[k].mul_add(1.0 - shares.low[k], 1.0)
     }
   }
 
-  settled = @leaving_in_lanes(c, forecast.plan, forecast.settled_start)
+  held
+}
+
+// Carries a compound's gap on from the last batch that was followed, and returns the same as
+// `judge_slow_compound`. `later` and `settled` are the shares that leave, from those two starts.
+simd fn Forecaster.project_gap(
+  self,
+  forecast: Forecast,
+  held: Ranges,
+  later: Ranges,
+  settled: Ranges,
+) -> (Lanes, Lanes) {
+  simd512.enable()
   remaining = F32(@max_batches - forecast.followed)
   var last_gap = Ranges {}
   for k in 0..lanes {
@@ -349,7 +342,7 @@ simd fn Forecaster.follow_compound(
 
 // Returns the range of a measure in each lane that settles.
 pub simd fn Forecaster.figures(self, measure: Measure, forecast: Forecast) -> Ranges {
-  simd.enable_gathers()
+  simd512.enable()
   collected = forecast.collected
   match measure {
     :yield => padded(k => Bounds {
@@ -371,12 +364,10 @@ pub simd fn Forecaster.figures(self, measure: Measure, forecast: Forecast) -> Ra
     })
     :compound(c) => {
       mg_per_litre = @fresh_mg[c] / @litres_per_alcohol
-      padded(k => {
-        share = @collected_share(c, forecast, k)
-        Bounds {
-          low: mg_per_litre * (1.0 - @tolerance) * share.low / collected.high[k],
-          high: mg_per_litre * (1.0 + @tolerance) * share.high / greater(0.0, collected.low[k]),
-        }
+      share = @collected_share(c, forecast)
+      padded(k => Bounds {
+        low: mg_per_litre * (1.0 - @tolerance) * share.low[k] / collected.high[k],
+        high: mg_per_litre * (1.0 + @tolerance) * share.high[k] / greater(0.0, collected.low[k]),
       })
     }
   }
@@ -403,13 +394,14 @@ inline fn Forecaster.abv(self, alcohol: F32, heat: F32) -> F32 {
 }
 
 // In a settled batch, what comes fresh of a compound leaves. Returns the heart's share of it.
-inline fn Forecaster.collected_share(self, c: Int, forecast: Forecast, k: Int) -> Bounds {
-  (falls, errors) = @sketch.falls(c, forecast.plan, k, forecast.settled_start.at(k))
+inline fn Forecaster.collected_share(self, c: Int, forecast: Forecast) -> Ranges {
+  (falls, errors) = @sketch.falls(c, forecast.plan, forecast.settled_start)
   heart = kept_through(falls.heart, errors.heart)
   feints = kept_through(falls.feints, errors.feints)
-  (least, most) = (greater(0.0, 1.0 - rounding - heart.high), 1.0 + rounding - heart.low)
-  Bounds {
-    low: least / heart.high.mul_add(feints.high, least),
-    high: most / heart.low.mul_add(feints.low, most),
+  least = row_of(k => greater(0.0, 1.0 - rounding - heart.high[k]))
+  most = row_of(k => 1.0 + rounding - heart.low[k])
+  Ranges {
+    low: row_of(k => least[k] / heart.high[k].mul_add(feints.high[k], least[k])),
+    high: row_of(k => most[k] / heart.low[k].mul_add(feints.low[k], most[k])),
   }
 }

@@ -2,8 +2,9 @@
 // boiled: those left in doubt, and those that may be close enough for the shortlist.
 import parallel
 import ./criteria { Criteria, Limit }
+import ./curve { Lanes, lanes_where }
 import ./cuts { Cuts, Grid }
-import ./forecast { Forecast, Forecaster, Lanes, Ranges, lanes_where }
+import ./forecast { Forecast, Forecaster, Ranges }
 import ./pot { lanes }
 import ./shortlist { Places }
 import ./tally { Tally }

@@ -1,7 +1,11 @@
 // Runs the still along its curve, in each lane, and says how far off the boiler that can be.
 import parallel
 import random
-import ./curve { Curve, Graph, cells, line_at, vapor_share }
+import cpu/simd512
+import ./curve {
+  Curve, Graph, Lanes, Readings, Row, cells, lanes_where, read_graph, row_of, slope_of, vapor_share,
+  zeros,
+}
 import ./pot { Boiler, Liquids, lanes }
 import ./still { Still, alcohol_kj_per_litre, water_kj_per_litre }
 
@@ -11,10 +15,6 @@ const safety_factor = 3.0
 
 // This covers the rounding of an F32 that's about 1.
 pub const rounding: F32 = 1e-6
-
-pub type Row = [F32; lanes]
-
-pub const zeros: Row = [0.0; lanes]
 
 // A run in each lane: its heat content at each stage, and the cells that the pot has moved by then.
 pub data Plan {
@@ -28,13 +28,13 @@ pub data Plan {
 }
 
 // Where a run's alcohol goes. Of any more in the charge, about `response` would leave too.
-pub data Outflow { collected: F32, discarded: F32, response: F32 }
+pub data Outflow { collected: Row, discarded: Row, response: Row }
 
 // How far a compound's logarithm falls in each portion of a run.
-pub data Falls { foreshots: F32, heart: F32, feints: F32 }
+pub data Falls { foreshots: Row, heart: Row, feints: Row }
 
 // A charge's position is within `spread` cells of `middle`.
-pub data Start { middle: F32, spread: F32 }
+pub data Start { middle: Row = zeros, spread: Row = zeros }
 
 // `error` is for any one fall. A graph's slope changes by at most `bend` from a cell to the next.
 data Accuracy { error: F32, bend: F32 }
@@ -95,7 +95,7 @@ fn allowance(worst_error: F64) -> F32 { F32(safety_factor * worst_error) + round
 fn bend_of(graph: Graph) -> F32 {
   var bend: F32 = 0.0
   for j in 1..cells {
-    bend = max(bend, (graph[j].slope - graph[j - 1].slope).abs())
+    bend = max(bend, (slope_of(graph[j]) - slope_of(graph[j - 1])).abs())
   }
 
   bend
@@ -105,81 +105,86 @@ fn bend_of(graph: Graph) -> F32 {
 fn relative_bend_of(graph: Graph) -> F32 {
   var bend: F32 = 0.0
   for j in 1..cells {
-    if graph[j].slope > rounding * graph[0].slope { break }
-    bend = max(bend, (graph[j - 1].slope / graph[j].slope - 1.0).abs())
+    if slope_of(graph[j]) > rounding * slope_of(graph[0]) { break }
+    bend = max(bend, (slope_of(graph[j - 1]) / slope_of(graph[j]) - 1.0).abs())
   }
 
   bend
 }
 
-inline fn Sketch.share_cell(self, plan: Plan, k: Int, alcohol: F32) -> F32 {
-  (alcohol * plan.per_charge[k]).mul_add(@cells_per_share, -@weakest_cell)
+inline fn Sketch.share_cells(self, plan: Plan, alcohol: Row) -> Row {
+  row_of(k => (alcohol[k] * plan.per_charge[k]).mul_add(@cells_per_share, -@weakest_cell))
 }
 
-inline fn Sketch.position(self, plan: Plan, k: Int, alcohol: F32) -> F32 {
-  cell = @share_cell(plan, k, alcohol)
-  line_at(@curve.position, cell).at(cell)
+// Returns the lanes in which every charge from `least` to `most` alcohol is on the curve.
+pub inline fn Sketch.covers(self, plan: Plan, least: Row, most: Row) -> Lanes {
+  (low, high) = (@share_cells(plan, least), @share_cells(plan, most))
+  lanes_where(k => (0.0 <= low[k]) & (low[k] <= high[k]) & (high[k] <= F32(cells)))
 }
 
-// Says whether a charge with this much alcohol is on the curve.
-pub inline fn Sketch.covers(self, plan: Plan, k: Int, alcohol: F32) -> Bool {
-  cell = @share_cell(plan, k, alcohol)
-  (cell >= 0.0) & (cell <= F32(cells))
+inline fn read_after(graph: Graph, start: Row, moved: Row) -> Readings {
+  read_graph(graph, row_of(k => start[k] + moved[k]))
 }
 
-pub inline fn Sketch.outflow(self, plan: Plan, k: Int, alcohol: F32) -> Outflow {
-  cell = @share_cell(plan, k, alcohol)
-  start_line = line_at(@curve.position, cell)
-  start = start_line.at(cell)
-  (first, first_slope) = @alcohol_at(start + plan.to_first_cut[k], plan.at_first_cut[k])
-  (second, second_slope) = @alcohol_at(start + plan.to_second_cut[k], plan.at_second_cut[k])
-  (end, end_slope) = @alcohol_at(start + plan.to_end[k], plan.at_end[k])
-  cells_per_alcohol = start_line.slope * @cells_per_share * plan.per_charge[k]
+pub inline fn Sketch.outflow(self, plan: Plan, alcohol: Row) -> Outflow {
+  start = read_graph(@curve.position, @share_cells(plan, alcohol))
+  first = read_after(@curve.share, start.value, plan.to_first_cut)
+  second = read_after(@curve.share, start.value, plan.to_second_cut)
+  end = read_after(@curve.share, start.value, plan.to_end)
   Outflow {
-    collected: first - second,
-    discarded: end,
-    response: (first_slope - second_slope + end_slope) * cells_per_alcohol,
+    collected: row_of(
+      k => plan.at_first_cut[k] * first.value[k] - plan.at_second_cut[k] * second.value[k]
+    ),
+    discarded: row_of(k => plan.at_end[k] * end.value[k]),
+    response: row_of(k => {
+      per_cell = plan.at_first_cut[k] * first.slope[k]
+        - plan.at_second_cut[k] * second.slope[k]
+        + plan.at_end[k] * end.slope[k]
+      per_cell * start.slope[k] * @cells_per_share * plan.per_charge[k]
+    }),
   }
 }
 
-// Returns the alcohol in a pot with this heat content, and its change per cell.
-inline fn Sketch.alcohol_at(self, position: F32, heat: F32) -> (F32, F32) {
-  line = line_at(@curve.share, position)
-  (heat * line.at(position), heat * line.slope)
-}
-
-pub inline fn Outflow.total(self) -> F32 { @collected + @discarded }
+pub inline fn Outflow.total(self, k: Int) -> F32 { @collected[k] + @discarded[k] }
 
 // Returns where a charge starts if its alcohol is from `least` to `most`.
-pub inline fn Sketch.start(self, plan: Plan, k: Int, least: F32, most: F32) -> Start {
-  (earliest, latest) = (@position(plan, k, most), @position(plan, k, least))
-  Start { middle: 0.5 * (earliest + latest), spread: 0.5 * (latest - earliest).abs() }
+pub inline fn Sketch.start(self, plan: Plan, least: Row, most: Row) -> Start {
+  earliest = read_graph(@curve.position, @share_cells(plan, most)).value
+  latest = read_graph(@curve.position, @share_cells(plan, least)).value
+  Start {
+    middle: row_of(k => 0.5 * (earliest[k] + latest[k])),
+    spread: row_of(k => 0.5 * (latest[k] - earliest[k]).abs()),
+  }
 }
 
 // Returns a compound's falls, and how far off each can be.
-pub inline fn Sketch.falls(self, c: Int, plan: Plan, k: Int, start: Start) -> (Falls, Falls) {
+pub inline fn Sketch.falls(self, c: Int, plan: Plan, start: Start) -> (Falls, Falls) {
   graph = @curve.falls[c]
-  first = start.middle + plan.to_first_cut[k]
-  second = start.middle + plan.to_second_cut[k]
-  end = start.middle + plan.to_end[k]
-  (start_line, first_line) = (line_at(graph, start.middle), line_at(graph, first))
-  (second_line, end_line) = (line_at(graph, second), line_at(graph, end))
-  falls = Falls {
-    foreshots: first_line.at(first) - start_line.at(start.middle),
-    heart: second_line.at(second) - first_line.at(first),
-    feints: end_line.at(end) - second_line.at(second),
-  }
-
-  // Moving the start moves both ends of a portion, so only the difference in slope matters.
+  charge = read_graph(graph, start.middle)
+  first = read_after(graph, start.middle, plan.to_first_cut)
+  second = read_after(graph, start.middle, plan.to_second_cut)
+  end = read_after(graph, start.middle, plan.to_end)
   accuracy = @compounds[c]
-  base = accuracy.error + 2.0 * accuracy.bend * (1.0 + start.spread) * start.spread
-  errors = Falls {
-    foreshots: (first_line.slope - start_line.slope).abs().mul_add(start.spread, base),
-    heart: (second_line.slope - first_line.slope).abs().mul_add(start.spread, base),
-    feints: (end_line.slope - second_line.slope).abs().mul_add(start.spread, base),
-  }
+  (
+    Falls {
+      foreshots: row_of(k => first.value[k] - charge.value[k]),
+      heart: row_of(k => second.value[k] - first.value[k]),
+      feints: row_of(k => end.value[k] - second.value[k]),
+    },
+    Falls {
+      foreshots: accuracy.between(charge, first, start.spread),
+      heart: accuracy.between(first, second, start.spread),
+      feints: accuracy.between(second, end, start.spread),
+    },
+  )
+}
 
-  (falls, errors)
+// Moving the start moves both ends of a portion, so only the difference in slope matters.
+inline fn Accuracy.between(self, from: Readings, to: Readings, spread: Row) -> Row {
+  row_of(k => {
+    per_cell = (to.slope[k] - from.slope[k]).abs() + 2.0 * @bend * (1.0 + spread[k])
+    per_cell.mul_add(spread[k], @error)
+  })
 }
 
 // The worst differences from the boiler in one group of runs.
@@ -211,20 +216,33 @@ fn Sketch.trial(self, still: Still, seed: Int) -> Trial {
     charge = left[portion]
   }
 
-  plan = Plan.of(@curve, by_first, by_second, returned)
-  var worst = Trial { alcohol: 0.0, falls: List.filled(still.compounds.size, 0.0) }
-  for k in 0..lanes {
-    outflow = @outflow(plan, k, alcohol[k])
-    collected = (left[0].alcohol[k] - left[1].alcohol[k]) * alcohol_kj_per_litre
-    collected_error = F64(outflow.collected) - collected
-    discarded_error = F64(outflow.discarded) - left[2].alcohol[k] * alcohol_kj_per_litre
-    worst.alcohol = max(worst.alcohol, collected_error.abs() + discarded_error.abs())
+  @compare(Plan.of(@curve, by_first, by_second, returned), alcohol, left, falls)
+}
 
-    start = @start(plan, k, alcohol[k], alcohol[k])
-    for c, edit error in worst.falls {
-      (found, _) = @falls(c, plan, k, start)
-      for portion, fall in [found.foreshots, found.heart, found.feints] {
-        error = max(error, (F64(fall) - falls[portion][c][k]).abs())
+// `left` and `falls` are the boiler's, for each portion.
+simd fn Sketch.compare(
+  self,
+  plan: Plan,
+  alcohol: Row,
+  left: [Liquids; 3],
+  falls: [List<pot.Row>],
+) -> Trial {
+  simd512.enable()
+  var worst = Trial { alcohol: 0.0, falls: List.filled(@compounds.size, 0.0) }
+  outflow = @outflow(plan, alcohol)
+  for k in 0..lanes {
+    collected = (left[0].alcohol[k] - left[1].alcohol[k]) * alcohol_kj_per_litre
+    collected_error = F64(outflow.collected[k]) - collected
+    discarded_error = F64(outflow.discarded[k]) - left[2].alcohol[k] * alcohol_kj_per_litre
+    worst.alcohol = max(worst.alcohol, collected_error.abs() + discarded_error.abs())
+  }
+
+  start = @start(plan, alcohol, alcohol)
+  for c, edit error in worst.falls {
+    (found, _) = @falls(c, plan, start)
+    for portion, fall in [found.foreshots, found.heart, found.feints] {
+      for k in 0..lanes {
+        error = max(error, (F64(fall[k]) - falls[portion][c][k]).abs())
       }
     }
   }

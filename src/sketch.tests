@@ -17,20 +17,20 @@ fn expect_within_the_errors(still: Still, sketch: Sketch, first: Int, second: In
 
   heat_per_litre = alcohol_kj_per_litre / fresh_heat
   charge = F32((alcohol.fresh + alcohol.returned) * heat_per_litre)
-  expect sketch.covers(plan, 0, charge)
-  outflow = sketch.outflow(plan, 0, charge)
-  expect outflow.collected.is_near(F32(alcohol.collected * heat_per_litre), sketch.alcohol_error)
-  expect outflow.discarded.is_near(F32(alcohol.discarded * heat_per_litre), sketch.alcohol_error)
+  expect sketch.covers(plan, [charge; lanes], [charge; lanes]) != 0
+  outflow = sketch.outflow(plan, [charge; lanes])
+  expect outflow.collected[0].is_near(F32(alcohol.collected * heat_per_litre), sketch.alcohol_error)
+  expect outflow.discarded[0].is_near(F32(alcohol.discarded * heat_per_litre), sketch.alcohol_error)
 
   // The charge is at one end of the range that the sketch is given.
-  start = sketch.start(plan, 0, charge, 1.001 * charge)
+  start = sketch.start(plan, [charge; lanes], [1.001 * charge; lanes])
   for c, ledger in recipe.compounds {
-    (falls, errors) = sketch.falls(c, plan, 0, start)
+    (falls, errors) = sketch.falls(c, plan, start)
     if ledger.discarded < 1e-200 { continue }
     total = ((ledger.fresh + ledger.returned) / ledger.discarded).ln()
     expect F32(total).is_near(
-      falls.foreshots + falls.heart + falls.feints,
-      errors.foreshots + errors.heart + errors.feints,
+      falls.foreshots[0] + falls.heart[0] + falls.feints[0],
+      errors.foreshots[0] + errors.heart[0] + errors.feints[0],
     )
   }
 }
