@@ -42,9 +42,9 @@ pub type Boiler {
   compound_volatilities: List<List<F64>>,
   step_share: F64,
 
-  // The last boil read only the rows of the tables from `weakest_row` to `strongest_row`. For those
-  // and the next, item j is the exposure that counts toward row j or a stronger one.
-  exposure_from: List<Row>,
+  // The last boil read only the rows of the tables from `weakest_row` to `strongest_row`. Item j
+  // is the exposure that counts toward row j.
+  exposures: List<Row>,
   weakest_row: Size = 0,
   strongest_row: Size = 0,
 }
@@ -54,7 +54,7 @@ pub fn Boiler.new(still: Still) -> Boiler {
     spans: spans_of(still),
     compound_volatilities: still.compounds.map(compound => compound.volatility.map(v => F64(v))),
     step_share: step_share(still),
-    exposure_from: List.filled(still.pot_abv.size + 1, [0.0; lanes]),
+    exposures: List.filled(still.pot_abv.size + 1, [0.0; lanes]),
   }
 }
 
@@ -193,7 +193,9 @@ simd fn Boiler.boil_liquids(edit self, before: Liquids, heat: Row, edit after: L
   }
 
   spans = @spans[..]
-  edit exposure_from = @exposure_from[..]
+
+  // Until the boil ends, item j also has the exposure of every stronger row.
+  edit exposure_from = @exposures[..]
   step_share = @step_share
   var top = 0
   while any_above(first_strength, spans[top].start) { top += 1 }
@@ -216,8 +218,14 @@ simd fn Boiler.boil_liquids(edit self, before: Liquids, heat: Row, edit after: L
       low -= 1
     }
 
-    var volatility = [spans[low].alcohol_at_start; lanes], high = low
-    while any_above(strength, spans[high].start) {
+    lowest = spans[low]
+    var progress = [0.0; lanes], volatility = [0.0; lanes], high = low + 1
+    for k in 0..lanes {
+      progress[k] = lowest.progress(strength[k])
+      volatility[k] = progress[k].mul_add(lowest.alcohol_rise, lowest.alcohol_at_start)
+    }
+
+    while high < top and any_above(strength, spans[high].start) {
       span = spans[high]
       for k in 0..lanes {
         volatility[k] = span.progress(strength[k]).mul_add(span.alcohol_rise, volatility[k])
@@ -239,7 +247,9 @@ simd fn Boiler.boil_liquids(edit self, before: Liquids, heat: Row, edit after: L
 
     edit total = exposure_from[low]
     for k in 0..lanes { total[k] += exposure[k] }
-    for j in low..high {
+    edit next = exposure_from[low + 1]
+    for k in 0..lanes { next[k] = progress[k].mul_add(exposure[k], next[k]) }
+    for j in low + 1..high {
       span = spans[j]
       edit stronger = exposure_from[j + 1]
       for k in 0..lanes {
@@ -257,19 +267,24 @@ simd fn Boiler.boil_liquids(edit self, before: Liquids, heat: Row, edit after: L
     if not any_above(step, 0.0) { break }
   }
 
+  // No difference is negative, even after rounding, so a compound never grows.
+  for j in low..top {
+    stronger = exposure_from[j + 1]
+    for k in 0..lanes { exposure_from[j][k] -= stronger[k] }
+  }
+
   (@weakest_row, @strongest_row) = (low, top)
   after = Liquids { alcohol, water }
 }
 
 simd fn Boiler.find_falls(self, edit falls: [Row]) {
-  exposure_from = @exposure_from[@weakest_row..@strongest_row + 2]
-  for c, volatilities in @compound_volatilities {
+  exposures = @exposures[@weakest_row..@strongest_row + 1]
+  for c, all_rows in @compound_volatilities {
+    volatilities = all_rows[@weakest_row..@strongest_row + 1]
     var fall = [0.0; lanes]
-    for j, volatility in volatilities[@weakest_row..@strongest_row + 1] {
-      // No term is negative, even after rounding, so a compound never grows.
-      for k in 0..lanes {
-        fall[k] += volatility * (exposure_from[j][k] - exposure_from[j + 1][k])
-      }
+    for j, exposure in exposures {
+      volatility = volatilities[j]
+      for k in 0..lanes { fall[k] += volatility * exposure[k] }
     }
 
     falls[c] = fall
