@@ -42,7 +42,7 @@ pub data Curve {
   run_heat: F64,
   cells_per_log: F64,
 
-  // Every charge's share is between these.
+  // The curve is for charges whose shares are between these.
   weakest: F64,
   strongest: F64,
 
@@ -91,11 +91,12 @@ pub fn Curve.of(still: Still) -> Curve? {
   fresh_alcohol = still.charge.alcohol_litres() * alcohol_kj_per_litre / fresh_heat
   run_heat = still.heat_in(still.run_minutes) / fresh_heat
 
-  // At the extremes, the whole run is returned, as water or as the charge's own first vapor.
+  // At the extremes, the whole run is returned, as water or as the richest vapor in reach.
   weakest = 0.9 * fresh_alcohol / (1.0 + run_heat)
-  var strongest = fresh_alcohol
-  for _ in 0..100 {
-    strongest = (fresh_alcohol + run_heat * vapor_share(still, strongest)) / (1.0 + run_heat)
+  var strongest = fresh_alcohol, vapor = 0.0
+  for step in 0..=100 {
+    vapor = max(vapor, vapor_share(still, strongest * (1.0 - F64(step % 10) / 10.0)))
+    strongest = (fresh_alcohol + run_heat * vapor) / (1.0 + run_heat)
   }
 
   strongest += 0.02 * strongest * (1.0 - strongest)
@@ -141,28 +142,25 @@ fn alcohol_volatility(still: Still, abv: F64) -> F64 {
 }
 
 // Returns the share of the vapor that comes off a pot with this share.
-pub fn vapor_share(still: Still, share: F64) -> F64 {
+fn vapor_share(still: Still, share: F64) -> F64 {
   weighted = alcohol_volatility(still, abv_of(share)) * share
   weighted / (weighted + 1.0 - share)
 }
 
-// Says whether, up to this strength, boiling weakens a pot, a stronger pot has a stronger vapor,
-// and no part of a table is so narrow that the boiler's steps would only sometimes see it.
+// Says whether, up to this strength, boiling weakens a pot, and no part of a table is so narrow
+// that the boiler's steps would only sometimes see it.
 fn is_regular(still: Still, top_abv: F64) -> Bool {
   (rows, values) = (still.pot_abv[..], still.alcohol_volatility[..])
   if values[0] < min_alcohol_volatility { return false }
   step_share = pot.step_share(still)
   for j in 1..rows.size {
     if rows[j - 1] >= top_abv { break }
-
-    // Where the volatility falls, the top of a span comes closest to breaking the first two rules.
     abv = min(rows[j], top_abv)
     volatility = alcohol_volatility(still, abv)
     width = rows[j] - rows[j - 1]
     mixedness = abv * (1.0 - abv / 100.0)
     abv_per_step = mixedness * (max(values[j - 1], volatility) - 1.0) * step_share
     if volatility < min_alcohol_volatility { return false }
-    if (values[j - 1] - values[j]) / width * mixedness > 0.95 * volatility { return false }
     if width < 0.5 * abv_per_step { return false }
   }
 

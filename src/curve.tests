@@ -33,14 +33,17 @@ fn has_curve(pot_abv: List<F64>, volatilities: List<F64>) -> Bool {
   Curve.of(still) is not none
 }
 
-test "there's no curve through an azeotrope, a vapor that weakens, or a narrow spike" {
+test "there's no curve through an azeotrope or a narrow spike" {
   expect not has_curve([0.0], [1.0])
   expect not has_curve([0.0, 10.0], [1.0, 9.0])
-  expect not has_curve([0.0, 20.0, 30.0], [11.0, 9.0, 2.0])
   expect not has_curve([0.0, 20.0, 20.01], [9.0, 9.0, 9.001])
 }
 
 test "a table may do anything at strengths that no charge reaches" {
   expect has_curve([30.0], [8.0])
   expect has_curve([0.0, 60.0, 90.0, 90.01], [11.0, 3.5, 1.0, 40.0])
+}
+
+test "there's a curve even where a stronger pot has a weaker vapor" {
+  expect has_curve([0.0, 20.0, 30.0], [11.0, 9.0, 2.0])
 }

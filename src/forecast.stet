@@ -3,8 +3,8 @@
 // left in doubt. Every test here is written so that a NaN leaves its lane in doubt too.
 //
 // From the second batch on, a charge's heat content is fixed by the cuts, so only its alcohol
-// varies. With more alcohol in the charge, more leaves, but not all of the extra. So the alcohol
-// moves steadily toward the amount at which as much leaves as comes fresh.
+// varies. It's followed until it's near an amount at which as much leaves as comes fresh. If some
+// of any more would leave too, then every later batch is nearer still.
 import arrays
 import cpu/simd512
 import ./criteria { Measure }
@@ -17,7 +17,11 @@ import ./still { Still, alcohol_kj_per_litre, heat_to_boil, water_kj_per_litre }
 
 // The alcohol is followed until it changes by this share of the fresh amount, or for this long.
 const calm_change: F32 = 2e-3
-const max_followed = 64
+const max_followed = 100
+
+// The alcohol is only taken to close in on its final amount where its response is between these.
+const min_response: F32 = 0.05
+const max_response: F32 = 1.09
 
 // A longer fall is taken as this one or more, since numbers that underflow are slow.
 const max_fall: F32 = 25.0
@@ -78,19 +82,19 @@ pub type Forecast {
   first_plan: Plan = Plan {},
   plan: Plan = Plan {},
 
-  // The alcohol in each batch that was followed.
-  charges: [Row; max_followed] = [zeros; max_followed],
-  followed: Size = 0,
+  // The alcohol in each batch that has been followed, and the most in any batch until it settles.
+  charges: List<Ranges> = [],
+  peak: Ranges = Ranges {},
 
-  // In the lanes that are `pinned`, these hold for any batch in which the alcohol has settled.
+  // The rest is only known for these lanes.
   pinned: Lanes = 0,
-  settled_charge: Ranges = Ranges {},
+
+  // These hold for any batch in which the alcohol has settled.
   collected: Ranges = Ranges {},
   settled_start: Start = Start {},
 
-  // In the lanes that are `calm`, these hold from the last batch that was followed. Each batch
-  // closes at least `pace` of the alcohol's distance from its final amount.
-  calm: Lanes = 0,
+  // These hold from the last batch that was followed. Each batch closes at least `pace` of the
+  // alcohol's distance from its final amount.
   later_start: Start = Start {},
   pace: Row = zeros,
 }
@@ -133,34 +137,59 @@ simd fn Forecaster.plan_runs(self, cuts: Cuts, count: Int, edit forecast: Foreca
   forecast.plan = Plan.of(@sketch.curve, by_first, by_second, forecast.returned_heat)
 }
 
+// The boiler's alcohol is within `drift` of the charge that's followed.
 simd fn Forecaster.follow_alcohol(self, edit forecast: Forecast) {
   simd512.enable()
-  fresh = @fresh
-  forecast.charges[0] = [fresh; lanes]
+  (fresh, error) = (@fresh, @sketch.alcohol_error)
+  leeway = @tolerance * fresh + error
+  forecast.charges.clear()
+  forecast.charges.push(Ranges { low: [fresh; lanes], high: [fresh; lanes] })
   first = @sketch.outflow(forecast.first_plan, [fresh; lanes])
-  var charge = row_of(k => 2.0 * fresh - first.total(k)), followed = 1
+  var charge = row_of(k => 2.0 * fresh - first.total(k)), drift = [error; lanes], peak = Ranges {}
+
+  // With next to no leftovers, the first batch could settle, and it has a plan of its own.
+  var steady = lanes_where(k => forecast.returned_heat[k] > 2.0 * @tolerance)
   loop {
-    forecast.charges[followed] = charge
-    followed += 1
+    range = Ranges {
+      low: row_of(k => charge[k] - drift[k]),
+      high: row_of(k => charge[k] + drift[k]),
+    }
+
+    forecast.charges.push(range)
+    for k in 0..lanes {
+      peak.low[k] = greater(peak.low[k], range.low[k])
+      peak.high[k] = greater(peak.high[k], range.high[k])
+    }
+
+    // A batch that might have settled mustn't be one that the alcohol is only passing through.
     outflow = @sketch.outflow(forecast.plan, charge)
     change = row_of(k => fresh - outflow.total(k))
+    steady &= lanes_where(k => {
+      (change[k].abs() > leeway + drift[k]) | (outflow.response[k] > min_response)
+    })
+
     calm = lanes_where(k => change[k].abs() <= calm_change * fresh)
-    if calm == Lanes.max_value() or followed == max_followed {
-      forecast.followed = followed
-      @pin_alcohol(charge, change, outflow.response, edit forecast)
-      forecast.calm = calm & forecast.pinned
+    if calm | ~steady == Lanes.max_value() or forecast.charges.size == max_followed {
+      forecast.peak = peak
+      @pin_alcohol(charge, range, change, outflow.response, edit forecast)
+      forecast.pinned &= steady & calm
       return
     }
 
-    for k in 0..lanes { charge[k] += change[k] }
+    for k in 0..lanes {
+      charge[k] += change[k]
+      carried = (1.0 - outflow.response[k]).abs() + @sketch.response_error
+      drift[k] = drift[k].mul_add(carried, error)
+    }
   }
 }
 
 // Guesses a range around the alcohol's final amount, and checks that a batch at either end of it
-// would be unsettled. So would any beyond them.
+// would be unsettled, and would move toward it.
 inline fn Forecaster.pin_alcohol(
   self,
   charge: Row,
+  last: Ranges,
   change: Row,
   response: Row,
   edit forecast: Forecast,
@@ -176,30 +205,38 @@ inline fn Forecaster.pin_alcohol(
   }
 
   (lean, rich) = (@sketch.outflow(forecast.plan, least), @sketch.outflow(forecast.plan, most))
-  is_between = lanes_where(k => (fresh - lean.total(k) > leeway) & (rich.total(k) - fresh > leeway))
+  slowest = row_of(k => lesser(response[k], lesser(lean.response[k], rich.response[k])))
+  fastest = row_of(k => greater(response[k], greater(lean.response[k], rich.response[k])))
+  forecast.pace = row_of(k => 0.8 * slowest[k] - @sketch.response_error)
 
-  // With next to no leftovers, the first batch could settle, and it has a plan of its own.
-  has_leftovers = lanes_where(k => forecast.returned_heat[k] > 2.0 * @tolerance)
-  forecast.pinned = is_between & has_leftovers & @sketch.covers(forecast.plan, least, most)
-  forecast.settled_charge = Ranges { low: least, high: most }
-  forecast.settled_start = @sketch.start(forecast.plan, least, most)
-
-  // What's collected is also what comes fresh, less what's discarded, which is often tighter.
-  forecast.collected = Ranges {
-    low: row_of(k => greater(lean.collected[k] - error, fresh - rich.discarded[k] - leeway)),
-    high: row_of(k => lesser(rich.collected[k] + error, fresh - lean.discarded[k] + leeway)),
+  later = Ranges {
+    low: row_of(k => lesser(last.low[k], least[k])),
+    high: row_of(k => greater(last.high[k], most[k])),
   }
 
-  forecast.pace = row_of(k => {
-    0.8 * lesser(response[k], lesser(lean.response[k], rich.response[k])) - @sketch.response_error
-  })
+  // A batch that was followed may come after the one that settles, but not if it's beyond `most`.
+  for k in 0..lanes {
+    forecast.peak.low[k] = if forecast.peak.low[k] > most[k] {
+      forecast.peak.low[k]
+    } else {
+      least[k]
+    }
 
-  drift = F32(forecast.followed) * error
-  forecast.later_start = @sketch.start(
-    forecast.plan,
-    row_of(k => lesser(charge[k] - drift, least[k])),
-    row_of(k => greater(charge[k] + drift, most[k])),
-  )
+    forecast.peak.high[k] = greater(forecast.peak.high[k], most[k])
+  }
+
+  forecast.pinned = @sketch.covers(forecast.plan, later.low, forecast.peak.high)
+    & lanes_where(k => (fresh - lean.total(k) > leeway) & (rich.total(k) - fresh > leeway))
+    & lanes_where(k => (slowest[k] > min_response) & (fastest[k] < max_response))
+  forecast.settled_start = @sketch.start(forecast.plan, least, most)
+  forecast.later_start = @sketch.start(forecast.plan, later.low, later.high)
+
+  // What's collected is also what comes fresh, less what's discarded, which is often tighter.
+  for k in 0..lanes {
+    (a, b) = (lean.collected[k], rich.collected[k])
+    forecast.collected.low[k] = greater(lesser(a, b) - error, fresh - rich.discarded[k] - leeway)
+    forecast.collected.high[k] = lesser(greater(a, b) + error, fresh - lean.discarded[k] + leeway)
+  }
 }
 
 // Returns the share of a compound that stays in the pot through each fall. The low end needs no
@@ -231,18 +268,19 @@ simd fn Forecaster.leaving(self, c: Int, plan: Plan, start: Start) -> Ranges {
 // shrinks in each batch by the share that leaves. Most compounds' shares are so large or so small
 // that their history can't matter.
 simd fn Forecaster.decide_settling(self, edit forecast: Forecast) {
-  remaining = F32(@max_batches - forecast.followed)
+  remaining = F32(@max_batches - forecast.charges.size)
   tolerance = @tolerance
   var settles: Lanes = 0, never_settles: Lanes = 0, ample_share = F32.infinity()
   if remaining > 0.0 {
     // Water changes by as much heat as alcohol does, so the scarcer one is the last to settle.
-    liquids_gap = (calm_change * @fresh + 2.0 * F32(forecast.followed) * @sketch.alcohol_error)
-      / lesser(@fresh, 1.0 - @fresh)
-    least_pace = greater(0.0, (liquids_gap / tolerance).ln() / remaining)
-    settles = forecast.calm & lanes_where(k => forecast.pace[k] > least_pace)
+    last = forecast.charges[forecast.charges.size - 1]
+    settles = forecast.pinned & lanes_where(k => {
+      change = calm_change * @fresh + @sketch.alcohol_error + (last.high[k] - last.low[k])
+      change * (-remaining * forecast.pace[k]).exp() < tolerance * lesser(@fresh, 1.0 - @fresh)
+    })
 
     // This is the widest gap that a compound can have, if its share varies by no more than double.
-    widest_gap = F32(1 + forecast.followed) * (1.0 + 2.0 * remaining)
+    widest_gap = F32(1 + forecast.charges.size) * (1.0 + 2.0 * remaining)
     ample_share = (widest_gap / tolerance).ln() / remaining
   }
 
@@ -257,11 +295,11 @@ simd fn Forecaster.decide_settling(self, edit forecast: Forecast) {
         & (later.high[k] < 2.0 * later.low[k])
     })
 
-    slow = forecast.calm & ~never_settles & ~is_quick
+    slow = forecast.pinned & ~never_settles & ~is_quick
     if remaining > 0.0 and slow != 0 {
       (closes, stays_open) = @judge_slow_compound(c, forecast, later, slow)
       settles &= is_quick | closes
-      never_settles |= forecast.calm & stays_open
+      never_settles |= forecast.pinned & stays_open
     }
 
     if never_settles == Lanes.max_value() { break }
@@ -280,7 +318,7 @@ fn Forecaster.judge_slow_compound(
   slow: Lanes,
 ) -> (Lanes, Lanes) {
   settled = @leaving(c, forecast.plan, forecast.settled_start)
-  any_amount = Ranges { low: [1.0; lanes], high: [F32(forecast.followed); lanes] }
+  any_amount = Ranges { low: [1.0; lanes], high: [F32(forecast.charges.size); lanes] }
   (closes, stays_open) = @project_gap(forecast, any_amount, later, settled)
   if slow & ~closes & ~stays_open == 0 { return (closes, stays_open) }
   @project_gap(forecast, @follow_compound(c, forecast), later, settled)
@@ -290,10 +328,9 @@ fn Forecaster.judge_slow_compound(
 simd fn Forecaster.follow_compound(self, c: Int, forecast: Forecast) -> Ranges {
   simd512.enable()
   var held = Ranges { low: [1.0; lanes], high: [1.0; lanes] }
-  for batch in 0..forecast.followed - 1 {
+  for batch in 0..forecast.charges.size - 1 {
     plan = if batch == 0 { forecast.first_plan } else { forecast.plan }
-    (charge, drift) = (forecast.charges[batch], F32(batch) * @sketch.alcohol_error)
-    start = @sketch.start(plan, row_of(k => charge[k] - drift), row_of(k => charge[k] + drift))
+    start = @sketch.start(plan, forecast.charges[batch].low, forecast.charges[batch].high)
     shares = @leaving(c, plan, start)
     for k in 0..lanes {
       held.low[k] = held.low[k].mul_add(1.0 - shares.high[k], 1.0)
@@ -314,7 +351,7 @@ simd fn Forecaster.project_gap(
   settled: Ranges,
 ) -> (Lanes, Lanes) {
   simd512.enable()
-  remaining = F32(@max_batches - forecast.followed)
+  remaining = F32(@max_batches - forecast.charges.size)
   var last_gap = Ranges {}
   for k in 0..lanes {
     (least, most, pace) = (settled.low[k], settled.high[k], forecast.pace[k])
@@ -354,12 +391,10 @@ pub simd fn Forecaster.figures(self, measure: Measure, forecast: Forecast) -> Ra
       high: @abv(collected.high[k], forecast.heart_heat[k]),
     })
     :peak_charge => padded(k => {
-      // The alcohol either rises to the end, or falls from the second batch.
-      (second, error) = (forecast.charges[1][k], @sketch.alcohol_error)
       heat = 1.0 + forecast.returned_heat[k]
       Bounds {
-        low: @litres(greater(second - error, forecast.settled_charge.low[k]), heat),
-        high: @litres(greater(second + error, forecast.settled_charge.high[k]), heat),
+        low: @litres(forecast.peak.low[k], heat),
+        high: @litres(forecast.peak.high[k], heat),
       }
     })
     :compound(c) => {

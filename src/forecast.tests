@@ -44,7 +44,7 @@ test "with realistic tables, forecasts are right, and few lanes are left in doub
   expect doubtful < 28 * lanes / 50
 }
 
-test "whatever is forecast for any still is what the boiler gives" (seed: u32) {
+fn check_any_still(seed: u32) {
   var rng = random.new(seed)
   still = working_still(edit rng)
   settling = Settling {
@@ -57,4 +57,12 @@ test "whatever is forecast for any still is what the boiler gives" (seed: u32) {
     first = rng.below(1 + rng.below(still.run_minutes))
     _ = check_group(still, settling, forecaster, first, rng.between(first + 1, still.run_minutes))
   }
+}
+
+test "whatever is forecast for any still is what the boiler gives" (seed: u32) {
+  check_any_still(seed)
+}
+
+test "a batch that's followed after the one that settles isn't the peak" {
+  check_any_still(664_788_870)
 }

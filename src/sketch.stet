@@ -3,8 +3,7 @@ import parallel
 import random
 import cpu/simd512
 import ./curve {
-  Curve, Graph, Lanes, Readings, Row, cells, lanes_where, read_graph, row_of, slope_of, vapor_share,
-  zeros,
+  Curve, Graph, Lanes, Readings, Row, cells, lanes_where, read_graph, row_of, slope_of, zeros,
 }
 import ./pot { Boiler, Liquids, lanes }
 import ./still { Still, alcohol_kj_per_litre, water_kj_per_litre }
@@ -196,7 +195,8 @@ fn Sketch.trial(self, still: Still, seed: Int) -> Trial {
   var rng = random.new(seed), charge = Liquids {}, heats = [[0.0; lanes]; 3]
   var by_first = zeros, by_second = zeros, returned = zeros, alcohol = zeros
   run_heat = @curve.run_heat
-  richest_vapor = vapor_share(still, @curve.strongest)
+  most_returned = @curve.strongest * (1.0 + run_heat) - @curve.fresh_alcohol
+  richest_vapor = min(1.0, most_returned / run_heat)
   for k in 0..lanes {
     (a, b) = (run_heat * rng.float(), run_heat * rng.float())
     (first, second) = (min(a, b), max(a, b))
