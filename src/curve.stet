@@ -18,6 +18,9 @@ pub const cells = 1024
 // Closer than this to an azeotrope, a pot hardly moves along the curve.
 const min_alcohol_volatility = 1.1
 
+// Over a wider range of shares, `position` would be too coarse at the weak end.
+const max_share_ratio = 40.0
+
 // Any further down, the heat content that's left would be lost in rounding.
 const max_logs = 16.0
 
@@ -100,7 +103,9 @@ pub fn Curve.of(still: Still) -> Curve? {
   }
 
   strongest += 0.02 * strongest * (1.0 - strongest)
-  if not is_regular(still, abv_of(strongest)) { return none }
+  if strongest > max_share_ratio * weakest or not is_regular(still, abv_of(strongest)) {
+    return none
+  }
 
   longest_run = -(1.0 - run_heat).ln()
   logs = 1.02 * logs_between(still, strongest, weakest) + longest_run

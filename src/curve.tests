@@ -47,3 +47,13 @@ test "a table may do anything at strengths that no charge reaches" {
 test "there's a curve even where a stronger pot has a weaker vapor" {
   expect has_curve([0.0, 20.0, 30.0], [11.0, 9.0, 2.0])
 }
+
+test "there's no curve if the charges would range from very weak to strong" {
+  weak = still.Charge { litres: 1000.0, abv: 0.6 }
+  expect Curve.of(Still {
+    ..small_still(),
+    charge: weak,
+    heating_kw: 600.0,
+    alcohol_volatility: [30.0, 28.0, 22.0, 16.0, 6.0],
+  }) is none
+}

@@ -10,7 +10,7 @@ import ./still { Still, alcohol_kj_per_litre, water_kj_per_litre }
 
 // The errors are measured on this many groups of runs, and we allow this many times the worst.
 const trial_groups = 16
-const safety_factor = 3.0
+const safety_factor = 4.0
 
 // This covers the rounding of an F32 that's about 1.
 pub const rounding: F32 = 1e-6
@@ -201,7 +201,8 @@ fn Sketch.trial(self, still: Still, seed: Int) -> Trial {
     (a, b) = (run_heat * rng.float(), run_heat * rng.float())
     (first, second) = (min(a, b), max(a, b))
     leftovers = if k % 4 == 0 { 0.0 } else { run_heat - (second - first) }  // a first batch, or not
-    alcohol_heat = @curve.fresh_alcohol + leftovers * richest_vapor * rng.float()
+    richest = 1.0 + leftovers * richest_vapor / @curve.fresh_alcohol
+    alcohol_heat = @curve.fresh_alcohol * richest.pow(rng.float())
     charge.alcohol[k] = alcohol_heat / alcohol_kj_per_litre
     charge.water[k] = (1.0 + leftovers - alcohol_heat) / water_kj_per_litre
     (heats[0][k], heats[1][k], heats[2][k]) = (first, second - first, run_heat - second)
