@@ -59,6 +59,15 @@ pub data Curve {
 
 pub inline fn slope_of(line: Line) -> F32 { F32.from_bits(u32(line >> 32)) }
 
+inline fn value_of(line: Line, at: F32) -> F32 {
+  slope_of(line).mul_add(at, F32.from_bits(u32.wrap(line)))
+}
+
+// Reads the graph where a cell begins or ends.
+pub inline fn read_edge(graph: Graph, edge: Int) -> F32 {
+  value_of(graph[min(edge, cells - 1)], F32(edge))
+}
+
 // The first and last lines carry on past the ends.
 pub inline fn read_graph(graph: Graph, at: Row) -> Readings {
   simd.enable_gathers()
@@ -67,7 +76,7 @@ pub inline fn read_graph(graph: Graph, at: Row) -> Readings {
   for k in 0..lanes { lines[k] = graph[Int(cell[k] & (cells - 1))] }
   for k in 0..lanes {
     found.slope[k] = slope_of(lines[k])
-    found.value[k] = found.slope[k].mul_add(at[k], F32.from_bits(u32.wrap(lines[k])))
+    found.value[k] = value_of(lines[k], at[k])
   }
 
   found

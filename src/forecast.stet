@@ -264,6 +264,16 @@ simd fn Forecaster.leaving(self, c: Int, plan: Plan, start: Start) -> Ranges {
   }
 }
 
+// Returns the least share of each of these compounds that leaves, in any lane from `later_start`.
+simd fn Forecaster.least_leaving(self, compounds: [Size], forecast: Forecast) -> Row {
+  simd512.enable()
+  falls = @sketch.worst_falls(compounds, forecast.plan, forecast.later_start)
+  foreshots = kept_through(falls.foreshots, zeros)
+  heart = kept_through(falls.heart, zeros)
+  feints = kept_through(falls.feints, zeros)
+  row_of(k => foreshots.low[k] * (1.0 - rounding - heart.high[k] * (1.0 - feints.low[k])))
+}
+
 // Once the alcohol is steady, the gap between what comes fresh of a compound and what leaves
 // shrinks in each batch by the share that leaves. Most compounds' shares are so large or so small
 // that their history can't matter.
@@ -279,30 +289,39 @@ simd fn Forecaster.decide_settling(self, edit forecast: Forecast) {
       change * (-remaining * forecast.pace[k]).exp() < tolerance * lesser(@fresh, 1.0 - @fresh)
     })
 
-    // This is the widest gap that a compound can have, if its share varies by no more than double.
-    widest_gap = F32(1 + forecast.charges.size) * (1.0 + 2.0 * remaining)
+    // In each batch, a change in its share can add at most the whole charge to a compound's gap.
+    widest_gap = F32(@max_batches) * (1.0 + remaining)
     ample_share = (widest_gap / tolerance).ln() / remaining
   }
 
   // A charge never holds more than has come fresh in all the batches so far.
   trapped_share = 0.99 * (1.0 - tolerance) / F32(@max_batches)
-  for c in @suspects {
+  is_brisk = lanes_where(k => forecast.pace[k] > ample_share)
+  var least_leaving = zeros
+  for rank, c in @suspects {
+    if forecast.pinned & ~never_settles == 0 { break }
+
+    // After the likeliest, suspects are cleared for the whole group at once where that's possible.
+    if rank > 0 {
+      place = (rank - 1) % lanes
+      if place == 0 {
+        least_leaving = @least_leaving(@suspects[rank..].first_items(lanes), forecast)
+      }
+
+      if least_leaving[place] > ample_share and forecast.pinned & ~never_settles & ~is_brisk == 0 {
+        continue
+      }
+    }
+
     later = @leaving(c, forecast.plan, forecast.later_start)
     never_settles |= forecast.pinned & lanes_where(k => later.high[k] < trapped_share)
-    is_quick = lanes_where(k => {
-      (later.low[k] > ample_share)
-        & (forecast.pace[k] > ample_share)
-        & (later.high[k] < 2.0 * later.low[k])
-    })
-
+    is_quick = is_brisk & lanes_where(k => later.low[k] > ample_share)
     slow = forecast.pinned & ~never_settles & ~is_quick
     if remaining > 0.0 and slow != 0 {
       (closes, stays_open) = @judge_slow_compound(c, forecast, later, slow)
       settles &= is_quick | closes
       never_settles |= forecast.pinned & stays_open
     }
-
-    if never_settles == Lanes.max_value() { break }
   }
 
   (forecast.settles, forecast.never_settles) = (settles & ~never_settles, never_settles)

@@ -66,3 +66,19 @@ test "whatever is forecast for any still is what the boiler gives" (seed: u32) {
 test "a batch that's followed after the one that settles isn't the peak" {
   check_any_still(664_788_870)
 }
+
+test "a trapped compound is noticed at any rank among more compounds than there are lanes" {
+  rank = each(0, 1, lanes, lanes + 1, lanes + 2)
+  (trapped, quick) = (small_still().compounds[0], small_still().compounds[1])
+  crowded = Still {
+    ..small_still(),
+    compounds: List.filled_by(lanes + 3, c => if c == rank { trapped } else { quick }),
+  }
+
+  var forecaster = Forecaster.of(crowded, Settling {}) else panic("the tables are regular")
+  forecaster.suspects = List.filled_by(lanes + 3, c => c)
+  var forecast = Forecast.new()
+  forecaster.run(cuts_at(40, 50), 8, edit forecast)
+  expect forecast.never_settles == Lanes.max_value()
+  expect check_group(crowded, Settling {}, forecaster, 3, 20) == 0
+}

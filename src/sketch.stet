@@ -3,7 +3,8 @@ import parallel
 import random
 import cpu/simd512
 import ./curve {
-  Curve, Graph, Lanes, Readings, Row, cells, lanes_where, read_graph, row_of, slope_of, zeros,
+  Curve, Graph, Lanes, Readings, Row, cells, lanes_where, read_edge, read_graph, row_of, slope_of,
+  zeros,
 }
 import ./pot { Boiler, Liquids, lanes }
 import ./still { Still, alcohol_kj_per_litre, water_kj_per_litre }
@@ -184,6 +185,40 @@ inline fn Accuracy.between(self, from: Readings, to: Readings, spread: Row) -> R
     per_cell = (to.slope[k] - from.slope[k]).abs() + 2.0 * @bend * (1.0 + spread[k])
     per_cell.mul_add(spread[k], @error)
   })
+}
+
+// The edges of the cells that hold every lane's pot, at one stage of a run.
+data Reach { earliest: Int, latest: Int }
+
+inline fn Reach.of(start: Start, moved: Row) -> Reach {
+  var earliest: u32 = cells, latest: u32 = 0
+  for k in 0..lanes {
+    middle = start.middle[k] + moved[k]
+    earliest = min(earliest, u32((middle - start.spread[k]).to_int_clamped(0, cells - 1)))
+    latest = max(latest, u32((middle + start.spread[k]).to_int_clamped(0, cells - 1)))
+  }
+
+  Reach { earliest, latest: Int(latest) + 1 }
+}
+
+// Here item k is for the kth of `compounds`, and holds for the whole group. Returns the greatest
+// falls in the foreshots and feints and the least in the heart, which would return the most.
+pub inline fn Sketch.worst_falls(self, compounds: [Size], plan: Plan, start: Start) -> Falls {
+  require compounds.size <= lanes
+
+  (charge, first) = (Reach.of(start, zeros), Reach.of(start, plan.to_first_cut))
+  (second, end) = (Reach.of(start, plan.to_second_cut), Reach.of(start, plan.to_end))
+  var falls = Falls { foreshots: zeros, heart: zeros, feints: zeros }
+  for k, c in compounds {
+    graph = @curve.falls[c]
+    error = @compounds[c].error
+    (by_first, by_second) = (read_edge(graph, first.latest), read_edge(graph, second.earliest))
+    falls.foreshots[k] = by_first - read_edge(graph, charge.earliest) + error
+    falls.heart[k] = by_second - by_first - error
+    falls.feints[k] = read_edge(graph, end.latest) - by_second + error
+  }
+
+  falls
 }
 
 // The worst differences from the boiler in one group of runs.
