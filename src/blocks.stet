@@ -1,5 +1,4 @@
 // Shares out pairs of cuts among the cores and their lanes.
-import parallel
 import ./batches
 import ./cuts { Cuts, Grid }
 import ./pot { lanes }
@@ -33,15 +32,7 @@ pub fn lane_order(block: [Cuts]) -> List<Int> {
   positions
 }
 
-// Settles the pairs on all cores, `lanes` at a time, and returns a summary of each group's recipes.
-pub inline fn settle<T>(
-  study: Study,
-  pairs: [Cuts],
-  summarize: pure fn(take List<Recipe>) -> T,
-) -> List<T> {
-  parallel.filled_by(pairs.size.ceil_div(lanes), index => {
-    summarize(
-      batches.settle(study.still, study.settling, pairs[index * lanes..].first_items(lanes))
-    )
-  })
+// Returns the recipes of one group, when the pairs are taken `lanes` at a time.
+pub fn settle_group(study: Study, pairs: [Cuts], index: Int) -> List<Recipe> {
+  batches.settle(study.still, study.settling, pairs[index * lanes..].first_items(lanes))
 }

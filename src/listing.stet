@@ -37,11 +37,11 @@ pub fn write<E>(
   header.end_row()
   add(header.take_text())
 
-  // Each page is written while the next is worked out.
-  var page = Page {}
+  // Each page is written while the next is worked out, and the two then trade places.
+  var page = Page {}, next = Page {}
   blocks.each_block(study.grid, block_size, block => {
-    (_, next) = parallel.both_complete(() => page.write(add), () => Page.of(study, layout, block))
-    page = next
+    _ = parallel.both_complete(() => page.write(add), () => next.fill(study, layout, block))
+    swap(edit page, edit next)
   })
 
   page.write(add)
@@ -59,26 +59,27 @@ fn Layout.of(study: Study) -> Layout {
   Layout { shown: measures(study.still), breaks }
 }
 
-fn Page.of(study: Study, layout: Layout, block: [Cuts]) -> Page {
+fn Page.fill(edit self, study: Study, layout: Layout, block: [Cuts]) {
   order = blocks.lane_order(block)
-  var places = List.filled(block.size, 0)
-  for place, position in order { places[position] = place }
-  groups = blocks.settle(study, order.map(position => block[position]), recipes => {
-    var lines = Lines {}
+  @places = List.filled(block.size, 0)
+  for place, position in order { @places[position] = place }
+  arranged = order.map(position => block[position])
+  groups = block.size.ceil_div(lanes)
+  @groups.grow_to(groups, Lines {})
+  @groups[..groups].parallel_each((index, edit lines) => {
+    recipes = blocks.settle_group(study, arranged, index)
+    lines.text.clear()
     lines.text.reserve(recipes.size * (layout.shown.size + 2) * usual_cell_bytes)
     for k, recipe in recipes {
       write_recipe(edit lines.text, study, layout, recipe)
       lines.bounds[k + 1] = lines.text.size
     }
-
-    lines
   })
-
-  Page { groups, places }
 }
 
 fn Page.write<E>(self, add: nonblocking fn([u8]) fails E) {
   var piece = List<u8>()
+  piece.reserve(2 * bytes_per_piece)
   for place in @places {
     lines = @groups[place / lanes]
     piece.extend(lines.text.bytes[lines.bounds[place % lanes]..lines.bounds[place % lanes + 1]])

@@ -1,7 +1,9 @@
 // Tries every pair of cuts in a study, on all cores.
+import parallel
 import ./blocks { pairs_per_block }
 import ./cuts { Cuts, Grid, Window }
 import ./forecast { Forecaster }
+import ./pot { lanes }
 import ./recipe { Recipe }
 import ./shortlist { Places, Shortlist }
 import ./sieve { Sieve }
@@ -70,7 +72,11 @@ fn Findings.sift_and_try(
 // Boils each of these pairs until it settles, and judges it.
 fn Findings.try_pairs(edit self, study: Study, places: Places, pairs: [Cuts]) {
   arranged = blocks.lane_order(pairs).map(position => pairs[position])
-  for group in blocks.settle(study, arranged, recipes => judge(study, places, recipes)) {
+  groups = parallel.filled_by(pairs.size.ceil_div(lanes), index => {
+    judge(study, places, blocks.settle_group(study, arranged, index))
+  })
+
+  for group in groups {
     @tally.add(group.tally)
     for entry in group.shortlist.entries { @shortlist.offer(entry.recipe) }
   }
