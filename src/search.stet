@@ -21,7 +21,7 @@ pub data Findings { shortlist: Shortlist, tally: Tally = Tally {} }
 
 pub fn search(study: Study, places: Places) -> Findings {
   // What's recommended has settled, and keeps every limit in this study.
-  tested claim every entry in result.shortlist.entries { study.criteria.is_met_by(entry.recipe) }
+  claim every entry in result.shortlist.entries { study.criteria.is_met_by(entry.recipe) }
 
   var findings = Findings { shortlist: Shortlist(study.criteria, places) }
   is_large = study.grid.first.size() * study.grid.second.size() >= min_pairs_to_sift
