@@ -3,7 +3,6 @@
 // left in doubt. Every test here is written so that a NaN leaves its lane in doubt too.
 part forecast_alcohol, forecast_settling, forecast_figures
 
-import arrays
 import cpu/simd512
 import ./criteria { Measure }
 import ./curve { Lanes, Row, lanes_where, row_of, zeros }
@@ -106,7 +105,7 @@ pub fn Forecaster.run(self, cuts: Cuts, count: Int, edit forecast: Forecast) {
   @decide_settling(edit forecast)
 }
 
-const lane_numbers: Row = arrays.filled_by(k => F32(k))
+const lane_numbers: Row = row_of(k => F32(k))
 
 simd fn Forecaster.plan_runs(self, cuts: Cuts, count: Int, edit forecast: Forecast) {
   (first, second, run) = (F32(cuts.first), F32(cuts.second), F32(@run_minutes))
