@@ -51,8 +51,22 @@ fn expect_near_the_plain_still(odd: OddStill) {
   fresh = model.fresh_amounts(still)
   left = boil_for(still, _ => 2)[0]
 
-  // A charge can sit exactly on an azeotrope, where rounding decides when it leaves. So the model
-  // boils a charge on either side of this one. Anywhere else, its two answers are the same.
+  // A charge that's exactly on an azeotrope may stay there, as it would with no rounding. The model
+  // can't, so Rayleigh's equation gives the answer.
+  if still.pot_abv.find_where(abv => abv == still.charge.abv) is some(row)
+      and still.alcohol_volatility[row] == 1.0
+      and (left[0] / fresh[0]).is_near(left[1] / fresh[1], 1e-12) {
+    share = 1.0 - F64(odd.percent_boiled) / 300.0
+    expect left[1].is_near(share * fresh[1], 1e-9)
+    expect left[2].is_near(
+      share.pow(still.compounds[0].volatility[row]) * fresh[2],
+      0.01 * fresh[2],
+    )
+    return
+  }
+
+  // If it doesn't stay, rounding decides when it leaves. So the model boils a charge on either side
+  // of this one. Away from an azeotrope, its two answers are the same.
   weaker = model.boil(still, [fresh[0] * (1.0 - 1e-12), fresh[1], fresh[2]], 2, 400)
   stronger = model.boil(still, [fresh[0] * (1.0 + 1e-12), fresh[1], fresh[2]], 2, 400)
   for i, amount in left {
@@ -88,6 +102,15 @@ test "a charge on an unstable azeotrope" {
     abv: 2,
     percent_boiled: 95,
     rows: [(2, 1, 0), (2, 1, 0), (1, 45, 0)],
+    mg_per_litre: 0,
+  })
+}
+
+test "a charge that stays on an azeotrope" {
+  expect_near_the_plain_still(OddStill {
+    abv: 95,
+    percent_boiled: 68,
+    rows: [(94, 47, 0), (96, 49, 0), (95, 1, 0)],
     mg_per_litre: 0,
   })
 }
