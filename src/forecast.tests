@@ -82,3 +82,34 @@ test "a trapped compound is noticed at any rank among more compounds than there 
   expect forecast.never_settles == Lanes.max_value()
   expect check_group(crowded, Settling {}, forecaster, 3, 20) == 0
 }
+
+test "the yield can peak within the range of charges that a loose tolerance allows" {
+  bumpy = Still {
+    charge: still.Charge { litres: 11720.315_615, abv: 33.033_51 },
+    heating_kw: 1967.430_805,
+    run_minutes: 60,
+    pot_abv: [
+      5.35, 8.65, 17.97, 22.79, 32.93, 40.12, 44.38, 52.04, 58.86, 63.21, 72.49, 79.03, 87.08,
+    ],
+    alcohol_volatility: [
+      46.3991, 50.0, 44.0464, 25.525, 31.1606, 30.6791, 20.2761, 15.4751, 14.5948, 19.0061, 12.0136,
+      7.424, 5.5001,
+    ],
+    compounds: [
+      still.Compound {
+        name: "slow",
+        mg_per_litre: 1.0,
+        volatility: [
+          8.4788, 7.9928, 6.8555, 6.3418, 5.3565, 4.7133, 4.3487, 3.7184, 3.1804, 2.847, 2.1579,
+          1.6881, 1.1256,
+        ],
+      },
+    ],
+  }
+
+  settling = Settling { tolerance: 0.009_934_692, max_batches: 534 }
+  forecaster = Forecaster.of(bumpy, settling) else panic("the tables are regular")
+  for first in 0..6 {
+    _ = check_group(bumpy, settling, forecaster, first, first + 1)
+  }
+}

@@ -84,9 +84,6 @@ inline fn Forecaster.pin_alcohol(
   slowest = row_of(k => lesser(response[k], lesser(lean.response[k], rich.response[k])))
   fastest = row_of(k => greater(response[k], greater(lean.response[k], rich.response[k])))
 
-  // The boiler's own response wavers about the curve's, so the pace leaves it a fifth to spare.
-  forecast.pace = row_of(k => 0.8 * slowest[k] - @sketch.response_error)
-
   later = Ranges {
     low: row_of(k => lesser(last.low[k], least[k])),
     high: row_of(k => greater(last.high[k], most[k])),
@@ -99,16 +96,23 @@ inline fn Forecaster.pin_alcohol(
     forecast.peak.high[k] = greater(forecast.peak.high[k], most[k])
   }
 
-  forecast.pinned = @sketch.covers(forecast.plan, later.low, forecast.peak.high)
-    & lanes_where(k => (fresh - lean.total(k) > leeway) & (rich.total(k) - fresh > leeway))
-    & lanes_where(k => (slowest[k] > min_response) & (fastest[k] < max_response))
   forecast.settled_start = @sketch.start(forecast.plan, least, most)
   forecast.later_start = @sketch.start(forecast.plan, later.low, later.high)
 
-  // What's collected is also what comes fresh, less what's discarded, which is often tighter.
+  // Between the charges that were tried, the response can change by this much. The boiler's own
+  // wavers about the curve's too, so the pace leaves it a fifth to spare.
+  unseen = row_of(k => @sketch.response_error * forecast.later_start.spread[k])
+  forecast.pace = row_of(k => 0.8 * slowest[k] - @sketch.response_error - unseen[k])
+  forecast.pinned = @sketch.covers(forecast.plan, later.low, forecast.peak.high)
+    & lanes_where(k => (fresh - lean.total(k) > leeway) & (rich.total(k) - fresh > leeway))
+    & lanes_where(k => (slowest[k] - unseen[k] > min_response) & (fastest[k] < max_response))
+
+  // What's collected can have a peak or a dip between the ends. It's also what comes fresh, less
+  // what's discarded, which is often tighter.
   for k in 0..lanes {
     (a, b) = (lean.collected[k], rich.collected[k])
-    forecast.collected.low[k] = greater(lesser(a, b) - error, fresh - rich.discarded[k] - leeway)
-    forecast.collected.high[k] = lesser(greater(a, b) + error, fresh - lean.discarded[k] + leeway)
+    slack = (most[k] - least[k]).mul_add(0.5 * unseen[k], error)
+    forecast.collected.low[k] = greater(lesser(a, b) - slack, fresh - rich.discarded[k] - leeway)
+    forecast.collected.high[k] = lesser(greater(a, b) + slack, fresh - lean.discarded[k] + leeway)
   }
 }
