@@ -4,6 +4,7 @@
 - **When does a run end?** The spec doesn't say. Here every run lasts `run_minutes`, and what's then in the pot is discarded. A distillery that stops at a set strength would get slightly different answers.
 - **Do limits apply on the way to settling?** Here they judge the settled spirit, since the first batches start with no leftovers, which a working distillery never does. The exception is `peak_charge`, which covers every batch, because any of them could overfill the still.
 - **Does the fresh charge shrink to make room for leftovers?** Here it doesn't. The leftovers go on top, and a limit on `peak_charge` says what the still holds.
+- **Must the report boil every pair in full?** Here it doesn't. Each pair's batches are run along a precomputed curve, and only the pairs that might be listed or are too close to call are boiled step by step. The CSV boils them all.
 
 ## Rules that must always hold
 1. Nothing is lost or made up. For alcohol, water and each compound, what goes into a batch equals what is collected, recycled and discarded, within tolerance.
@@ -12,6 +13,7 @@
 4. A recipe that breaks one of my limits is never recommended.
 5. Of the recipes that are left, none is closer to my house style than the one that's recommended.
 6. A recipe's figures are what the still would give under those cuts, whichever other cuts are tried beside it.
+7. The report's tally and shortlist are exactly those that the CSV's recipes give.
 
 ## Other rules
 - A table is read along straight lines between its rows, and keeps its end values beyond them.

@@ -53,23 +53,43 @@ The still is a simple pot with no reflux, and volumes add without contraction. A
 takes 668 kJ to boil off, and a litre of water 2,253 kJ.
 
 ## Speed
-Each core boils 16 recipes at once, one in each SIMD lane. On four cores with AVX-512, the example's
-20,230 pairs take 0.12 s, and all 88,410 in its run take 1.1 s. The million pairs of a 24-hour run
-take 12 s and 14 MB.
+Each core boils 32 recipes at once, one in each SIMD lane. These times are for every pair of cuts in
+the run, on four cores with AVX-512.
+
+| Run | Pairs | Table rows | Compounds | Report | `--csv` |
+|-|-|-|-|-|-|
+| 7 hours | 88,410 | 8 | 5 | 4 ms, 3 MB | 0.2 s, 4 MB |
+| 10 hours | 180,300 | 21 | 25 | 11 ms, 4 MB | 0.7 s, 7 MB |
+| 24 hours | 1,037,520 | 8 | 5 | 25 ms, 4 MB | 2.2 s, 5 MB |
+| 24 hours | 1,037,520 | 21 | 25 | 42 ms, 5 MB | 4 s, 7 MB |
+
+The CSV boils every pair in full. The report first **forecasts** each pair, by running its batches
+along a curve that's traced once for the still. That gives a range for each figure, which allows
+four times the worst error that's seen in 512 trial runs. A pair is then boiled in full if it's too
+close to a limit or to settling to call, or if it may be close enough to list. That's usually fewer
+than 1 in 100, and the rest are only counted. So every figure that's printed is from a full boil.
+
+A small study isn't forecast. Nor is one with an azeotrope in reach, with rows that are very close
+together or with a very weak charge, whose report takes about as long as its CSV.
 
 ## What's proved
-- Cuts are whole minutes, with the first before the second. Stepping through the windows skips no
-  pair, and never leaves them.
-- The search never recommends a recipe that hasn't settled or that breaks a limit. Reading the
-  limits from the file, working out the measures and printing the result are only tested.
+- Cuts are whole minutes, with the first before the second. The CSV's way of stepping through the
+  windows skips no pair, and never leaves them. The forecasts' way is only tested.
+- The search never recommends a recipe that hasn't settled or that breaks a limit, whatever was
+  forecast. Reading the limits from the file, working out the measures and printing the result are
+  only tested.
 - The shortlist is in order of distance, and its leader is as close as any eligible recipe that it
-  was offered. The distance formula, and that every recipe is offered, are only tested.
+  was offered. The distance formula, how ties are broken, and that it's offered every recipe that
+  belongs on it, are only tested.
 - A substance's input equals what's collected, recycled and discarded, to one part in a trillion, as
   long as the amount in the pot only falls. That it only falls is tested, and the balance is checked
-  at run time in every recipe's last batch.
+  at run time in the last batch of every recipe that's boiled in full.
 
 ## What's only tested
 - The boiling, against Rayleigh's equation and a slow, plain still. With realistic tables, amounts
   agree to 0.1% of what went into the batch. With jagged ones, a single boil agrees to 1%.
+- That the lanes give the same answers, to the last bit, as a plain version that follows one pot and
+  skips no work. So a recipe's figures are the same whatever runs in the other lanes.
 - That the leftovers carry over from batch to batch with nothing lost.
-- That a recipe's figures are exactly the same whatever runs in the other lanes.
+- That forecasts are right, and so that the report's tally and shortlist are those that boiling every
+  pair would give. Their allowance for error is measured, and not derived.
