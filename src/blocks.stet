@@ -34,5 +34,5 @@ pub fn lane_order(block: [Cuts]) -> List<Int> {
 
 // Returns the recipes of one group, when the pairs are taken `lanes` at a time.
 pub fn settle_group(study: Study, pairs: [Cuts], index: Int) -> List<Recipe> {
-  batches.settle(study.still, study.settling, pairs[index * lanes..].first_items(lanes))
+  batches.settle(study.still, study.criteria.settling, pairs[index * lanes..].first_items(lanes))
 }

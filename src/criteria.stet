@@ -1,5 +1,5 @@
 // How a recipe is judged: by whether it has settled, by the limits, and by the house style.
-import ./ledger { Tolerance }
+import ./ledger { Settling }
 import ./recipe { Recipe }
 
 // A figure that a target or a limit can be about.
@@ -28,7 +28,8 @@ pub data Target { measure: Measure, value: Figure, margin: Margin }
 
 pub data Limit { measure: Measure, min: Figure? = none, max: Figure? = none }
 
-pub data Criteria { tolerance: Tolerance, limits: List<Limit>, house_style: List<Target> }
+// The boiler stops by the same `settling` that a recipe is judged by.
+pub data Criteria { settling: Settling, limits: List<Limit>, house_style: List<Target> }
   where house_style.size > 0
 
 pub type Verdict = eligible | unsettled | breaks(Limit)
@@ -45,9 +46,9 @@ pub spec fn Limit.is_kept_by(self, recipe: Recipe) -> Bool {
 }
 
 pub spec fn Criteria.is_met_by(self, recipe: Recipe) -> Bool {
-  recipe.alcohol.is_settled(@tolerance)
-    and recipe.water.is_settled(@tolerance)
-    and (every ledger in recipe.compounds { ledger.is_settled(@tolerance) })
+  recipe.alcohol.is_settled(@settling.tolerance)
+    and recipe.water.is_settled(@settling.tolerance)
+    and (every ledger in recipe.compounds { ledger.is_settled(@settling.tolerance) })
     and (every limit in @limits { limit.is_kept_by(recipe) })
 }
 
@@ -55,7 +56,7 @@ pub spec fn Criteria.is_met_by(self, recipe: Recipe) -> Bool {
 pub fn Criteria.verdict(self, recipe: Recipe) -> Verdict {
   claim (result is :eligible) == @is_met_by(recipe)
 
-  if not recipe.is_settled(@tolerance) { return :unsettled }
+  if not recipe.is_settled(@settling.tolerance) { return :unsettled }
   for limit in @limits {
     if not limit.allows(limit.measure.value_in(recipe)) { return :breaks(limit) }
   }

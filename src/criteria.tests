@@ -2,7 +2,7 @@ import ./samples { made_up_recipe }
 
 fn with_limits(limits: List<Limit>) -> Criteria {
   Criteria {
-    tolerance: 1e-4,
+    settling: Settling {},
     limits,
     house_style: [
       Target { measure: :abv, value: 78.0, margin: 2.0 },

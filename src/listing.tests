@@ -8,7 +8,7 @@ fn plain_rows(given: Study) -> Text {
   var rows = csv.Writer.for_programs(',', :lf)
   for first in 2..=8 {
     for second in max(7, first + 1)..=12 {
-      recipe = plain.settle(given.still, given.settling, cuts_at(first, second))
+      recipe = plain.settle(given.still, given.criteria.settling, cuts_at(first, second))
       (status, distance) = match given.criteria.verdict(recipe) {
         :eligible => ("eligible", "{given.criteria.distance(recipe)}")
         :unsettled => ("unsettled", "")

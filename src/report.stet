@@ -84,7 +84,7 @@ fn ledger_row(take label: Text, ledger: Ledger) -> List<Text> {
 }
 
 fn tally(study: Study, findings: Findings) -> Text {
-  patience = study.settling.max_batches.with_noun("batch", "batches")
+  patience = study.criteria.settling.max_batches.with_noun("batch", "batches")
   var counts: List<(Int, Text)> = [
     (findings.tally.eligible, "settled within every limit"),
     (findings.tally.unsettled, "didn't settle in {patience}"),

@@ -25,7 +25,7 @@ pub fn search(study: Study, places: Places) -> Findings {
 
   var findings = Findings { shortlist: Shortlist(study.criteria, places) }
   is_large = study.grid.first.size() * study.grid.second.size() >= min_pairs_to_sift
-  if is_large and Forecaster.of(study.still, study.settling) is some(forecaster) {
+  if is_large and Forecaster.of(study.still, study.criteria.settling) is some(forecaster) {
     findings.sift_and_try(study, places, forecaster, pairs_per_band, max_waiting)
   } else {
     findings.try_all(study, places, pairs_per_block)

@@ -12,9 +12,8 @@ fn small_study(limits: List<Limit> = []) -> Study {
   Study {
     still: small_still(),
     grid: Grid { first: Window { from: 2, to: 8 }, second: Window { from: 7, to: 12 } },
-    settling: Settling { max_batches: 80 },
     criteria: Criteria {
-      tolerance: 1e-4,
+      settling: Settling { max_batches: 80 },
       limits,
       house_style: [Target { measure: :abv, value: 80.0, margin: 1.0 }],
     },
@@ -25,7 +24,7 @@ fn one_at_a_time(study: Study) -> List<Recipe> {
   var recipes = List<Recipe>()
   for first in 2..=8 {
     for second in max(7, first + 1)..=12 {
-      recipes.append(batches.settle(study.still, study.settling, [cuts_at(first, second)]))
+      recipes.append(batches.settle(study.still, study.criteria.settling, [cuts_at(first, second)]))
     }
   }
 
@@ -39,7 +38,8 @@ fn boil_all(study: Study, places: Places, block_size: Int = pairs_per_block) -> 
 }
 
 test "every pair is tried once, whatever the size of a block" {
-  patient = Study { ..small_study(), settling: Settling { max_batches: 1000 } }
+  var patient = small_study()
+  patient.criteria.settling.max_batches = 1000
   expected = one_at_a_time(patient)
   expect expected.size == 39
   for block_size in [5, 13, 17, 39, 100] {
@@ -109,7 +109,7 @@ test "every corner of the allowed ranges balances and gives finite figures" {
 }
 
 fn expect_sifting_changes_nothing(study: Study, places: Places, band_size: Int, most_waiting: Int) {
-  forecaster = Forecaster.of(study.still, study.settling) else return
+  forecaster = Forecaster.of(study.still, study.criteria.settling) else return
   var sifted = Findings { shortlist: Shortlist(study.criteria, places) }
   sifted.sift_and_try(study, places, forecaster, band_size, most_waiting)
   boiled = boil_all(study, places)
@@ -165,9 +165,8 @@ fn any_study(edit rng: random.Rng) -> Study {
       first: Window { from: first, to: first + 2 },
       second: Window { from: max(0, second - 20), to: min(still.run_minutes, second + 20) },
     },
-    criteria: Criteria { tolerance: settling.tolerance, limits, house_style },
+    criteria: Criteria { settling, limits, house_style },
     still,
-    settling,
   }
 }
 

@@ -1,4 +1,5 @@
 import ./criteria { Limit, Target }
+import ./ledger { Settling }
 import ./samples { made_up_recipe }
 
 type Abv = Int where 62 <= it <= 72
@@ -7,7 +8,7 @@ type FewPlaces = Int where 1 <= it <= 4
 // The style is nearest to strengths that the limit rules out.
 fn empty_list(places: Places) -> Shortlist {
   criteria = Criteria {
-    tolerance: 1e-4,
+    settling: Settling {},
     limits: [Limit { measure: :abv, max: 69.0 }],
     house_style: [Target { measure: :abv, value: 68.0, margin: 1.0 }],
   }

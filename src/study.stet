@@ -5,7 +5,7 @@ import ./cuts { Grid, Window }
 import ./ledger { Settling }
 import ./still { Still }
 
-pub data Study { still: Still, grid: Grid, settling: Settling, criteria: Criteria }
+pub data Study { still: Still, grid: Grid, criteria: Criteria }
 
 pub data Invalid { message: Text }
 
@@ -30,13 +30,9 @@ pub fn read(source: [u8]) -> Study {
   file = json.decode_strict<StudyFile>(source) catch e { fail Invalid { message: describe(e) } }
   named = measures_by_name(file.still)
   house_style = targets(file.house_style, named)
-  criteria = Criteria {
-    tolerance: file.settling.tolerance,
-    limits: limits(file.limits, named),
-    house_style,
-  }
+  criteria = Criteria { settling: file.settling, limits: limits(file.limits, named), house_style }
 
-  Study { still: file.still, grid: file.cuts.grid(file.still), settling: file.settling, criteria }
+  Study { still: file.still, grid: file.cuts.grid(file.still), criteria }
 }
 
 // The error's own text is meant for logs, and hides the names of targets and limits.

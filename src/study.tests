@@ -31,7 +31,7 @@ test "cuts, settling and limits may be left out" {
   study = read("\{{bare_still}, " + `"house_style": {"abv": {"target": 70, "margin": 1}}}`)
   whole_run = Window { from: 0, to: 9 }
   expect study.grid == Grid { first: whole_run, second: whole_run }
-  expect study.settling == Settling { tolerance: 1e-4, max_batches: 200 }
+  expect study.criteria.settling == Settling { tolerance: 1e-4, max_batches: 200 }
   expect study.criteria.limits.is_empty()
 }
 
@@ -42,7 +42,7 @@ test "the house style can't be empty" {
 }
 
 test "recipes are judged by the file's tolerance" {
-  expect read(glen.replace("0.0001", "0.002")).criteria.tolerance == 0.002
+  expect read(glen.replace("0.0001", "0.002")).criteria.settling.tolerance == 0.002
 }
 
 test "cuts are whole minutes within the run, with a first before a second" {
