@@ -3,6 +3,10 @@
 // A run depends only on the alcohol and water that go in. Those settle long before a slow compound
 // does, and soon repeat to the last bit, either in every batch or in a short cycle of rounding
 // errors. From then on, a batch reuses an earlier run.
+part runs_falling
+
+import masks { Lane32 }
+import cpu/simd512
 import ./cuts { Cuts }
 import ./pot { Boiler, Liquids, Row, lanes }
 import ./still { Still }
@@ -66,6 +70,11 @@ pub fn Runs.run(edit self, charge: Liquids, wanted: u64) {
   @boiler.boil(run.charge, @heats.foreshots, edit run.at_first_cut, edit run.kept_by_foreshots)
   @boiler.boil(run.at_first_cut, @heats.heart, edit run.at_second_cut, edit run.kept_by_heart)
   @boiler.boil(run.at_second_cut, @heats.feints, edit run.at_end, edit run.kept_by_feints)
+
+  // A lane that isn't wanted may have any charge.
+  if wanted & ~u64(run.falling_lanes()) != 0 {
+    panic("a substance grew in the pot, or went below zero")
+  }
 }
 
 // Returns false unless every wanted lane has had this charge lately. The newest run takes the place
