@@ -1,4 +1,7 @@
 // Boils batch after batch under a different pair of cuts in each lane, until each has settled.
+part batches_rules
+
+import masks { Lane32 }
 import ./cuts { Cuts }
 import ./ledger { Ledger, Settling }
 import ./pot { Liquids, Row, lanes }
@@ -22,23 +25,76 @@ type Batch {
 pub fn settle(still: Still, settling: Settling, group: [Cuts]) -> List<Recipe> {
   require 1 <= group.size <= lanes
   require group.all(cuts => cuts.second <= still.run_minutes)
+  claim result.size == group.size
+  claim every k, recipe in result { recipe.is_outcome_of(settling, group[k]) }
+
+  // Each lane is run under its own cuts, and its recipe is drawn from that lane.
+  claim before Runs.run(runs, _, _) {
+    every k, cuts in group { runs.has_cuts(still, k, cuts) }
+  }
+
+  claim before Batch.recipe(_, _, lane, cuts, _) { lane < group.size and cuts == group[lane] }
+
+  // Every batch's run is of its own charge, and its ledgers balance.
+  claim before Batch.recycle(batch, run, _, running, _) {
+    every k in 0..lanes {
+      if has_bit(running, k) { batch.is_charge_of(run, k) and batch.balances(run, k) }
+    }
+  }
+
+  // Nothing is returned to the first batch, and to each later one just what the last recycled.
+  claim before Batch.recycle(batch, _, _, _, _) {
+    if Batch.recycle called {
+      last Batch.recycle(earlier, run, _, _, _) returned _ and earlier.recycles(run, batch.returned)
+    } else {
+      batch.returned.is_empty()
+    }
+  }
 
   var still_runs = Runs.new(still, group), batch = Batch.first(still)
   var recycled = copy batch.returned
   var recipes = List<Recipe?>(), running = (u64(1) << group.size) - 1
   recipes.grow_to(group.size, none)
   for count in 1..=settling.max_batches {
+    invariant recipes.size == group.size
+    invariant every k, found in recipes {
+      if found is some(recipe) { recipe.is_outcome_of(settling, group[k]) }
+    }
+
+    invariant every k in 0..lanes {
+      if has_bit(running, k) { has_bit(still_runs.live, k) }
+    }
+
+    invariant every k, cuts in group { still_runs.has_cuts(still, k, cuts) }
+    invariant batch.is_for(still) and still_runs.compounds == still.compounds.size
+    invariant recycled.compounds.size == still.compounds.size
+    invariant if Batch.recycle called {
+      last Batch.recycle(earlier, run, _, _, _) returned _ and earlier.recycles(run, batch.returned)
+    } else {
+      batch.returned.is_empty()
+    }
+
     still_runs.run(batch.charge(), running)
     run = still_runs.latest()
+    proof ledgers_balance(batch, run, still_runs.boiled, running)
     unsettled = batch.recycle(run, settling.tolerance, running, edit recycled)
 
     // A lane that has finished goes on beside the others, but it's never read again.
     continuing = if count < settling.max_batches { unsettled } else { 0 }
     var finished = running & ~continuing
     while finished != 0 {
-      lane = finished.trailing_zeros()
+      invariant recipes.size == group.size
+      invariant every k, found in recipes {
+        if found is some(recipe) { recipe.is_outcome_of(settling, group[k]) }
+      }
+
+      invariant every k in 0..lanes {
+        if has_bit(finished, k) { has_bit(running, k) and not has_bit(continuing, k) }
+      }
+
+      lane = masks.first_set_bit(finished)
       recipes[lane] = batch.recipe(run, lane, group[lane], count)
-      finished &= finished - 1
+      finished = masks.clear_first_set_bit(finished)
     }
 
     running &= continuing
@@ -56,6 +112,8 @@ pub fn settle(still: Still, settling: Settling, group: [Cuts]) -> List<Recipe> {
 
 // The first batch has no leftovers.
 fn Batch.first(still: Still) -> Batch {
+  claim result.is_for(still) and result.returned.is_empty()
+
   Batch {
     fresh_alcohol: still.charge.alcohol_litres(),
     fresh_water: still.charge.water_litres(),
@@ -65,6 +123,12 @@ fn Batch.first(still: Still) -> Batch {
 }
 
 simd fn Batch.charge(edit self) -> Liquids {
+  claim identical(self, Batch { ..old self, peak_litres: @peak_litres })
+  claim every k in 0..lanes {
+    identical(result.alcohol[k], @fresh_alcohol + @returned.liquids.alcohol[k])
+      and identical(result.water[k], @fresh_water + @returned.liquids.water[k])
+  }
+
   var charge = Liquids {}
   for k in 0..lanes {
     charge.alcohol[k] = @fresh_alcohol + @returned.liquids.alcohol[k]
@@ -112,6 +176,12 @@ simd fn Batch.recycle(
   running: u64,
   edit recycled: Leftovers,
 ) -> u64 {
+  proved require @fits(run) and recycled.compounds.size == @fresh_compounds.size
+  claim @recycles(run, recycled)
+  claim every k in 0..lanes {
+    has_bit(result, k) == (has_bit(running, k) and not @is_settled(run, k, tolerance))
+  }
+
   var found = recycle_one(k => @alcohol(run, k), tolerance, running, edit recycled.liquids.alcohol)
   found |= recycle_one(
     k => @water(run, k),
@@ -120,6 +190,18 @@ simd fn Batch.recycle(
     edit recycled.liquids.water,
   )
   for c, edit row in recycled.compounds {
+    invariant every d in 0..c {
+      every k in 0..lanes {
+        identical(recycled.compounds[d][k], @compound(run, d, k).recycled)
+      }
+    }
+
+    invariant every k in 0..lanes {
+      if has_bit(running, k) {
+        has_bit(found, k) == not @is_settled_up_to(c, run, k, tolerance)
+      }
+    }
+
     found |= recycle_one(k => @compound(run, c, k), tolerance, running & ~found, edit row)
   }
 
@@ -133,6 +215,11 @@ inline fn recycle_one(
   in_doubt: u64,
   edit recycled: Row,
 ) -> u64 {
+  claim every k in 0..lanes { identical(recycled[k], ledger(k).recycled) }
+  claim every k in 0..lanes {
+    has_bit(result, k) == (in_doubt != 0 and not ledger(k).is_settled(tolerance))
+  }
+
   var row = [0.0; lanes], unsettled: u64 = 0
   for k in 0..lanes { row[k] = ledger(k).recycled }
   if in_doubt != 0 {
@@ -146,7 +233,12 @@ inline fn recycle_one(
 }
 
 fn Batch.recipe(self, run: Run, lane: Int, cuts: Cuts, batches: Int) -> Recipe {
-  claim result.is_balanced()
+  proved require 0 <= lane < lanes and @fits(run)
+  claim result.is_balanced() and result.cuts == cuts and result.batches == batches
+  claim identical(result.alcohol, @alcohol(run, lane))
+    and identical(result.water, @water(run, lane))
+  claim result.compounds.size == @fresh_compounds.size
+  claim every c, ledger in result.compounds { identical(ledger, @compound(run, c, lane)) }
 
   recipe = Recipe {
     cuts,

@@ -1,0 +1,105 @@
+// The terms in which `settle` makes its claims, and why a batch's ledgers balance.
+part of batches
+
+spec fn Leftovers.is_empty(self) -> Bool {
+  every k in 0..lanes {
+    @liquids.alcohol[k] == 0.0
+      and @liquids.water[k] == 0.0
+      and every row in @compounds { row[k] == 0.0 }
+  }
+}
+
+spec fn Batch.is_for(self, still: Still) -> Bool {
+  @fresh_compounds.size == still.compounds.size and @returned.compounds.size == still.compounds.size
+}
+
+spec fn Batch.fits(self, run: Run) -> Bool {
+  @returned.compounds.size == @fresh_compounds.size and run.has_compounds(@fresh_compounds.size)
+}
+
+spec fn Batch.is_charge_of(self, run: Run, k: Lane32) -> Bool {
+  run.charge.alcohol[k] == @fresh_alcohol + @returned.liquids.alcohol[k]
+    and run.charge.water[k] == @fresh_water + @returned.liquids.water[k]
+}
+
+// In every lane, the leftovers are exactly what this batch's ledgers say is recycled.
+spec fn Batch.recycles(self, run: Run, leftovers: Leftovers) -> Bool {
+  opaque
+  @fits(run) and leftovers.compounds.size == @fresh_compounds.size and every k in 0..lanes {
+    identical(leftovers.liquids.alcohol[k], @alcohol(run, k).recycled)
+      and identical(leftovers.liquids.water[k], @water(run, k).recycled)
+      and every c, row in leftovers.compounds { identical(row[k], @compound(run, c, k).recycled) }
+  }
+}
+
+spec fn Batch.is_settled_up_to(self, compounds: Int, run: Run, k: Lane32, tolerance: F64) -> Bool {
+  @fits(run)
+    and compounds <= @fresh_compounds.size
+    and @alcohol(run, k).is_settled(tolerance)
+    and @water(run, k).is_settled(tolerance)
+    and every c in 0..compounds { @compound(run, c, k).is_settled(tolerance) }
+}
+
+spec fn Batch.is_settled(self, run: Run, k: Lane32, tolerance: F64) -> Bool {
+  @is_settled_up_to(@fresh_compounds.size, run, k, tolerance)
+}
+
+// Beyond these amounts, the proof can't follow the rounding.
+spec fn balances_if_in_range(ledger: Ledger) -> Bool {
+  if 0.0 <= ledger.fresh <= 1e30 and 0.0 <= ledger.returned <= 1e30 { ledger.is_balanced() }
+}
+
+spec fn Batch.balances(self, run: Run, k: Lane32) -> Bool {
+  opaque
+  @fits(run)
+    and balances_if_in_range(@alcohol(run, k))
+    and balances_if_in_range(@water(run, k))
+    and every c in 0..@fresh_compounds.size { balances_if_in_range(@compound(run, c, k)) }
+}
+
+proof fn ledgers_balance(batch: Batch, run: Run, boiled: [Run], running: u64) {
+  require batch.fits(run)
+  require every k in 0..lanes {
+    if has_bit(running, k) { batch.is_charge_of(run, k) and run.is_real(boiled, k) }
+  }
+
+  claim every k in 0..lanes {
+    if has_bit(running, k) { batch.balances(run, k) }
+  } by {
+    unfold run.is_real(boiled, k)
+    lane_balances(batch, run, k)
+  }
+}
+
+proof fn lane_balances(batch: Batch, run: Run, k: Lane32) {
+  require batch.fits(run), batch.is_charge_of(run, k), run.only_falls(k)
+  claim batch.balances(run, k)
+
+  prove balances_if_in_range(batch.alcohol(run, k))
+  prove balances_if_in_range(batch.water(run, k))
+  prove every c in 0..batch.fresh_compounds.size {
+    balances_if_in_range(batch.compound(run, c, k))
+  } by {
+    compound_balances(
+      batch.fresh_compounds[c],
+      batch.returned.compounds[c][k],
+      run.kept_by_foreshots[c][k],
+      run.kept_by_heart[c][k],
+      run.kept_by_feints[c][k],
+    )
+  }
+}
+
+proof fn compound_balances(fresh: F64, returned: F64, foreshots: F64, heart: F64, feints: F64) {
+  require 0.0 <= foreshots <= 1.0, 0.0 <= heart <= 1.0, 0.0 <= feints <= 1.0
+
+  spec at_first = (fresh + returned) * foreshots
+  spec at_second = at_first * heart
+  claim balances_if_in_range(Ledger.of(fresh, returned, at_first, at_second, at_second * feints))
+
+  if 0.0 <= fresh <= 1e30 and 0.0 <= returned <= 1e30 {
+    prove 0.0 <= at_first <= fresh + returned
+    prove 0.0 <= at_second <= at_first
+    prove 0.0 <= at_second * feints <= at_second
+  }
+}
