@@ -10,21 +10,44 @@ pub data Entry { recipe: Recipe, distance: Distance }
 pub type Shortlist {
   pub readonly criteria: Criteria,
   pub readonly entries: List<Entry>,
-  places: Places,
+  pub readonly places: Places,
 }
+  claim @entries.size <= @places
+
   // A recipe that hasn't settled or breaks a limit is never on the list.
   claim every entry in @entries { @criteria.is_met_by(entry.recipe) }
 
-  // The closest comes first.
+  // The closest comes first, and of equally close ones, the one with the earlier cuts.
   claim every entry in @entries { entry.distance == @criteria.distance(entry.recipe) }
-  claim every i in 1..@entries.size { @entries[i - 1].distance <= @entries[i].distance }
+  claim every j in 0..@entries.size {
+    every i in 0..j { @entries[i].is_no_worse_than(@entries[j]) }
+  }
 
 pub fn Shortlist.new(take criteria: Criteria, places: Places) -> Shortlist {
   Shortlist { criteria, entries: [], places }
 }
 
-spec fn Shortlist.has_one_within(self, distance: F64) -> Bool {
-  @entries.size > 0 and @entries[0].distance <= distance
+spec fn Entry.is_no_worse_than(self, other: Entry) -> Bool {
+  @distance < other.distance
+    or (@distance == other.distance and not is_before(other.recipe.cuts, @recipe.cuts))
+}
+
+pub spec fn Shortlist.lists(self, entry: Entry) -> Bool {
+  any listed in @entries { identical(listed, entry) }
+}
+
+pub spec fn Shortlist.times_listed(self, cuts: Cuts) -> Int {
+  @entries.count(entry => entry.recipe.cuts == cuts)
+}
+
+// At least this many on the list are as good as the entry.
+spec fn Shortlist.matches(self, entry: Entry, count: Int) -> Bool {
+  count <= 0 or (count <= @entries.size and @entries[count - 1].is_no_worse_than(entry))
+}
+
+// The entry is on the list, or else every place is taken by one that's as good.
+pub spec fn Shortlist.accounts_for(self, entry: Entry) -> Bool {
+  @lists(entry) or @matches(entry, @places)
 }
 
 // Of recipes that are equally close, the one with the earlier cuts is ahead.
@@ -33,14 +56,89 @@ fn Entry.is_ahead_of(self, distance: Distance, cuts: Cuts) -> Bool {
 }
 
 pub fn Shortlist.offer(edit self, take recipe: Recipe) {
-  // The leader is as close as any eligible recipe that has been offered, now or earlier.
-  claim if @criteria.is_met_by(old recipe) { @has_one_within(@criteria.distance(old recipe)) }
-  claim if (old @entries).first() is some(leader) { @has_one_within(leader.distance) }
+  claim identical(@criteria, old @criteria) and @places == old @places
+
+  // An eligible recipe is only left off, now or later, if there's no room for it.
+  claim if @criteria.is_met_by(old recipe) {
+    @accounts_for(Entry { recipe: old recipe, distance: @criteria.distance(old recipe) })
+  }
+
+  claim every entry: Entry {
+    if (old self).accounts_for(entry) { @accounts_for(entry) }
+  }
+
+  // Nothing else gets on the list.
+  claim every entry in @entries {
+    (old self).lists(entry) or identical(entry.recipe, old recipe)
+  }
+
+  claim every cuts: Cuts {
+    @times_listed(cuts) <= (old self).times_listed(cuts) + Int((old recipe).cuts == cuts)
+  }
 
   if @criteria.verdict(recipe) is not :eligible { return }
   distance = @criteria.distance(recipe)
-  place = @entries.partition_point(entry => entry.is_ahead_of(distance, recipe.cuts))
+  @insert(Entry { recipe, distance })
+}
+
+// Makes this the shortlist of all that either was offered.
+pub fn Shortlist.merge(edit self, other: Shortlist) {
+  proved require identical(other.criteria, @criteria) and other.places == @places
+  claim identical(@criteria, old @criteria) and @places == old @places
+  claim every entry: Entry {
+    if (old self).accounts_for(entry) or other.accounts_for(entry) { @accounts_for(entry) }
+  }
+
+  claim every entry in @entries { (old self).lists(entry) or other.lists(entry) }
+  claim every cuts: Cuts {
+    @times_listed(cuts) <= (old self).times_listed(cuts) + other.times_listed(cuts)
+  }
+
+  for done, next in other.entries {
+    invariant identical(@criteria, old @criteria) and @places == old @places
+    invariant every entry: Entry {
+      if (old self).accounts_for(entry) { @accounts_for(entry) }
+    }
+
+    invariant every i in 0..done { @accounts_for(other.entries[i]) }
+    invariant every entry: Entry {
+      if other.matches(entry, done) { @matches(entry, done) }
+    }
+
+    invariant every entry in @entries { (old self).lists(entry) or other.lists(entry) }
+    invariant every cuts: Cuts {
+      @times_listed(cuts)
+        <= (old self).times_listed(cuts)
+          + other.entries[..done].count(entry => entry.recipe.cuts == cuts)
+    }
+
+    @insert(next)
+  }
+}
+
+fn Shortlist.insert(edit self, take new: Entry) {
+  proved require @criteria.is_met_by(new.recipe) and new.distance == @criteria.distance(new.recipe)
+  claim identical(@criteria, old @criteria) and @places == old @places
+  claim @accounts_for(old new)
+  claim every entry: Entry {
+    if (old self).accounts_for(entry) { @accounts_for(entry) }
+  }
+
+  claim every entry in @entries { (old self).lists(entry) or identical(entry, old new) }
+  claim every cuts: Cuts {
+    @times_listed(cuts) <= (old self).times_listed(cuts) + Int((old new).recipe.cuts == cuts)
+  }
+
+  claim every entry: Entry {
+    every count in 0..@places {
+      if (old self).matches(entry, count) and (old new).is_no_worse_than(entry) {
+        @matches(entry, count + 1)
+      }
+    }
+  }
+
+  place = @entries.partition_point(entry => entry.is_ahead_of(new.distance, new.recipe.cuts))
   if place >= @places { return }
-  @entries.insert(place, Entry { recipe, distance })
+  @entries.insert(place, new)
   @entries.truncate(@places)
 }

@@ -47,3 +47,18 @@ test "a tie goes to the earlier cuts, whichever is offered first" {
 
   expect shortlist.entries.map(entry => Int(entry.recipe.cuts.second)) == [1, 2]
 }
+
+test "merging two lists gives the list of all their offers" (
+  offers: List<(Abv, Bool)>,
+  places: FewPlaces,
+) {
+  var whole = empty_list(places), left = empty_list(places), right = empty_list(places)
+  for i, (abv, goes_left) in offers {
+    recipe = made_up_recipe(F64(abv), second_cut: i + 1)
+    whole.offer(recipe)
+    if goes_left { left.offer(recipe) } else { right.offer(recipe) }
+  }
+
+  left.merge(right)
+  expect left.entries == whole.entries
+}
