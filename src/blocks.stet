@@ -1,6 +1,6 @@
 // Shares out pairs of cuts among the cores and their lanes.
 import ./batches
-import ./cuts { Cuts, Grid }
+import ./cuts { Cuts, Grid, is_before }
 import ./pot { lanes }
 import ./recipe { Recipe }
 import ./study { Study }
@@ -8,27 +8,65 @@ import ./study { Study }
 // Only one block's results are in memory at a time, however many pairs there are.
 pub const pairs_per_block = 64 * lanes
 
-// Passes on the pairs in the order of their cuts, a block at a time.
-pub fn each_block<E>(grid: Grid, block_size: Int, handle: fn([Cuts]) fails E) {
-  require block_size >= 1
+// Gives the pairs of a grid in the order of their cuts, a block at a time.
+pub type Blocks { grid: Grid, size: Int, upcoming: Cuts? }
+  claim @size >= 1
+  claim if @upcoming is some(cuts) { @grid.has(cuts) }
 
-  var next = grid.earliest(), block = List<Cuts>()
-  while next is not none {
-    block.clear()
-    while block.size < block_size and next is some(cuts) {
-      block.push(cuts)
-      next = grid.next_after(cuts)
-    }
-
-    handle(block)
-  }
+pub spec fn Blocks.has_left(self, cuts: Cuts) -> Bool {
+  @grid.has(cuts) and @upcoming is some(next) and not is_before(cuts, next)
 }
 
-// Returns the positions of a block's pairs, in an order that keeps both cuts of a group's lanes
-// close. A group takes as many steps and batches as its slowest lane, so then few lanes are idle.
+pub fn Blocks.new(grid: Grid, size: Int) -> Blocks {
+  require size >= 1
+  claim every cuts: Cuts { result.has_left(cuts) == grid.has(cuts) }
+
+  Blocks { grid, size, upcoming: grid.earliest() }
+}
+
+pub fn Blocks.next(edit self) -> List<Cuts>? {
+  // Each pair is given once.
+  claim every cuts: Cuts {
+    match result {
+      some(block) => block.count_of(cuts) + Int(@has_left(cuts)) == Int((old self).has_left(cuts))
+      none => not (old self).has_left(cuts)
+    }
+  }
+
+  if @upcoming is none { return none }
+  var block = List<Cuts>()
+  while block.size < @size and @upcoming is some(next) {
+    invariant if @upcoming is some(cuts) { @grid.has(cuts) }
+    invariant every cuts: Cuts {
+      block.count_of(cuts)
+          + Int(@grid.has(cuts) and @upcoming is some(first) and not is_before(cuts, first))
+        == Int((old self).has_left(cuts))
+    }
+
+    block.push(next)
+    @upcoming = @grid.next_after(next)
+  }
+
+  block
+}
+
+// A group takes as many steps and batches as its slowest lane. Sorting a block by this keeps both
+// cuts of a group's lanes close, so that few of them are idle.
+fn lane_key(cuts: Cuts) -> Int { cuts.second }
+
+// Returns the same pairs, in the order in which they're put in lanes.
+pub fn arrange(block: [Cuts]) -> List<Cuts> {
+  claim is_permutation(result, block)
+
+  var pairs = copy block
+  pairs.sort_by_int(lane_key)
+  pairs
+}
+
+// Returns the positions of a block's pairs, in that order.
 pub fn lane_order(block: [Cuts]) -> List<Int> {
   var positions = List.filled_by(block.size, position => position)
-  positions.sort_by_int(position => block[position].second)
+  positions.sort_by_int(position => lane_key(block[position]))
   positions
 }
 

@@ -1,7 +1,7 @@
 // Lists every recipe as CSV, for a plot or a spreadsheet.
 import csv
 import parallel
-import ./blocks { pairs_per_block }
+import ./blocks { Blocks, pairs_per_block }
 import ./criteria { Measure }
 import ./cuts { Cuts }
 import ./pot { lanes }
@@ -38,11 +38,11 @@ pub fn write<E>(
   add(header.take_text())
 
   // Each page is written while the next is worked out, and the two then trade places.
-  var page = Page {}, next = Page {}
-  blocks.each_block(study.grid, block_size, block => {
+  var page = Page {}, next = Page {}, pairs = Blocks(study.grid, block_size)
+  while pairs.next() is some(block) {
     _ = parallel.both_complete(() => page.write(add), () => next.fill(study, layout, block))
     swap(edit page, edit next)
-  })
+  }
 
   page.write(add)
 }

@@ -1,6 +1,6 @@
 // Tries every pair of cuts in a study, on all cores.
 import parallel
-import ./blocks { pairs_per_block }
+import ./blocks { Blocks, pairs_per_block }
 import ./cuts { Cuts, Grid, Window }
 import ./forecast { Forecaster }
 import ./pot { lanes }
@@ -37,7 +37,8 @@ pub fn search(study: Study, places: Places) -> Findings {
 fn Findings.try_all(edit self, study: Study, places: Places, block_size: Int) {
   require block_size >= 1
 
-  blocks.each_block(study.grid, block_size, block => @try_pairs(study, places, block))
+  var pairs = Blocks(study.grid, block_size)
+  while pairs.next() is some(block) { @try_pairs(study, places, block) }
 }
 
 // Finds the same as `try_all`, but boils only the pairs that the sieve keeps.
@@ -71,7 +72,7 @@ fn Findings.sift_and_try(
 
 // Boils each of these pairs until it settles, and judges it.
 fn Findings.try_pairs(edit self, study: Study, places: Places, pairs: [Cuts]) {
-  arranged = blocks.lane_order(pairs).map(position => pairs[position])
+  arranged = blocks.arrange(pairs)
   groups = parallel.filled_by(pairs.size.ceil_div(lanes), index => {
     judge(study, places, blocks.settle_group(study, arranged, index))
   })
