@@ -9,6 +9,13 @@ pub type Measure =
   | peak_charge     // litres in the fullest batch
   | compound(Size)  // milligrams per litre of pure alcohol in the heart
 
+// The same as `value_in`, for claims about any recipe, even one that lacks the compound.
+pub spec fn Measure.figure(self, recipe: Recipe) -> F64 {
+  opaque
+  if self is :compound(index) and index >= recipe.compounds.size { return F64.nan() }
+  @value_in(recipe)
+}
+
 pub fn Measure.value_in(self, recipe: Recipe) -> F64 {
   alcohol = recipe.alcohol.collected
   match self {
@@ -41,8 +48,8 @@ fn Limit.allows(self, value: F64) -> Bool {
 }
 
 pub spec fn Limit.is_kept_by(self, recipe: Recipe) -> Bool {
-  (if @min is some(lowest) { lowest <= @measure.value_in(recipe) })
-    and (if @max is some(highest) { @measure.value_in(recipe) <= highest })
+  (if @min is some(lowest) { lowest <= @measure.figure(recipe) })
+    and (if @max is some(highest) { @measure.figure(recipe) <= highest })
 }
 
 pub spec fn Criteria.is_met_by(self, recipe: Recipe) -> Bool {
@@ -52,9 +59,28 @@ pub spec fn Criteria.is_met_by(self, recipe: Recipe) -> Bool {
     and (every limit in @limits { limit.is_kept_by(recipe) })
 }
 
+// The recipe has settled, and keeps this many of the limits, from the first on.
+pub spec fn Criteria.passes(self, recipe: Recipe, limits: Int) -> Bool {
+  recipe.is_settled(@settling.tolerance) and every i, limit in @limits {
+    if i < limits { limit.is_kept_by(recipe) }
+  }
+}
+
+// This is the one verdict that the recipe deserves.
+pub spec fn Criteria.gives(self, recipe: Recipe, verdict: Verdict) -> Bool {
+  match verdict {
+    :eligible => @is_met_by(recipe)
+    :unsettled => not recipe.is_settled(@settling.tolerance)
+    :breaks(broken) => any i, limit in @limits {
+      identical(limit, broken) and @passes(recipe, i) and not limit.is_kept_by(recipe)
+    }
+  }
+}
+
 // A recipe that breaks several limits is given the first.
 pub fn Criteria.verdict(self, recipe: Recipe) -> Verdict {
   claim (result is :eligible) == @is_met_by(recipe)
+  claim @gives(recipe, result)
 
   if not recipe.is_settled(@settling.tolerance) { return :unsettled }
   for limit in @limits {
@@ -64,13 +90,33 @@ pub fn Criteria.verdict(self, recipe: Recipe) -> Verdict {
   :eligible
 }
 
+// Returns the square of a figure's miss, which is counted in margins.
+pub inline fn Target.square(self, figure: F64) -> F64 {
+  miss = (figure - @value) / @margin
+  miss * miss
+}
+
+// The sum of the squares for this many of the targets, from the first on.
+pub spec fn Criteria.squares(self, recipe: Recipe, targets: Int) -> F64 {
+  if targets <= 0 or targets > @house_style.size { return 0.0 }
+  target = @house_style[targets - 1]
+  @squares(recipe, targets - 1) + target.square(target.measure.figure(recipe))
+}
+
+pub inline fn Criteria.root_mean(self, squares: F64) -> F64 {
+  (squares / F64(@house_style.size)).sqrt()
+}
+
 // Returns the root mean square of the misses, each counted in its target's margins.
 pub fn Criteria.distance(self, recipe: Recipe) -> Distance {
+  claim identical(F64(result), @root_mean(@squares(recipe, @house_style.size)))
+
   var squares = 0.0
-  for target in @house_style {
-    miss = (target.measure.value_in(recipe) - target.value) / target.margin
-    squares += miss * miss
+  for done, target in @house_style {
+    invariant identical(squares, @squares(recipe, done))
+
+    squares += target.square(target.measure.value_in(recipe))
   }
 
-  (squares / F64(@house_style.size)).sqrt()
+  @root_mean(squares)
 }

@@ -83,6 +83,8 @@ pub inline fn read_graph(graph: Graph, at: Row) -> Readings {
 }
 
 pub inline fn lanes_where(test: fn(Int) -> Bool) -> Lanes {
+  claim every k in 0..lanes { has_bit32(result, k) == test(k) }
+
   var found: Lanes = 0
   for k in 0..lanes {
     found |= if test(k) { u32(1) << k } else { 0 }

@@ -3,12 +3,14 @@
 // left in doubt. Every test here is written so that a NaN leaves its lane in doubt too.
 part forecast_alcohol, forecast_settling, forecast_figures
 
+import masks { Lane32 }
 import cpu/simd512
-import ./criteria { Measure }
+import ./criteria { Criteria, Measure }
 import ./curve { Lanes, Row, lanes_where, row_of, zeros }
 import ./cuts { Cuts }
 import ./ledger { Settling }
 import ./pot { lanes }
+import ./recipe { Recipe }
 import ./sketch { Plan, Sketch, Start, rounding }
 import ./still { Still, alcohol_kj_per_litre, heat_to_boil, water_kj_per_litre }
 
@@ -17,6 +19,10 @@ const min_mg_per_litre = 1e-30
 
 data Bounds { low: F32, high: F32 }
 pub data Ranges { low: Row = zeros, high: Row = zeros }
+
+pub spec fn Ranges.has(self, k: Lane32, value: F64) -> Bool {
+  F64(@low[k]) <= value <= F64(@high[k])
+}
 
 // What all the forecasts for a study have in common.
 pub type Forecaster {

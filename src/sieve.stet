@@ -1,10 +1,11 @@
 // Counts the recipes whose verdicts are clear from a forecast, and keeps the pairs that have to be
 // boiled: those left in doubt, and those that may be close enough for the shortlist.
 import parallel
-import ./criteria { Criteria, Limit }
+import ./bounds { Distances, against }
+import ./criteria { Criteria }
 import ./curve { Lanes, lanes_where }
 import ./cuts { Cuts, Grid }
-import ./forecast { Forecast, Forecaster, Ranges }
+import ./forecast { Forecast, Forecaster }
 import ./pot { lanes }
 import ./shortlist { Places }
 import ./tally { Tally }
@@ -12,20 +13,16 @@ import ./tally { Tally }
 // The first cuts are dealt out to the cores in this many parts.
 const parts = 64
 
-// Squares that differ by less than this factor might round to the same distance.
-const tie_allowance = 1.000_000_001
-
-// Recipes are compared by the sum of their squared misses, which has the order of their distances.
-// `least_squares` is 0 for one that's in doubt, so it's always kept.
-data Candidate { cuts: Cuts, least_squares: F64 }
+// `nearest` is the least that its distance can be. That's 0 if it's in doubt, so it's always kept.
+data Candidate { cuts: Cuts, nearest: F64 }
 
 pub type Sieve {
   // It has every pair that was sifted, apart from the candidates.
   pub readonly tally: Tally = Tally {},
   candidates: List<Candidate> = [],
 
-  // The least `places` upper bounds on eligible recipes' squares, with the greatest on top. Enough
-  // recipes are within `bar` to fill the shortlist, so none that's beyond it can be listed.
+  // The least `places` upper bounds on eligible recipes' distances, with the greatest on top.
+  // Enough recipes are within `bar` to fill the shortlist, so none that's beyond it can be listed.
   places: Places,
   closest: Heap<F64> = Heap(),
   bar: F64 = F64.infinity(),
@@ -64,22 +61,22 @@ pub fn Sieve.sift(edit self, forecaster: Forecaster, criteria: Criteria, grid: G
   for part in take sifted {
     @tally.add(part.tally)
     @candidates.extend(part.candidates)
-    for squares in part.closest.unordered() { @lower_bar(squares) }
+    for distance in part.closest.unordered() { @lower_bar(distance) }
   }
 
   @drop_distant()
 }
 
-fn Sieve.lower_bar(edit self, squares: F64) {
-  if not squares < @bar { return }
-  @closest.push(squares, (a, b) => a > b)
+fn Sieve.lower_bar(edit self, distance: F64) {
+  if not distance < @bar { return }
+  @closest.push(distance, (a, b) => a > b)
   if @closest.size > @places { _ = @closest.pop((a, b) => a > b) }
   if @closest.size == @places and @closest.peek() is some(farthest) { @bar = farthest }
 }
 
 fn Sieve.drop_distant(edit self) {
   (before, bar) = (@candidates.size, @bar)
-  @candidates.retain(candidate => not candidate.least_squares > bar)
+  @candidates.retain(candidate => not candidate.nearest > bar)
   @tally.count(:eligible, before - @candidates.size)
 }
 
@@ -102,29 +99,19 @@ simd fn Sieve.sift_group(
     eligible &= keeps
   }
 
-  var least = [0.0; lanes], most = [0.0; lanes]
-  if eligible != 0 {
-    for target in criteria.house_style {
-      figures = forecaster.figures(target.measure, forecast)
-      per_margin = 1.0 / target.margin
-      for k in 0..lanes {
-        // One of these is the nearest miss if it's positive, and minus the other is the farthest.
-        (over, under) = (F64(figures.low[k]) - target.value, target.value - F64(figures.high[k]))
-        nearest = if over > 0.0 { over } else if under > 0.0 { under } else { 0.0 }
-        farthest = min(over, under)
-        least[k] += (nearest * per_margin) * (nearest * per_margin)
-        most[k] += (farthest * per_margin) * (farthest * per_margin)
-      }
-    }
+  distances = if eligible == 0 {
+    Distances {}
+  } else {
+    Distances.of(criteria, forecaster, forecast)
   }
 
-  var closer = eligible & lanes_where(k => most[k] < @bar)
+  var closer = eligible & lanes_where(k => distances.farthest[k] < @bar)
   while closer != 0 {
-    @lower_bar(most[closer.trailing_zeros()] * tie_allowance)
+    @lower_bar(distances.farthest[closer.trailing_zeros()])
     closer &= closer - 1
   }
 
-  distant = eligible & lanes_where(k => least[k] > @bar)
+  distant = eligible & lanes_where(k => distances.nearest[k] > @bar)
   @tally.count(:eligible, distant.count_ones())
   var kept = doubtful | (eligible & ~distant)
   while kept != 0 {
@@ -132,19 +119,9 @@ simd fn Sieve.sift_group(
     cuts = Cuts.of(start.first, start.second + k) else panic("it's no earlier than the start's")
     @candidates.push(Candidate {
       cuts,
-      least_squares: if doubtful >> k & 1 == 1 { 0.0 } else { least[k] },
+      nearest: if doubtful >> k & 1 == 1 { 0.0 } else { distances.nearest[k] },
     })
 
     kept &= kept - 1
   }
-}
-
-// Returns the lanes that surely keep the limit, and those that surely break it.
-inline fn against(limit: Limit, figures: Ranges) -> (Lanes, Lanes) {
-  lowest: F64 = limit.min else -F64.infinity()
-  highest: F64 = limit.max else F64.infinity()
-  (
-    lanes_where(k => (F64(figures.low[k]) >= lowest) & (F64(figures.high[k]) <= highest)),
-    lanes_where(k => (F64(figures.high[k]) < lowest) | (F64(figures.low[k]) > highest)),
-  )
 }
