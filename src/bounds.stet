@@ -38,9 +38,8 @@ pub simd fn Distances.of(
 ) -> Distances {
   claim every k in 0..lanes {
     every recipe: Recipe {
-      if forecaster.bounds_targets(forecast, k, criteria, recipe)
-          and criteria.distance(recipe) returns distance {
-        result.nearest[k] <= distance
+      if forecaster.bounds_targets(forecast, k, criteria, recipe) {
+        result.nearest[k] <= criteria.distance_of(recipe)
       }
     }
   }
@@ -91,7 +90,7 @@ pub simd fn Distances.of(
   prove every k in 0..lanes {
     every recipe: Recipe {
       if forecaster.bounds_targets(forecast, k, criteria, recipe) {
-        found.nearest[k] <= criteria.root_mean(criteria.squares(recipe, criteria.house_style.size))
+        found.nearest[k] <= criteria.distance_of(recipe)
       }
     }
   } by {

@@ -107,9 +107,14 @@ pub inline fn Criteria.root_mean(self, squares: F64) -> F64 {
   (squares / F64(@house_style.size)).sqrt()
 }
 
+// The same as `distance`, for claims about any recipe.
+pub spec fn Criteria.distance_of(self, recipe: Recipe) -> F64 {
+  @root_mean(@squares(recipe, @house_style.size))
+}
+
 // Returns the root mean square of the misses, each counted in its target's margins.
 pub fn Criteria.distance(self, recipe: Recipe) -> Distance {
-  claim identical(F64(result), @root_mean(@squares(recipe, @house_style.size)))
+  claim identical(F64(result), @distance_of(recipe))
 
   var squares = 0.0
   for done, target in @house_style {

@@ -12,6 +12,15 @@ pub fn Cuts.of(first: Minute, second: Minute) -> Cuts? {
   if first < second { Cuts { first, second } } else { none }
 }
 
+// The same first cut, with a second that's this many minutes later.
+pub spec fn Cuts.later_by(self, minutes: Int) -> Cuts {
+  if 0 <= minutes <= 1_000_000 - @second {
+    Cuts { first: @first, second: @second + minutes }
+  } else {
+    self
+  }
+}
+
 // Both ends are included.
 pub data Window { from: Minute, to: Minute } where from <= to, "`from` is after `to`"
 
@@ -58,4 +67,24 @@ pub fn Grid.next_after(self, cuts: Cuts) -> Cuts? {
 pub fn Grid.earliest_with(self, first: Minute) -> Cuts? {
   if first >= @second.to { return none }
   Cuts { first, second: max(first + 1, @second.from) }
+}
+
+// Returns grids that each have this many of the first cuts, apart from the last.
+pub fn Grid.split(self, firsts: Int) -> List<Grid> {
+  require firsts >= 1
+  claim every cuts: Cuts { result.count(part => part.has(cuts)) == Int(@has(cuts)) }
+
+  var parts = List<Grid>(), from: Int = @first.from
+  while from <= @first.to {
+    invariant from >= @first.from
+    invariant every cuts: Cuts {
+      parts.count(part => part.has(cuts)) == Int(@has(cuts) and cuts.first < from)
+    }
+
+    to = min(from + firsts - 1, @first.to)
+    parts.push(Grid { first: Window { from, to }, second: @second })
+    from = to + 1
+  }
+
+  parts
 }

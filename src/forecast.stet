@@ -67,6 +67,7 @@ pub fn Forecaster.of(still: Still, settling: Settling) -> Forecaster? {
 
 // What's known about a group of lanes. One is reused from group to group.
 pub type Forecast {
+  pub readonly pairs: ProofOnly<List<Cuts>> = proof_only([]),
   pub readonly settles: Lanes = 0,
   pub readonly never_settles: Lanes = 0,
   heart_heat: Row = zeros,
@@ -100,15 +101,41 @@ inline fn greater(a: F32, b: F32) -> F32 {
   if a > b { a } else { b }
 }
 
+pub spec fn Forecast.is_for(self, start: Cuts, count: Int) -> Bool {
+  1 <= count <= lanes
+    and @pairs.size == count
+    and every k, cuts in @pairs { cuts == start.later_by(k) }
+}
+
+// All that's forecast for one lane.
+pub spec data Prediction { forecaster: Forecaster, forecast: Forecast, lane: Lane32 }
+
+pub spec fn Prediction.is_about(self, cuts: Cuts) -> Bool { @forecast.pairs.get(@lane) == cuts }
+
+// The forecast is right, if this is the recipe that boiling would give.
+pub spec fn Prediction.holds_for(self, criteria: Criteria, recipe: Recipe) -> Bool {
+  is_settled = recipe.is_settled(criteria.settling.tolerance)
+  (if has_bit32(@forecast.never_settles, @lane) { not is_settled })
+    and if has_bit32(@forecast.settles, @lane) {
+      is_settled
+        and (every limit in criteria.limits {
+          @forecaster.bounds(@forecast, @lane, limit.measure, recipe)
+        })
+        and @forecaster.bounds_targets(@forecast, @lane, criteria, recipe)
+    }
+}
+
 pub fn Forecast.new() -> Forecast { Forecast {} }
 
 // Lane k has the second cut k minutes after that of `cuts`. Spare lanes repeat the last of `count`.
 pub fn Forecaster.run(self, cuts: Cuts, count: Int, edit forecast: Forecast) {
   require 1 <= count <= lanes, cuts.second + count - 1 <= @run_minutes
+  claim forecast.is_for(cuts, count) and forecast.settles & forecast.never_settles == 0
 
   @plan_runs(cuts, count, edit forecast)
   @follow_alcohol(edit forecast)
   @decide_settling(edit forecast)
+  forecast.pairs = proof_only(range_list(0, count).map(k => cuts.later_by(k)))
 }
 
 const lane_numbers: Row = row_of(k => F32(k))

@@ -43,6 +43,8 @@ simd fn Forecaster.least_leaving(self, compounds: [Size], forecast: Forecast) ->
 // shrinks in each batch by the share that leaves. Most compounds' shares are so large or so small
 // that their history can't matter.
 simd fn Forecaster.decide_settling(self, edit forecast: Forecast) {
+  claim forecast.settles & forecast.never_settles == 0
+
   remaining = F32(@max_batches - forecast.charges.size)
   tolerance = @tolerance
   var settles: Lanes = 0, never_settles: Lanes = 0, ample_share = F32.infinity()

@@ -8,7 +8,7 @@ import ./recipe { Recipe }
 import ./shortlist { Places, Shortlist }
 import ./sieve { Sieve }
 import ./study { Study }
-import ./tally { Tally }
+import ./tally { Counted, Tally }
 
 // A grid that's smaller than this is quicker to boil than to make a forecaster for.
 const min_pairs_to_sift = 512
@@ -17,7 +17,7 @@ const min_pairs_to_sift = 512
 const pairs_per_band = 1 << 18
 const max_waiting = 1 << 15
 
-pub data Findings { shortlist: Shortlist, tally: Tally = Tally {} }
+pub data Findings { shortlist: Shortlist, tally: Tally = Tally() }
 
 pub fn search(study: Study, places: Places) -> Findings {
   // What's recommended has settled, and keeps every limit in this study.
@@ -54,7 +54,7 @@ fn Findings.sift_and_try(
 
   grid = study.grid
   firsts_per_band = band_size.ceil_div(grid.second.size())
-  var sieve = Sieve.new(places), from: Int = grid.first.from
+  var sieve = Sieve(study.criteria, places), from: Int = grid.first.from
   while from <= grid.first.to {
     to = min(from + firsts_per_band - 1, grid.first.to)
     sieve.sift(forecaster, study.criteria, Grid { ..grid, first: Window { from, to } })
@@ -86,7 +86,12 @@ fn Findings.try_pairs(edit self, study: Study, places: Places, pairs: [Cuts]) {
 fn judge(study: Study, places: Places, take recipes: List<Recipe>) -> Findings {
   var findings = Findings { shortlist: Shortlist(study.criteria, places) }
   for recipe in take recipes {
-    findings.tally.count(study.criteria.verdict(recipe))
+    verdict = study.criteria.verdict(recipe)
+    findings.tally.count(
+      verdict,
+      1,
+      proof_only([Counted { cuts: recipe.cuts, verdict, evidence: :boiled(recipe) }]),
+    )
     findings.shortlist.offer(recipe)
   }
 

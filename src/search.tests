@@ -20,6 +20,8 @@ fn small_study(limits: List<Limit> = []) -> Study {
   }
 }
 
+fn Tally.counts(self) -> (Int, Int, Map<Measure, Int>) { (@eligible, @unsettled, @outside_limit) }
+
 fn one_at_a_time(study: Study) -> List<Recipe> {
   var recipes = List<Recipe>()
   for first in 2..=8 {
@@ -44,7 +46,7 @@ test "every pair is tried once, whatever the size of a block" {
   expect expected.size == 39
   for block_size in [5, 13, 17, 39, 100] {
     findings = boil_all(patient, 100, block_size)
-    expect findings.tally == Tally { eligible: 39 }
+    expect findings.tally.counts() == (39, 0, Map())
     recipes = findings.shortlist.entries.map(entry => entry.recipe)
     expect recipes.sorted_by(recipe => (recipe.cuts.first, recipe.cuts.second)) == expected
   }
@@ -113,7 +115,7 @@ fn expect_sifting_changes_nothing(study: Study, places: Places, band_size: Int, 
   var sifted = Findings { shortlist: Shortlist(study.criteria, places) }
   sifted.sift_and_try(study, places, forecaster, band_size, most_waiting)
   boiled = boil_all(study, places)
-  expect sifted.tally == boiled.tally
+  expect sifted.tally.counts() == boiled.tally.counts()
   expect sifted.shortlist.entries == boiled.shortlist.entries
 }
 
@@ -126,7 +128,7 @@ test "sifting finds the same as boiling every pair, whatever the size of a band"
     grid: Grid { first: Window { from: 0, to: 14 }, second: Window { from: 5, to: 45 } },
   }
 
-  expect search(study, 4).tally == boil_all(study, 4).tally
+  expect search(study, 4).tally.counts() == boil_all(study, 4).tally.counts()
   (places, band_size, most_waiting) = each((1, 1, 0), (4, 100, 5), (1000, 1000, 1000))
   expect_sifting_changes_nothing(study, places, band_size, most_waiting)
 }

@@ -1,127 +1,190 @@
 // Counts the recipes whose verdicts are clear from a forecast, and keeps the pairs that have to be
 // boiled: those left in doubt, and those that may be close enough for the shortlist.
+part sieve_groups
+
+import masks { Lane32 }
 import parallel
 import ./bounds { Distances, against }
-import ./criteria { Criteria }
+import ./criteria { Criteria, Verdict }
 import ./curve { Lanes, lanes_where }
 import ./cuts { Cuts, Grid }
-import ./forecast { Forecast, Forecaster }
-import ./pot { lanes }
+import ./forecast { Forecast, Forecaster, Prediction }
+import ./pot { Row, lanes }
+import ./recipe { Recipe }
 import ./shortlist { Places }
-import ./tally { Tally }
+import ./tally { Counted, Tally, times_in }
 
 // The first cuts are dealt out to the cores in this many parts.
 const parts = 64
 
-// `nearest` is the least that its distance can be. That's 0 if it's in doubt, so it's always kept.
-data Candidate { cuts: Cuts, nearest: F64 }
+// `nearest` is the least that a pair's distance can be. This is beyond no bar, so it's always kept.
+const in_doubt = -F64.infinity()
+
+data Candidate { cuts: Cuts, nearest: F64, prediction: ProofOnly<Prediction> }
 
 pub type Sieve {
   // It has every pair that was sifted, apart from the candidates.
-  pub readonly tally: Tally = Tally {},
+  pub readonly tally: Tally = Tally(),
   candidates: List<Candidate> = [],
 
   // The least `places` upper bounds on eligible recipes' distances, with the greatest on top.
   // Enough recipes are within `bar` to fill the shortlist, so none that's beyond it can be listed.
   places: Places,
   closest: Heap<F64> = Heap(),
-  bar: F64 = F64.infinity(),
+  pub readonly bar: F64 = F64.infinity(),
+  pub readonly criteria: ProofOnly<Criteria>,
+}
+  // A pair is only counted as its forecast implies, and as eligible only if it's beyond the bar.
+  claim not @bar.is_nan()
+  claim every pair in @tally.pairs { is_ruled_out(pair, @criteria, @bar) }
+  claim every candidate in @candidates { candidate.is_fair(@criteria) }
+
+// Any recipe that the forecast is right about has this verdict, and if eligible is this far or
+// more.
+pub spec fn implies(
+  prediction: Prediction,
+  criteria: Criteria,
+  verdict: Verdict,
+  nearest: F64,
+) -> Bool {
+  opaque
+  every recipe: Recipe {
+    if prediction.holds_for(criteria, recipe) {
+      criteria.gives(recipe, verdict)
+        and (if verdict is :eligible { nearest <= criteria.distance_of(recipe) })
+    }
+  }
 }
 
-pub fn Sieve.new(places: Places) -> Sieve { Sieve { places } }
+pub spec fn is_ruled_out(pair: Counted, criteria: Criteria, bar: F64) -> Bool {
+  pair.evidence is :forecast(prediction, nearest)
+    and prediction.is_about(pair.cuts)
+    and implies(prediction, criteria, pair.verdict, nearest)
+    and (if pair.verdict is :eligible { nearest > bar })
+}
+
+spec fn Candidate.is_fair(self, criteria: Criteria) -> Bool {
+  @nearest == in_doubt
+    or (@prediction.is_about(@cuts) and implies(@prediction, criteria, :eligible, @nearest))
+}
+
+spec fn Candidate.counted(self) -> Counted {
+  Counted { cuts: @cuts, verdict: :eligible, evidence: :forecast(@prediction, @nearest) }
+}
+
+// How many times the pair is either counted or waiting to be boiled.
+pub spec fn Sieve.times_held(self, cuts: Cuts) -> Int {
+  @tally.times_counted(cuts) + @candidates.count(candidate => candidate.cuts == cuts)
+}
+
+pub fn Sieve.new(criteria: Criteria, places: Places) -> Sieve {
+  Sieve { places, criteria: proof_only(criteria) }
+}
 
 pub fn Sieve.candidate_count(self) -> Int { @candidates.size }
 
 // Returns the candidates in the order of their cuts, and forgets them.
 pub fn Sieve.take_candidates(edit self) -> List<Cuts> {
+  claim identical(@criteria, old @criteria)
+  claim every cuts: Cuts {
+    @times_held(cuts) == @tally.times_counted(cuts)
+      and @times_held(cuts) + result.count_of(cuts) == (old self).times_held(cuts)
+  }
+
   replace(edit @candidates, []).map(candidate => candidate.cuts)
 }
 
 // Sifts every pair of the grid, on all cores.
 pub fn Sieve.sift(edit self, forecaster: Forecaster, criteria: Criteria, grid: Grid) {
-  firsts = grid.first.size()
-  firsts_per_part = firsts.ceil_div(parts)
-  sifted = parallel.filled_by(firsts.ceil_div(firsts_per_part), index => {
-    var part = Sieve { places: @places, bar: @bar }, forecast = Forecast.new()
-    from = grid.first.from + index * firsts_per_part
-    for first in from..min(from + firsts_per_part, grid.first.to + 1) {
-      start = grid.earliest_with(first) else break
-      for second in start.second..=grid.second.to by lanes {
-        cuts = Cuts.of(first, second) else panic("it's no earlier than the start's")
-        count = min(lanes, grid.second.to - second + 1)
-        forecaster.run(cuts, count, edit forecast)
-        part.sift_group(forecaster, criteria, forecast, cuts, count)
-      }
+  proved require identical(criteria, @criteria)
+  claim identical(@criteria, old @criteria)
+  claim every cuts: Cuts {
+    @times_held(cuts) == (old self).times_held(cuts) + Int(grid.has(cuts))
+  }
+
+  grids = grid.split(grid.first.size().ceil_div(parts))
+  sifted = parallel.filled_by(grids.size, index => @sift_part(forecaster, criteria, grids[index]))
+  for done, part in sifted {
+    invariant identical(@criteria, old @criteria)
+    invariant every cuts: Cuts {
+      @times_held(cuts) == (old self).times_held(cuts) + grids[..done].count(each => each.has(cuts))
     }
 
-    part.drop_distant()
-    part
-  })
-
-  for part in take sifted {
-    @tally.add(part.tally)
-    @candidates.extend(part.candidates)
-    for distance in part.closest.unordered() { @lower_bar(distance) }
+    @merge(part)
   }
 
   @drop_distant()
 }
 
-fn Sieve.lower_bar(edit self, distance: F64) {
-  if not distance < @bar { return }
-  @closest.push(distance, (a, b) => a > b)
-  if @closest.size > @places { _ = @closest.pop((a, b) => a > b) }
-  if @closest.size == @places and @closest.peek() is some(farthest) { @bar = farthest }
+// Returns a new sieve, which starts from this one's bar, and holds just the grid's pairs.
+fn Sieve.sift_part(self, forecaster: Forecaster, criteria: Criteria, grid: Grid) -> Sieve {
+  claim identical(result.criteria, criteria)
+  claim every cuts: Cuts { result.times_held(cuts) == Int(grid.has(cuts)) }
+
+  var part = Sieve { places: @places, bar: @bar, criteria: proof_only(criteria) }
+  var forecast = Forecast.new()
+  for first in grid.first.from..grid.first.to + 1 {
+    invariant identical(part.criteria, criteria)
+    invariant every cuts: Cuts {
+      part.times_held(cuts) == Int(grid.has(cuts) and cuts.first < first)
+    }
+
+    var second = max(first + 1, grid.second.from)
+    while second <= grid.second.to {
+      invariant identical(part.criteria, criteria) and second >= max(first + 1, grid.second.from)
+      invariant every cuts: Cuts {
+        part.times_held(cuts) == Int(
+          grid.has(cuts) and (cuts.first < first or (cuts.first == first and cuts.second < second))
+        )
+      }
+
+      start = Cuts.of(first, second) else panic("the second cut starts after the first")
+      count = min(lanes, grid.second.to - second + 1)
+      forecaster.run(start, count, edit forecast)
+      part.sift_group(criteria, Group { forecaster, forecast, start, count })
+      second += count
+    }
+  }
+
+  part.drop_distant()
+  part
+}
+
+fn Sieve.merge(edit self, part: Sieve) {
+  proved require identical(part.criteria, @criteria)
+  claim identical(@criteria, old @criteria)
+  claim every cuts: Cuts {
+    @times_held(cuts) == (old self).times_held(cuts) + part.times_held(cuts)
+  }
+
+  for distance in part.closest.unordered() {
+    lower_bar(edit @bar, edit @closest, @places, distance)
+  }
+
+  @bar = min(@bar, part.bar)
+  @tally.add(part.tally)
+  @candidates.extend(part.candidates)
+}
+
+// Takes note of an eligible recipe that's no farther than this.
+fn lower_bar(edit bar: F64, edit closest: Heap<F64>, places: Places, distance: F64) {
+  claim identical(bar, old bar) or bar < old bar
+
+  if not distance < bar { return }
+  closest.push(distance, (a, b) => a > b)
+  if closest.size > places { _ = closest.pop((a, b) => a > b) }
+  if closest.size == places and closest.peek() is some(farthest) and farthest < bar {
+    bar = farthest
+  }
 }
 
 fn Sieve.drop_distant(edit self) {
+  claim identical(@criteria, old @criteria)
+  claim every cuts: Cuts { @times_held(cuts) == (old self).times_held(cuts) }
+
   (before, bar) = (@candidates.size, @bar)
+  spec dropped =
+    @candidates.filter(candidate => candidate.nearest > bar).map(candidate => candidate.counted())
   @candidates.retain(candidate => not candidate.nearest > bar)
-  @tally.count(:eligible, before - @candidates.size)
-}
-
-simd fn Sieve.sift_group(
-  edit self,
-  forecaster: Forecaster,
-  criteria: Criteria,
-  forecast: Forecast,
-  start: Cuts,
-  count: Int,
-) {
-  used = Lanes.max_value() >> (lanes - count)
-  @tally.count(:unsettled, (used & forecast.never_settles).count_ones())
-  var eligible = used & forecast.settles, doubtful = used & ~forecast.never_settles & ~eligible
-  for limit in criteria.limits {
-    if eligible == 0 { break }
-    (keeps, breaks) = against(limit, forecaster.figures(limit.measure, forecast))
-    @tally.count(:breaks(limit), (eligible & breaks).count_ones())
-    doubtful |= eligible & ~keeps & ~breaks
-    eligible &= keeps
-  }
-
-  distances = if eligible == 0 {
-    Distances {}
-  } else {
-    Distances.of(criteria, forecaster, forecast)
-  }
-
-  var closer = eligible & lanes_where(k => distances.farthest[k] < @bar)
-  while closer != 0 {
-    @lower_bar(distances.farthest[closer.trailing_zeros()])
-    closer &= closer - 1
-  }
-
-  distant = eligible & lanes_where(k => distances.nearest[k] > @bar)
-  @tally.count(:eligible, distant.count_ones())
-  var kept = doubtful | (eligible & ~distant)
-  while kept != 0 {
-    k = kept.trailing_zeros()
-    cuts = Cuts.of(start.first, start.second + k) else panic("it's no earlier than the start's")
-    @candidates.push(Candidate {
-      cuts,
-      nearest: if doubtful >> k & 1 == 1 { 0.0 } else { distances.nearest[k] },
-    })
-
-    kept &= kept - 1
-  }
+  @tally.count(:eligible, before - @candidates.size, proof_only(dropped))
 }

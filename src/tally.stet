@@ -1,13 +1,45 @@
 // How many recipes got each verdict.
 import ./criteria { Measure, Verdict }
+import ./cuts { Cuts }
+import ./forecast { Prediction }
+import ./recipe { Recipe }
 
-pub data Tally {
-  eligible: Int = 0,
-  unsettled: Int = 0,
-  outside_limit: Map<Measure, Int> = Map(),  // counted under the first limit that each breaks
+// A forecast comes with the least that an eligible recipe's distance could be.
+pub spec type Evidence = boiled(Recipe) | forecast(Prediction, nearest: F64)
+
+// One pair that was counted, and why. These are only kept for the proofs.
+pub spec data Counted { cuts: Cuts, verdict: Verdict, evidence: Evidence }
+
+pub type Tally {
+  pub readonly eligible: Int = 0,
+  pub readonly unsettled: Int = 0,
+
+  // Each is counted under the first limit that it breaks.
+  pub readonly outside_limit: Map<Measure, Int> = Map(),
+  pub readonly pairs: ProofOnly<List<Counted>> = proof_only([]),
+}
+  // Each number is how many of the pairs got that verdict.
+  claim @eligible == @pairs.count(pair => pair.verdict is :eligible)
+  claim @unsettled == @pairs.count(pair => pair.verdict is :unsettled)
+  claim every measure: Measure {
+    (@outside_limit.get(measure) else 0) == breaking(@pairs, measure)
+  }
+
+spec fn breaking(pairs: [Counted], measure: Measure) -> Int {
+  pairs.count(pair => pair.verdict is :breaks(limit) and limit.measure == measure)
 }
 
-pub fn Tally.count(edit self, verdict: Verdict, recipes: Int = 1) {
+pub spec fn times_in(pairs: [Counted], cuts: Cuts) -> Int { pairs.count(pair => pair.cuts == cuts) }
+
+pub spec fn Tally.times_counted(self, cuts: Cuts) -> Int { times_in(@pairs, cuts) }
+
+pub fn Tally.new() -> Tally { Tally {} }
+
+pub fn Tally.count(edit self, verdict: Verdict, recipes: Int, pairs: ProofOnly<List<Counted>>) {
+  proved require pairs.size == recipes and every pair in pairs { identical(pair.verdict, verdict) }
+  claim identical(@pairs, old @pairs + pairs)
+
+  @pairs = proof_only(@pairs + pairs)
   if recipes == 0 { return }
   match verdict {
     :eligible => @eligible += recipes
@@ -17,9 +49,17 @@ pub fn Tally.count(edit self, verdict: Verdict, recipes: Int = 1) {
 }
 
 pub fn Tally.add(edit self, other: Tally) {
+  claim identical(@pairs, old @pairs + other.pairs)
+
+  @pairs = proof_only(@pairs + other.pairs)
   @eligible += other.eligible
   @unsettled += other.unsettled
   for measure, recipes in other.outside_limit {
+    invariant every each: Measure {
+      (@outside_limit.get(each) else 0) + (_rest.get(each) else 0)
+        == breaking(old @pairs, each) + breaking(other.pairs, each)
+    }
+
     @outside_limit.get_or_insert(measure, 0) += recipes
   }
 }
