@@ -72,5 +72,11 @@ pub fn lane_order(block: [Cuts]) -> List<Int> {
 
 // Returns the recipes of one group, when the pairs are taken `lanes` at a time.
 pub fn settle_group(study: Study, pairs: [Cuts], index: Int) -> List<Recipe> {
+  require 0 <= index * lanes < pairs.size
+  claim result.size == min(lanes, pairs.size - index * lanes)
+  claim every k, recipe in result {
+    recipe.is_outcome_of(study.criteria.settling, pairs[index * lanes + k])
+  }
+
   batches.settle(study.still, study.criteria.settling, pairs[index * lanes..].first_items(lanes))
 }

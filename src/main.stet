@@ -4,7 +4,7 @@ import io
 import system
 import ./listing
 import ./report
-import ./search
+import ./search { Findings }
 import ./shortlist { Places }
 import ./study { Study }
 
@@ -39,7 +39,15 @@ fn print_results(given: Study, options: Options) -> u8 {
     return 0
   }
 
-  findings = search.search(given, options.top)
+  print_report(given, search.search(given, options.top))
+}
+
+// Returns the exit code.
+fn print_report(given: Study, findings: Findings) -> u8 {
+  if findings.has_wrong_forecast {
+    io.print_error("spirit-cut: a forecast was wrong, so every pair was boiled in full")
+  }
+
   print(report.text(given, findings))
   if findings.shortlist.entries.is_empty() { no_recommendation_code } else { 0 }
 }

@@ -102,3 +102,19 @@ test "a reader that goes away ends the tool with 141" with scenarios {
     expect process.wait_for_exit(1m) == 141
   })
 }
+
+fn report_after_a_wrong_forecast() -> u8 {
+  given = study.read(small) catch _ { return bad_input_code }
+  print_report(given, Findings { ..search.search(given, 2), has_wrong_forecast: true }) catch _ {
+    lost_output_code
+  }
+}
+
+test "a wrong forecast is noted on standard error, and the report is as usual" with scenarios {
+  scenarios.run(report_after_a_wrong_forecast, autostart: false, () => {
+    expect run_command("") == CommandResult {
+      stdout: small_report,
+      stderr: "spirit-cut: a forecast was wrong, so every pair was boiled in full\n",
+    }
+  })
+}

@@ -1,12 +1,11 @@
 // Tries every pair of cuts in a study, on all cores.
-import parallel
 import ./blocks { Blocks, pairs_per_block }
+import ./boiled { Boiled, is_judged }
 import ./cuts { Cuts, Grid, Window }
 import ./forecast { Forecaster }
-import ./pot { lanes }
 import ./recipe { Recipe }
-import ./shortlist { Places, Shortlist }
-import ./sieve { Sieve }
+import ./shortlist { Entry, Places, Shortlist }
+import ./sieve { Sieve, implies, is_ruled_out }
 import ./study { Study }
 import ./tally { Counted, Tally }
 
@@ -17,83 +16,146 @@ const min_pairs_to_sift = 512
 const pairs_per_band = 1 << 18
 const max_waiting = 1 << 15
 
-pub data Findings { shortlist: Shortlist, tally: Tally = Tally() }
+pub data Findings { shortlist: Shortlist, tally: Tally, has_wrong_forecast: Bool = false }
+
+// These are the tally and the shortlist that boiling every pair would give, as long as the
+// forecasts are right about the pairs that weren't boiled.
+spec fn Findings.are_right(self, study: Study, places: Places) -> Bool {
+  @shortlist.is_for(study.criteria, places)
+    // Each pair in the windows is counted once, and no other is.
+    and (every cuts: Cuts { @tally.times_counted(cuts) == Int(study.grid.has(cuts)) })
+    and (every pair in @tally.pairs { is_fair_to(pair, @shortlist) })
+    // What's listed was boiled in full, and is only listed once.
+    and (every entry in @shortlist.entries { @tally.has_boiled(entry.recipe) })
+    and (every cuts: Cuts { @shortlist.times_listed(cuts) <= 1 })
+}
+
+// The pair is counted under its recipe's verdict. If that's eligible, it's on the list, or else
+// every place is taken by one that's as good.
+spec fn is_fair_to(pair: Counted, shortlist: Shortlist) -> Bool {
+  opaque
+  criteria = shortlist.criteria
+  pair.has_own_evidence(criteria)
+    and (every recipe: Recipe {
+      if pair.describes(criteria, recipe) { criteria.gives(recipe, pair.verdict) }
+    })
+    and every entry: Entry {
+      if pair.verdict is :eligible
+          and pair.describes(criteria, entry.recipe)
+          and entry.is_measured_by(criteria) {
+        shortlist.accounts_for(entry)
+      }
+    }
+}
 
 pub fn search(study: Study, places: Places) -> Findings {
   // What's recommended has settled, and keeps every limit in this study.
   claim every entry in result.shortlist.entries { study.criteria.is_met_by(entry.recipe) }
+  claim result.are_right(study, places)
 
-  var findings = Findings { shortlist: Shortlist(study.criteria, places) }
   is_large = study.grid.first.size() * study.grid.second.size() >= min_pairs_to_sift
   if is_large and Forecaster.of(study.still, study.criteria.settling) is some(forecaster) {
-    findings.sift_and_try(study, places, forecaster, pairs_per_band, max_waiting)
-  } else {
-    findings.try_all(study, places, pairs_per_block)
+    return search_with(forecaster, study, places)
   }
 
-  findings
+  boil_all(study, places)
 }
 
-fn Findings.try_all(edit self, study: Study, places: Places, block_size: Int) {
+fn search_with(forecaster: Forecaster, study: Study, places: Places) -> Findings {
+  claim result.are_right(study, places)
+
+  sift_and_boil(study, places, forecaster)
+    else Findings { ..boil_all(study, places), has_wrong_forecast: true }
+}
+
+fn boil_all(study: Study, places: Places, block_size: Int = pairs_per_block) -> Findings {
   require block_size >= 1
+  claim result.are_right(study, places)
+  claim every pair in result.tally.pairs { pair.evidence is :boiled(_) }
 
-  var pairs = Blocks(study.grid, block_size)
-  while pairs.next() is some(block) { @try_pairs(study, places, block) }
+  var boiled = Boiled(study.criteria, places), pairs = Blocks(study.grid, block_size)
+  while pairs.next() is some(block) {
+    invariant boiled.shortlist.is_for(study.criteria, places)
+    invariant every cuts: Cuts {
+      boiled.tally.times_counted(cuts) + Int(pairs.has_left(cuts)) == Int(study.grid.has(cuts))
+    }
+
+    boiled.add_pairs(study, block)
+  }
+
+  prove every pair in boiled.tally.pairs { is_fair_to(pair, boiled.shortlist) } by {
+    judging_is_fair(pair, boiled.shortlist)
+  }
+
+  Findings { shortlist: boiled.shortlist, tally: boiled.tally }
 }
 
-// Finds the same as `try_all`, but boils only the pairs that the sieve keeps.
-fn Findings.sift_and_try(
-  edit self,
+// Finds the same as `boil_all`, but boils only the pairs that the sieve keeps. Returns none if one
+// of those shows that a forecast was wrong.
+fn sift_and_boil(
   study: Study,
   places: Places,
   forecaster: Forecaster,
-  band_size: Int,
-  most_waiting: Int,
-) {
+  band_size: Int = pairs_per_band,
+  most_waiting: Int = max_waiting,
+) -> Findings? {
   require band_size >= 1
+  claim if result is some(findings) { findings.are_right(study, places) }
 
   grid = study.grid
   firsts_per_band = band_size.ceil_div(grid.second.size())
-  var sieve = Sieve(study.criteria, places), from: Int = grid.first.from
+  var boiled = Boiled(study.criteria, places), sieve = Sieve(study.criteria, places)
+  var from: Int = grid.first.from
   while from <= grid.first.to {
+    invariant from >= grid.first.from
+    invariant boiled.shortlist.is_for(study.criteria, places)
+      and identical(sieve.criteria, study.criteria)
+    invariant every cuts: Cuts {
+      boiled.tally.times_counted(cuts) + sieve.times_held(cuts)
+        == Int(grid.has(cuts) and cuts.first < from)
+    }
+
+    invariant every cuts: Cuts {
+      from <= grid.first.to or sieve.times_held(cuts) == sieve.tally.times_counted(cuts)
+    }
+
     to = min(from + firsts_per_band - 1, grid.first.to)
     sieve.sift(forecaster, study.criteria, Grid { ..grid, first: Window { from, to } })
     if to == grid.first.to or sieve.candidate_count() > most_waiting {
-      for block in sieve.take_candidates().chunks(pairs_per_block) {
-        @try_pairs(study, places, block)
-      }
+      boiled.add_pairs(study, sieve.take_candidates())
     }
 
     from = to + 1
   }
 
-  @tally.add(sieve.tally)
-}
-
-// Boils each of these pairs until it settles, and judges it.
-fn Findings.try_pairs(edit self, study: Study, places: Places, pairs: [Cuts]) {
-  arranged = blocks.arrange(pairs)
-  groups = parallel.filled_by(pairs.size.ceil_div(lanes), index => {
-    judge(study, places, blocks.settle_group(study, arranged, index))
-  })
-
-  for group in groups {
-    @tally.add(group.tally)
-    for entry in group.shortlist.entries { @shortlist.offer(entry.recipe) }
-  }
-}
-
-fn judge(study: Study, places: Places, take recipes: List<Recipe>) -> Findings {
-  var findings = Findings { shortlist: Shortlist(study.criteria, places) }
-  for recipe in take recipes {
-    verdict = study.criteria.verdict(recipe)
-    findings.tally.count(
-      verdict,
-      1,
-      proof_only([Counted { cuts: recipe.cuts, verdict, evidence: :boiled(recipe) }]),
-    )
-    findings.shortlist.offer(recipe)
+  // The sieve dropped the pairs beyond its bar, and expected enough within it to fill the list.
+  if boiled.shortlist.bar() > sieve.bar { return none }
+  prove every pair in boiled.tally.pairs { is_fair_to(pair, boiled.shortlist) } by {
+    judging_is_fair(pair, boiled.shortlist)
   }
 
+  prove every pair in sieve.tally.pairs { is_fair_to(pair, boiled.shortlist) } by {
+    ruling_out_is_fair(pair, boiled.shortlist, sieve.bar)
+  }
+
+  var findings = Findings { shortlist: boiled.shortlist, tally: boiled.tally }
+  findings.tally.add(sieve.tally)
   findings
+}
+
+proof fn judging_is_fair(pair: Counted, shortlist: Shortlist) {
+  require is_judged(pair, shortlist)
+  claim is_fair_to(pair, shortlist)
+
+  unfold is_fair_to(pair, shortlist)
+}
+
+proof fn ruling_out_is_fair(pair: Counted, shortlist: Shortlist, bar: F64) {
+  require is_ruled_out(pair, shortlist.criteria, bar), shortlist.bar() <= bar
+  claim is_fair_to(pair, shortlist)
+
+  unfold is_fair_to(pair, shortlist)
+  if pair.evidence is :forecast(prediction, nearest) {
+    unfold implies(prediction, shortlist.criteria, pair.verdict, nearest)
+  }
 }

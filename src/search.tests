@@ -33,12 +33,6 @@ fn one_at_a_time(study: Study) -> List<Recipe> {
   recipes
 }
 
-fn boil_all(study: Study, places: Places, block_size: Int = pairs_per_block) -> Findings {
-  var findings = Findings { shortlist: Shortlist(study.criteria, places) }
-  findings.try_all(study, places, block_size)
-  findings
-}
-
 test "every pair is tried once, whatever the size of a block" {
   var patient = small_study()
   patient.criteria.settling.max_batches = 1000
@@ -112,11 +106,9 @@ test "every corner of the allowed ranges balances and gives finite figures" {
 
 fn expect_sifting_changes_nothing(study: Study, places: Places, band_size: Int, most_waiting: Int) {
   forecaster = Forecaster.of(study.still, study.criteria.settling) else return
-  var sifted = Findings { shortlist: Shortlist(study.criteria, places) }
-  sifted.sift_and_try(study, places, forecaster, band_size, most_waiting)
-  boiled = boil_all(study, places)
-  expect sifted.tally.counts() == boiled.tally.counts()
-  expect sifted.shortlist.entries == boiled.shortlist.entries
+  sifted = sift_and_boil(study, places, forecaster, band_size, most_waiting)
+    else panic("a forecast was wrong")
+  expect_the_same(sifted, boil_all(study, places))
 }
 
 test "sifting finds the same as boiling every pair, whatever the size of a band" {
@@ -131,6 +123,25 @@ test "sifting finds the same as boiling every pair, whatever the size of a band"
   expect search(study, 4).tally.counts() == boil_all(study, 4).tally.counts()
   (places, band_size, most_waiting) = each((1, 1, 0), (4, 100, 5), (1000, 1000, 1000))
   expect_sifting_changes_nothing(study, places, band_size, most_waiting)
+}
+
+fn expect_the_same(found: Findings, expected: Findings) {
+  expect found.tally.counts() == expected.tally.counts()
+  expect found.shortlist.entries == expected.shortlist.entries
+}
+
+test "forecasts for some other still are caught, and every pair is then boiled" {
+  study = Study {
+    ..small_study(),
+    grid: Grid { first: Window { from: 0, to: 6 }, second: Window { from: 10, to: 40 } },
+  }
+
+  abv = each(25.0, 35.0)
+  other = Still { ..study.still, charge: Charge { litres: 1000.0, abv } }
+  forecaster = Forecaster.of(other, study.criteria.settling) else panic("the tables are regular")
+  findings = search_with(forecaster, study, 3)
+  expect findings.has_wrong_forecast == (abv != 25.0)
+  expect_the_same(findings, boil_all(study, 3))
 }
 
 // The limits and targets are figures from one recipe, so that others come close and that one ties.

@@ -27,6 +27,14 @@ pub fn Shortlist.new(take criteria: Criteria, places: Places) -> Shortlist {
   Shortlist { criteria, entries: [], places }
 }
 
+pub spec fn Shortlist.is_for(self, criteria: Criteria, places: Int) -> Bool {
+  identical(@criteria, criteria) and @places == places
+}
+
+pub spec fn Entry.is_measured_by(self, criteria: Criteria) -> Bool {
+  identical(F64(@distance), criteria.distance_of(@recipe))
+}
+
 spec fn Entry.is_no_worse_than(self, other: Entry) -> Bool {
   @distance < other.distance
     or (@distance == other.distance and not is_before(other.recipe.cuts, @recipe.cuts))
@@ -50,13 +58,23 @@ pub spec fn Shortlist.accounts_for(self, entry: Entry) -> Bool {
   @lists(entry) or @matches(entry, @places)
 }
 
+// Returns a distance beyond which there's no room on the list.
+pub fn Shortlist.bar(self) -> F64 {
+  claim not result.is_nan()
+  claim every entry: Entry {
+    if entry.distance > result { @accounts_for(entry) }
+  }
+
+  if @entries.size < @places { F64.infinity() } else { @entries[@places - 1].distance }
+}
+
 // Of recipes that are equally close, the one with the earlier cuts is ahead.
 fn Entry.is_ahead_of(self, distance: Distance, cuts: Cuts) -> Bool {
   @distance < distance or (@distance == distance and is_before(@recipe.cuts, cuts))
 }
 
 pub fn Shortlist.offer(edit self, take recipe: Recipe) {
-  claim identical(@criteria, old @criteria) and @places == old @places
+  claim @is_for(old @criteria, old @places)
 
   // An eligible recipe is only left off, now or later, if there's no room for it.
   claim if @criteria.is_met_by(old recipe) {
@@ -83,8 +101,8 @@ pub fn Shortlist.offer(edit self, take recipe: Recipe) {
 
 // Makes this the shortlist of all that either was offered.
 pub fn Shortlist.merge(edit self, other: Shortlist) {
-  proved require identical(other.criteria, @criteria) and other.places == @places
-  claim identical(@criteria, old @criteria) and @places == old @places
+  proved require other.is_for(@criteria, @places)
+  claim @is_for(old @criteria, old @places)
   claim every entry: Entry {
     if (old self).accounts_for(entry) or other.accounts_for(entry) { @accounts_for(entry) }
   }
@@ -95,7 +113,7 @@ pub fn Shortlist.merge(edit self, other: Shortlist) {
   }
 
   for done, next in other.entries {
-    invariant identical(@criteria, old @criteria) and @places == old @places
+    invariant @is_for(old @criteria, old @places)
     invariant every entry: Entry {
       if (old self).accounts_for(entry) { @accounts_for(entry) }
     }
@@ -118,7 +136,7 @@ pub fn Shortlist.merge(edit self, other: Shortlist) {
 
 fn Shortlist.insert(edit self, take new: Entry) {
   proved require @criteria.is_met_by(new.recipe) and new.distance == @criteria.distance(new.recipe)
-  claim identical(@criteria, old @criteria) and @places == old @places
+  claim @is_for(old @criteria, old @places)
   claim @accounts_for(old new)
   claim every entry: Entry {
     if (old self).accounts_for(entry) { @accounts_for(entry) }

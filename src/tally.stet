@@ -1,5 +1,5 @@
 // How many recipes got each verdict.
-import ./criteria { Measure, Verdict }
+import ./criteria { Criteria, Measure, Verdict }
 import ./cuts { Cuts }
 import ./forecast { Prediction }
 import ./recipe { Recipe }
@@ -9,6 +9,21 @@ pub spec type Evidence = boiled(Recipe) | forecast(Prediction, nearest: F64)
 
 // One pair that was counted, and why. These are only kept for the proofs.
 pub spec data Counted { cuts: Cuts, verdict: Verdict, evidence: Evidence }
+
+// This is the recipe that was boiled for the pair, or is one that its forecast is right about.
+pub spec fn Counted.describes(self, criteria: Criteria, recipe: Recipe) -> Bool {
+  match @evidence {
+    :boiled(boiled) => identical(boiled, recipe)
+    :forecast(prediction, _) => prediction.holds_for(criteria, recipe)
+  }
+}
+
+pub spec fn Counted.has_own_evidence(self, criteria: Criteria) -> Bool {
+  match @evidence {
+    :boiled(recipe) => recipe.is_outcome_of(criteria.settling, @cuts)
+    :forecast(prediction, _) => prediction.is_about(@cuts)
+  }
+}
 
 pub type Tally {
   pub readonly eligible: Int = 0,
@@ -32,6 +47,12 @@ spec fn breaking(pairs: [Counted], measure: Measure) -> Int {
 pub spec fn times_in(pairs: [Counted], cuts: Cuts) -> Int { pairs.count(pair => pair.cuts == cuts) }
 
 pub spec fn Tally.times_counted(self, cuts: Cuts) -> Int { times_in(@pairs, cuts) }
+
+pub spec fn Tally.has_boiled(self, recipe: Recipe) -> Bool {
+  any pair in @pairs {
+    pair.evidence is :boiled(counted) and identical(counted, recipe)
+  }
+}
 
 pub fn Tally.new() -> Tally { Tally {} }
 

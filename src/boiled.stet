@@ -1,0 +1,138 @@
+// Boils pairs of cuts in full, on all cores, and keeps their tally and shortlist.
+import parallel
+import ./blocks { pairs_per_block }
+import ./criteria { Criteria }
+import ./cuts { Cuts }
+import ./pot { lanes }
+import ./recipe { Recipe }
+import ./shortlist { Entry, Places, Shortlist }
+import ./study { Study }
+import ./tally { Counted, Tally }
+
+pub type Boiled { pub readonly shortlist: Shortlist, pub readonly tally: Tally = Tally() }
+  // Each recipe is counted under its verdict, and is only left off the list for lack of room.
+  claim every pair in @tally.pairs { is_judged(pair, @shortlist) }
+
+  // Only those recipes are listed, and none more often than it was counted.
+  claim every entry in @shortlist.entries { @tally.has_boiled(entry.recipe) }
+  claim every cuts: Cuts { @shortlist.times_listed(cuts) <= @tally.times_counted(cuts) }
+
+pub spec fn is_judged(pair: Counted, shortlist: Shortlist) -> Bool {
+  criteria = shortlist.criteria
+  pair.evidence is :boiled(recipe)
+    and recipe.is_outcome_of(criteria.settling, pair.cuts)
+    and criteria.gives(recipe, pair.verdict)
+    and every entry: Entry {
+      if pair.verdict is :eligible
+          and identical(entry.recipe, recipe)
+          and entry.is_measured_by(criteria) {
+        shortlist.accounts_for(entry)
+      }
+    }
+}
+
+pub fn Boiled.new(criteria: Criteria, places: Places) -> Boiled {
+  claim result.shortlist.is_for(criteria, places) and result.tally.pairs.is_empty()
+
+  Boiled { shortlist: Shortlist(criteria, places) }
+}
+
+// Boils each of these pairs until it settles, and judges it.
+pub fn Boiled.add_pairs(edit self, study: Study, pairs: [Cuts]) {
+  proved require identical(@shortlist.criteria, study.criteria)
+  claim @shortlist.is_for(study.criteria, old @shortlist.places)
+  claim every cuts: Cuts {
+    @tally.times_counted(cuts) == (old @tally).times_counted(cuts) + pairs.count_of(cuts)
+  }
+
+  var from: Size = 0
+  while from < pairs.size {
+    invariant from <= pairs.size and @shortlist.is_for(study.criteria, old @shortlist.places)
+    invariant every cuts: Cuts {
+      @tally.times_counted(cuts) == (old @tally).times_counted(cuts) + pairs[..from].count_of(cuts)
+    }
+
+    to = min(from + pairs_per_block, pairs.size)
+    @add_block(study, pairs[from..to])
+    from = to
+  }
+}
+
+fn Boiled.add_block(edit self, study: Study, pairs: [Cuts]) {
+  proved require identical(@shortlist.criteria, study.criteria)
+  claim @shortlist.is_for(study.criteria, old @shortlist.places)
+  claim every cuts: Cuts {
+    @tally.times_counted(cuts) == (old @tally).times_counted(cuts) + pairs.count_of(cuts)
+  }
+
+  (arranged, places) = (blocks.arrange(pairs), @shortlist.places)
+  groups = parallel.filled_by(
+    pairs.size.ceil_div(lanes),
+    index => Boiled.of_group(study, places, arranged, index),
+  )
+  for done, group in groups {
+    invariant @shortlist.is_for(study.criteria, places)
+    invariant every cuts: Cuts {
+      @tally.times_counted(cuts)
+        == (old @tally).times_counted(cuts)
+          + arranged[..min(done * lanes, arranged.size)].count_of(cuts)
+    }
+
+    @merge(group)
+  }
+
+  prove every cuts: Cuts { arranged.count_of(cuts) == pairs.count_of(cuts) } by {
+    permutation_count_of(arranged, pairs, cuts)
+  }
+}
+
+fn Boiled.of_group(study: Study, places: Places, pairs: [Cuts], index: Int) -> Boiled {
+  require 0 <= index * lanes < pairs.size
+  spec group = pairs[index * lanes..min((index + 1) * lanes, pairs.size)]
+  claim result.shortlist.is_for(study.criteria, places)
+  claim every cuts: Cuts { result.tally.times_counted(cuts) == group.count_of(cuts) }
+
+  var boiled = Boiled(study.criteria, places)
+  recipes = blocks.settle_group(study, pairs, index)
+  for k, recipe in take recipes {
+    invariant boiled.shortlist.is_for(study.criteria, places)
+    invariant every cuts: Cuts {
+      boiled.tally.times_counted(cuts) == group[..k].count_of(cuts)
+    }
+
+    prove recipe.cuts == group[k] by {
+      unfold recipe.is_outcome_of(study.criteria.settling, group[k])
+    }
+
+    boiled.judge(recipe)
+  }
+
+  boiled
+}
+
+fn Boiled.judge(edit self, take recipe: Recipe) {
+  proved require recipe.is_outcome_of(@shortlist.criteria.settling, recipe.cuts)
+  claim @shortlist.is_for(old @shortlist.criteria, old @shortlist.places)
+  claim every cuts: Cuts {
+    @tally.times_counted(cuts) == (old @tally).times_counted(cuts) + Int((old recipe).cuts == cuts)
+  }
+
+  verdict = @shortlist.criteria.verdict(recipe)
+  @tally.count(
+    verdict,
+    1,
+    proof_only([Counted { cuts: recipe.cuts, verdict, evidence: :boiled(recipe) }]),
+  )
+  @shortlist.offer(recipe)
+}
+
+fn Boiled.merge(edit self, other: Boiled) {
+  proved require other.shortlist.is_for(@shortlist.criteria, @shortlist.places)
+  claim @shortlist.is_for(old @shortlist.criteria, old @shortlist.places)
+  claim every cuts: Cuts {
+    @tally.times_counted(cuts) == (old @tally).times_counted(cuts) + other.tally.times_counted(cuts)
+  }
+
+  @tally.add(other.tally)
+  @shortlist.merge(other.shortlist)
+}
