@@ -3,13 +3,18 @@ import parallel
 import ./blocks { pairs_per_block }
 import ./criteria { Criteria }
 import ./cuts { Cuts }
+import ./forecast { Forecaster }
 import ./pot { lanes }
 import ./recipe { Recipe }
 import ./shortlist { Entry, Places, Shortlist }
 import ./study { Study }
 import ./tally { Counted, Tally }
 
-pub type Boiled { pub readonly shortlist: Shortlist, pub readonly tally: Tally = Tally() }
+pub type Boiled {
+  pub readonly shortlist: Shortlist,
+  pub readonly tally: Tally = Tally(),
+  pub readonly has_wrong_forecast: Bool = false,
+}
   // Each recipe is counted under its verdict, and is only left off the list for lack of room.
   claim every pair in @tally.pairs { is_judged(pair, @shortlist) }
 
@@ -37,8 +42,9 @@ pub fn Boiled.new(criteria: Criteria, places: Places) -> Boiled {
   Boiled { shortlist: Shortlist(criteria, places) }
 }
 
-// Boils each of these pairs until it settles, and judges it.
-pub fn Boiled.add_pairs(edit self, study: Study, pairs: [Cuts]) {
+// Boils each of these pairs until it settles, and judges it. Checks the forecaster against each
+// too.
+pub fn Boiled.add_pairs(edit self, study: Study, pairs: [Cuts], forecaster: read Forecaster?) {
   proved require identical(@shortlist.criteria, study.criteria)
   claim @shortlist.is_for(study.criteria, old @shortlist.places)
   claim every cuts: Cuts {
@@ -53,12 +59,12 @@ pub fn Boiled.add_pairs(edit self, study: Study, pairs: [Cuts]) {
     }
 
     to = min(from + pairs_per_block, pairs.size)
-    @add_block(study, pairs[from..to])
+    @add_block(study, pairs[from..to], forecaster)
     from = to
   }
 }
 
-fn Boiled.add_block(edit self, study: Study, pairs: [Cuts]) {
+fn Boiled.add_block(edit self, study: Study, pairs: [Cuts], forecaster: read Forecaster?) {
   proved require identical(@shortlist.criteria, study.criteria)
   claim @shortlist.is_for(study.criteria, old @shortlist.places)
   claim every cuts: Cuts {
@@ -68,7 +74,7 @@ fn Boiled.add_block(edit self, study: Study, pairs: [Cuts]) {
   (arranged, places) = (blocks.arrange(pairs), @shortlist.places)
   groups = parallel.filled_by(
     pairs.size.ceil_div(lanes),
-    index => Boiled.of_group(study, places, arranged, index),
+    index => Boiled.of_group(study, places, arranged, index, forecaster),
   )
   for done, group in groups {
     invariant @shortlist.is_for(study.criteria, places)
@@ -86,7 +92,13 @@ fn Boiled.add_block(edit self, study: Study, pairs: [Cuts]) {
   }
 }
 
-fn Boiled.of_group(study: Study, places: Places, pairs: [Cuts], index: Int) -> Boiled {
+fn Boiled.of_group(
+  study: Study,
+  places: Places,
+  pairs: [Cuts],
+  index: Int,
+  forecaster: read Forecaster?,
+) -> Boiled {
   require 0 <= index * lanes < pairs.size
   spec group = pairs[index * lanes..min((index + 1) * lanes, pairs.size)]
   claim result.shortlist.is_for(study.criteria, places)
@@ -94,6 +106,8 @@ fn Boiled.of_group(study: Study, places: Places, pairs: [Cuts], index: Int) -> B
 
   var boiled = Boiled(study.criteria, places)
   recipes = blocks.settle_group(study, pairs, index)
+  boiled.has_wrong_forecast =
+    forecaster is some(used) and not used.agrees_with(study.criteria, recipes)
   for k, recipe in take recipes {
     invariant boiled.shortlist.is_for(study.criteria, places)
     invariant every cuts: Cuts {
@@ -135,4 +149,5 @@ fn Boiled.merge(edit self, other: Boiled) {
 
   @tally.add(other.tally)
   @shortlist.merge(other.shortlist)
+  @has_wrong_forecast = @has_wrong_forecast or other.has_wrong_forecast
 }

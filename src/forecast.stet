@@ -1,7 +1,7 @@
 // Follows a pair of cuts in each lane, batch after batch along the curve, until it's clear whether
 // the boiler would settle and roughly what it would collect. A lane that's too close to call is
 // left in doubt. Every test here is written so that a NaN leaves its lane in doubt too.
-part forecast_alcohol, forecast_settling, forecast_figures
+part forecast_alcohol, forecast_settling, forecast_figures, forecast_check
 
 import masks { Lane32 }
 import cpu/simd512
@@ -107,24 +107,6 @@ pub spec fn Forecast.is_for(self, start: Cuts, count: Int) -> Bool {
     and every k, cuts in @pairs { cuts == start.later_by(k) }
 }
 
-// All that's forecast for one lane.
-pub spec data Prediction { forecaster: Forecaster, forecast: Forecast, lane: Lane32 }
-
-pub spec fn Prediction.is_about(self, cuts: Cuts) -> Bool { @forecast.pairs.get(@lane) == cuts }
-
-// The forecast is right, if this is the recipe that boiling would give.
-pub spec fn Prediction.holds_for(self, criteria: Criteria, recipe: Recipe) -> Bool {
-  is_settled = recipe.is_settled(criteria.settling.tolerance)
-  (if has_bit32(@forecast.never_settles, @lane) { not is_settled })
-    and if has_bit32(@forecast.settles, @lane) {
-      is_settled
-        and (every limit in criteria.limits {
-          @forecaster.bounds(@forecast, @lane, limit.measure, recipe)
-        })
-        and @forecaster.bounds_targets(@forecast, @lane, criteria, recipe)
-    }
-}
-
 pub fn Forecast.new() -> Forecast { Forecast {} }
 
 // Lane k has the second cut k minutes after that of `cuts`. Spare lanes repeat the last of `count`.
@@ -132,26 +114,41 @@ pub fn Forecaster.run(self, cuts: Cuts, count: Int, edit forecast: Forecast) {
   require 1 <= count <= lanes, cuts.second + count - 1 <= @run_minutes
   claim forecast.is_for(cuts, count) and forecast.settles & forecast.never_settles == 0
 
-  @plan_runs(cuts, count, edit forecast)
+  @plan_runs([F32(cuts.first); lanes], seconds_from(cuts.second, count), edit forecast)
   @follow_alcohol(edit forecast)
   @decide_settling(edit forecast)
   forecast.pairs = proof_only(range_list(0, count).map(k => cuts.later_by(k)))
 }
 
+// The same as `run`, for any pairs.
+fn Forecaster.run_pairs(self, pairs: [Cuts], edit forecast: Forecast) {
+  require 1 <= pairs.size <= lanes
+
+  firsts = row_of(k => F32(pairs[min(k, pairs.size - 1)].first))
+  seconds = row_of(k => F32(pairs[min(k, pairs.size - 1)].second))
+  @plan_runs(firsts, seconds, edit forecast)
+  @follow_alcohol(edit forecast)
+  @decide_settling(edit forecast)
+  forecast.pairs = proof_only(pairs)
+}
+
 const lane_numbers: Row = row_of(k => F32(k))
 
-simd fn Forecaster.plan_runs(self, cuts: Cuts, count: Int, edit forecast: Forecast) {
-  (first, second, run) = (F32(cuts.first), F32(cuts.second), F32(@run_minutes))
-  minute_heat = F32(@minute_heat)
-  var by_second = zeros
+simd fn seconds_from(second: Int, count: Int) -> Row {
+  row_of(k => F32(second) + lesser(lane_numbers[k], F32(count - 1)))
+}
+
+// The cuts are in minutes.
+simd fn Forecaster.plan_runs(self, firsts: Row, seconds: Row, edit forecast: Forecast) {
+  (run, minute_heat) = (F32(@run_minutes), F32(@minute_heat))
+  var by_first = zeros, by_second = zeros
   for k in 0..lanes {
-    minute = second + lesser(lane_numbers[k], F32(count - 1))
-    by_second[k] = minute * minute_heat
-    forecast.heart_heat[k] = (minute - first) * minute_heat
-    forecast.returned_heat[k] = (run - (minute - first)) * minute_heat
+    by_first[k] = firsts[k] * minute_heat
+    by_second[k] = seconds[k] * minute_heat
+    forecast.heart_heat[k] = (seconds[k] - firsts[k]) * minute_heat
+    forecast.returned_heat[k] = (run - (seconds[k] - firsts[k])) * minute_heat
   }
 
-  by_first = [first * minute_heat; lanes]
   forecast.first_plan = Plan.of(@sketch.curve, by_first, by_second, zeros)
   forecast.plan = Plan.of(@sketch.curve, by_first, by_second, forecast.returned_heat)
 }

@@ -1,5 +1,6 @@
 import random
 import ./batches
+import ./criteria { Target }
 import ./samples { any_between, cuts_at, small_still, working_still }
 import ./study { measures }
 
@@ -33,6 +34,47 @@ fn check_group(
   doubtful
 }
 
+fn any_settling(edit rng: random.Rng) -> Settling {
+  Settling {
+    tolerance: any_between(edit rng, 1e-9, 0.01),
+    max_batches: any_between(edit rng, 5.0, 500.0).to_int_clamped(),
+  }
+}
+
+fn aiming_at_every_measure(still: Still, settling: Settling) -> Criteria {
+  house_style = measures(still).map(measure => Target { measure, value: 1.0, margin: 1.0 })
+  Criteria { settling, limits: [], house_style }
+}
+
+test "a recipe that's forecast on the wrong side of settling is noticed, in any lane" {
+  (still, settling) = (small_still(), Settling {})
+  forecaster = Forecaster.of(still, settling) else panic("the tables are regular")
+  criteria = aiming_at_every_measure(still, settling)
+  group = List.filled_by(lanes, k => if k % 2 == 0 { cuts_at(3, 18 + k) } else { cuts_at(40, 50) })
+  var recipes = batches.settle(still, settling, group)
+  expect forecaster.agrees_with(criteria, recipes)
+
+  lane = each(0, 1, lanes - 2, lanes - 1)
+  for edit ledger in recipes[lane].compounds {
+    ledger.recycled = if lane % 2 == 0 { ledger.returned + ledger.fresh } else { ledger.returned }
+  }
+
+  expect not forecaster.agrees_with(criteria, recipes)
+}
+
+test "scattered pairs of any still agree with their forecasts" (seed: u32) {
+  var rng = random.new(seed)
+  (still, settling) = (working_still(edit rng), any_settling(edit rng))
+  forecaster = Forecaster.of(still, settling) else return
+  group = List.filled_by(rng.between(1, lanes), _ => {
+    first = rng.below(1 + rng.below(still.run_minutes))
+    cuts_at(first, rng.between(first + 1, still.run_minutes))
+  })
+
+  recipes = batches.settle(still, settling, group)
+  expect forecaster.agrees_with(aiming_at_every_measure(still, settling), recipes)
+}
+
 test "with realistic tables, forecasts are right, and few lanes are left in doubt" {
   still = small_still()
   forecaster = Forecaster.of(still, Settling {}) else panic("the tables are regular")
@@ -47,11 +89,7 @@ test "with realistic tables, forecasts are right, and few lanes are left in doub
 fn check_any_still(seed: u32) {
   var rng = random.new(seed)
   still = working_still(edit rng)
-  settling = Settling {
-    tolerance: any_between(edit rng, 1e-9, 0.01),
-    max_batches: any_between(edit rng, 5.0, 500.0).to_int_clamped(),
-  }
-
+  settling = any_settling(edit rng)
   forecaster = Forecaster.of(still, settling) else return
   for _ in 0..2 {
     first = rng.below(1 + rng.below(still.run_minutes))

@@ -64,25 +64,3 @@ inline fn Forecaster.collected_share(self, c: Int, forecast: Forecast) -> Ranges
     high: row_of(k => most[k] / heart.low[k].mul_add(feints.low[k], most[k])),
   }
 }
-
-// The recipe's figure for this measure is within the range that's forecast for lane k.
-pub spec fn Forecaster.bounds(
-  self,
-  forecast: Forecast,
-  k: Lane32,
-  measure: Measure,
-  recipe: Recipe,
-) -> Bool {
-  @figures(measure, forecast) returns _
-    and @figures(measure, forecast).has(k, measure.figure(recipe))
-}
-
-pub spec fn Forecaster.bounds_targets(
-  self,
-  forecast: Forecast,
-  k: Lane32,
-  criteria: Criteria,
-  recipe: Recipe,
-) -> Bool {
-  every target in criteria.house_style { @bounds(forecast, k, target.measure, recipe) }
-}

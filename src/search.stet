@@ -80,7 +80,7 @@ fn boil_all(study: Study, places: Places, block_size: Int = pairs_per_block) -> 
       boiled.tally.times_counted(cuts) + Int(pairs.has_left(cuts)) == Int(study.grid.has(cuts))
     }
 
-    boiled.add_pairs(study, block)
+    boiled.add_pairs(study, block, none)
   }
 
   prove every pair in boiled.tally.pairs { is_fair_to(pair, boiled.shortlist) } by {
@@ -122,7 +122,8 @@ fn sift_and_boil(
     to = min(from + firsts_per_band - 1, grid.first.to)
     sieve.sift(forecaster, study.criteria, Grid { ..grid, first: Window { from, to } })
     if to == grid.first.to or sieve.candidate_count() > most_waiting {
-      boiled.add_pairs(study, sieve.take_candidates())
+      boiled.add_pairs(study, sieve.take_candidates(), forecaster)
+      if boiled.has_wrong_forecast { return none }
     }
 
     from = to + 1

@@ -130,18 +130,32 @@ fn expect_the_same(found: Findings, expected: Findings) {
   expect found.shortlist.entries == expected.shortlist.entries
 }
 
-test "forecasts for some other still are caught, and every pair is then boiled" {
+type Mistake = no_mistake | strength | target_figure | limit_figure | too_patient
+
+test "a wrong forecast is caught by the pairs that are boiled, and then every pair is" {
   study = Study {
-    ..small_study(),
-    grid: Grid { first: Window { from: 0, to: 6 }, second: Window { from: 10, to: 40 } },
+    ..small_study([Limit { measure: :compound(1), max: 1e3 }]),
+    grid: Grid { first: Window { from: 0, to: 12 }, second: Window { from: 10, to: 40 } },
   }
 
-  abv = each(25.0, 35.0)
-  other = Still { ..study.still, charge: Charge { litres: 1000.0, abv } }
-  forecaster = Forecaster.of(other, study.criteria.settling) else panic("the tables are regular")
-  findings = search_with(forecaster, study, 3)
-  expect findings.has_wrong_forecast == (abv != 25.0)
-  expect_the_same(findings, boil_all(study, 3))
+  var still = copy study.still, criteria = copy study.criteria
+  criteria.house_style = [Target { measure: :compound(0), value: 1e3, margin: 1.0 }]
+  var settling = copy criteria.settling
+  mistake = each(Mistake.all)
+  match mistake {
+    :no_mistake => {}
+    :strength => still.charge = Charge { litres: 1000.0, abv: 35.0 }
+    :target_figure => still.compounds[0].mg_per_litre *= 0.99
+    :limit_figure => still.compounds[1].mg_per_litre *= 1.01
+    :too_patient => settling.max_batches = 200
+  }
+
+  // The slow recipes aren't the closest, so they're only boiled if the list is long.
+  places = if mistake is :too_patient { 1000 } else { 3 }
+  forecaster = Forecaster.of(still, settling) else panic("the tables are regular")
+  findings = search_with(forecaster, Study { ..study, criteria }, places)
+  expect findings.has_wrong_forecast == (mistake is not :no_mistake)
+  expect_the_same(findings, boil_all(Study { ..study, criteria }, places))
 }
 
 // The limits and targets are figures from one recipe, so that others come close and that one ties.
