@@ -151,3 +151,18 @@ test "the yield can peak within the range of charges that a loose tolerance allo
     _ = check_group(bumpy, settling, forecaster, first, first + 1)
   }
 }
+
+test "a compound that isn't there has a range, even if the heart may have no alcohol" {
+  slow = Still {
+    charge: still.Charge { litres: 15_000.0, abv: 22.0 },
+    heating_kw: 144.0,
+    run_minutes: 339,
+    pot_abv: [0.0, 87.0],
+    alcohol_volatility: [4.1, 1.6],
+    compounds: [still.Compound { name: "absent", mg_per_litre: 0.0, volatility: [2.4, 1.7] }],
+  }
+
+  settling = Settling { tolerance: 0.01 }
+  forecaster = Forecaster.of(slow, settling) else panic("the tables are regular")
+  _ = check_group(slow, settling, forecaster, 1, 2)
+}

@@ -32,13 +32,13 @@ pub simd fn Forecaster.figures(self, measure: Measure, forecast: Forecast) -> Ra
   }
 }
 
-// Widens the bounds to cover their own rounding and underflow.
+// Widens the bounds to cover their own rounding and underflow. One that's a NaN becomes no bound.
 inline fn padded(bounds: fn(Int) -> Bounds) -> Ranges {
   var ranges = Ranges {}
   for k in 0..lanes {
     found = bounds(k)
-    ranges.low[k] = found.low.mul_add(1.0 - 2.0 * rounding, -1e-20)
-    ranges.high[k] = found.high.mul_add(1.0 + 2.0 * rounding, 1e-20)
+    ranges.low[k] = greater(found.low.mul_add(1.0 - 2.0 * rounding, -1e-20), -F32.infinity())
+    ranges.high[k] = lesser(found.high.mul_add(1.0 + 2.0 * rounding, 1e-20), F32.infinity())
   }
 
   ranges
