@@ -57,3 +57,17 @@ test "there's no curve if the charges would range from very weak to strong" {
     alcohol_volatility: [30.0, 28.0, 22.0, 16.0, 6.0],
   }) is none
 }
+
+test "there's no curve if it would be too long for its rounding" {
+  long_run = Still {
+    ..small_still(),
+    charge: still.Charge { litres: 1000.0, abv: 80.0 },
+    heating_kw: 265.0,
+    pot_abv: [0.0, 50.0],
+    alcohol_volatility: [1.1, 1.1],
+    compounds: [],
+  }
+
+  expect Curve.of(long_run) is none
+  expect Curve.of(Still { ..long_run, alcohol_volatility: [1.5, 1.5] }) is not none
+}

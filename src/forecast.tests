@@ -1,7 +1,7 @@
 import random
 import ./batches
 import ./criteria { Target }
-import ./samples { any_between, cuts_at, small_still, working_still }
+import ./samples { any_between, cuts_at, small_still, wide_still, working_still }
 import ./study { measures }
 
 // Checks all that's forecast for a group against the boiler, and returns the lanes left in doubt.
@@ -165,4 +165,189 @@ test "a compound that isn't there has a range, even if the heart may have no alc
   settling = Settling { tolerance: 0.01 }
   forecaster = Forecaster.of(slow, settling) else panic("the tables are regular")
   _ = check_group(slow, settling, forecaster, 1, 2)
+}
+
+// Checks a group against the boiler, if this still can be forecast.
+fn check_if_forecast(still: Still, settling: Settling, first: Int, second: Int) {
+  forecaster = Forecaster.of(still, settling) else return
+  _ = check_group(still, settling, forecaster, first, second)
+}
+
+// A forecast is likeliest to be wrong if the patience runs out just as a recipe settles.
+fn check_at_the_last_batch(still: Still, tolerance: F64, first: Int, second: Int) {
+  patient = Settling { tolerance, max_batches: 600 }
+  needed = batches.settle(still, patient, [cuts_at(first, second)])[0].batches
+  for max_batches in max(1, needed - 1)..=needed {
+    check_if_forecast(still, Settling { tolerance, max_batches }, first, second)
+  }
+}
+
+fn check_any_still_at_the_last_batch(seed: u32) {
+  var rng = random.new(seed)
+  still = wide_still(edit rng)
+  first = rng.below(1 + rng.below(still.run_minutes))
+  second = rng.between(first + 1, still.run_minutes)
+  check_at_the_last_batch(still, any_between(edit rng, 1e-9, 0.01), first, second)
+}
+
+test "forecasts are right with just enough batches, and with one too few" (seed: u32) {
+  check_any_still_at_the_last_batch(seed)
+}
+
+test "with next to no leftovers, the first batch may settle, and then it's the fullest" {
+  slow = Still { ..small_still(), heating_kw: 25.0, run_minutes: 600 }
+  settling = Settling { tolerance: 0.01 }
+  expect batches.settle(slow, settling, [cuts_at(0, 597)])[0].batches == 1
+
+  forecaster = Forecaster.of(slow, settling) else panic("the tables are regular")
+  _ = check_group(slow, settling, forecaster, each(0, 1), 600 - lanes + 1)
+}
+
+test "in a very strong charge, the water is the last to settle" {
+  check_any_still_at_the_last_batch(each(2466, 2851, 42_021))
+}
+
+test "a settled batch may collect less of a compound than comes fresh, by the tolerance" {
+  check_any_still_at_the_last_batch(each(7626, 52_287))
+}
+
+test "a compound that's so scarce that rounding decides whether it settles isn't misjudged" {
+  var scarce = small_still()
+  scarce.compounds[0].mg_per_litre = each(5e-324, 1e-321, 1e-300, 1e-45, 1e-40, 1e-30)
+  check_if_forecast(scarce, Settling {}, each(3, 12, 25), 26)
+}
+
+test "a lane whose charges would be off either end of the curve is left in doubt" {
+  var forecaster = Forecaster.of(small_still(), Settling {}) else panic("the tables are regular")
+  curve = forecaster.sketch.curve
+  forecaster.fresh = F32(each(0.3 * curve.weakest, 1.6 * curve.strongest))
+  var forecast = Forecast.new()
+  forecaster.run(cuts_at(1, 25), lanes, edit forecast)
+  expect forecast.settles | forecast.never_settles == 0
+}
+
+fn everywhere(low: F64, high: F64) -> Ranges {
+  Ranges { low: [F32(low); lanes], high: [F32(high); lanes] }
+}
+
+// Returns what `project_gap` says of a compound whose share that leaves goes from `start` to `end`.
+fn projected(
+  start: F64,
+  end: F64,
+  pace: F64,
+  held: F64,
+  remaining: Int,
+  tolerance: F64,
+  edit forecaster: Forecaster,
+) -> (Lanes, Lanes) {
+  (forecaster.max_batches, forecaster.tolerance) = (1 + remaining, F32(tolerance))
+  forecast = Forecast { pace: [F32(pace); lanes], charges: [Ranges {}] }
+  later = everywhere(min(start, end), max(start, end))
+  forecaster.project_gap(forecast, everywhere(held, held), later, everywhere(end, end))
+}
+
+test "a compound's gap is projected safely while its share is still changing" {
+  var forecaster = Forecaster.of(small_still(), Settling {}) else panic("the tables are regular")
+  (end, pace) = (each(0.02, 0.1, 0.3), each(0.05, 0.2, 0.7))
+  for start in [0.5 * end, 0.95 * end, end, 1.05 * end, 2.0 * end] {
+    for first_held in [1.0, 0.5 / end, 1.0 / end, 1.5 / end] {
+      var share = start, held = first_held, narrowest = F64.infinity()
+      for remaining in 1..60 {
+        held = held * (1.0 - share) + 1.0
+        share += pace * (end - share)
+        gap = (1.0 - share * held).abs()
+        narrowest = min(narrowest, gap)
+        if narrowest < 1e-6 { break }
+
+        // With these tolerances, it only just hasn't settled, and only just did.
+        expect projected(start, end, pace, first_held, remaining, gap, edit forecaster).0 == 0
+        expect projected(start, end, pace, first_held, remaining, narrowest, edit forecaster).1 == 0
+      }
+    }
+  }
+}
+
+// Checks each step of the forecast's reasoning about lane 0 against the boiler's batches.
+fn check_reasoning(still: Still, first: Int, second: Int) {
+  forecaster = Forecaster.of(still, Settling {}) else return
+  var forecast = Forecast.new()
+  forecaster.run(cuts_at(first, second), 1, edit forecast)
+  if forecast.pinned == 0 { return }
+
+  followed = forecast.charges.size
+  recipes = List.filled_by(followed + 3, batch => {
+    max_batches = if batch == followed + 2 { 2000 } else { batch + 1 }
+    batches.settle(still, Settling { tolerance: 1e-9, max_batches }, [cuts_at(first, second)])[0]
+  })
+
+  charges = recipes.map(
+    recipe => (recipe.alcohol.fresh + recipe.alcohol.returned) / F64(forecaster.litres_per_alcohol)
+  )
+  for batch in 1..followed {
+    expect F64(forecast.charges[batch].low[0])
+      <= charges[batch]
+      <= F64(forecast.charges[batch].high[0])
+  }
+
+  for batch in followed - 1..=followed {
+    (now, next) =
+      (charges[batch] - charges[followed + 2], charges[batch + 1] - charges[followed + 2])
+    expect next.abs() <= (1.0 - F64(forecast.pace[0])) * now.abs() + 1e-7
+    for c in forecaster.suspects {
+      ledger = recipes[batch].compounds[c]
+      share = (ledger.collected + ledger.discarded) / (ledger.fresh + ledger.returned)
+      range = forecaster.leaving(c, forecast.plan, forecast.later_start)
+      expect F64(range.low[0]) <= share <= F64(range.high[0])
+      expect F64(forecaster.least_leaving([c], forecast)[0]) <= share
+    }
+  }
+}
+
+test "the boiler's charges, pace and shares are within the forecast's, batch by batch" {
+  for first in 0..20 by 3 {
+    for second in first + 5..60 by 9 { check_reasoning(small_still(), first, second) }
+  }
+}
+
+test "they are for any still too" (seed: u32) {
+  var rng = random.new(seed)
+  still = working_still(edit rng)
+  first = rng.below(1 + rng.below(still.run_minutes))
+  check_reasoning(still, first, rng.between(first + 1, still.run_minutes))
+}
+
+// Says whether the alcohol is pinned down by a guess that's this far off, with this response.
+fn is_pinned(offset: F32, response: F32) -> Bool {
+  forecaster = Forecaster.of(small_still(), Settling {}) else panic("the tables are regular")
+  var forecast = Forecast.new()
+  forecaster.run(cuts_at(3, 20), 1, edit forecast)
+  recipe = batches.settle(small_still(), Settling {}, [cuts_at(3, 20)])[0]
+  settled = F32(recipe.alcohol.fresh + recipe.alcohol.returned) / forecaster.litres_per_alcohol
+  change = 0.03 * forecaster.fresh * response
+  charge = [settled * (1.0 + offset) - change / response; lanes]
+  last = Ranges { low: charge, high: charge }
+  forecaster.pin_alcohol(charge, last, [change; lanes], [response; lanes], edit forecast)
+  forecast.pinned != 0
+}
+
+test is_pinned {
+  0.0, 0.5   => true
+  0.02, 0.5  => false
+  -0.02, 0.5 => false
+  0.0, 0.3   => true
+  0.0, 0.05  => false
+  0.0, 1.08  => true
+  0.0, 1.1   => false
+}
+
+test "a quick compound isn't taken to settle if the alcohol may close in too slowly" {
+  settling = Settling { tolerance: 0.01 }
+  forecaster = Forecaster.of(small_still(), settling) else panic("the tables are regular")
+  var forecast = Forecast.new()
+  forecaster.run(cuts_at(3, 20), 1, edit forecast)
+  expect forecast.settles != 0
+
+  forecast.pace = [1e-4; lanes]
+  forecaster.decide_settling(edit forecast)
+  expect forecast.settles == 0
 }

@@ -98,6 +98,25 @@ pub fn working_still(edit rng: random.Rng) -> Still {
   }
 }
 
+// Returns a working still with a charge of any strength, and often no compounds to hide it.
+pub fn wide_still(edit rng: random.Rng) -> Still {
+  base = working_still(edit rng)
+  abv = match rng.below(3) {
+    0 => return base
+    1 => 70.0 + 26.0 * rng.float()
+    else => any_between(edit rng, 0.1, 96.0)
+  }
+
+  charge = Charge { litres: base.charge.litres, abv }
+  heat = still.heat_to_boil(charge.alcohol_litres(), charge.water_litres())
+  Still {
+    ..base,
+    charge,
+    heating_kw: heat * (0.02 + 0.96 * rng.float()) / 60.0 / F64(base.run_minutes),
+    compounds: if rng.below(2) == 0 { [] } else { base.compounds },
+  }
+}
+
 pub fn cuts_at(first: Int, second: Int) -> Cuts {
   Cuts.of(first, second) else panic("the first cut comes before the second")
 }

@@ -130,6 +130,13 @@ fn expect_the_same(found: Findings, expected: Findings) {
   expect found.shortlist.entries == expected.shortlist.entries
 }
 
+test "the bar leaves room for a full list, even if the first pairs are the closest" {
+  var study = small_study()
+  study.criteria.house_style = [Target { measure: :peak_charge, value: 1e4, margin: 1.0 }]
+  study.grid = Grid { first: Window { from: 2, to: 2 }, second: Window { from: 15, to: 60 } }
+  expect_sifting_changes_nothing(study, each(1..=5), 1000, 1000)
+}
+
 type Mistake = no_mistake | strength | target_figure | limit_figure | too_patient
 
 test "a wrong forecast is caught by the pairs that are boiled, and then every pair is" {

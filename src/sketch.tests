@@ -51,3 +51,58 @@ test "with realistic tables, the errors are small enough to be of use" {
   expect sketch.alcohol_error < 5e-4 * F32(sketch.curve.fresh_alcohol)
   expect sketch.compounds.all(compound => compound.error < 5e-3)
 }
+
+test "only charges between the curve's ends are covered" {
+  sketch = Sketch.of(samples.small_still()) else panic("the tables are regular")
+  plan = Plan.of(sketch.curve, zeros, zeros, [0.5; lanes])
+  (weakest, strongest) = (1.5 * F32(sketch.curve.weakest), 1.5 * F32(sketch.curve.strongest))
+  for (least, most, is_covered) in [
+    (1.001 * weakest, 0.999 * strongest, true),
+    (0.999 * weakest, 0.999 * strongest, false),
+    (1.001 * weakest, 1.001 * strongest, false),
+    (0.999 * strongest, 1.001 * weakest, false),
+    (F32.nan(), 0.999 * strongest, false),
+    (1.001 * weakest, F32.nan(), false),
+  ] {
+    expect (sketch.covers(plan, [least; lanes], [most; lanes]) != 0) == is_covered
+  }
+}
+
+fn expect_room_for(trial: Trial, sketch: Sketch, factor: F64) {
+  expect F64(sketch.alcohol_error) >= factor * trial.alcohol
+  for c, compound in sketch.compounds { expect F64(compound.error) >= factor * trial.falls[c] }
+}
+
+test "the allowance is four times the worst of 512 runs, and twice that of 512 others" {
+  var rng = random.new(each(0..6))
+  still = working_still(edit rng)
+  sketch = Sketch.of(still) else return
+  for seed in 0..16 {
+    expect_room_for(sketch.trial(still, seed), sketch, 3.999)
+    expect_room_for(sketch.trial(still, 1000 + seed), sketch, 2.0)
+  }
+}
+
+test "a fall's error covers every charge in a wide range" {
+  sketch = Sketch.of(samples.small_still()) else panic("the tables are regular")
+  fresh = F32(sketch.curve.fresh_alcohol)
+  plan = Plan.of(
+    sketch.curve,
+    row_of(k => 0.002 * F32(k)),
+    row_of(k => 0.1 + 0.01 * F32(k)),
+    [0.2; lanes],
+  )
+  wide = sketch.start(plan, [1.2 * fresh; lanes], [2.0 * fresh; lanes])
+  for c in 0..2 {
+    (falls, errors) = sketch.falls(c, plan, wide)
+    for step in 0..=8 {
+      charge = [(1.2 + 0.1 * F32(step)) * fresh; lanes]
+      (found, _) = sketch.falls(c, plan, sketch.start(plan, charge, charge))
+      for k in 0..lanes {
+        expect found.foreshots[k].is_near(falls.foreshots[k], errors.foreshots[k])
+        expect found.heart[k].is_near(falls.heart[k], errors.heart[k])
+        expect found.feints[k].is_near(falls.feints[k], errors.feints[k])
+      }
+    }
+  }
+}
