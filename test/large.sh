@@ -8,7 +8,10 @@ check() {
   sed -e '/"cuts": {/,/^  },/d' -e "s/\"run_minutes\": 420/\"run_minutes\": $1/" \
     -e "s/\"heating_kw\": 400/\"heating_kw\": $2/" \
     "$(dirname "$0")/../examples/glen.json" > study.json
-  "$PROGRAM" study.json --top 40 > report
+  "$PROGRAM" study.json --top 40 > report 2> notes
+
+  # After a wrong forecast the report would still be right, but only by boiling every pair.
+  diff /dev/null notes
   "$PROGRAM" study.json --csv > all.csv
 
   awk -F, -v minutes="$1" -v pairs="$3" '
