@@ -190,12 +190,6 @@ simd fn Batch.recycle(
     edit recycled.liquids.water,
   )
   for c, edit row in recycled.compounds {
-    invariant every d in 0..c {
-      every k in 0..lanes {
-        identical(recycled.compounds[d][k], @compound(run, d, k).recycled)
-      }
-    }
-
     invariant every k in 0..lanes {
       if has_bit(running, k) {
         has_bit(found, k) == not @is_settled_up_to(c, run, k, tolerance)

@@ -66,7 +66,6 @@ proof fn ledgers_balance(batch: Batch, run: Run, boiled: [Run], running: u64) {
   claim every k in 0..lanes {
     if has_bit(running, k) { batch.balances(run, k) }
   } by {
-    unfold run.is_real(boiled, k)
     lane_balances(batch, run, k)
   }
 }
@@ -75,8 +74,6 @@ proof fn lane_balances(batch: Batch, run: Run, k: Lane32) {
   require batch.fits(run), batch.is_charge_of(run, k), run.only_falls(k)
   claim batch.balances(run, k)
 
-  prove balances_if_in_range(batch.alcohol(run, k))
-  prove balances_if_in_range(batch.water(run, k))
   prove every c in 0..batch.fresh_compounds.size {
     balances_if_in_range(batch.compound(run, c, k))
   } by {
@@ -99,7 +96,6 @@ proof fn compound_balances(fresh: F64, returned: F64, foreshots: F64, heart: F64
 
   if 0.0 <= fresh <= 1e30 and 0.0 <= returned <= 1e30 {
     prove 0.0 <= at_first <= fresh + returned
-    prove 0.0 <= at_second <= at_first
     prove 0.0 <= at_second * feints <= at_second
   }
 }

@@ -36,13 +36,6 @@ pub fn Blocks.next(edit self) -> List<Cuts>? {
   if @upcoming is none { return none }
   var block = List<Cuts>()
   while block.size < @size and @upcoming is some(next) {
-    invariant if @upcoming is some(cuts) { @grid.has(cuts) }
-    invariant every cuts: Cuts {
-      block.count_of(cuts)
-          + Int(@grid.has(cuts) and @upcoming is some(first) and not is_before(cuts, first))
-        == Int((old self).has_left(cuts))
-    }
-
     block.push(next)
     @upcoming = @grid.next_after(next)
   }

@@ -53,11 +53,6 @@ pub fn Boiled.add_pairs(edit self, study: Study, pairs: [Cuts], forecaster: read
 
   var from: Size = 0
   while from < pairs.size {
-    invariant from <= pairs.size and @shortlist.is_for(study.criteria, old @shortlist.places)
-    invariant every cuts: Cuts {
-      @tally.times_counted(cuts) == (old @tally).times_counted(cuts) + pairs[..from].count_of(cuts)
-    }
-
     to = min(from + pairs_per_block, pairs.size)
     @add_block(study, pairs[from..to], forecaster)
     from = to
@@ -77,7 +72,6 @@ fn Boiled.add_block(edit self, study: Study, pairs: [Cuts], forecaster: read For
     index => Boiled.of_group(study, places, arranged, index, forecaster),
   )
   for done, group in groups {
-    invariant @shortlist.is_for(study.criteria, places)
     invariant every cuts: Cuts {
       @tally.times_counted(cuts)
         == (old @tally).times_counted(cuts)
@@ -85,10 +79,6 @@ fn Boiled.add_block(edit self, study: Study, pairs: [Cuts], forecaster: read For
     }
 
     @merge(group)
-  }
-
-  prove every cuts: Cuts { arranged.count_of(cuts) == pairs.count_of(cuts) } by {
-    permutation_count_of(arranged, pairs, cuts)
   }
 }
 
@@ -109,7 +99,6 @@ fn Boiled.of_group(
   boiled.has_wrong_forecast =
     forecaster is some(used) and not used.agrees_with(study.criteria, recipes)
   for k, recipe in take recipes {
-    invariant boiled.shortlist.is_for(study.criteria, places)
     invariant every cuts: Cuts {
       boiled.tally.times_counted(cuts) == group[..k].count_of(cuts)
     }

@@ -155,7 +155,6 @@ proof fn sums_keep_order(a: F64, b: F64, c: F64, d: F64) {
   claim 0.0 <= a + c <= b + d
 
   prove a + c <= b + c
-  prove b + c <= b + d
 }
 
 proof fn roots_keep_order(criteria: Criteria, least: F64, squares: F64) {

@@ -76,7 +76,6 @@ pub fn Grid.split(self, firsts: Int) -> List<Grid> {
 
   var parts = List<Grid>(), from: Int = @first.from
   while from <= @first.to {
-    invariant from >= @first.from
     invariant every cuts: Cuts {
       parts.count(part => part.has(cuts)) == Int(@has(cuts) and cuts.first < from)
     }

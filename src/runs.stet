@@ -182,11 +182,6 @@ fn Runs.recall(edit self, charge: Liquids, wanted: u64) -> Bool {
     invariant @recent.size == remembered
     invariant every j in 0..remembered { j == @newest or identical(@recent[j], (old @recent)[j]) }
     invariant @recent[@newest].has_compounds(@compounds)
-    invariant every k in 0..lanes {
-      if has_bit(@live, k) {
-        @recent[@newest].is_blank(k) or @recent[@newest].is_real(@boiled, k)
-      }
-    }
 
     invariant every k in 0..lanes {
       if has_bit(stale, k) {

@@ -29,9 +29,6 @@ pub spec fn Run.is_real(self, boiled: [Run], k: Lane32) -> Bool {
 proof fn a_copy_is_real(run: Run, other: Run, boiled: [Run], k: Lane32) {
   about run.is_copy_of(other, k), other.is_real(boiled, k)
   claim if run.is_copy_of(other, k) and other.is_real(boiled, k) { run.is_real(boiled, k) }
-
-  unfold run.is_real(boiled, k)
-  unfold other.is_real(boiled, k)
 }
 
 fn Run.copy_lanes(edit self, from: Run, copied: u64) {
@@ -43,7 +40,6 @@ fn Run.copy_lanes(edit self, from: Run, copied: u64) {
 
   var left = copied
   while left != 0 {
-    invariant @has_compounds(from.kept_by_heart.size)
     invariant every k in 0..lanes {
       if has_bit(left, k) { has_bit(copied, k) }
     }

@@ -75,7 +75,6 @@ fn boil_all(study: Study, places: Places, block_size: Int = pairs_per_block) -> 
 
   var boiled = Boiled(study.criteria, places), pairs = Blocks(study.grid, block_size)
   while pairs.next() is some(block) {
-    invariant boiled.shortlist.is_for(study.criteria, places)
     invariant every cuts: Cuts {
       boiled.tally.times_counted(cuts) + Int(pairs.has_left(cuts)) == Int(study.grid.has(cuts))
     }
@@ -107,9 +106,6 @@ fn sift_and_boil(
   var boiled = Boiled(study.criteria, places), sieve = Sieve(study.criteria, places)
   var from: Int = grid.first.from
   while from <= grid.first.to {
-    invariant from >= grid.first.from
-    invariant boiled.shortlist.is_for(study.criteria, places)
-      and identical(sieve.criteria, study.criteria)
     invariant every cuts: Cuts {
       boiled.tally.times_counted(cuts) + sieve.times_held(cuts)
         == Int(grid.has(cuts) and cuts.first < from)
@@ -147,16 +143,9 @@ fn sift_and_boil(
 proof fn judging_is_fair(pair: Counted, shortlist: Shortlist) {
   require is_judged(pair, shortlist)
   claim is_fair_to(pair, shortlist)
-
-  unfold is_fair_to(pair, shortlist)
 }
 
 proof fn ruling_out_is_fair(pair: Counted, shortlist: Shortlist, bar: F64) {
   require is_ruled_out(pair, shortlist.criteria, bar), shortlist.bar() <= bar
   claim is_fair_to(pair, shortlist)
-
-  unfold is_fair_to(pair, shortlist)
-  if pair.evidence is :forecast(prediction, nearest) {
-    unfold implies(prediction, shortlist.criteria, pair.verdict, nearest)
-  }
 }

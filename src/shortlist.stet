@@ -113,17 +113,11 @@ pub fn Shortlist.merge(edit self, other: Shortlist) {
   }
 
   for done, next in other.entries {
-    invariant @is_for(old @criteria, old @places)
-    invariant every entry: Entry {
-      if (old self).accounts_for(entry) { @accounts_for(entry) }
-    }
-
     invariant every i in 0..done { @accounts_for(other.entries[i]) }
     invariant every entry: Entry {
       if other.matches(entry, done) { @matches(entry, done) }
     }
 
-    invariant every entry in @entries { (old self).lists(entry) or other.lists(entry) }
     invariant every cuts: Cuts {
       @times_listed(cuts)
         <= (old self).times_listed(cuts)

@@ -105,7 +105,6 @@ pub fn Sieve.sift(edit self, forecaster: Forecaster, criteria: Criteria, grid: G
   grids = grid.split(grid.first.size().ceil_div(parts))
   sifted = parallel.filled_by(grids.size, index => @sift_part(forecaster, criteria, grids[index]))
   for done, part in sifted {
-    invariant identical(@criteria, old @criteria)
     invariant every cuts: Cuts {
       @times_held(cuts) == (old self).times_held(cuts) + grids[..done].count(each => each.has(cuts))
     }
@@ -124,14 +123,8 @@ fn Sieve.sift_part(self, forecaster: Forecaster, criteria: Criteria, grid: Grid)
   var part = Sieve { places: @places, bar: @bar, criteria: proof_only(criteria) }
   var forecast = Forecast.new()
   for first in grid.first.from..grid.first.to + 1 {
-    invariant identical(part.criteria, criteria)
-    invariant every cuts: Cuts {
-      part.times_held(cuts) == Int(grid.has(cuts) and cuts.first < first)
-    }
-
     var second = max(first + 1, grid.second.from)
     while second <= grid.second.to {
-      invariant identical(part.criteria, criteria) and second >= max(first + 1, grid.second.from)
       invariant every cuts: Cuts {
         part.times_held(cuts) == Int(
           grid.has(cuts) and (cuts.first < first or (cuts.first == first and cuts.second < second))

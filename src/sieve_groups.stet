@@ -37,11 +37,9 @@ simd fn Sieve.sift_group(edit self, criteria: Criteria, group: Group) {
 
   (forecast, start) = (group.forecast, group.start)
   used = Lanes.max_value() >> (lanes - group.count)
-  prove every k in 0..lanes { has_bit32(used, k) == (k < group.count) }
   @count_lanes(group, used & forecast.never_settles, :unsettled, proof_only([0.0; lanes]))
   var eligible = used & forecast.settles, doubtful = used & ~forecast.never_settles & ~eligible
   for done, limit in criteria.limits {
-    invariant identical(@criteria, old @criteria)
     invariant eligible & doubtful == 0
       and (eligible | doubtful) & ~used == 0
       and eligible & ~forecast.settles == 0
@@ -50,6 +48,7 @@ simd fn Sieve.sift_group(edit self, criteria: Criteria, group: Group) {
         == (old self).times_held(cuts) + times_among(start, used, cuts)
     }
 
+    // The lanes that are left keep every limit so far, so this is the first that they could break.
     invariant every k in 0..lanes {
       if has_bit32(eligible, k) { passes(group.prediction(k), criteria, done) }
     }
@@ -136,8 +135,6 @@ simd fn Sieve.rank_lanes(
 
   var closer = eligible & lanes_where(k => distances.farthest[k] < @bar)
   while closer != 0 {
-    invariant @bar <= old @bar
-
     lower_bar(edit @bar, edit @closest, @places, distances.farthest[closer.trailing_zeros()])
     closer &= closer - 1
   }
@@ -166,7 +163,6 @@ inline fn Sieve.keep_lanes(edit self, group: Group, kept: Lanes, doubtful: Lanes
       if has_bit(left, k) { has_bit32(kept, k) }
     }
 
-    invariant every candidate in @candidates { candidate.is_fair(@criteria) }
     invariant every cuts: Cuts {
       @times_held(cuts)
           + Int(cuts.first == group.start.first and has_bit(left, cuts.second - group.start.second))
@@ -206,7 +202,6 @@ inline fn Sieve.count_lanes(
   }
 
   spec pairs = group.counted(chosen, verdict, nearest, lanes)
-  prove chosen.count_ones() == range_list(0, lanes).count(k => has_bit32(chosen, k))
   @tally.count(verdict, chosen.count_ones(), proof_only(pairs))
 }
 
