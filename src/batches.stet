@@ -140,6 +140,8 @@ simd fn Batch.charge(edit self) -> Liquids {
 }
 
 inline fn Batch.alcohol(self, run: Run, lane: Int) -> Ledger {
+  claim result.takes_in(@fresh_alcohol, @returned.liquids.alcohol[lane])
+
   Ledger.of(
     @fresh_alcohol,
     @returned.liquids.alcohol[lane],
@@ -150,6 +152,8 @@ inline fn Batch.alcohol(self, run: Run, lane: Int) -> Ledger {
 }
 
 inline fn Batch.water(self, run: Run, lane: Int) -> Ledger {
+  claim result.takes_in(@fresh_water, @returned.liquids.water[lane])
+
   Ledger.of(
     @fresh_water,
     @returned.liquids.water[lane],
@@ -160,6 +164,8 @@ inline fn Batch.water(self, run: Run, lane: Int) -> Ledger {
 }
 
 inline fn Batch.compound(self, run: Run, c: Int, lane: Int) -> Ledger {
+  claim result.takes_in(@fresh_compounds[c], @returned.compounds[c][lane])
+
   fresh = @fresh_compounds[c]
   returned = @returned.compounds[c][lane]
   at_first = (fresh + returned) * run.kept_by_foreshots[c][lane]

@@ -42,8 +42,7 @@ pub fn Boiled.new(criteria: Criteria, places: Places) -> Boiled {
   Boiled { shortlist: Shortlist(criteria, places) }
 }
 
-// Boils each of these pairs until it settles, and judges it. Checks the forecaster against each
-// too.
+// Boils each of these pairs until it settles, judges it, and checks the forecaster against it.
 pub fn Boiled.add_pairs(edit self, study: Study, pairs: [Cuts], forecaster: read Forecaster?) {
   proved require identical(@shortlist.criteria, study.criteria)
   claim @shortlist.is_for(study.criteria, old @shortlist.places)

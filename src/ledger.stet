@@ -18,6 +18,10 @@ pub data Settling { tolerance: Tolerance = 1e-4, max_batches: BatchCount = 200 }
 
 pub Settling is Json
 
+pub spec fn Ledger.takes_in(self, fresh: F64, returned: F64) -> Bool {
+  identical(@fresh, fresh) and identical(@returned, returned)
+}
+
 // Draws up a ledger from what was in the pot at each cut and at the end of the run.
 pub inline fn Ledger.of(
   fresh: F64,
@@ -26,6 +30,7 @@ pub inline fn Ledger.of(
   at_second: F64,
   at_end: F64,
 ) -> Ledger {
+  claim result.takes_in(fresh, returned) and identical(result.discarded, at_end)
   claim if 0.0 <= fresh <= 1e30 and 0.0 <= returned <= 1e30 {
     if 0.0 <= at_end <= at_second <= at_first <= fresh + returned { result.is_balanced() }
   }

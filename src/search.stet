@@ -16,6 +16,7 @@ const min_pairs_to_sift = 512
 const pairs_per_band = 1 << 18
 const max_waiting = 1 << 15
 
+// After a wrong forecast, the rest is from boiling every pair.
 pub data Findings { shortlist: Shortlist, tally: Tally, has_wrong_forecast: Bool = false }
 
 // These are the tally and the shortlist that boiling every pair would give, as long as the

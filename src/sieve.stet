@@ -28,19 +28,19 @@ pub type Sieve {
   candidates: List<Candidate> = [],
 
   // The least `places` upper bounds on eligible recipes' distances, with the greatest on top.
-  // Enough recipes are within `bar` to fill the shortlist, so none that's beyond it can be listed.
+  // Enough recipes should be within `bar` to fill the shortlist. The search checks that they were.
   places: Places,
   closest: Heap<F64> = Heap(),
   pub readonly bar: F64 = F64.infinity(),
   pub readonly criteria: ProofOnly<Criteria>,
 }
-  // A pair is only counted as its forecast implies, and as eligible only if it's beyond the bar.
   claim not @bar.is_nan()
+
+  // A pair is only counted as its forecast implies, and as eligible only if it's beyond the bar.
   claim every pair in @tally.pairs { is_ruled_out(pair, @criteria, @bar) }
   claim every candidate in @candidates { candidate.is_fair(@criteria) }
 
-// Any recipe that the forecast is right about has this verdict, and if eligible is this far or
-// more.
+// Any recipe that the forecast is right about has this verdict. If eligible, it's no nearer.
 pub spec fn implies(
   prediction: Prediction,
   criteria: Criteria,
