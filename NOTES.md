@@ -4,7 +4,7 @@
 - **When does a run end?** The spec doesn't say. Here every run lasts `run_minutes`, and what's then in the pot is discarded. A distillery that stops at a set strength would get slightly different answers.
 - **Do limits apply on the way to settling?** Here they judge the settled spirit, since the first batches start with no leftovers, which a working distillery never does. The exception is `peak_charge`, which covers every batch, because any of them could overfill the still.
 - **Does the fresh charge shrink to make room for leftovers?** Here it doesn't. The leftovers go on top, and a limit on `peak_charge` says what the still holds.
-- **Must the report boil every pair in full?** Here it doesn't. Each pair's batches are run along a precomputed curve, and only the pairs that might be listed or are too close to call are boiled step by step. The CSV boils them all.
+- **Must the report boil every pair in full?** Here it doesn't. Each pair's batches are run along a precomputed curve, and only the pairs that might be listed or are too close to call are boiled step by step. The CSV boils them all. So rules 5 and 7 depend on the forecasts for the other pairs being right.
 
 ## Rules that must always hold
 1. Nothing is lost or made up. For alcohol, water and each compound, what goes into a batch equals what is collected, recycled and discarded, within tolerance.
@@ -26,4 +26,5 @@
 - A figure may equal its limit. It's compared before it's rounded for the report.
 - Of equally close recipes, the one with the earlier first cut wins, and then the earlier second cut.
 - A recipe that's passed over is counted once: as unsettled, or else under the first limit in the file that it breaks.
+- A wrong forecast that's caught doesn't change the exit code.
 - The CSV is in order of cuts, ignores `--top`, and gives a distance only to eligible recipes.

@@ -69,27 +69,55 @@ four times the worst error that's seen in 512 trial runs. A pair is then boiled 
 close to a limit or to settling to call, or if it may be close enough to list. That's usually fewer
 than 1 in 100, and the rest are only counted. So every figure that's printed is from a full boil.
 
+The pairs that are boiled are checked against their forecasts. If one was wrong, the command says so
+on standard error, and makes its report by boiling every pair.
+
 A small study isn't forecast. Nor is one with an azeotrope in reach, with rows that are very close
 together or with a very weak charge, whose report takes about as long as its CSV.
 
 ## What's proved
-- Cuts are whole minutes, with the first before the second. The CSV's way of stepping through the
-  windows skips no pair, and never leaves them. The forecasts' way is only tested.
-- The search never recommends a recipe that hasn't settled or that breaks a limit, whatever was
-  forecast. Reading the limits from the file, working out the measures and printing the result are
-  only tested.
-- The shortlist is in order of distance, and its leader is as close as any eligible recipe that it
-  was offered. The distance formula, how ties are broken, and that it's offered every recipe that
-  belongs on it, are only tested.
-- A substance's input equals what's collected, recycled and discarded, to one part in a trillion, as
-  long as the amount in the pot only falls. That it only falls is tested, and the balance is checked
-  at run time in the last batch of every recipe that's boiled in full.
+These hold for any run that finishes. That no run panics is only tested.
+
+**The search** (`search` in src/search.stet)
+- Cuts are whole minutes, with the first before the second. Every pair in the windows is counted
+  once, and no other is.
+- A recipe that hasn't settled or breaks a limit is never listed, whatever was forecast. Each listed
+  recipe was boiled in full, and is listed once.
+- The list is in order of distance, and then of cuts.
+- A pair that's boiled is counted under its recipe's verdict: as eligible, as unsettled, or under
+  the first limit that it breaks. If it's eligible, it's either listed, or every place is taken by
+  one that's at least as close, with ties going to the earlier cuts.
+- The same goes for a pair that isn't boiled, **as long as its forecast is right**: about whether it
+  settles, and about the range of each figure that has a limit or a target. This allows for all the
+  rounding in going from those ranges to a verdict and a distance.
+
+These take the formulas for the measures and the distance as they're written.
+
+**The batches** (`settle` in src/batches.stet)
+- Each lane is given the heat for its own cuts, and its recipe has those cuts and that lane's ledgers.
+- Nothing is returned to the first batch, and each later one gets exactly what the last recycled.
+- A run that's reused is, to the last bit, one that the boiler made in that lane for the same charge.
+- In every batch, a substance's input equals what's collected, recycled and discarded, to one part
+  in a trillion, for amounts up to 1e30. This rests on the first check below.
+- A recipe is only given up as unsettled after `max_batches`. The boiler stops by the same tolerance
+  that judges the recipe, since a study holds only one.
+
+## What's checked at run time
+- In every run that's boiled, nothing in the pot grows or goes below zero. Each recipe's last batch
+  is also checked to balance. If either fails, the command panics, and prints no report.
+- Each pair that the report boils is forecast again, and has to agree with that forecast in just the
+  way that the proof assumes. The list also has to fill up as closely as the forecasts promised. If
+  either fails, every pair is boiled. This can't see a mistake that only affects pairs that aren't
+  boiled, such as one that's wrongly forecast never to settle.
 
 ## What's only tested
+- That the forecasts are right. Their allowance for error is measured, and not derived. The tests
+  compare them with the boiler, step by step and at the edges where their safeguards matter, and
+  compare the report with the CSV for up to a million pairs.
 - The boiling, against Rayleigh's equation and a slow, plain still. With realistic tables, amounts
   agree to 0.1% of what went into the batch. With jagged ones, a single boil agrees to 1%.
 - That the lanes give the same answers, to the last bit, as a plain version that follows one pot and
-  skips no work. So a recipe's figures are the same whatever runs in the other lanes.
-- That the leftovers carry over from batch to batch with nothing lost.
-- That forecasts are right, and so that the report's tally and shortlist are those that boiling every
-  pair would give. Their allowance for error is measured, and not derived.
+  skips no work. So a recipe's figures are the same whatever runs in the other lanes, and are from
+  its first settled batch.
+- Reading the study, the formulas for the measures and the distance, and printing the report and the
+  CSV. The CSV's blocks are proved to hold each pair once, but putting its lines in order isn't.
