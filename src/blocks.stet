@@ -8,6 +8,9 @@ import ./study { Study }
 // Only one block's results are in memory at a time, however many pairs there are.
 pub const pairs_per_block = 64 * lanes
 
+// Each block is merged into the whole shortlist, so a long list needs blocks that are as long.
+pub fn size_for(places: Int) -> Int { max(pairs_per_block, places) }
+
 // Gives the pairs of a grid in the order of their cuts, a block at a time.
 pub type Blocks { grid: Grid, size: Int, upcoming: Cuts? }
   claim @size >= 1

@@ -1,6 +1,6 @@
 // Boils pairs of cuts in full, on all cores, and keeps their tally and shortlist.
 import parallel
-import ./blocks { pairs_per_block }
+import ./blocks
 import ./criteria { Criteria }
 import ./cuts { Cuts }
 import ./forecast { Forecaster }
@@ -52,7 +52,7 @@ pub fn Boiled.add_pairs(edit self, study: Study, pairs: [Cuts], forecaster: read
 
   var from: Size = 0
   while from < pairs.size {
-    to = min(from + pairs_per_block, pairs.size)
+    to = from + min(blocks.size_for(@shortlist.places), pairs.size - from)
     @add_block(study, pairs[from..to], forecaster)
     from = to
   }
@@ -70,15 +70,31 @@ fn Boiled.add_block(edit self, study: Study, pairs: [Cuts], forecaster: read For
     pairs.size.ceil_div(lanes),
     index => Boiled.of_group(study, places, arranged, index, forecaster),
   )
-  for done, group in groups {
-    invariant every cuts: Cuts {
-      @tally.times_counted(cuts)
-        == (old @tally).times_counted(cuts)
-          + arranged[..min(done * lanes, arranged.size)].count_of(cuts)
+  prove every done in 0..=groups.size {
+    every cuts: Cuts {
+      groups[..done].sum(group => group.tally.times_counted(cuts))
+        == arranged[..min(done * lanes, arranged.size)].count_of(cuts)
     }
-
-    @merge(group)
   }
+
+  @merge(Boiled.of_all(groups))
+}
+
+// Merges by halves, so that a recipe is only moved a few times, however long the list.
+fn Boiled.of_all(take groups: List<Boiled>) -> Boiled {
+  require groups.size >= 1
+  spec first = (old groups)[0].shortlist
+  proved require every group in groups { group.shortlist.is_for(first.criteria, first.places) }
+  claim result.shortlist.is_for(first.criteria, first.places)
+  claim every cuts: Cuts {
+    result.tally.times_counted(cuts) == (old groups).sum(group => group.tally.times_counted(cuts))
+  }
+
+  if groups.size == 1 { return groups.remove(0) }
+  later = groups.split_off(groups.size / 2)
+  var all = Boiled.of_all(groups)
+  all.merge(Boiled.of_all(later))
+  all
 }
 
 fn Boiled.of_group(
@@ -128,7 +144,7 @@ fn Boiled.judge(edit self, take recipe: Recipe) {
   @shortlist.offer(recipe)
 }
 
-fn Boiled.merge(edit self, other: Boiled) {
+fn Boiled.merge(edit self, take other: Boiled) {
   proved require other.shortlist.is_for(@shortlist.criteria, @shortlist.places)
   claim @shortlist.is_for(old @shortlist.criteria, old @shortlist.places)
   claim every cuts: Cuts {
@@ -136,6 +152,6 @@ fn Boiled.merge(edit self, other: Boiled) {
   }
 
   @tally.add(other.tally)
-  @shortlist.merge(other.shortlist)
+  @shortlist.merge(take other.shortlist)
   @has_wrong_forecast = @has_wrong_forecast or other.has_wrong_forecast
 }

@@ -1,5 +1,5 @@
 // Tries every pair of cuts in a study, on all cores.
-import ./blocks { Blocks, pairs_per_block }
+import ./blocks { Blocks }
 import ./boiled { Boiled, is_judged }
 import ./cuts { Cuts, Grid, Window }
 import ./forecast { Forecaster }
@@ -69,12 +69,13 @@ fn search_with(forecaster: Forecaster, study: Study, places: Places) -> Findings
     else Findings { ..boil_all(study, places), has_wrong_forecast: true }
 }
 
-fn boil_all(study: Study, places: Places, block_size: Int = pairs_per_block) -> Findings {
-  require block_size >= 1
+fn boil_all(study: Study, places: Places, block_size: Int? = none) -> Findings {
+  require (block_size else 1) >= 1
   claim result.are_right(study, places)
   claim every pair in result.tally.pairs { pair.evidence is :boiled(_) }
 
-  var boiled = Boiled(study.criteria, places), pairs = Blocks(study.grid, block_size)
+  var boiled = Boiled(study.criteria, places)
+  var pairs = Blocks(study.grid, block_size else blocks.size_for(places))
   while pairs.next() is some(block) {
     invariant every cuts: Cuts {
       boiled.tally.times_counted(cuts) + Int(pairs.has_left(cuts)) == Int(study.grid.has(cuts))

@@ -100,7 +100,7 @@ pub fn Shortlist.offer(edit self, take recipe: Recipe) {
 }
 
 // Makes this the shortlist of all that either was offered.
-pub fn Shortlist.merge(edit self, other: Shortlist) {
+pub fn Shortlist.merge(edit self, take other: Shortlist) {
   proved require other.is_for(@criteria, @places)
   claim @is_for(old @criteria, old @places)
   claim every entry: Entry {
@@ -112,20 +112,31 @@ pub fn Shortlist.merge(edit self, other: Shortlist) {
     @times_listed(cuts) <= (old self).times_listed(cuts) + other.times_listed(cuts)
   }
 
-  for done, next in other.entries {
-    invariant every i in 0..done { @accounts_for(other.entries[i]) }
-    invariant every entry: Entry {
-      if other.matches(entry, done) { @matches(entry, done) }
+  @entries.append(take other.entries)
+  @entries.sort_with((a, b) => a.is_ahead_of(b.distance, b.recipe.cuts))
+  prove every entry: Entry {
+    if (old self).matches(entry, @places) or (old other).matches(entry, @places) {
+      @places <= @entries.size and @entries[@places - 1].is_no_worse_than(entry)
     }
-
-    invariant every cuts: Cuts {
-      @times_listed(cuts)
-        <= (old self).times_listed(cuts)
-          + other.entries[..done].count(entry => entry.recipe.cuts == cuts)
-    }
-
-    @insert(next)
+  } by {
+    the_best_come_first(old @entries, entry, @places)
+    the_best_come_first((old other).entries, entry, @places)
+    the_best_come_first(@entries, entry, @places)
   }
+
+  @entries.truncate(@places)
+}
+
+// If enough in a sorted list are as good as the entry, then they fill the first places.
+proof fn the_best_come_first(sorted: [Entry], entry: Entry, places: Places) {
+  require every j in 0..sorted.size {
+    every i in 0..j { sorted[i].is_no_worse_than(sorted[j]) }
+  }
+
+  claim (sorted.count(each => each.is_no_worse_than(entry)) >= places)
+    == (places <= sorted.size and sorted[places - 1].is_no_worse_than(entry))
+
+  if places > 1 and sorted.size > 0 { the_best_come_first(sorted[1..], entry, places - 1) }
 }
 
 fn Shortlist.insert(edit self, take new: Entry) {
@@ -139,14 +150,6 @@ fn Shortlist.insert(edit self, take new: Entry) {
   claim every entry in @entries { (old self).lists(entry) or identical(entry, old new) }
   claim every cuts: Cuts {
     @times_listed(cuts) <= (old self).times_listed(cuts) + Int((old new).recipe.cuts == cuts)
-  }
-
-  claim every entry: Entry {
-    every count in 0..@places {
-      if (old self).matches(entry, count) and (old new).is_no_worse_than(entry) {
-        @matches(entry, count + 1)
-      }
-    }
   }
 
   place = @entries.partition_point(entry => entry.is_ahead_of(new.distance, new.recipe.cuts))
