@@ -95,6 +95,16 @@ test "a compound's name can't send control codes to the terminal" with scenarios
   })
 }
 
+test "nor can it through the CSV's header or a status" with scenarios {
+  with_tool(() => {
+    strict = small.replace(`"max": 6`, `"max": 1`)
+    name = each(`\u001b[2J`, `a\rb`, `\u009b2J`, `\u202e`)
+    result = run_command("- --csv", input: strict.replace("phenols", name))
+    expect result.exit_code == 0 and result.stdout.count("breaks ") == 15
+    expect result.stdout.chars.all(c => c == '\n' or not c.is_unsafe_to_print())
+  })
+}
+
 test "a reader that goes away ends the tool with 141" with scenarios {
   with_tool(() => {
     process = start_command("small.json")
