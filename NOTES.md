@@ -20,7 +20,7 @@
 - A run that would use more than 99% of the heat that boils the fresh charge dry is refused, since the first batch has no leftovers to fill the pot.
 - Alcohol's volatility is at least 1, so the vapor is never weaker than the pot. Other numbers have wide ranges, which a refusal names.
 - A study is refused if it has an unknown or repeated name, a limit with no bound or a min above its max, a window past the end of the run, or no pair of cuts.
-- A compound's name can't be blank, another compound's, or a built-in measure's.
+- A compound's name can't be blank, another compound's, or a built-in measure's. A control character in it is printed as U+FFFD, in the report and the CSV.
 - A first cut at minute 0 leaves no foreshots, and a second cut at the end of the run leaves no feints.
 - A recipe's figures are from its first settled batch. In the CSV, an unsettled recipe has its last batch's figures.
 - A figure may equal its limit. It's compared before it's rounded for the report.

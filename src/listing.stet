@@ -1,6 +1,7 @@
 // Lists every recipe as CSV, for a plot or a spreadsheet.
 import csv
 import parallel
+import printf
 import ./blocks { Blocks, pairs_per_block }
 import ./criteria { Measure }
 import ./cuts { Cuts }
@@ -33,7 +34,7 @@ pub fn write<E>(
   // Only the header has names from the study, which a spreadsheet mustn't run as formulas.
   var header = csv.Writer.for_people(',', line_ending: :lf)
   for name in ["first", "second", "batches", "status", "distance"] { header.write_cell(name) }
-  for measure in layout.shown { header.write_cell(name_of(measure, study.still)) }
+  for measure in layout.shown { header.write_cell(safe_name(measure, study)) }
   header.end_row()
   add(header.take_text())
 
@@ -47,10 +48,15 @@ pub fn write<E>(
   page.write(add)
 }
 
+// The CSV may go straight to a terminal.
+fn safe_name(measure: Measure, study: Study) -> Text {
+  printf.replace_control_chars(name_of(measure, study.still))
+}
+
 fn Layout.of(study: Study) -> Layout {
   breaks = Map.of(study.criteria.limits, limit => {
     var row = csv.Writer.for_programs(',', :lf)
-    row.write_row(["breaks {name_of(limit.measure, study.still)}"])
+    row.write_row(["breaks {safe_name(limit.measure, study)}"])
     var cell = row.take_text()
     _ = cell.pop()  // This drops the line's ending.
     (limit.measure, cell)
