@@ -173,6 +173,34 @@ fn check_if_forecast(still: Still, settling: Settling, first: Int, second: Int) 
   _ = check_group(still, settling, forecaster, first, second)
 }
 
+// An hour's run with no compounds, whose alcohol is least volatile partway up its table.
+fn dipping_still(abv: F64, heating_kw: F64, alcohol_volatility: [F64]) -> Still {
+  rows = alcohol_volatility.size
+  Still {
+    charge: still.Charge { litres: 1000.0, abv },
+    heating_kw,
+    run_minutes: 60,
+    pot_abv: List.filled_by(rows, j => still.PotAbv(80.0 * F64(j) / F64(rows - 1))),
+    alcohol_volatility: alcohol_volatility.map(value => still.AlcoholVolatility(value)),
+    compounds: [],
+  }
+}
+
+fn check_at_the_loosest_tolerance(still: Still, first: Int, second: Int) {
+  settling = Settling { tolerance: 0.01 }
+  forecaster = Forecaster.of(still, settling) else panic("the tables are regular")
+  _ = check_group(still, settling, forecaster, first, second)
+}
+
+test "a batch can settle while the alcohol is only passing through, far from where it ends" {
+  check_at_the_loosest_tolerance(dipping_still(25.3, 386.67, [14.19, 2.38, 4.09, 11.41]), 9, 29)
+}
+
+test "the yield can dip between the charges that were tried" {
+  dipping = Still { ..dipping_still(47.8, 349.11, [11.42, 2.2, 3.17]), pot_abv: [0.0, 50.0, 100.0] }
+  check_at_the_loosest_tolerance(dipping, 9, 29)
+}
+
 // A forecast is likeliest to be wrong if the patience runs out just as a recipe settles.
 fn check_at_the_last_batch(still: Still, tolerance: F64, first: Int, second: Int) {
   patient = Settling { tolerance, max_batches: 600 }
