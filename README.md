@@ -99,6 +99,7 @@ These take the formulas for the measures and the distance as they're written.
 - A run that's reused is, to the last bit, one that the boiler made in that lane for the same charge.
 - In every batch, a substance's input equals what's collected, recycled and discarded, to one part
   in a trillion, for amounts up to 1e30. This rests on the first check below.
+- A recipe's `peak_charge` is its own lane's, and is no less than any batch that was boiled for it.
 - A recipe is only given up as unsettled after `max_batches`. The boiler stops by the same tolerance
   that judges the recipe, since a study holds only one.
 

@@ -42,6 +42,21 @@ pub fn settle(still: Still, settling: Settling, group: [Cuts]) -> List<Recipe> {
     }
   }
 
+  // A lane's peak covers each batch as it's boiled, and never falls.
+  claim before Batch.recycle(batch, run, _, running, _) {
+    every k in 0..lanes {
+      if has_bit(running, k) {
+        batch.peak_covers(k, run.charge.alcohol[k] + run.charge.water[k])
+      }
+    }
+  }
+
+  claim before Batch.recycle(batch, _, _, _, _) {
+    if Batch.recycle called {
+      last Batch.recycle(earlier, _, _, _, _) returned _ and batch.keeps_peaks_of(earlier)
+    }
+  }
+
   // Nothing is returned to the first batch, and to each later one just what the last recycled.
   claim before Batch.recycle(batch, _, _, _, _) {
     if Batch.recycle called {
@@ -72,6 +87,11 @@ pub fn settle(still: Still, settling: Settling, group: [Cuts]) -> List<Recipe> {
       last Batch.recycle(earlier, run, _, _, _) returned _ and earlier.recycles(run, batch.returned)
     } else {
       batch.returned.is_empty()
+    }
+
+    invariant if Batch.recycle called {
+      last Batch.recycle(earlier, _, _, _, _) returned _
+        and identical(batch.peak_litres, earlier.peak_litres)
     }
 
     still_runs.run(batch.charge(), running)
@@ -124,6 +144,8 @@ fn Batch.first(still: Still) -> Batch {
 
 simd fn Batch.charge(edit self) -> Liquids {
   claim identical(self, Batch { ..old self, peak_litres: @peak_litres })
+  claim @keeps_peaks_of(old self)
+  claim every k in 0..lanes { @peak_covers(k, result.alcohol[k] + result.water[k]) }
   claim every k in 0..lanes {
     identical(result.alcohol[k], @fresh_alcohol + @returned.liquids.alcohol[k])
       and identical(result.water[k], @fresh_water + @returned.liquids.water[k])
@@ -237,6 +259,7 @@ fn Batch.recipe(self, run: Run, lane: Int, cuts: Cuts, batches: Int) -> Recipe {
   claim result.is_balanced() and result.cuts == cuts and result.batches == batches
   claim identical(result.alcohol, @alcohol(run, lane))
     and identical(result.water, @water(run, lane))
+  claim identical(result.peak_litres, @peak_litres[lane])
   claim result.compounds.size == @fresh_compounds.size
   claim every c, ledger in result.compounds { identical(ledger, @compound(run, c, lane)) }
 

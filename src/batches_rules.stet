@@ -22,6 +22,15 @@ spec fn Batch.is_charge_of(self, run: Run, k: Lane32) -> Bool {
     and run.charge.water[k] == @fresh_water + @returned.liquids.water[k]
 }
 
+// A NaN passes, since it would keep no limit.
+spec fn Batch.peak_covers(self, k: Lane32, litres: F64) -> Bool {
+  @peak_litres[k].is_nan() or @peak_litres[k] >= litres
+}
+
+spec fn Batch.keeps_peaks_of(self, earlier: Batch) -> Bool {
+  every k in 0..lanes { @peak_covers(k, earlier.peak_litres[k]) }
+}
+
 // In every lane, the leftovers are exactly what this batch's ledgers say is recycled.
 spec fn Batch.recycles(self, run: Run, leftovers: Leftovers) -> Bool {
   opaque
