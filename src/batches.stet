@@ -71,7 +71,6 @@ pub fn settle(still: Still, settling: Settling, group: [Cuts]) -> List<Recipe> {
   var recipes = List<Recipe?>(), running = (u64(1) << group.size) - 1
   recipes.grow_to(group.size, none)
   for count in 1..=settling.max_batches {
-    invariant recipes.size == group.size
     invariant every k, found in recipes {
       if found is some(recipe) { recipe.is_outcome_of(settling, group[k]) }
     }
@@ -80,18 +79,13 @@ pub fn settle(still: Still, settling: Settling, group: [Cuts]) -> List<Recipe> {
       if has_bit(running, k) { has_bit(still_runs.live, k) }
     }
 
-    invariant every k, cuts in group { still_runs.has_cuts(still, k, cuts) }
-    invariant batch.is_for(still) and still_runs.compounds == still.compounds.size
-    invariant recycled.compounds.size == still.compounds.size
+    // A batch starts with the last one's leftovers and peaks.
     invariant if Batch.recycle called {
-      last Batch.recycle(earlier, run, _, _, _) returned _ and earlier.recycles(run, batch.returned)
+      last Batch.recycle(earlier, run, _, _, _) returned _
+        and earlier.recycles(run, batch.returned)
+        and identical(batch.peak_litres, earlier.peak_litres)
     } else {
       batch.returned.is_empty()
-    }
-
-    invariant if Batch.recycle called {
-      last Batch.recycle(earlier, _, _, _, _) returned _
-        and identical(batch.peak_litres, earlier.peak_litres)
     }
 
     still_runs.run(batch.charge(), running)
@@ -103,7 +97,6 @@ pub fn settle(still: Still, settling: Settling, group: [Cuts]) -> List<Recipe> {
     continuing = if count < settling.max_batches { unsettled } else { 0 }
     var finished = running & ~continuing
     while finished != 0 {
-      invariant recipes.size == group.size
       invariant every k, found in recipes {
         if found is some(recipe) { recipe.is_outcome_of(settling, group[k]) }
       }

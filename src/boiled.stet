@@ -114,10 +114,6 @@ fn Boiled.of_group(
   boiled.has_wrong_forecast =
     forecaster is some(used) and not used.agrees_with(study.criteria, recipes)
   for k, recipe in take recipes {
-    invariant every cuts: Cuts {
-      boiled.tally.times_counted(cuts) == group[..k].count_of(cuts)
-    }
-
     prove recipe.cuts == group[k] by {
       unfold recipe.is_outcome_of(study.criteria.settling, group[k])
     }

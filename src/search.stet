@@ -84,9 +84,7 @@ fn boil_all(study: Study, places: Places, block_size: Int? = none) -> Findings {
     boiled.add_pairs(study, block, none)
   }
 
-  prove every pair in boiled.tally.pairs { is_fair_to(pair, boiled.shortlist) } by {
-    judging_is_fair(pair, boiled.shortlist)
-  }
+  prove every pair in boiled.tally.pairs { is_fair_to(pair, boiled.shortlist) }
 
   Findings { shortlist: boiled.shortlist, tally: boiled.tally }
 }
@@ -129,9 +127,6 @@ fn sift_and_boil(
 
   // The sieve dropped the pairs beyond its bar, and expected enough within it to fill the list.
   if boiled.shortlist.bar() > sieve.bar { return none }
-  prove every pair in boiled.tally.pairs { is_fair_to(pair, boiled.shortlist) } by {
-    judging_is_fair(pair, boiled.shortlist)
-  }
 
   prove every pair in sieve.tally.pairs { is_fair_to(pair, boiled.shortlist) } by {
     ruling_out_is_fair(pair, boiled.shortlist, sieve.bar)
@@ -140,11 +135,6 @@ fn sift_and_boil(
   var findings = Findings { shortlist: boiled.shortlist, tally: boiled.tally }
   findings.tally.add(sieve.tally)
   findings
-}
-
-proof fn judging_is_fair(pair: Counted, shortlist: Shortlist) {
-  require is_judged(pair, shortlist)
-  claim is_fair_to(pair, shortlist)
 }
 
 proof fn ruling_out_is_fair(pair: Counted, shortlist: Shortlist, bar: F64) {
