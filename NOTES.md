@@ -1,8 +1,9 @@
 # Notes
 
 ## Open questions
+- **Should a limit also hold after a recipe has settled?** Here boiling stops at the first settled batch, and later ones go on drifting, so they can pass a limit that it kept. With examples/glen.json's still and a tolerance of 0.01, cuts 0 and 415 keep a `peak_charge` of 8,000 L, but later batches hold 8,053 L. With its tables, the peak drifted by less than the tolerance, and a compound by up to 7 times that. With tables in which a stronger pot gives weaker vapor, the leftovers can pause and then move on, and the peak rose by up to 27% at 0.01 and 7% at the default. Boiling on to confirm each recipe would take about 2.5 times as many batches, and such tables could be refused.
 - **When does a run end?** The spec doesn't say. Here every run lasts `run_minutes`, and what's then in the pot is discarded. A distillery that stops at a set strength would get slightly different answers.
-- **Do limits apply on the way to settling?** Here they judge the settled spirit, since the first batches start with no leftovers, which a working distillery never does. The exception is `peak_charge`, which covers every batch, because any of them could overfill the still.
+- **Do limits apply on the way to settling?** Here they judge the settled spirit, since the first batches start with no leftovers, which a working distillery never does. The exception is `peak_charge`, which covers every batch up to the one that settles, because any of them could overfill the still.
 - **Does the fresh charge shrink to make room for leftovers?** Here it doesn't. The leftovers go on top, and a limit on `peak_charge` says what the still holds.
 - **Must the report boil every pair in full?** Here it doesn't. Each pair's batches are run along a precomputed curve, and only the pairs that might be listed or are too close to call are boiled step by step. The CSV boils them all. So rules 5 and 7 depend on the forecasts for the other pairs being right.
 

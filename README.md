@@ -42,10 +42,14 @@ plausible but made up, so use your own still's.
 - A **volatility** is relative to water's: the ratio of the substance to water in the vapor, divided
   by that ratio in the pot. If yours are relative to alcohol's, multiply them by alcohol's.
 - A **measure** is `yield` (litres of pure alcohol collected in a batch), `abv`, `peak_charge` (the
-  litres in the fullest batch), or a compound's name (mg per litre of pure alcohol collected).
+  litres in the fullest batch until it settles), or a compound's name (mg per litre of pure alcohol
+  collected).
 - A recipe has **settled** when each substance's leftovers change in a batch by no more than
   `tolerance` times its fresh amount. What comes in fresh then equals what's collected and
   discarded, to that tolerance.
+- The figures, and so the limits, are for the first batch that has settled. Later batches can drift
+  by several times the tolerance, or by more if a table is bumpy. So leave room in a limit that
+  matters, or tighten the tolerance.
 - Its **distance** from the house style is the root mean square of its misses, each divided by its
   target's margin.
 
@@ -91,10 +95,11 @@ These hold for any run that finishes. That no run panics is only tested.
   settles, and about the range of each figure that has a limit or a target. This allows for all the
   rounding in going from those ranges to a verdict and a distance.
 
-These take the formulas for the measures and the distance as they're written.
+These take the formulas for settling, the measures and the distance as they're written.
 
 **The batches** (`settle` in src/batches.stet)
-- Each lane is given the heat for its own cuts, and its recipe has those cuts and that lane's ledgers.
+- Each lane's heats are worked out from its own cuts, and its recipe has those cuts and that lane's
+  ledgers.
 - Nothing is returned to the first batch, and each later one gets exactly what the last recycled.
 - A run that's reused is, to the last bit, one that the boiler made in that lane for the same charge.
 - In every batch, a substance's input equals what's collected, recycled and discarded, to one part
@@ -117,8 +122,11 @@ These take the formulas for the measures and the distance as they're written.
   compare the report with the CSV for up to a million pairs.
 - The boiling, against Rayleigh's equation and a slow, plain still. With realistic tables, amounts
   agree to 0.1% of what went into the batch. With jagged ones, a single boil agrees to 1%.
+- That a recipe is boiled from the study's own charge, with each heat going to the right part of
+  the run. The proofs would also pass with the wrong amounts.
 - That the lanes give the same answers, to the last bit, as a plain version that follows one pot and
   skips no work. So a recipe's figures are the same whatever runs in the other lanes, and are from
   its first settled batch.
+- That a report takes no more than a few times as long as the CSV, however long its list.
 - Reading the study, the formulas for the measures and the distance, and printing the report and the
   CSV. The CSV's blocks are proved to hold each pair once, but putting its lines in order isn't.

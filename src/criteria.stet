@@ -6,7 +6,7 @@ import ./recipe { Recipe }
 pub type Measure =
   | yield           // litres of pure alcohol in the heart
   | abv             // the heart's strength, in percent
-  | peak_charge     // litres in the fullest batch
+  | peak_charge     // litres in the fullest batch, up to the one that settles
   | compound(Size)  // milligrams per litre of pure alcohol in the heart
 
 // The same as `value_in`, for claims about any recipe, even one that lacks the compound.
