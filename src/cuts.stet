@@ -21,6 +21,32 @@ pub spec fn Cuts.later_by(self, minutes: Int) -> Cuts {
   }
 }
 
+// The most minutes that a cut may move from one batch to the next.
+pub type Step = Int where it >= 1, "must be at least 1"
+
+// Returns the next batch's cuts, on the way to `goal`.
+pub fn Cuts.toward(self, goal: Cuts, step: Step) -> Cuts {
+  claim result.is_step_from(self, goal, step)
+
+  Cuts {
+    first: @first + (goal.first - @first).clamp(-step, step),
+    second: @second + (goal.second - @second).clamp(-step, step),
+  }
+}
+
+pub spec fn Cuts.is_step_from(self, earlier: Cuts, goal: Cuts, step: Int) -> Bool {
+  is_step(earlier.first, @first, goal.first, step)
+    and is_step(earlier.second, @second, goal.second, step)
+}
+
+// The cut neither backs away from its goal nor passes it. It moves no more than a step, and only
+// moves less if it arrives.
+spec fn is_step(from: Int, to: Int, goal: Int, step: Int) -> Bool {
+  (from <= to <= goal or goal <= to <= from)
+    and (to - from).abs() <= step
+    and (to == goal or (to - from).abs() == step)
+}
+
 // Both ends are included.
 pub data Window { from: Minute, to: Minute } where from <= to, "`from` is after `to`"
 

@@ -26,3 +26,20 @@ test "every small grid has each of its pairs once, in order" {
 expect Cuts.of(3, 4) is not none
 expect Cuts.of(4, 4) is none
 expect Cuts.of(5, 4) is none
+
+test "each cut moves a step toward its new minute, and stops there" {
+  goal = Cuts { first: 5, second: 27 }
+  once = Cuts { first: 2, second: 34 }.toward(goal, 2)
+  expect once == Cuts { first: 4, second: 32 }
+  expect once.toward(goal, 2) == Cuts { first: 5, second: 30 }
+  expect once.toward(goal, each(5, 6, Int.max_value())) == goal
+  expect goal.toward(goal, each(1, Int.max_value())) == goal
+}
+
+test "a first cut that's bound beyond today's second never catches it up" {
+  var cuts = Cuts { first: 0, second: 1 }
+  for batch in 1..=3 {
+    cuts = cuts.toward(Cuts { first: 9, second: 10 }, 3)
+    expect cuts == Cuts { first: 3 * batch, second: 3 * batch + 1 }
+  }
+}
