@@ -1,7 +1,8 @@
 // Boils batch after batch under a different pair of cuts in each lane, until each has settled.
-part batches_rules
+part batches_changeover, batches_rules
 
 import masks { Lane32 }
+import ./changeover { Changeover, Course }
 import ./cuts { Cuts }
 import ./ledger { Ledger, Settling }
 import ./pot { Liquids, Row, lanes }

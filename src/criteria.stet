@@ -52,6 +52,15 @@ pub spec fn Limit.is_kept_by(self, recipe: Recipe) -> Bool {
     and (if @max is some(highest) { @measure.figure(recipe) <= highest })
 }
 
+// Returns how many of the limits the recipe keeps before the first that it breaks.
+pub fn count_kept(limits: [Limit], recipe: Recipe) -> Size {
+  claim result <= limits.size
+  claim every i in 0..result { limits[i].is_kept_by(recipe) }
+  claim if result < limits.size { not limits[result].is_kept_by(recipe) }
+
+  limits.find_where(limit => not limit.allows(limit.measure.value_in(recipe))) else limits.size
+}
+
 pub spec fn Criteria.is_met_by(self, recipe: Recipe) -> Bool {
   recipe.alcohol.is_settled(@settling.tolerance)
     and recipe.water.is_settled(@settling.tolerance)
@@ -83,11 +92,11 @@ pub fn Criteria.verdict(self, recipe: Recipe) -> Verdict {
   claim @gives(recipe, result)
 
   if not recipe.is_settled(@settling.tolerance) { return :unsettled }
-  for limit in @limits {
-    if not limit.allows(limit.measure.value_in(recipe)) { return :breaks(limit) }
-  }
+  if @first_broken(recipe) is some(limit) { :breaks(limit) } else { :eligible }
+}
 
-  :eligible
+pub fn Criteria.first_broken(self, recipe: Recipe) -> read Limit? {
+  @limits.get(count_kept(@limits, recipe))
 }
 
 // Returns the square of a figure's miss, which is counted in margins.

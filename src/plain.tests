@@ -1,8 +1,9 @@
-// The plain version of `batches.settle`. It takes the same steps with the same arithmetic, so its
-// answers are the same to the last bit, but it follows one pot and never skips any work.
+// The plain version of `batches`. It takes the same steps with the same arithmetic, so its answers
+// are the same to the last bit, but it follows one pot and never skips any work.
 import ./cuts { Cuts }
 import ./ledger { Ledger, Settling }
 import ./recipe { Recipe }
+import ./samples { cuts_at }
 import ./still { Still, heat_to_boil }
 
 fn step_share(still: Still) -> F64 {
@@ -78,32 +79,71 @@ fn boil(still: Still, before: [F64], heat: F64) -> List<F64> {
   after
 }
 
-pub fn settle(still: Still, settling: Settling, cuts: Cuts) -> Recipe {
+// Returns one batch, with its own charge as its peak.
+fn run_batch(still: Still, cuts: Cuts, returned: [F64], number: Int) -> Recipe {
   var fresh: List<F64> = [still.charge.alcohol_litres(), still.charge.water_litres()]
   for compound in still.compounds { fresh.push(compound.mg_per_litre * still.charge.litres) }
-  var returned = List.filled(fresh.size, 0.0), peak_litres = 0.0, batches = 0
+  charge = List.filled_by(fresh.size, s => fresh[s] + returned[s])
+  at_first = boil(still, charge, still.heat_in(cuts.first))
+  at_second = boil(still, at_first, still.heat_in(cuts.second - cuts.first))
+  at_end = boil(still, at_second, still.heat_in(still.run_minutes - cuts.second))
+  ledgers = List.filled_by(
+    fresh.size,
+    s => Ledger.of(fresh[s], returned[s], at_first[s], at_second[s], at_end[s]),
+  )
+
+  Recipe {
+    cuts,
+    batches: number,
+    peak_litres: charge[0] + charge[1],
+    alcohol: ledgers[0],
+    water: ledgers[1],
+    compounds: copy ledgers[2..],
+  }
+}
+
+fn leftovers(batch: Recipe) -> List<F64> {
+  liquids: List<F64> = [batch.alcohol.recycled, batch.water.recycled]
+  liquids + batch.compounds.map(ledger => ledger.recycled)
+}
+
+pub fn settle(still: Still, settling: Settling, cuts: Cuts) -> Recipe {
+  var returned = List.filled(2 + still.compounds.size, 0.0), peak_litres = 0.0, batches = 0
   loop {
     batches += 1
-    charge = List.filled_by(fresh.size, s => fresh[s] + returned[s])
-    peak_litres = max(peak_litres, charge[0] + charge[1])
-    at_first = boil(still, charge, still.heat_in(cuts.first))
-    at_second = boil(still, at_first, still.heat_in(cuts.second - cuts.first))
-    at_end = boil(still, at_second, still.heat_in(still.run_minutes - cuts.second))
-    ledgers = List.filled_by(
-      fresh.size,
-      s => Ledger.of(fresh[s], returned[s], at_first[s], at_second[s], at_end[s]),
-    )
-
-    recipe = Recipe {
-      cuts,
-      batches,
-      peak_litres,
-      alcohol: ledgers[0],
-      water: ledgers[1],
-      compounds: copy ledgers[2..],
+    batch = run_batch(still, cuts, returned, batches)
+    peak_litres = max(peak_litres, batch.peak_litres)
+    if batches == settling.max_batches or batch.is_settled(settling.tolerance) {
+      return Recipe { ..batch, peak_litres }
     }
 
-    if batches == settling.max_batches or recipe.is_settled(settling.tolerance) { return recipe }
-    returned = ledgers.map(ledger => ledger.recycled)
+    returned = leftovers(batch)
   }
+}
+
+fn minute_after(from: Int, to: Int, moved: Int) -> Int {
+  if from < to { min(from + moved, to) } else { max(from - moved, to) }
+}
+
+// Returns a changeover's batches, and whether it finished.
+pub fn change_over(
+  still: Still,
+  settling: Settling,
+  from: Cuts,
+  to: Cuts,
+  step: Int,
+) -> (List<Recipe>, Bool) {
+  var returned = leftovers(settle(still, settling, from)), batches = List<Recipe>()
+  for number in 1..=settling.max_batches {
+    cuts = cuts_at(
+      minute_after(from.first, to.first, number * step),
+      minute_after(from.second, to.second, number * step),
+    )
+    batch = run_batch(still, cuts, returned, number)
+    batches.push(batch)
+    if cuts == to and batch.is_settled(settling.tolerance) { return (batches, true) }
+    returned = leftovers(batch)
+  }
+
+  (batches, false)
 }
