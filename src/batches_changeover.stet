@@ -29,11 +29,11 @@ pub fn change_over(
     still_runs.run(batch.charge(), running)
     run = still_runs.latest()
     for k, edit course in courses {
-      if course.is_finished { continue }
+      if course.outcome.is_finished { continue }
       made = batch.on_its_own(run, k, group[k], count)
       watch(k, made)
       course.add(made, plan, goals[k], settling.tolerance)
-      if course.is_finished { running &= ~(u64(1) << k) }
+      if course.outcome.is_finished { running &= ~(u64(1) << k) }
     }
 
     if running == 0 { break }

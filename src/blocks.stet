@@ -74,5 +74,23 @@ pub fn settle_group(study: Study, pairs: [Cuts], index: Int) -> List<Recipe> {
     recipe.is_outcome_of(study.criteria.settling, pairs[index * lanes + k])
   }
 
-  batches.settle(study.still, study.criteria.settling, pairs[index * lanes..].first_items(lanes))
+  group = pairs[index * lanes..].first_items(lanes)
+  var recipes = batches.settle(study.still, study.criteria.settling, group)
+  add_changeovers(study, edit recipes)
+  recipes
+}
+
+// If the study has a changeover, follows it to each recipe that would otherwise be eligible.
+fn add_changeovers(study: Study, edit recipes: [Recipe]) {
+  criteria = study.criteria
+  plan = criteria.changeover else return
+  var chosen = List<Size>()
+  for k, recipe in recipes {
+    if criteria.settled_verdict(recipe) is :eligible { chosen.push(k) }
+  }
+
+  if chosen.is_empty() { return }
+  goals = chosen.map(k => recipes[k].cuts)
+  courses = batches.change_over(study.still, criteria.settling, plan, goals, (_, _) => {})
+  for lane, k in chosen { recipes[k].changeover = courses[lane].outcome }
 }

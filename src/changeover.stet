@@ -7,19 +7,27 @@ import ./recipe { Recipe }
 // Every batch has to keep the `limits`, which are in the order that they're judged.
 pub data Changeover { today: Recipe, step: Step, limits: List<Limit> }
 
+// Every batch keeps the first `limits_kept` limits, and some batch breaks the next, if there is
+// one.
+pub data Outcome { is_finished: Bool, limits_kept: Size }
+
 // How one pair's changeover has gone. Each batch is a recipe with that batch's own cuts, ledgers
 // and charge. They're only kept for the proofs, since there can be any number of them.
 pub type Course {
-  pub readonly is_finished: Bool = false,
-  pub readonly limits_kept: Size,  // by every batch, from the first limit on
+  pub readonly outcome: Outcome,
   pub readonly batches: ProofOnly<List<Recipe>> = proof_only([]),
 }
 
-pub fn Course.new(plan: Changeover) -> Course { Course { limits_kept: plan.limits.size } }
+pub fn Course.new(plan: Changeover) -> Course {
+  Course { outcome: Outcome { is_finished: false, limits_kept: plan.limits.size } }
+}
 
 // Takes in the next batch on the way to `goal`.
 pub fn Course.add(edit self, batch: Recipe, plan: Changeover, goal: Cuts, tolerance: Tolerance) {
-  @is_finished = batch.cuts == goal and batch.is_settled(tolerance)
-  @limits_kept = count_kept(plan.limits[..@limits_kept], batch)
+  @outcome = Outcome {
+    is_finished: batch.cuts == goal and batch.is_settled(tolerance),
+    limits_kept: count_kept(plan.limits[..@outcome.limits_kept], batch),
+  }
+
   @batches = proof_only(@batches + [batch])
 }

@@ -17,7 +17,7 @@ fn follow(
   plan = Changeover { today: batches.settle(still, settling, [from])[0], step, limits: [] }
   var seen = List.filled(goals.size, List<Recipe>())
   courses = batches.change_over(still, settling, plan, goals, (k, batch) => seen[k].push(batch))
-  List.filled_by(goals.size, k => (seen[k], courses[k].is_finished))
+  List.filled_by(goals.size, k => (seen[k], courses[k].outcome.is_finished))
 }
 
 fn expect_the_plain_batches(
@@ -98,5 +98,5 @@ test "the first limit that any batch breaks is the one that counts, whichever ba
   )
   var course = Course(plan)
   for abv in strengths { course.add(made_up_recipe(abv), plan, cuts_at(0, 21), 1e-4) }
-  expect course.limits_kept == kept
+  expect course.outcome.limits_kept == kept
 }

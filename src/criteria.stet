@@ -1,4 +1,6 @@
-// How a recipe is judged: by whether it has settled, by the limits, and by the house style.
+// How a recipe is judged: by whether it has settled, by the limits, by its changeover, and by the
+// house style.
+import ./changeover { Changeover }
 import ./ledger { Settling }
 import ./recipe { Recipe }
 
@@ -36,10 +38,19 @@ pub data Target { measure: Measure, value: Figure, margin: Margin }
 pub data Limit { measure: Measure, min: Figure? = none, max: Figure? = none }
 
 // The boiler stops by the same `settling` that a recipe is judged by.
-pub data Criteria { settling: Settling, limits: List<Limit>, house_style: List<Target> }
-  where house_style.size > 0
+pub data Criteria {
+  settling: Settling,
+  limits: List<Limit>,
+  house_style: List<Target>,
+  changeover: Changeover? = none,
+} where house_style.size > 0
 
-pub type Verdict = eligible | unsettled | breaks(Limit)
+pub type Verdict =
+  | eligible
+  | unsettled
+  | breaks(Limit)
+  | changeover_unfinished
+  | changeover_breaks(Limit)
 
 fn Limit.allows(self, value: F64) -> Bool {
   if @min is some(lowest) and not value >= lowest { return false }
@@ -66,6 +77,11 @@ pub spec fn Criteria.is_met_by(self, recipe: Recipe) -> Bool {
     and recipe.water.is_settled(@settling.tolerance)
     and (every ledger in recipe.compounds { ledger.is_settled(@settling.tolerance) })
     and (every limit in @limits { limit.is_kept_by(recipe) })
+    and if @changeover is some(plan) {
+      recipe.changeover is some(outcome)
+        and outcome.is_finished
+        and outcome.limits_kept >= plan.limits.size
+    }
 }
 
 // The recipe has settled, and keeps this many of the limits, from the first on.
@@ -83,6 +99,16 @@ pub spec fn Criteria.gives(self, recipe: Recipe, verdict: Verdict) -> Bool {
     :breaks(broken) => any i, limit in @limits {
       identical(limit, broken) and @passes(recipe, i) and not limit.is_kept_by(recipe)
     }
+    :changeover_unfinished => @passes(recipe, @limits.size)
+      and @changeover is not none
+      and recipe.changeover is some(outcome)
+      and not outcome.is_finished
+    :changeover_breaks(broken) => @passes(recipe, @limits.size)
+      and @changeover is some(plan)
+      and recipe.changeover is some(outcome)
+      and outcome.is_finished
+      and outcome.limits_kept < plan.limits.size
+      and identical(plan.limits[outcome.limits_kept], broken)
   }
 }
 
@@ -91,6 +117,17 @@ pub fn Criteria.verdict(self, recipe: Recipe) -> Verdict {
   claim (result is :eligible) == @is_met_by(recipe)
   claim @gives(recipe, result)
 
+  settled = @settled_verdict(recipe)
+  if settled is not :eligible { return settled }
+  plan = @changeover else return :eligible
+  outcome = recipe.changeover else panic("an eligible recipe's changeover has been followed")
+  if not outcome.is_finished { return :changeover_unfinished }
+  if plan.limits.get(outcome.limits_kept) is some(limit) { return :changeover_breaks(limit) }
+  :eligible
+}
+
+// The verdict, leaving aside any changeover.
+pub fn Criteria.settled_verdict(self, recipe: Recipe) -> Verdict {
   if not recipe.is_settled(@settling.tolerance) { return :unsettled }
   if @first_broken(recipe) is some(limit) { :breaks(limit) } else { :eligible }
 }

@@ -3,7 +3,7 @@ import csv
 import parallel
 import printf
 import ./blocks { Blocks, pairs_per_block }
-import ./criteria { Measure }
+import ./criteria { Limit, Measure }
 import ./cuts { Cuts }
 import ./pot { lanes }
 import ./recipe { Recipe }
@@ -12,8 +12,12 @@ import ./study { Study, measures, name_of }
 const bytes_per_piece = 64 * 1024
 const usual_cell_bytes = 20
 
-// What every line has in common. `breaks` has the status cell for each limit, quoted if need be.
-data Layout { shown: List<Measure>, breaks: Map<Measure, Text> }
+// What every line has in common. The maps have the status cell for each limit, quoted if need be.
+data Layout {
+  shown: List<Measure>,
+  breaks: Map<Measure, Text>,
+  changeover_breaks: Map<Measure, Text>,
+}
 
 // One group's lines. Lane k's runs from `bounds[k]` to `bounds[k + 1]`.
 data Lines { text: Text = "", bounds: [Int; lanes + 1] = [0; lanes + 1] }
@@ -54,15 +58,25 @@ fn safe_name(measure: Measure, study: Study) -> Text {
 }
 
 fn Layout.of(study: Study) -> Layout {
-  breaks = Map.of(study.criteria.limits, limit => {
+  Layout {
+    shown: measures(study.still),
+    breaks: status_cells("breaks", study.criteria.limits, study),
+    changeover_breaks: status_cells(
+      "changeover breaks",
+      study.criteria.changeover?.limits else [],
+      study,
+    ),
+  }
+}
+
+fn status_cells(status: Str, limits: [Limit], study: Study) -> Map<Measure, Text> {
+  Map.of(limits, limit => {
     var row = csv.Writer.for_programs(',', :lf)
-    row.write_row(["breaks {safe_name(limit.measure, study)}"])
+    row.write_row(["{status} {safe_name(limit.measure, study)}"])
     var cell = row.take_text()
     _ = cell.pop()  // This drops the line's ending.
     (limit.measure, cell)
   })
-
-  Layout { shown: measures(study.still), breaks }
 }
 
 fn Page.fill(edit self, study: Study, layout: Layout, block: [Cuts]) {
@@ -106,6 +120,9 @@ fn write_recipe(edit out: Text, study: Study, layout: Layout, recipe: Recipe) {
     :unsettled => out.add("unsettled,")
     :breaks(limit) =>
       out.add("{layout.breaks.get(limit.measure) else panic("each limit has a cell")},")
+    :changeover_unfinished => out.add("changeover unfinished,")
+    :changeover_breaks(limit) =>
+      out.add("{layout.changeover_breaks.get(limit.measure) else panic("each limit has a cell")},")
   }
 
   for measure in layout.shown { out.add(",{measure.value_in(recipe)}") }

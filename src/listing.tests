@@ -13,6 +13,7 @@ fn plain_rows(given: Study) -> Text {
         :eligible => ("eligible", "{given.criteria.distance(recipe)}")
         :unsettled => ("unsettled", "")
         :breaks(limit) => ("breaks {name_of(limit.measure, given.still)}", "")
+        :changeover_unfinished | :changeover_breaks(_) => panic("the study has no changeover")
       }
 
       rows.write_row(

@@ -1,4 +1,5 @@
 // What one pair of cuts gave.
+import ./changeover { Outcome }
 import ./cuts { Cuts }
 import ./ledger { Ledger, Settling }
 
@@ -10,6 +11,7 @@ pub data Recipe {
   alcohol: Ledger,
   water: Ledger,
   compounds: List<Ledger>,
+  changeover: Outcome? = none,  // only followed for a recipe that would otherwise be eligible
 }
 
 pub fn Recipe.is_balanced(self) -> Bool {

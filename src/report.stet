@@ -1,7 +1,7 @@
 // Lays out the findings for a person to read.
 import printf
 import unicode
-import ./criteria { Measure }
+import ./criteria { Limit, Measure }
 import ./ledger { Ledger }
 import ./recipe { Recipe }
 import ./search { Findings }
@@ -90,10 +90,16 @@ fn tally(study: Study, findings: Findings) -> Text {
     (findings.tally.unsettled, "didn't settle in {patience}"),
   ]
   for limit in study.criteria.limits {
-    name = printf.replace_control_chars(name_of(limit.measure, study.still))
-    counts.push(
-      (findings.tally.outside_limit.get(limit.measure) else 0, "broke the limit on {name}")
-    )
+    count = findings.tally.outside_limit.get(limit.measure) else 0
+    counts.push((count, broke(limit, study)))
+  }
+
+  if study.criteria.changeover is some(plan) {
+    counts.push((findings.tally.unfinished, "didn't finish the changeover in {patience}"))
+    for limit in plan.limits {
+      count = findings.tally.outside_changeover_limit.get(limit.measure) else 0
+      counts.push((count, "{broke(limit, study)} in the changeover"))
+    }
   }
 
   total = counts.sum(count => count.0).with_commas()
@@ -103,6 +109,10 @@ fn tally(study: Study, findings: Findings) -> Text {
   }
 
   lines
+}
+
+fn broke(limit: Limit, study: Study) -> Text {
+  "broke the limit on {printf.replace_control_chars(name_of(limit.measure, study.still))}"
 }
 
 fn figure(value: F64) -> Text { value.to_fixed(places_for(value)) }

@@ -54,6 +54,9 @@ pub fn search(study: Study, places: Places) -> Findings {
   claim every entry in result.shortlist.entries { study.criteria.is_met_by(entry.recipe) }
   claim result.are_right(study, places)
 
+  // A forecast says nothing about a changeover, and the tally needs every eligible pair's.
+  if study.criteria.changeover is not none { return boil_all(study, places) }
+
   is_large = study.grid.first.size() * study.grid.second.size() >= min_pairs_to_sift
   if is_large and Forecaster.of(study.still, study.criteria.settling) is some(forecaster) {
     return search_with(forecaster, study, places)

@@ -1,8 +1,10 @@
 import random
 import ./batches
+import ./changeover { Changeover }
 import ./criteria { Criteria, Limit, Measure, Target }
 import ./ledger { Settling }
 import ./model
+import ./plain
 import ./samples { any_between, cuts_at, small_still, working_still }
 import ./still { Charge, Compound, Still, heat_to_boil }
 import ./study { measures }
@@ -208,4 +210,57 @@ test "sifting finds the same as boiling every pair of any study" (seed: u32) {
   var rng = random.new(seed)
   study = any_study(edit rng)
   expect_sifting_changes_nothing(study, rng.between(1, 8), rng.between(1, 150), rng.below(20))
+}
+
+fn is_within(limit: Limit, recipe: Recipe) -> Bool {
+  (limit.min else 0.0) <= limit.measure.value_in(recipe) <= (limit.max else F64.infinity())
+}
+
+// Judges the changeover to an eligible recipe by the plain version's batches.
+fn plain_verdict(study: Study, plan: Changeover, recipe: Recipe) -> criteria.Verdict {
+  settling = study.criteria.settling
+  (made, is_finished) =
+    plain.change_over(study.still, settling, plan.today.cuts, recipe.cuts, plan.step)
+  if not is_finished { return :changeover_unfinished }
+  for limit in plan.limits {
+    if made.any(batch => not is_within(limit, batch)) { return :changeover_breaks(limit) }
+  }
+
+  :eligible
+}
+
+// It's large enough that it would be forecast, but for the changeover.
+test "the search offers only the cuts that can be reached, in the same order as before" {
+  var study = small_study([Limit { measure: :compound(1), max: 9.0 }])
+  study.grid = Grid { first: Window { from: 0, to: 15 }, second: Window { from: 14, to: 45 } }
+  study.criteria.settling = Settling { tolerance: 0.01, max_batches: 16 }
+  without = search(study, 1000)
+  before = without.shortlist.entries
+
+  (still, settling) = (study.still, study.criteria.settling)
+  plan = Changeover {
+    today: batches.settle(still, settling, [cuts_at(2, 34)])[0],
+    step: 1,
+    limits: [Limit { measure: :peak_charge, max: 1450.0 }, Limit { measure: :yield, min: 205.0 }],
+  }
+
+  study.criteria.changeover = plan
+  judged = before.map(entry => (entry, plain_verdict(study, plan, entry.recipe)))
+  reached = judged.filter(pair => pair.1 == :eligible).map(pair => pair.0)
+  unfinished = judged.count(pair => pair.1 == :changeover_unfinished)
+  broken = Map.of(
+    plan.limits,
+    limit => (limit.measure, judged.count(pair => pair.1 == :changeover_breaks(limit))),
+  )
+  expect reached.size > 3 and reached[0] != before[0]
+  expect unfinished > 0 and broken.all((_, count) => count > 0)
+
+  findings = search(study, each(3, 1000))
+  expect findings.shortlist.entries.map(entry => (entry.recipe.cuts, entry.distance))
+    == reached.first_items(findings.shortlist.places)
+      .map(entry => (entry.recipe.cuts, entry.distance))
+  expect findings.tally.counts()
+    == (reached.size, without.tally.unsettled, without.tally.outside_limit)
+  expect findings.tally.unfinished == unfinished
+  expect findings.tally.outside_changeover_limit == broken
 }

@@ -28,20 +28,31 @@ pub spec fn Counted.has_own_evidence(self, criteria: Criteria) -> Bool {
 pub type Tally {
   pub readonly eligible: Int = 0,
   pub readonly unsettled: Int = 0,
+  pub readonly unfinished: Int = 0,
 
   // Each is counted under the first limit that it breaks.
   pub readonly outside_limit: Map<Measure, Int> = Map(),
+  pub readonly outside_changeover_limit: Map<Measure, Int> = Map(),
   pub readonly pairs: ProofOnly<List<Counted>> = proof_only([]),
 }
   // Each number is how many of the pairs got that verdict.
   claim @eligible == @pairs.count(pair => pair.verdict is :eligible)
   claim @unsettled == @pairs.count(pair => pair.verdict is :unsettled)
+  claim @unfinished == @pairs.count(pair => pair.verdict is :changeover_unfinished)
   claim every measure: Measure {
     (@outside_limit.get(measure) else 0) == breaking(@pairs, measure)
   }
 
+  claim every measure: Measure {
+    (@outside_changeover_limit.get(measure) else 0) == breaking_in_changeover(@pairs, measure)
+  }
+
 spec fn breaking(pairs: [Counted], measure: Measure) -> Int {
   pairs.count(pair => pair.verdict is :breaks(limit) and limit.measure == measure)
+}
+
+spec fn breaking_in_changeover(pairs: [Counted], measure: Measure) -> Int {
+  pairs.count(pair => pair.verdict is :changeover_breaks(limit) and limit.measure == measure)
 }
 
 pub spec fn times_in(pairs: [Counted], cuts: Cuts) -> Int { pairs.count(pair => pair.cuts == cuts) }
@@ -66,6 +77,9 @@ pub fn Tally.count(edit self, verdict: Verdict, recipes: Int, pairs: ProofOnly<L
     :eligible => @eligible += recipes
     :unsettled => @unsettled += recipes
     :breaks(limit) => @outside_limit.get_or_insert(limit.measure, 0) += recipes
+    :changeover_unfinished => @unfinished += recipes
+    :changeover_breaks(limit) =>
+      @outside_changeover_limit.get_or_insert(limit.measure, 0) += recipes
   }
 }
 
@@ -75,12 +89,22 @@ pub fn Tally.add(edit self, other: Tally) {
   @pairs = proof_only(@pairs + other.pairs)
   @eligible += other.eligible
   @unsettled += other.unsettled
-  for measure, recipes in other.outside_limit {
+  @unfinished += other.unfinished
+  add_counts(edit @outside_limit, other.outside_limit)
+  add_counts(edit @outside_changeover_limit, other.outside_changeover_limit)
+}
+
+fn add_counts(edit counts: Map<Measure, Int>, more: Map<Measure, Int>) {
+  claim every each: Measure {
+    (counts.get(each) else 0) == ((old counts).get(each) else 0) + (more.get(each) else 0)
+  }
+
+  for measure, recipes in more {
     invariant every each: Measure {
-      (@outside_limit.get(each) else 0) + (_rest.get(each) else 0)
-        == breaking(old @pairs, each) + breaking(other.pairs, each)
+      (counts.get(each) else 0) + (_rest.get(each) else 0)
+        == ((old counts).get(each) else 0) + (more.get(each) else 0)
     }
 
-    @outside_limit.get_or_insert(measure, 0) += recipes
+    counts.get_or_insert(measure, 0) += recipes
   }
 }
