@@ -1,7 +1,9 @@
 // Reads the distiller's file, and checks that its parts fit together.
 import json { Json }
+import ./batches
+import ./changeover { Changeover }
 import ./criteria { Criteria, Figure, Limit, Margin, Measure, Target }
-import ./cuts { Grid, Window }
+import ./cuts { Cuts, Grid, Minute, Step, Window }
 import ./ledger { Settling }
 import ./still { Still }
 
@@ -16,13 +18,22 @@ data StudyFile {
   settling: Settling = Settling {},
   house_style: Map<Text, Aim>,
   limits: Map<Text, Bounds> = Map(),
+  changeover: ChangeoverFile? = none,
+}
+
+// Without a step, the cuts move at once.
+data ChangeoverFile {
+  first: Minute,
+  second: Minute,
+  step: Step = Int.max_value(),
+  limits: Map<Text, Bounds> = Map(),
 }
 
 data Windows { first: Window? = none, second: Window? = none }
 data Aim { target: Figure, margin: Margin }
 data Bounds { min: Figure?, max: Figure? }
 
-StudyFile is Json
+StudyFile is Json { null_is_none = false }
 
 pub fn read(source: [u8]) -> Study {
   claim if succeeds { result.grid.second.to <= result.still.run_minutes }
@@ -30,9 +41,14 @@ pub fn read(source: [u8]) -> Study {
   file = json.decode_strict<StudyFile>(source) catch e { fail Invalid { message: describe(e) } }
   named = measures_by_name(file.still)
   house_style = targets(file.house_style, named)
-  criteria = Criteria { settling: file.settling, limits: limits(file.limits, named), house_style }
+  ordinary = limits(file.limits, named, "limits")
+  var criteria = Criteria { settling: file.settling, limits: ordinary, house_style }
+  grid = file.cuts.grid(file.still)
+  if file.changeover is some(written) {
+    criteria.changeover = written.plan(file.still, criteria, named)
+  }
 
-  Study { still: file.still, grid: file.cuts.grid(file.still), criteria }
+  Study { still: file.still, grid, criteria }
 }
 
 // The error's own text is meant for logs, and hides the names of targets and limits.
@@ -88,17 +104,17 @@ fn targets(aims: Map<Text, Aim>, named: Map<Text, Measure>) -> List<Target> {
   })
 }
 
-fn limits(all_bounds: Map<Text, Bounds>, named: Map<Text, Measure>) -> List<Limit> {
+fn limits(all_bounds: Map<Text, Bounds>, named: Map<Text, Measure>, section: Str) -> List<Limit> {
   all_bounds.map((name, bounds) => {
     if bounds.min is none and bounds.max is none {
-      fail Invalid { message: "limits: {json.quote(name)} needs a min or a max" }
+      fail Invalid { message: "{section}: {json.quote(name)} needs a min or a max" }
     }
 
     if bounds.min is some(lowest) and bounds.max is some(highest) and lowest > highest {
-      fail Invalid { message: "limits: {json.quote(name)} has a min above its max" }
+      fail Invalid { message: "{section}: {json.quote(name)} has a min above its max" }
     }
 
-    Limit { measure: look_up(name, named, "limits"), min: bounds.min, max: bounds.max }
+    Limit { measure: look_up(name, named, section), min: bounds.min, max: bounds.max }
   })
 }
 
@@ -115,4 +131,39 @@ fn Windows.grid(self, still: Still) -> Grid {
   }
 
   grid
+}
+
+// This boils today's cuts, since they're refused if they don't settle.
+fn ChangeoverFile.plan(
+  self,
+  still: Still,
+  criteria: Criteria,
+  named: Map<Text, Measure>,
+) -> Changeover {
+  cuts = Cuts.of(@first, @second)
+    else fail Invalid { message: "changeover: the first cut isn't before the second" }
+
+  if cuts.second > still.run_minutes {
+    fail Invalid { message: "changeover: the second cut is past the end of the run" }
+  }
+
+  own = limits(@limits, named, "changeover.limits")
+  if own.any(limit => limit.measure is :peak_charge) {
+    fail Invalid { message: "changeover.limits: peak_charge belongs in the ordinary limits" }
+  }
+
+  today = batches.settle(still, criteria.settling, [cuts])[0]
+  if not today.is_settled(criteria.settling.tolerance) {
+    patience = criteria.settling.max_batches.with_noun("batch", "batches")
+    fail Invalid { message: "changeover: today's cuts don't settle in {patience}" }
+  }
+
+  Changeover { today, step: @step, limits: capacity(criteria.limits) + own }
+}
+
+// Of the ordinary limits, only the most that the still holds binds a changeover's batches.
+fn capacity(ordinary: [Limit]) -> List<Limit> {
+  ordinary
+    .filter(limit => limit.measure is :peak_charge and limit.max is not none)
+    .map(limit => Limit { ..limit, min: none })
 }

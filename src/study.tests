@@ -71,3 +71,86 @@ test "each compound has a name of its own" {
   expect refusal("aldehydes", "yield") == `the name "yield" is already in use`
   expect refusal("aldehydes", " ") == "a compound has no name"
 }
+
+fn with_changeover(changeover: Str) -> Text {
+  glen_text = glen.utf8() else panic("the example is text")
+  glen_text.replace(`"house_style"`, `"changeover": ` + changeover + `, "house_style"`)
+}
+
+fn changeover_refusal(changeover: Str) -> Text {
+  _ = read(with_changeover(changeover)) catch e { return e.message }
+  "accepted"
+}
+
+fn changeover_in(source: Str) -> Changeover {
+  read(source).criteria.changeover else panic("the study has a changeover")
+}
+
+test "a changeover's limits are the still's capacity, and then its own in the order written" {
+  source = with_changeover(
+    `{"first": 20, "second": 180, "step": 2, "limits": {"fusels": {"max": 9}, "abv": {"min": 1}}}`
+  )
+  own: List<Limit> = [Limit { measure: :compound(2), max: 9.0 }, Limit { measure: :abv, min: 1.0 }]
+  full: List<Limit> = [Limit { measure: :peak_charge, max: 13_000.0 }]
+  plan = changeover_in(source)
+  expect plan.step == 2 and plan.today.cuts == Cuts.of(20, 180) and plan.limits == full + own
+  expect changeover_in(source.replace(`"max": 13000`, `"min": 1, "max": 13000`)).limits
+    == full + own
+  expect changeover_in(source.replace(`"max": 13000`, `"min": 1`)).limits == own
+}
+
+test "today's cuts are whole minutes within the run, the first before the second, that settle" {
+  expect changeover_refusal(`{"first": 0, "second": 420}`) == "accepted"
+  expect changeover_refusal(`{"first": 0, "second": 421}`)
+    == "changeover: the second cut is past the end of the run"
+  expect changeover_refusal(each(`{"first": 90, "second": 90}`, `{"first": 91, "second": 90}`))
+    == "changeover: the first cut isn't before the second"
+  expect changeover_refusal(`{"first": 300, "second": 310}`)
+    == "changeover: today's cuts don't settle in 200 batches"
+
+  for changeover in [
+    `null`,
+    `{}`,
+    `{"first": 20}`,
+    `{"second": 180}`,
+    `{"first": -1, "second": 180}`,
+    `{"first": 20, "second": 180.5}`,
+    `{"first": "20", "second": 180}`,
+  ] {
+    expect changeover_refusal(changeover).starts_with("changeover")
+  }
+}
+
+fn refusal_of_extra(fields: Str) -> Text {
+  changeover_refusal(`{"first": 20, "second": 180, ` + fields + `}`)
+}
+
+test "a step is a whole number of at least 1" {
+  expect refusal_of_extra(`"step": ` + each("1", "421", "9223372036854775807")) == "accepted"
+  expect refusal_of_extra(`"step": ` + each("0", "-1")) == "changeover.step: must be at least 1"
+  expect refusal_of_extra(`"step": ` + each("1.5", "null", `"2"`)).starts_with("changeover.step")
+}
+
+test "a changeover's limits and names are checked as the study's are" {
+  expect refusal_of_extra(`"limits": {"peak_charge": {"min": 1}}`)
+    == "changeover.limits: peak_charge belongs in the ordinary limits"
+  expect refusal_of_extra(`"limits": {"abv": {}}`)
+    == `changeover.limits: "abv" needs a min or a max`
+  for fields in [
+    `"limits": {"fusel": {"max": 1}}`,
+    `"limits": {"abv": {"min": 2, "max": 1}}`,
+    `"limits": {"abv": {"max": -1}}`,
+    `"limits": {"abv": {"most": 1}}`,
+    `"limits": {"abv": {"max": 1}, "abv": {"min": 1}}`,
+    `"steps": 2`,
+    `"first": 21`,
+    `"step": 2}, "changeover": {"first": 20, "second": 180`,
+  ] {
+    expect refusal_of_extra(fields).starts_with("changeover")
+  }
+}
+
+test "a window or a bound that's null is still taken as left out" {
+  expect refusal(`{"from": 5, "to": 90}`, "null") == "accepted"
+  expect refusal(`"max": 3100`, `"min": null, "max": 3100`) == "accepted"
+}
