@@ -1,7 +1,7 @@
 // The way from today's cuts to new ones, and how that goes for one pair.
 import ./criteria { Limit, count_kept }
 import ./cuts { Cuts, Step }
-import ./ledger { Tolerance }
+import ./ledger { Ledger, Tolerance }
 import ./recipe { Recipe }
 
 // Every batch has to keep the `limits`, which are in the order that they're judged.
@@ -30,4 +30,22 @@ pub fn Course.add(edit self, batch: Recipe, plan: Changeover, goal: Cuts, tolera
   }
 
   @batches = proof_only(@batches + [batch])
+}
+
+// Returns these batches' hearts mixed together, as one batch with their mean amounts and their
+// fullest charge.
+pub fn vat(batches: [Recipe]) -> Recipe {
+  require not batches.is_empty()
+
+  last = batches[batches.size - 1]
+  Recipe {
+    ..last,
+    peak_litres: batches.map(batch => batch.peak_litres).max() else panic("there's a batch"),
+    alcohol: Ledger.mean(batches.map(batch => batch.alcohol)),
+    water: Ledger.mean(batches.map(batch => batch.water)),
+    compounds: List.filled_by(
+      last.compounds.size,
+      c => Ledger.mean(batches.map(batch => batch.compounds[c])),
+    ),
+  }
 }

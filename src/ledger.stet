@@ -46,6 +46,19 @@ pub inline fn Ledger.of(
   }
 }
 
+pub fn Ledger.mean(ledgers: [Ledger]) -> Ledger {
+  require not ledgers.is_empty()
+
+  count = F64(ledgers.size)
+  Ledger {
+    fresh: ledgers.sum(ledger => ledger.fresh) / count,
+    returned: ledgers.sum(ledger => ledger.returned) / count,
+    collected: ledgers.sum(ledger => ledger.collected) / count,
+    recycled: ledgers.sum(ledger => ledger.recycled) / count,
+    discarded: ledgers.sum(ledger => ledger.discarded) / count,
+  }
+}
+
 // No amount is negative, and what went in came out, to one part in a trillion.
 pub fn Ledger.is_balanced(self) -> Bool {
   input = @fresh + @returned

@@ -1,7 +1,10 @@
 // Lays out the findings for a person to read.
 import printf
 import unicode
+import ./batches
+import ./changeover { Changeover, vat }
 import ./criteria { Limit, Measure }
+import ./cuts { Cuts }
 import ./ledger { Ledger }
 import ./recipe { Recipe }
 import ./search { Findings }
@@ -12,12 +15,13 @@ pub fn text(study: Study, findings: Findings) -> Text {
   entries = findings.shortlist.entries
   best = entries.first() else return "No cuts can be recommended.\n\n{tally(study, findings)}"
   cuts = best.recipe.cuts
-  sections: List<Text> = [
+  var sections: List<Text> = [
     "Cut at minutes {cuts.first} and {cuts.second}.\n",
     ranking(study, entries),
     balance(study, best.recipe),
-    tally(study, findings),
   ]
+  if study.criteria.changeover is some(plan) { sections.push(changeover_to(cuts, study, plan)) }
+  sections.push(tally(study, findings))
 
   sections.join("\n")
 }
@@ -81,6 +85,35 @@ fn ledger_row(take label: Text, ledger: Ledger) -> List<Text> {
   var cells: List<Text> = [label]
   for amount in amounts { cells.push(amount.to_fixed(places)) }
   cells
+}
+
+// The search keeps none of a changeover's batches, so this boils them again.
+fn changeover_to(goal: Cuts, study: Study, plan: Changeover) -> Text {
+  var made = List<Recipe>()
+  settling = study.criteria.settling
+  _ = batches.change_over(study.still, settling, plan, [goal], (_, batch) => made.push(batch))
+
+  (shown, from) = (measures(study.still), plan.today.cuts)
+  var rows: List<List<Text>> = [
+    row(["batch", "first", "second", "distance", "outside"], shown, m => name_of(m, study.still)),
+    row(["", "min", "min", "", ""], shown, unit),
+    changeover_row(["today", "{from.first}", "{from.second}"], study, plan.today),
+  ]
+  for batch in made {
+    start: List<Text> = ["{batch.batches}", "{batch.cuts.first}", "{batch.cuts.second}"]
+    rows.push(changeover_row(start, study, batch))
+  }
+
+  rows.push(changeover_row(["vatted", "-", "-"], study, vat(made)))
+  aligned = unicode.format_table(rows, List.filled(rows[0].size, unicode.Align.right))
+  "Changeover from minutes {from.first} and {from.second}:\n{aligned}"
+}
+
+fn changeover_row(take start: List<Text>, study: Study, spirit: Recipe) -> List<Text> {
+  broken = study.criteria.first_broken(spirit)
+  start.push(study.criteria.distance(spirit).to_fixed(3))
+  start.push(if broken is some(limit) { name_of(limit.measure, study.still) } else { "-" })
+  row(start, measures(study.still), measure => figure(measure.value_in(spirit)))
 }
 
 fn tally(study: Study, findings: Findings) -> Text {
