@@ -2,7 +2,7 @@
 part batches_changeover, batches_rules
 
 import masks { Lane32 }
-import ./changeover { Changeover, Course }
+import ./changeover { Changeover, Course, follows, inherits }
 import ./cuts { Cuts }
 import ./ledger { Ledger, Settling }
 import ./pot { Liquids, Row, lanes }
@@ -27,7 +27,9 @@ pub fn settle(still: Still, settling: Settling, group: [Cuts]) -> List<Recipe> {
   require 1 <= group.size <= lanes
   require group.all(cuts => cuts.second <= still.run_minutes)
   claim result.size == group.size
-  claim every k, recipe in result { recipe.is_outcome_of(settling, group[k]) }
+  claim every k, recipe in result {
+    recipe.is_outcome_of(settling, group[k]) and recipe.changeover is none
+  }
 
   // Each lane is run under its own cuts, and its recipe is drawn from that lane.
   claim before Runs.run(runs, _, _) {
@@ -73,7 +75,9 @@ pub fn settle(still: Still, settling: Settling, group: [Cuts]) -> List<Recipe> {
   recipes.grow_to(group.size, none)
   for count in 1..=settling.max_batches {
     invariant every k, found in recipes {
-      if found is some(recipe) { recipe.is_outcome_of(settling, group[k]) }
+      if found is some(recipe) {
+        recipe.is_outcome_of(settling, group[k]) and recipe.changeover is none
+      }
     }
 
     invariant every k in 0..lanes {
@@ -99,7 +103,9 @@ pub fn settle(still: Still, settling: Settling, group: [Cuts]) -> List<Recipe> {
     var finished = running & ~continuing
     while finished != 0 {
       invariant every k, found in recipes {
-        if found is some(recipe) { recipe.is_outcome_of(settling, group[k]) }
+        if found is some(recipe) {
+          recipe.is_outcome_of(settling, group[k]) and recipe.changeover is none
+        }
       }
 
       invariant every k in 0..lanes {
@@ -253,7 +259,7 @@ fn Batch.recipe(self, run: Run, lane: Int, cuts: Cuts, batches: Int) -> Recipe {
   claim result.is_balanced() and result.cuts == cuts and result.batches == batches
   claim identical(result.alcohol, @alcohol(run, lane))
     and identical(result.water, @water(run, lane))
-  claim identical(result.peak_litres, @peak_litres[lane])
+  claim identical(result.peak_litres, @peak_litres[lane]) and result.changeover is none
   claim result.compounds.size == @fresh_compounds.size
   claim every c, ledger in result.compounds { identical(ledger, @compound(run, c, lane)) }
 

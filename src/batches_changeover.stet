@@ -14,38 +14,123 @@ pub fn change_over(
   require goals.all(goal => goal.second <= still.run_minutes)
   require plan.today.cuts.second <= still.run_minutes
   require plan.today.compounds.size == still.compounds.size
+  claim result.size == goals.size
+  claim every k, course in result { course.is_whole(goals[k], plan, settling) }
+
+  // Each batch is drawn from a run of its own charge, under its own cuts.
+  claim before Batch.on_its_own(batch, runs, lane, cuts, _) {
+    0 <= lane < lanes
+      and runs.has_cuts(still, lane, cuts)
+      and batch.is_charge_of(runs.latest(), lane)
+  }
 
   var group = List.filled(goals.size, plan.today.cuts)
   var still_runs = Runs.new(still, group), batch = Batch.after(plan.today)
   var recycled = copy batch.returned
-  var courses = List.filled(goals.size, Course(plan)), running = (u64(1) << goals.size) - 1
-  for count in 1..=settling.max_batches {
+  var courses = List.filled(goals.size, Course(plan))
+  var running = unfinished_lanes(courses)
+  var count = 0
+  while running != 0 and count < settling.max_batches {
+    invariant 0 <= count <= settling.max_batches
+    invariant group.size == goals.size and courses.size == goals.size
+    invariant batch.is_for(still) and recycled.compounds.size == still.compounds.size
+    invariant still_runs.compounds == still.compounds.size
+    invariant every k, cuts in group { still_runs.has_cuts(still, k, cuts) }
+    invariant every k in 0..lanes {
+      if has_bit(running, k) { has_bit(still_runs.live, k) }
+    }
+
+    invariant every k in 0..lanes {
+      has_bit(running, k) == (k < courses.size and not courses[k].outcome.is_finished)
+    }
+
+    invariant every k, course in courses {
+      course.leads_to(goals[k], plan, settling.tolerance) and course.batches.size <= count
+    }
+
+    // A lane that's still running has had every batch so far, and starts from the last of them.
+    invariant every k, course in courses {
+      if not course.outcome.is_finished {
+        course.batches.size == count
+          and group[k] == course.latest(plan).cuts
+          and batch.comes_after(course.latest(plan), k)
+      }
+    }
+
+    spec earlier = group
+
     // A run that's remembered by its charge is no use under other cuts, so this starts afresh.
     if group != goals {
       group = List.filled_by(goals.size, k => group[k].toward(goals[k], plan.step))
       still_runs = Runs.new(still, group)
     }
 
+    prove every k, cuts in group { cuts.is_step_from(earlier[k], goals[k], plan.step) }
+
+    count += 1
     still_runs.run(batch.charge(), running)
     run = still_runs.latest()
-    for k, edit course in courses {
-      if course.outcome.is_finished { continue }
-      made = batch.on_its_own(run, k, group[k], count)
-      watch(k, made)
-      course.add(made, plan, goals[k], settling.tolerance)
-      if course.outcome.is_finished { running &= ~(u64(1) << k) }
+    spec before = courses
+    prove every k, course in courses {
+      if not course.outcome.is_finished { batch.comes_after(course.latest(plan), k) }
     }
 
-    if running == 0 { break }
+    for k, edit course in courses {
+      invariant courses.size == before.size
+      invariant every j in 0..courses.size {
+        if j >= k or before[j].outcome.is_finished { identical(courses[j], before[j]) }
+      }
+
+      invariant every j in 0..k {
+        if not before[j].outcome.is_finished {
+          courses[j].leads_to(goals[j], plan, settling.tolerance)
+            and courses[j].batches.size == count
+            and courses[j].latest(plan).cuts == group[j]
+            and batch.gives(courses[j].latest(plan), run, j)
+        }
+      }
+
+      if course.outcome.is_finished { continue }
+      made = batch.on_its_own(still_runs, k, group[k], count)
+      prove follows(made, course.latest(plan), goals[k], plan.step)
+      watch(k, made)
+      course.add(made, plan, goals[k], settling.tolerance)
+      prove identical(course.latest(plan), made)
+    }
+
+    running = unfinished_lanes(courses)
     _ = batch.recycle(run, settling.tolerance, running, edit recycled)
+    prove every k, course in courses {
+      if not course.outcome.is_finished {
+        Batch { ..batch, returned: recycled }.comes_after(course.latest(plan), k)
+      }
+    } by {
+      leftovers_carry_over(batch, run, recycled, course.latest(plan), k)
+    }
+
     swap(edit batch.returned, edit recycled)
   }
 
   courses
 }
 
-// Every lane gets the same fresh charge as the recipe, and what that recycled.
+fn unfinished_lanes(courses: [Course]) -> u64 {
+  require courses.size <= lanes
+  claim every k in 0..lanes {
+    has_bit(result, k) == (k < courses.size and not courses[k].outcome.is_finished)
+  }
+
+  var found: u64 = 0
+  for k, course in courses {
+    if not course.outcome.is_finished { found |= u64(1) << k }
+  }
+
+  found
+}
+
 fn Batch.after(recipe: Recipe) -> Batch {
+  claim every k in 0..lanes { result.comes_after(recipe, k) }
+
   Batch {
     fresh_alcohol: recipe.alcohol.fresh,
     fresh_water: recipe.water.fresh,
@@ -60,11 +145,16 @@ fn Batch.after(recipe: Recipe) -> Batch {
   }
 }
 
-// The same as `recipe`, but with this batch's own charge as its peak.
-fn Batch.on_its_own(self, run: Run, lane: Int, cuts: Cuts, number: Int) -> Recipe {
-  proved require 0 <= lane < lanes and @fits(run)
+// The same as `recipe` for the latest run, but with this batch's own charge as its peak.
+fn Batch.on_its_own(self, runs: Runs, lane: Int, cuts: Cuts, number: Int) -> Recipe {
+  proved require 0 <= lane < lanes and @fits(runs.latest())
+  claim @gives(result, runs.latest(), lane) and result.cuts == cuts
+  claim every earlier: Recipe {
+    if @comes_after(earlier, lane) { inherits(result, earlier) }
+  }
 
-  var made = @recipe(run, lane, cuts, number)
-  made.peak_litres = run.charge.alcohol[lane] + run.charge.water[lane]
+  var made = @recipe(runs.latest(), lane, cuts, number)
+  made.peak_litres =
+    (made.alcohol.fresh + made.alcohol.returned) + (made.water.fresh + made.water.returned)
   made
 }

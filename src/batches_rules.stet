@@ -108,3 +108,40 @@ proof fn compound_balances(fresh: F64, returned: F64, foreshots: F64, heart: F64
     prove 0.0 <= at_second * feints <= at_second
   }
 }
+
+// This lane gets the same fresh charge as the recipe, and what that recycled.
+spec fn Batch.comes_after(self, recipe: Recipe, k: Lane32) -> Bool {
+  opaque
+  identical(@fresh_alcohol, recipe.alcohol.fresh)
+    and identical(@fresh_water, recipe.water.fresh)
+    and identical(@returned.liquids.alcohol[k], recipe.alcohol.recycled)
+    and identical(@returned.liquids.water[k], recipe.water.recycled)
+    and @fresh_compounds.size == recipe.compounds.size
+    and @returned.compounds.size == recipe.compounds.size
+    and every c, ledger in recipe.compounds {
+      identical(@fresh_compounds[c], ledger.fresh)
+        and identical(@returned.compounds[c][k], ledger.recycled)
+    }
+}
+
+// The recipe has this lane's ledgers.
+spec fn Batch.gives(self, recipe: Recipe, run: Run, k: Lane32) -> Bool {
+  opaque
+  @fits(run)
+    and identical(recipe.alcohol, @alcohol(run, k))
+    and identical(recipe.water, @water(run, k))
+    and recipe.compounds.size == @fresh_compounds.size
+    and every c, ledger in recipe.compounds { identical(ledger, @compound(run, c, k)) }
+}
+
+proof fn leftovers_carry_over(
+  batch: Batch,
+  run: Run,
+  recycled: Leftovers,
+  made: Recipe,
+  k: Lane32,
+) {
+  claim if batch.gives(made, run, k) and batch.recycles(run, recycled) {
+    Batch { ..batch, returned: recycled }.comes_after(made, k)
+  }
+}

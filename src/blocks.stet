@@ -1,5 +1,6 @@
 // Shares out pairs of cuts among the cores and their lanes.
 import ./batches
+import ./changeover { has_own_outcome }
 import ./cuts { Cuts, Grid, is_before }
 import ./pot { lanes }
 import ./recipe { Recipe }
@@ -74,6 +75,8 @@ pub fn settle_group(study: Study, pairs: [Cuts], index: Int) -> List<Recipe> {
     recipe.is_outcome_of(study.criteria.settling, pairs[index * lanes + k])
   }
 
+  claim every recipe in result { has_own_outcome(recipe, study.criteria) }
+
   group = pairs[index * lanes..].first_items(lanes)
   var recipes = batches.settle(study.still, study.criteria.settling, group)
   add_changeovers(study, edit recipes)
@@ -82,6 +85,12 @@ pub fn settle_group(study: Study, pairs: [Cuts], index: Int) -> List<Recipe> {
 
 // If the study has a changeover, follows it to each recipe that would otherwise be eligible.
 fn add_changeovers(study: Study, edit recipes: [Recipe]) {
+  proved require every recipe in recipes { recipe.changeover is none }
+  claim every k, recipe in recipes {
+    identical(Recipe { ..recipe, changeover: none }, (old recipes)[k])
+      and has_own_outcome(recipe, study.criteria)
+  }
+
   criteria = study.criteria
   plan = criteria.changeover else return
   var chosen = List<Size>()

@@ -1,6 +1,7 @@
 // Boils pairs of cuts in full, on all cores, and keeps their tally and shortlist.
 import parallel
 import ./blocks
+import ./changeover { has_own_outcome }
 import ./criteria { Criteria }
 import ./cuts { Cuts }
 import ./forecast { Forecaster }
@@ -26,6 +27,7 @@ pub spec fn is_judged(pair: Counted, shortlist: Shortlist) -> Bool {
   criteria = shortlist.criteria
   pair.evidence is :boiled(recipe)
     and recipe.is_outcome_of(criteria.settling, pair.cuts)
+    and has_own_outcome(recipe, criteria)
     and criteria.gives(recipe, pair.verdict)
     and every entry: Entry {
       if pair.verdict is :eligible
@@ -126,6 +128,7 @@ fn Boiled.of_group(
 
 fn Boiled.judge(edit self, take recipe: Recipe) {
   proved require recipe.is_outcome_of(@shortlist.criteria.settling, recipe.cuts)
+  proved require has_own_outcome(recipe, @shortlist.criteria)
   claim @shortlist.is_for(old @shortlist.criteria, old @shortlist.places)
   claim every cuts: Cuts {
     @tally.times_counted(cuts) == (old @tally).times_counted(cuts) + Int((old recipe).cuts == cuts)

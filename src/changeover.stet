@@ -1,7 +1,9 @@
 // The way from today's cuts to new ones, and how that goes for one pair.
-import ./criteria { Limit, count_kept }
+part changeover_rules
+
+import ./criteria { Criteria, Limit, count_kept }
 import ./cuts { Cuts, Step }
-import ./ledger { Ledger, Tolerance }
+import ./ledger { Ledger, Settling, Tolerance }
 import ./recipe { Recipe }
 
 // Every batch has to keep the `limits`, which are in the order that they're judged.
@@ -19,11 +21,23 @@ pub type Course {
 }
 
 pub fn Course.new(plan: Changeover) -> Course {
+  claim result.batches.is_empty() and not result.outcome.is_finished
+  claim every goal: Cuts {
+    every tolerance: F64 { result.leads_to(goal, plan, tolerance) }
+  }
+
   Course { outcome: Outcome { is_finished: false, limits_kept: plan.limits.size } }
 }
 
 // Takes in the next batch on the way to `goal`.
 pub fn Course.add(edit self, batch: Recipe, plan: Changeover, goal: Cuts, tolerance: Tolerance) {
+  claim identical(@batches, old @batches + [batch])
+  claim if (old self).leads_to(goal, plan, tolerance)
+      and not (old @outcome).is_finished
+      and follows(batch, (old self).latest(plan), goal, plan.step) {
+    @leads_to(goal, plan, tolerance)
+  }
+
   @outcome = Outcome {
     is_finished: batch.cuts == goal and batch.is_settled(tolerance),
     limits_kept: count_kept(plan.limits[..@outcome.limits_kept], batch),

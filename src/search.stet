@@ -1,6 +1,7 @@
 // Tries every pair of cuts in a study, on all cores.
 import ./blocks { Blocks }
 import ./boiled { Boiled, is_judged }
+import ./changeover { has_own_outcome, what_is_eligible_is_reached }
 import ./cuts { Cuts, Grid, Window }
 import ./forecast { Forecaster }
 import ./recipe { Recipe }
@@ -54,8 +55,22 @@ pub fn search(study: Study, places: Places) -> Findings {
   claim every entry in result.shortlist.entries { study.criteria.is_met_by(entry.recipe) }
   claim result.are_right(study, places)
 
+  // With a changeover, what's recommended can be reached, and nothing rests on a forecast.
+  claim if study.criteria.changeover is some(plan) {
+    (every entry in result.shortlist.entries {
+      plan.safely_reaches(entry.recipe.cuts, study.criteria.settling)
+    }) and every pair in result.tally.pairs { pair.evidence is :boiled(_) }
+  }
+
   // A forecast says nothing about a changeover, and the tally needs every eligible pair's.
-  if study.criteria.changeover is not none { return boil_all(study, places) }
+  if study.criteria.changeover is not none {
+    findings = boil_all(study, places)
+    prove every entry in findings.shortlist.entries {
+      has_own_outcome(entry.recipe, study.criteria)
+    }
+
+    return findings
+  }
 
   is_large = study.grid.first.size() * study.grid.second.size() >= min_pairs_to_sift
   if is_large and Forecaster.of(study.still, study.criteria.settling) is some(forecaster) {
@@ -66,6 +81,7 @@ pub fn search(study: Study, places: Places) -> Findings {
 }
 
 fn search_with(forecaster: Forecaster, study: Study, places: Places) -> Findings {
+  proved require study.criteria.changeover is none
   claim result.are_right(study, places)
 
   sift_and_boil(study, places, forecaster)
@@ -102,6 +118,7 @@ fn sift_and_boil(
   most_waiting: Int = max_waiting,
 ) -> Findings? {
   require band_size >= 1
+  proved require study.criteria.changeover is none
   claim if result is some(findings) { findings.are_right(study, places) }
 
   grid = study.grid

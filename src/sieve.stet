@@ -35,6 +35,7 @@ pub type Sieve {
   pub readonly criteria: ProofOnly<Criteria>,
 }
   claim not @bar.is_nan()
+  claim @criteria.changeover is none
 
   // A pair is only counted as its forecast implies, and as eligible only if it's beyond the bar.
   claim every pair in @tally.pairs { is_ruled_out(pair, @criteria, @bar) }
@@ -78,6 +79,8 @@ pub spec fn Sieve.times_held(self, cuts: Cuts) -> Int {
 }
 
 pub fn Sieve.new(criteria: Criteria, places: Places) -> Sieve {
+  proved require criteria.changeover is none
+
   Sieve { places, criteria: proof_only(criteria) }
 }
 
@@ -117,6 +120,7 @@ pub fn Sieve.sift(edit self, forecaster: Forecaster, criteria: Criteria, grid: G
 
 // Returns a new sieve, which starts from this one's bar, and holds just the grid's pairs.
 fn Sieve.sift_part(self, forecaster: Forecaster, criteria: Criteria, grid: Grid) -> Sieve {
+  proved require identical(criteria, @criteria)
   claim identical(result.criteria, criteria)
   claim every cuts: Cuts { result.times_held(cuts) == Int(grid.has(cuts)) }
 

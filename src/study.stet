@@ -38,6 +38,18 @@ StudyFile is Json { null_is_none = false }
 pub fn read(source: [u8]) -> Study {
   claim if succeeds { result.grid.second.to <= result.still.run_minutes }
 
+  // A changeover starts from cuts that have settled, and is held to what the still holds.
+  claim if succeeds and result.criteria.changeover is some(plan) {
+    plan.today.is_settled(result.criteria.settling.tolerance)
+      and every limit in result.criteria.limits {
+        if limit.measure is :peak_charge and limit.max is not none {
+          any kept in plan.limits {
+            kept.measure is :peak_charge and identical(kept.max, limit.max)
+          }
+        }
+      }
+  }
+
   file = json.decode_strict<StudyFile>(source) catch e { fail Invalid { message: describe(e) } }
   named = measures_by_name(file.still)
   house_style = targets(file.house_style, named)

@@ -1,4 +1,5 @@
 // How many recipes got each verdict.
+import ./changeover { has_own_outcome }
 import ./criteria { Criteria, Measure, Verdict }
 import ./cuts { Cuts }
 import ./forecast { Prediction }
@@ -20,7 +21,8 @@ pub spec fn Counted.describes(self, criteria: Criteria, recipe: Recipe) -> Bool 
 
 pub spec fn Counted.has_own_evidence(self, criteria: Criteria) -> Bool {
   match @evidence {
-    :boiled(recipe) => recipe.is_outcome_of(criteria.settling, @cuts)
+    :boiled(recipe) =>
+      recipe.is_outcome_of(criteria.settling, @cuts) and has_own_outcome(recipe, criteria)
     :forecast(prediction, _) => prediction.is_about(@cuts)
   }
 }
