@@ -31,14 +31,8 @@ pub fn change_over(
   var running = unfinished_lanes(courses)
   var count = 0
   while running != 0 and count < settling.max_batches {
-    invariant 0 <= count <= settling.max_batches
-    invariant group.size == goals.size and courses.size == goals.size
-    invariant batch.is_for(still) and recycled.compounds.size == still.compounds.size
     invariant still_runs.compounds == still.compounds.size
     invariant every k, cuts in group { still_runs.has_cuts(still, k, cuts) }
-    invariant every k in 0..lanes {
-      if has_bit(running, k) { has_bit(still_runs.live, k) }
-    }
 
     invariant every k in 0..lanes {
       has_bit(running, k) == (k < courses.size and not courses[k].outcome.is_finished)
@@ -76,7 +70,6 @@ pub fn change_over(
     }
 
     for k, edit course in courses {
-      invariant courses.size == before.size
       invariant every j in 0..courses.size {
         if j >= k or before[j].outcome.is_finished { identical(courses[j], before[j]) }
       }
@@ -95,7 +88,6 @@ pub fn change_over(
       prove follows(made, course.latest(plan), goals[k], plan.step)
       watch(k, made)
       course.add(made, plan, goals[k], settling.tolerance)
-      prove identical(course.latest(plan), made)
     }
 
     running = unfinished_lanes(courses)

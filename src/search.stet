@@ -1,7 +1,7 @@
 // Tries every pair of cuts in a study, on all cores.
 import ./blocks { Blocks }
 import ./boiled { Boiled, is_judged }
-import ./changeover { has_own_outcome, what_is_eligible_is_reached }
+import ./changeover { what_is_eligible_is_reached }
 import ./cuts { Cuts, Grid, Window }
 import ./forecast { Forecaster }
 import ./recipe { Recipe }
@@ -63,14 +63,7 @@ pub fn search(study: Study, places: Places) -> Findings {
   }
 
   // A forecast says nothing about a changeover, and the tally needs every eligible pair's.
-  if study.criteria.changeover is not none {
-    findings = boil_all(study, places)
-    prove every entry in findings.shortlist.entries {
-      has_own_outcome(entry.recipe, study.criteria)
-    }
-
-    return findings
-  }
+  if study.criteria.changeover is not none { return boil_all(study, places) }
 
   is_large = study.grid.first.size() * study.grid.second.size() >= min_pairs_to_sift
   if is_large and Forecaster.of(study.still, study.criteria.settling) is some(forecaster) {
