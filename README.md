@@ -38,6 +38,7 @@ plausible but made up, so use your own still's.
 | `settling` | A `tolerance`, 0.0001 by default, and `max_batches`, 200 by default |
 | `house_style` | A `target` and a `margin` for one or more measures |
 | `limits` | A `min`, a `max` or both, for any measures. Optional |
+| `changeover` | Today's cuts, and how to get from them to the new ones. Optional, and described below |
 
 - A **volatility** is relative to water's: the ratio of the substance to water in the vapor, divided
   by that ratio in the pot. If yours are relative to alcohol's, multiply them by alcohol's.
@@ -47,14 +48,52 @@ plausible but made up, so use your own still's.
 - A recipe has **settled** when each substance's leftovers change in a batch by no more than
   `tolerance` times its fresh amount. What comes in fresh then equals what's collected and
   discarded, to that tolerance.
-- The figures, and so the limits, are for the first batch that has settled. Later batches can drift
-  by several times the tolerance, or by more if a table is bumpy. So leave room in a limit that
-  matters, or tighten the tolerance.
+- The figures, and so the limits, are for the first batch that has settled. Limits judge nothing
+  after it, and later batches can drift by several times the tolerance, or by more if a table is
+  bumpy. So leave room in a limit that matters, or tighten the tolerance.
 - Its **distance** from the house style is the root mean square of its misses, each divided by its
   target's margin.
 
 The still is a simple pot with no reflux, and volumes add without contraction. A litre of alcohol
 takes 668 kJ to boil off, and a litre of water 2,253 kJ.
+
+## The changeover
+A recipe starts from an empty receiver, but yours is full of today's leftovers. To see the batches on
+the way, and be offered only cuts that you can reach, add today's cuts to the study, as
+[examples/changeover.json](examples/changeover.json) does.
+
+    "changeover": {"first": 20, "second": 180, "step": 2, "limits": {"fusels": {"max": 3100}}}
+
+| Field | Meaning |
+|-|-|
+| `first`, `second` | Today's cuts. They have to settle, but may be outside the windows or break your limits |
+| `step` | The minutes that each cut moves in a batch, until it arrives. By default, both move at once |
+| `limits` | Limits for every batch of the changeover, on any measures but `peak_charge`. Optional |
+
+- Batch 1 gets the fresh charge and what today's first settled batch recycled, and its cuts have
+  already moved a step. The changeover **finishes** with the first batch that has both new cuts and
+  has settled. It gets `max_batches` batches of its own.
+- A pair stays eligible only if its changeover finishes, and every batch keeps your ordinary `max` on
+  `peak_charge`, for its own charge, and then the changeover's `limits`. Your other limits don't bind
+  these batches. The pair's figures and distance don't change.
+- Batch 1's charge is the same whatever the new cuts. If today's leftovers overfill the still, nothing
+  can be recommended.
+- Limits judge nothing after the changeover's end, though later batches can still drift.
+- The tally counts the pairs that can't be reached. The CSV gives them no distance, and the status
+  `changeover unfinished` or `changeover breaks NAME`.
+
+The report shows the recommended cuts' changeover, a batch to a row. `today` has today's settled
+figures, and `vatted` is all the changeover's hearts mixed together, with the mean yield and the
+fullest charge. `outside` names the first of your ordinary limits that a row breaks.
+
+    Changeover from minutes 2 and 34:
+     batch  first  second  distance  outside   yield     abv  peak_charge  fusels  phenols
+              min     min                        LPA       %            L  mg/LPA   mg/LPA
+     today      2      34     9.836  phenols  242.68  63.234       1244.0  2677.0   10.601
+         1      5      28     7.971  phenols  181.77  64.686       1245.0  2754.1   9.4885
+       ...
+         7      5      28     0.174        -  224.73  72.207       1406.6  2871.8   5.2668
+    vatted      -       -     2.169        -  211.57  70.063       1406.6  2859.8   6.3891
 
 ## Speed
 Each core boils 32 recipes at once, one in each SIMD lane. These times are for every pair of cuts in
@@ -79,6 +118,10 @@ on standard error, and makes its report by boiling every pair.
 A small study isn't forecast. Nor is one with an azeotrope in reach, with rows that are very close
 together or with a very weak charge, whose report takes about as long as its CSV.
 
+Nor is a study with a changeover, since the tally needs the changeover of every pair that's otherwise
+eligible. With the one above, the glen example takes 0.1 s. The 24-hour runs take about 4 s and 8 s,
+or twice that if there are no limits and the cuts move a minute at a time, and less than 15 MB.
+
 ## What's proved
 These hold for any run that finishes. That no run panics is only tested.
 
@@ -88,12 +131,16 @@ These hold for any run that finishes. That no run panics is only tested.
 - A recipe that hasn't settled or breaks a limit is never listed, whatever was forecast. Each listed
   recipe was boiled in full, and is listed once.
 - The list is in order of distance, and then of cuts.
-- A pair that's boiled is counted under its recipe's verdict: as eligible, as unsettled, or under
-  the first limit that it breaks. If it's eligible, it's either listed, or every place is taken by
-  one that's at least as close, with ties going to the earlier cuts.
+- A pair that's boiled is counted under its recipe's verdict: as eligible, as unsettled, under the
+  first limit that it breaks, as an unfinished changeover, or under the first of the changeover's
+  limits that any batch breaks. If it's eligible, it's either listed, or every place is taken by one
+  that's at least as close, with ties going to the earlier cuts.
 - The same goes for a pair that isn't boiled, **as long as its forecast is right**: about whether it
   settles, and about the range of each figure that has a limit or a target. This allows for all the
   rounding in going from those ranges to a verdict and a distance.
+- With a changeover, every pair is boiled. Cuts are only listed if their changeover finishes, and no
+  batch of it breaks one of its limits. When a study is read, those include any `max` on
+  `peak_charge`, and today's cuts have settled.
 
 These take the formulas for settling, the measures and the distance as they're written.
 
@@ -108,9 +155,19 @@ These take the formulas for settling, the measures and the distance as they're w
 - A recipe is only given up as unsettled after `max_batches`. The boiler stops by the same tolerance
   that judges the recipe, since a study holds only one.
 
+**The changeover** (`change_over` in src/batches_changeover.stet)
+- Each batch gets the same fresh charge as today's, and exactly what the last recycled, starting with
+  today's leftovers. Its `peak_charge` is its own charge.
+- In every batch the first cut is before the second. Neither moves more than `step` or passes its
+  new minute, and each moves a whole step unless it arrives.
+- Each batch's heats are worked out from its own cuts, and its run is of its own charge.
+- It finishes with the first batch that has both new cuts and has settled, and is only given up after
+  `max_batches`.
+
 ## What's checked at run time
-- In every run that's boiled, nothing in the pot grows or goes below zero. Each recipe's last batch
-  is also checked to balance. If either fails, the command panics, and prints no report.
+- In every run that's boiled, nothing in the pot grows or goes below zero. Each recipe's last batch,
+  and every batch of a changeover, is also checked to balance. If either check fails, the command
+  panics, and prints no report.
 - Each pair that the report boils is forecast again, and has to agree with that forecast in just the
   way that the proof assumes. The list also has to fill up as closely as the forecasts promised. If
   either fails, every pair is boiled. This can't see a mistake that only affects pairs that aren't
@@ -126,7 +183,10 @@ These take the formulas for settling, the measures and the distance as they're w
   the run. The proofs would also pass with the wrong amounts.
 - That the lanes give the same answers, to the last bit, as a plain version that follows one pot and
   skips no work. So a recipe's figures are the same whatever runs in the other lanes, and are from
-  its first settled batch.
+  its first settled batch. The same goes for a changeover's batches, and so the table, for which
+  they're boiled again, shows the ones that were judged.
 - That a report takes no more than a few times as long as the CSV, however long its list.
-- Reading the study, the formulas for the measures and the distance, and printing the report and the
-  CSV. The CSV's blocks are proved to hold each pair once, but putting its lines in order isn't.
+- Reading the study, including the changeover's cuts, step and limits. The formulas for the measures,
+  the distance and the `vatted` row.
+- Printing the report and the CSV. The CSV's blocks are proved to hold each pair once, but putting
+  its lines in order isn't.
