@@ -179,8 +179,8 @@ These take the formulas for settling, the measures and the distance as they're w
   compare the report with the CSV for up to a million pairs.
 - The boiling, against Rayleigh's equation and a slow, plain still. With realistic tables, amounts
   agree to 0.1% of what went into the batch. With jagged ones, a single boil agrees to 1%.
-- That a recipe is boiled from the study's own charge, with each heat going to the right part of
-  the run. The proofs would also pass with the wrong amounts.
+- That a recipe or a changeover is boiled in the study's own still and from its own charge, with each
+  heat going to the right part of the run. The proofs would also pass with the wrong amounts.
 - That the lanes give the same answers, to the last bit, as a plain version that follows one pot and
   skips no work. So a recipe's figures are the same whatever runs in the other lanes, and are from
   its first settled batch. The same goes for a changeover's batches, and so the table, for which
