@@ -1,7 +1,8 @@
 # Notes
 
 ## Open questions
-None.
+1. Should `stay_within` keep today's cuts when they break one of my limits? The ticket goes by distance alone, but doesn't lift rule 4. So they aren't kept, and the report is the one without `stay_within`.
+2. Should it keep them when they only fail their own changeover: when carrying on from today's leftovers doesn't settle, overfills the still or breaks one of `changeover.limits`? Staying could be seen as no changeover at all, but the CSV and the tally pass over such cuts, and the ticket doesn't lift rule 5. So they aren't kept either.
 
 ## Rules that must always hold
 1. Nothing is lost or made up. For alcohol, water and each compound, what goes into a batch equals what is collected, recycled and discarded, within tolerance.
@@ -9,11 +10,13 @@ None.
 3. A recipe that hasn't settled is never recommended.
 4. A recipe that breaks one of my limits is never recommended.
 5. Cuts are never recommended if their changeover doesn't finish, or if any batch of it overfills the still or breaks a changeover limit.
-6. Of the recipes that are left, none is closer to my house style than the one that's recommended.
+6. Of the recipes that are left, none is closer to my house style than the one that's recommended. The one exception is when `stay_within` keeps today's cuts.
 7. A recipe's figures, and its changeover's, are what the still would give under those cuts, whichever other cuts are tried beside it.
 8. The report's tally and shortlist are exactly those that the CSV's recipes give.
 9. Nothing is lost or made up in a changeover: each batch gets exactly what the last recycled, starting with today's leftovers.
 10. In every batch of a changeover the first cut is before the second, and neither moves more than `step` or passes its new minute.
+11. Today's cuts are never kept if an eligible pair is closer by more than `stay_within`.
+12. `stay_within` changes no pair's figures, status or place in the list.
 
 ## Other rules
 - Every run lasts `run_minutes`, and what's then in the pot is discarded.
@@ -23,8 +26,8 @@ None.
 - A run that would use more than 99% of the heat that boils the fresh charge dry is refused, since the first batch has no leftovers to fill the pot.
 - Alcohol's volatility is at least 1, so the vapor is never weaker than the pot. Other numbers have wide ranges, which a refusal names.
 - A study is refused if it has an unknown or repeated name, a limit with no bound or a min above its max, a window past the end of the run, or no pair of cuts.
-- A changeover is refused if today's cuts are missing, aren't whole minutes within the run with the first before the second, or don't settle in `max_batches`; if `step` isn't a whole number of at least 1; or if one of its limits is on `peak_charge` or would be refused as an ordinary limit. The refusal mentions `changeover`.
-- A `changeover` or a `step` that's `null` is refused, and isn't taken as left out.
+- A changeover is refused if today's cuts are missing, aren't whole minutes within the run with the first before the second, or don't settle in `max_batches`; if `step` isn't a whole number of at least 1; if `stay_within` isn't a number from 0 to 1e9; or if one of its limits is on `peak_charge` or would be refused as an ordinary limit. The refusal mentions `changeover`.
+- A `changeover`, a `step` or a `stay_within` that's `null` is refused, and isn't taken as left out.
 - A compound's name can't be blank, another compound's, or a built-in measure's. A control character in it is printed as U+FFFD, in the report and the CSV.
 - A first cut at minute 0 leaves no foreshots, and a second cut at the end of the run leaves no feints.
 - A recipe's figures are from its first settled batch. In the CSV, an unsettled recipe has its last batch's figures.
@@ -33,5 +36,6 @@ None.
 - A recipe that's passed over is counted once: as unsettled, or else under the first limit in the file that it breaks, or else as an unfinished changeover, or else under the first of the changeover's limits that any batch breaks. That goes by the order of the limits, and not by which batch came first.
 - A `min` on `peak_charge` doesn't bind a changeover's batches, though `outside` names it for a row that's below it.
 - Today's own cuts get a changeover like any other pair, of at least one batch.
+- Today's cuts are kept if some pair is eligible, today's would be too but for the windows, and today's distance less the closest pair's is at most `stay_within`. Neither distance is rounded first.
 - A wrong forecast that's caught doesn't change the exit code.
 - The CSV is in order of cuts, ignores `--top`, and gives a distance only to eligible recipes.
