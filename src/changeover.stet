@@ -1,13 +1,18 @@
 // The way from today's cuts to new ones, and how that goes for one pair.
 part changeover_rules
 
-import ./criteria { Criteria, Limit, count_kept }
+import ./criteria { Criteria, Figure, Limit, count_kept }
 import ./cuts { Cuts, Step }
 import ./ledger { Ledger, Settling, Tolerance }
 import ./recipe { Recipe }
 
 // Every batch has to keep the `limits`, which are in the order that they're judged.
-pub data Changeover { today: Recipe, step: Step, limits: List<Limit> }
+pub data Changeover {
+  today: Recipe,
+  step: Step,
+  limits: List<Limit>,
+  stay_within: Figure? = none,  // the most distance that's given up to keep today's cuts
+}
 
 // Every batch keeps the first `limits_kept` limits, and some batch breaks the next, if there is
 // one.

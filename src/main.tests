@@ -198,6 +198,8 @@ test "a bad changeover exits with 2 and prints no results, for the CSV too" with
     source = each(
       in_eight_batches(changing_by(`"first": 10, "second": 22`)),
       changing_by(`"first": 2, "second": 34, "limits": {"peak_charge": {"max": 1500}}`),
+      changing_by(`"first": 4, "second": 27, "stay_within": -0.1`),
+      changing_by(`"first": 4, "second": 27, "stay_within": null`),
     )
     result = run_command(each("-", "- --csv"), input: source)
     expect result.exit_code == 2 and result.stdout == "" and result.stderr.contains("changeover")

@@ -27,6 +27,7 @@ data ChangeoverFile {
   second: Minute,
   step: Step = Int.max_value(),
   limits: Map<Text, Bounds> = Map(),
+  stay_within: Figure? = none,
 }
 
 data Windows { first: Window? = none, second: Window? = none }
@@ -34,6 +35,7 @@ data Aim { target: Figure, margin: Margin }
 data Bounds { min: Figure?, max: Figure? }
 
 StudyFile is Json { null_is_none = false }
+ChangeoverFile is Json { null_is_none = false }
 
 pub fn read(source: [u8]) -> Study {
   claim if succeeds { result.grid.second.to <= result.still.run_minutes }
@@ -170,7 +172,12 @@ fn ChangeoverFile.plan(
     fail Invalid { message: "changeover: today's cuts don't settle in {patience}" }
   }
 
-  Changeover { today, step: @step, limits: capacity(criteria.limits) + own }
+  Changeover {
+    today,
+    step: @step,
+    limits: capacity(criteria.limits) + own,
+    stay_within: @stay_within,
+  }
 }
 
 // Of the ordinary limits, only the most that the still holds binds a changeover's batches.

@@ -131,6 +131,25 @@ test "a step is a whole number of at least 1" {
   expect refusal_of_extra(`"step": ` + each("1.5", "null", `"2"`)).starts_with("changeover.step")
 }
 
+test "stay_within is a number from 0 to 1e9, or is left out" {
+  expect changeover_in(with_changeover(`{"first": 20, "second": 180}`)).stay_within is none
+
+  (written, value) = each(("0", 0.0), ("0.1", 0.1), ("1e9", 1e9))
+  source = with_changeover(`{"first": 20, "second": 180, "stay_within": ` + written + `}`)
+  expect changeover_in(source).stay_within is some(within) and within == value
+}
+
+test "any other stay_within is refused" {
+  for written in ["-0.1", "-1e-300", "1000000000.001", `"NaN"`, `"Infinity"`] {
+    expect refusal_of_extra(`"stay_within": ` + written)
+      == "changeover.stay_within: must be 0 to 1e9"
+  }
+
+  for written in ["null", `"0.1"`, "true", "[]", `{}`, "1e999", `1, "stay_within": 1`] {
+    expect refusal_of_extra(`"stay_within": ` + written).starts_with("changeover.stay_within")
+  }
+}
+
 test "a changeover's limits and names are checked as the study's are" {
   expect refusal_of_extra(`"limits": {"peak_charge": {"min": 1}}`)
     == "changeover.limits: peak_charge belongs in the ordinary limits"
@@ -153,4 +172,5 @@ test "a changeover's limits and names are checked as the study's are" {
 test "a window or a bound that's null is still taken as left out" {
   expect refusal(`{"from": 5, "to": 90}`, "null") == "accepted"
   expect refusal(`"max": 3100`, `"min": null, "max": 3100`) == "accepted"
+  expect refusal_of_extra(`"limits": {"abv": {"min": null, "max": 90}}`) == "accepted"
 }
