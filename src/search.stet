@@ -7,6 +7,7 @@ import ./forecast { Forecaster }
 import ./recipe { Recipe }
 import ./shortlist { Entry, Places, Shortlist }
 import ./sieve { Sieve, implies, is_ruled_out }
+import ./staying
 import ./study { Study }
 import ./tally { Counted, Tally }
 
@@ -18,7 +19,12 @@ const pairs_per_band = 1 << 18
 const max_waiting = 1 << 15
 
 // After a wrong forecast, the rest is from boiling every pair.
-pub data Findings { shortlist: Shortlist, tally: Tally, has_wrong_forecast: Bool = false }
+pub data Findings {
+  shortlist: Shortlist,
+  tally: Tally,
+  has_wrong_forecast: Bool = false,
+  kept: Entry? = none,  // today's recipe, if it's recommended in place of the closest
+}
 
 // These are the tally and the shortlist that boiling every pair would give, as long as the
 // forecasts are right about the pairs that weren't boiled.
@@ -63,7 +69,11 @@ pub fn search(study: Study, places: Places) -> Findings {
   }
 
   // A forecast says nothing about a changeover, and the tally needs every eligible pair's.
-  if study.criteria.changeover is not none { return boil_all(study, places) }
+  if study.criteria.changeover is not none {
+    var findings = boil_all(study, places)
+    findings.kept = staying.kept(study, findings.shortlist)
+    return findings
+  }
 
   is_large = study.grid.first.size() * study.grid.second.size() >= min_pairs_to_sift
   if is_large and Forecaster.of(study.still, study.criteria.settling) is some(forecaster) {
