@@ -11,6 +11,13 @@ const overfills: Str = embed "../test/changeover_overfills.out"
 const still_moving: Str = embed "../test/changeover_still_moving.out"
 const unreachable: Str = embed "../test/changeover_unreachable.out"
 const statuses: Str = embed "../test/changeover_statuses.csv"
+const staying_close: Str = embed "../test/staying_close.out"
+const staying_too_far: Str = embed "../test/staying_too_far.out"
+const staying_closest: Str = embed "../test/staying_closest.out"
+const staying_closer: Str = embed "../test/staying_closer.out"
+const staying_unlisted: Str = embed "../test/staying_unlisted.out"
+const staying_no_pair: Str = embed "../test/staying_no_pair.out"
+const staying_csv: Str = embed "../test/staying.csv"
 
 fn with_tool(scene: fn()) {
   scenarios.run(main, autostart: false, files: [("small.json", small)], scene)
@@ -227,5 +234,65 @@ test "a compound's name is as safe in a changeover's table, tally and statuses" 
     rows = csv.rows(run_command("- --csv", input: source).stdout, ',')
     expect rows.all(row => row.size == 10)
     expect rows.any(row => row[3] == "changeover breaks a,\u{FFFD}[2J")
+  })
+}
+
+test "today's cuts are kept unless moving gains more than stay_within" with scenarios {
+  with_tool(() => {
+    (fields, top, stdout) = each(
+      (`"first": 4, "second": 27, "stay_within": 0.1`, 3, staying_close),
+      (`"first": 4, "second": 27, "stay_within": 0.08`, 3, staying_too_far),
+      (`"first": 5, "second": 28, "stay_within": 0`, 2, staying_closest),
+      (`"first": 6, "second": 29, "stay_within": 0`, 1, staying_closer),
+      (`"first": 4, "second": 26, "step": 1, "stay_within": 1`, 1, staying_unlisted),
+    )
+    expect run_command("- --top {top}", input: changing_by(fields)) == CommandResult { stdout }
+  })
+}
+
+test "today's cuts aren't kept if no pair is eligible" with scenarios {
+  with_tool(() => {
+    source = changing_by(`"first": 4, "second": 27, "stay_within": 10`)
+      .replace(`"from": 3, "to": 5`, `"from": 2, "to": 3`)
+      .replace(`"from": 26, "to": 29`, `"from": 29, "to": 31`)
+    expect run_command("-", input: source)
+      == CommandResult { exit_code: 1, stdout: staying_no_pair }
+  })
+}
+
+test "if today's cuts break a limit, the report is the one without stay_within" with scenarios {
+  with_tool(() => {
+    source = changing_by(`"first": 2, "second": 34, "stay_within": 1e9`)
+    expect run_command("- --top 3", input: source) == CommandResult { stdout: at_once }
+  })
+}
+
+test "the CSV lists the same recipes when today's cuts are kept" with scenarios {
+  with_tool(() => {
+    source = changing_by(`"first": 4, "second": 27, "stay_within": 0.1`)
+      .replace(`"from": 3, "to": 5`, `"from": 4, "to": 5`)
+      .replace(`"from": 26, "to": 29`, `"from": 27, "to": 28`)
+    expect run_command("- --csv", input: source) == CommandResult { stdout: staying_csv }
+  })
+}
+
+// Returns a report's list of the closest pairs, if it has one, and its tally.
+fn list_and_tally(report: Str) -> List<Text> {
+  report.split_text("\n\n")
+    .filter(section => section.starts_with("Closest") or section.starts_with("Pairs"))
+    .map(section => Text(section))
+}
+
+test "stay_within changes no pair's figures, status or place in the list" with scenarios {
+  with_tool(() => {
+    fields = "\"first\": {each(3..=6)}, \"second\": {each(26..=29)}, \"step\": 1, "
+      + `"limits": {"yield": {"min": 221}}`
+    without = changing_by(fields)
+    source = changing_by(fields + `, "stay_within": ` + each("0", "1e9"))
+    expect run_command("- --csv", input: source) == run_command("- --csv", input: without)
+
+    expected = list_and_tally(run_command("- --top 12", input: without).stdout)
+    expect not expected.is_empty()
+    expect list_and_tally(run_command("- --top 12", input: source).stdout) == expected
   })
 }

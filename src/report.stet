@@ -14,17 +14,28 @@ import ./study { Study, measures, name_of }
 pub fn text(study: Study, findings: Findings) -> Text {
   entries = findings.shortlist.entries
   best = entries.first() else return "No cuts can be recommended.\n\n{tally(study, findings)}"
-  cuts = best.recipe.cuts
   var sections: List<Text> = [
-    "Cut at minutes {cuts.first} and {cuts.second}.\n",
+    advice(best, findings.kept),
     ranking(study, entries),
-    balance(study, best.recipe),
+    balance(study, (findings.kept else best).recipe),
   ]
-  if study.criteria.changeover is some(plan) { sections.push(changeover_to(cuts, study, plan)) }
+  if findings.kept is none and study.criteria.changeover is some(plan) {
+    sections.push(changeover_to(best.recipe.cuts, study, plan))
+  }
+
   sections.push(tally(study, findings))
 
   sections.join("\n")
 }
+
+fn advice(best: Entry, kept: Entry?) -> Text {
+  today = kept else return "Cut at {minutes(best.recipe.cuts)}.\n"
+  distances = "{today.distance.to_fixed(3)}, against {best.distance.to_fixed(3)}"
+  "Keep today's cuts, at {minutes(today.recipe.cuts)}.\n"
+    + "Their distance is {distances} at {minutes(best.recipe.cuts)}.\n"
+}
+
+fn minutes(cuts: Cuts) -> Text { "minutes {cuts.first} and {cuts.second}" }
 
 fn ranking(study: Study, entries: [Entry]) -> Text {
   shown = measures(study.still)
@@ -106,7 +117,7 @@ fn changeover_to(goal: Cuts, study: Study, plan: Changeover) -> Text {
 
   rows.push(changeover_row(["vatted", "-", "-"], study, vat(made)))
   aligned = unicode.format_table(rows, List.filled(rows[0].size, unicode.Align.right))
-  "Changeover from minutes {from.first} and {from.second}:\n{aligned}"
+  "Changeover from {minutes(from)}:\n{aligned}"
 }
 
 fn changeover_row(take start: List<Text>, study: Study, spirit: Recipe) -> List<Text> {
