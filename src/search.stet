@@ -7,7 +7,7 @@ import ./forecast { Forecaster }
 import ./recipe { Recipe }
 import ./shortlist { Entry, Places, Shortlist }
 import ./sieve { Sieve, implies, is_ruled_out }
-import ./staying
+import ./staying { gives_up_little, is_fit_to_keep }
 import ./study { Study }
 import ./tally { Counted, Tally }
 
@@ -66,6 +66,22 @@ pub fn search(study: Study, places: Places) -> Findings {
     (every entry in result.shortlist.entries {
       plan.safely_reaches(entry.recipe.cuts, study.criteria.settling)
     }) and every pair in result.tally.pairs { pair.evidence is :boiled(_) }
+  }
+
+  // Today's cuts are only kept if they're fit to be recommended, and no eligible pair, whether it's
+  // listed or not, is closer by more than `stay_within`.
+  claim if result.kept is some(today) {
+    is_fit_to_keep(today, study.criteria)
+      and not result.shortlist.entries.is_empty()
+      and every pair in result.tally.pairs {
+        every other: Entry {
+          if pair.verdict is :eligible
+              and pair.describes(study.criteria, other.recipe)
+              and other.is_measured_by(study.criteria) {
+            gives_up_little(today, other, study.criteria)
+          }
+        }
+      }
   }
 
   // A forecast says nothing about a changeover, and the tally needs every eligible pair's.
