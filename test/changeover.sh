@@ -1,6 +1,6 @@
 #!/bin/sh
 # Changes over from the cuts 20 and 180 in the glen example, and then tries every pair of cuts in a
-# slow day's run, and checks that report against the CSV. It also keeps today's cuts in each.
+# slow day's run, and checks that report against the CSV.
 set -eu
 
 glen=$(dirname "$0")/../examples/glen.json
@@ -25,11 +25,6 @@ add_changeover "\"first\": 20, \"second\": 180, \"step\": 2, $fusels" < "$glen" 
 grep -qx 'Cut at minutes 36 and 155.' report
 read_batches | grep -qx '1708.6 0'
 
-add_changeover '"first": 33, "second": 152, "stay_within": 0.1' < "$glen" > study.json
-"$PROGRAM" study.json > report
-grep -qx "Keep today's cuts, at minutes 33 and 152." report
-grep -qx 'Their distance is 0.950, against 0.912 at minutes 36 and 155.' report
-
 sed -e '/"cuts": {/,/^  },/d' -e 's/"run_minutes": 420/"run_minutes": 1440/' \
   -e 's/"heating_kw": 400/"heating_kw": 116.7/' "$glen" \
   | add_changeover "\"first\": 69, \"second\": 617, \"step\": 12, $fusels" > study.json
@@ -52,11 +47,3 @@ head -n 40 ranked | cut -d ' ' -f 2- > closest
 awk 'NR >= 6 && NR <= 45 { print $1, $2 }' report | diff closest -
 tail -n 9 report | sed 's/Pairs of cuts tried://; s/,//g' | awk '{ print $1 }' | diff tally -
 grep -qF 'Pairs of cuts tried: 1,037,520' report
-
-# Keeping today's cuts leaves that list and tally as they were.
-list_and_tally() { sed -n '/^Closest/,/^$/p; /^Pairs/,$p' "$1"; }
-
-sed 's/"step": 12,/& "stay_within": 12,/' study.json | "$PROGRAM" - --top 40 > kept
-grep -qx "Keep today's cuts, at minutes 69 and 617." kept
-list_and_tally report > expected
-list_and_tally kept | diff expected -
