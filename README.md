@@ -69,6 +69,7 @@ the way, and be offered only cuts that you can reach, add today's cuts to the st
 | `first`, `second` | Today's cuts. They have to settle, but may be outside the windows or break your limits |
 | `step` | The minutes that each cut moves in a batch, until it arrives. By default, both move at once |
 | `limits` | Limits for every batch of the changeover, on any measures but `peak_charge`. Optional |
+| `stay_within` | How much distance you'll give up to keep today's cuts, from 0 to 1e9. Optional |
 
 - Batch 1 gets the fresh charge and what today's first settled batch recycled, and its cuts have
   already moved a step. The changeover **finishes** with the first batch that has both new cuts and
@@ -94,6 +95,26 @@ fullest charge. `outside` names the first of your ordinary limits that a row bre
        ...
          7      5      28     0.174        -  224.73  72.207       1406.6  2871.8   5.2668
     vatted      -       -     2.169        -  211.57  70.063       1406.6  2859.8   6.3891
+
+### Staying put
+A move may gain too little to be worth its changeover. With `stay_within`, today's cuts are
+recommended if their settled distance is no more than that above the closest eligible pair's, before
+rounding. They needn't be in the windows.
+
+    "changeover": {"first": 33, "second": 152, "stay_within": 0.1}
+
+With that, the glen example's report begins like this, and exits with 0.
+
+    Keep today's cuts, at minutes 33 and 152.
+    Their distance is 0.950, against 0.912 at minutes 36 and 155.
+
+- "Where everything goes" then shows today's first settled batch, and there's no changeover table.
+  The list, the tally and the CSV don't change.
+- **Today's cuts are judged like any other pair first.** They aren't kept if they break one of your
+  limits, or if their own changeover, which just carries on from today's leftovers, doesn't finish,
+  overfills the still or breaks one of its `limits`. To see their status, put them in the windows and
+  use `--csv`.
+- If they aren't kept, or no pair is eligible, the report is the one without `stay_within`.
 
 ## Speed
 Each core boils 32 recipes at once, one in each SIMD lane. These times are for every pair of cuts in
@@ -141,6 +162,11 @@ These hold for any run that finishes. That no run panics is only tested.
 - With a changeover, every pair is boiled. Cuts are only listed if their changeover finishes, and no
   batch of it breaks one of its limits. When a study is read, those include any `max` on
   `peak_charge`, and today's cuts have settled.
+- Today's cuts are only kept if some pair is eligible, and none, listed or not, is closer by more than
+  `stay_within`, going by one distance less the other in floating point. They're never kept if they
+  break a limit, or if their own changeover doesn't finish or breaks one of its limits.
+- `kept` in src/staying.stet always keeps them if they pass those checks and are within `stay_within`
+  of the first on the list. That the search passes its answer on is only tested.
 
 These take the formulas for settling, the measures and the distance as they're written.
 
@@ -186,7 +212,9 @@ These take the formulas for settling, the measures and the distance as they're w
   its first settled batch. The same goes for a changeover's batches, and so the table, for which
   they're boiled again, shows the ones that were judged.
 - That a report takes no more than a few times as long as the CSV, however long its list.
-- Reading the study, including the changeover's cuts, step and limits. The formulas for the measures,
-  the distance and the `vatted` row.
-- Printing the report and the CSV. The CSV's blocks are proved to hold each pair once, but putting
-  its lines in order isn't.
+- That `stay_within` changes no pair's figures, status or place in the list.
+- Reading the study, including the changeover's cuts, step, limits and `stay_within`. The formulas for
+  the measures, the distance and the `vatted` row.
+- Printing the report and the CSV, including that the report recommends today's cuts just when
+  they're kept. The CSV's blocks are proved to hold each pair once, but putting its lines in order
+  isn't.
