@@ -101,7 +101,7 @@ pub fn search(study: Study, places: Places) -> Findings {
 
 fn search_with(forecaster: Forecaster, study: Study, places: Places) -> Findings {
   proved require study.criteria.changeover is none
-  claim result.are_right(study, places)
+  claim result.are_right(study, places) and result.kept is none
 
   sift_and_boil(study, places, forecaster)
     else Findings { ..boil_all(study, places), has_wrong_forecast: true }
@@ -109,7 +109,7 @@ fn search_with(forecaster: Forecaster, study: Study, places: Places) -> Findings
 
 fn boil_all(study: Study, places: Places, block_size: Int? = none) -> Findings {
   require (block_size else 1) >= 1
-  claim result.are_right(study, places)
+  claim result.are_right(study, places) and result.kept is none
   claim every pair in result.tally.pairs { pair.evidence is :boiled(_) }
 
   var boiled = Boiled(study.criteria, places)
@@ -138,7 +138,7 @@ fn sift_and_boil(
 ) -> Findings? {
   require band_size >= 1
   proved require study.criteria.changeover is none
-  claim if result is some(findings) { findings.are_right(study, places) }
+  claim if result is some(findings) { findings.are_right(study, places) and findings.kept is none }
 
   grid = study.grid
   firsts_per_band = band_size.ceil_div(grid.second.size())
