@@ -144,51 +144,56 @@ eligible. With the one above, the glen example takes 0.1 s. The 24-hour runs tak
 or twice that if there are no limits and the cuts move a minute at a time, and less than 15 MB.
 
 ## What's proved
-These hold for any run that finishes. That no run panics is only tested.
+The proofs cover how the program judges and carries forward the amounts that it works out, in any run
+that finishes. **That those are the right amounts for your still is only tested.** So are reading the
+study, printing the results, the formulas for settling, the measures and the distance, and that no run
+panics.
 
-**The search** (`search` in src/search.stet)
+**The list and the tally** (src/search.stet)
 - Cuts are whole minutes, with the first before the second. Every pair in the windows is counted
   once, and no other is.
 - A recipe that hasn't settled or breaks a limit is never listed, whatever was forecast. Each listed
   recipe was boiled in full, and is listed once.
-- The list is in order of distance, and then of cuts.
-- A pair that's boiled is counted under its recipe's verdict: as eligible, as unsettled, under the
-  first limit that it breaks, as an unfinished changeover, or under the first of the changeover's
-  limits that any batch breaks. If it's eligible, it's either listed, or every place is taken by one
-  that's at least as close, with ties going to the earlier cuts.
-- The same goes for a pair that isn't boiled, **as long as its forecast is right**: about whether it
-  settles, and about the range of each figure that has a limit or a target. This allows for all the
-  rounding in going from those ranges to a verdict and a distance.
-- With a changeover, every pair is boiled. Cuts are only listed if their changeover finishes, and no
-  batch of it breaks one of its limits. When a study is read, those include any `max` on
-  `peak_charge`, and today's cuts have settled.
-- Today's cuts are only kept if some pair is eligible, and none, listed or not, is closer by more than
-  `stay_within`, going by one distance less the other in floating point. They're never kept if they
-  break a limit, or if their own changeover doesn't finish or breaks one of its limits.
-- `kept` in src/staying.stet always keeps them if they pass those checks and are within `stay_within`
-  of the first on the list. That the search passes its answer on is only tested.
+- The list is in order of distance, with ties going to the earlier cuts.
+- Each pair is counted under the right heading: as eligible, as unsettled, under the first limit that
+  it breaks, as an unfinished changeover, or under the first of the changeover's limits that any
+  batch breaks.
+- An eligible pair is only left off the list if every place is taken by one that belongs ahead of it.
 
-These take the formulas for settling, the measures and the distance as they're written.
+For a pair that's only forecast, the last two hold **as long as its forecast is right**: about whether
+it settles, and about the range of each figure that has a limit or a target. With a changeover, every
+pair is boiled, so nothing rests on a forecast.
 
-**The batches** (`settle` in src/batches.stet)
-- Each lane's heats are worked out from its own cuts, and its recipe has those cuts and that lane's
-  ledgers.
+**The batches** (src/batches.stet)
+- The heats for a recipe's foreshots, heart and feints are worked out from its own cuts.
 - Nothing is returned to the first batch, and each later one gets exactly what the last recycled.
-- A run that's reused is, to the last bit, one that the boiler made in that lane for the same charge.
 - In every batch, a substance's input equals what's collected, recycled and discarded, to one part
   in a trillion, for amounts up to 1e30. This rests on the first check below.
-- A recipe's `peak_charge` is its own lane's, and is no less than any batch that was boiled for it.
-- A recipe is only given up as unsettled after `max_batches`. The boiler stops by the same tolerance
-  that judges the recipe, since a study holds only one.
+- Where a batch reuses an earlier boil to save time, that boil had exactly the same alcohol and water.
+- The running `peak_charge` is never less than any batch's charge so far.
+- A recipe is only given up as unsettled after `max_batches`.
 
-**The changeover** (`change_over` in src/batches_changeover.stet)
-- Each batch gets the same fresh charge as today's, and exactly what the last recycled, starting with
-  today's leftovers. Its `peak_charge` is its own charge.
+That a recipe's figures, including its `peak_charge`, are then taken from the right batch, its first
+settled one, is only tested.
+
+**The changeover** (src/batches_changeover.stet)
+- Cuts are only listed if their changeover finishes, and no batch of it breaks one of its limits or
+  your `max` on `peak_charge`.
+- It starts from today's leftovers, once today's cuts have settled. Each batch gets the same fresh
+  charge as today's, and exactly what the last recycled.
 - In every batch the first cut is before the second. Neither moves more than `step` or passes its
   new minute, and each moves a whole step unless it arrives.
-- Each batch's heats are worked out from its own cuts, and its run is of its own charge.
+- Each batch's heats are worked out from its own cuts, and its `peak_charge` is its own charge.
 - It finishes with the first batch that has both new cuts and has settled, and is only given up after
   `max_batches`.
+
+**Staying put** (src/staying.stet)
+- Today's cuts are never kept if an eligible pair, listed or not, is closer by more than
+  `stay_within`, or if no pair is eligible.
+- They're never kept if they break a limit, or if their own changeover doesn't finish or breaks one
+  of its limits.
+- Otherwise, with a `stay_within`, the decision is always to keep them. That this decision reaches
+  the report is only tested.
 
 ## What's checked at run time
 - In every run that's boiled, nothing in the pot grows or goes below zero. Each recipe's last batch,
@@ -204,7 +209,8 @@ These take the formulas for settling, the measures and the distance as they're w
   compare them with the boiler, step by step and at the edges where their safeguards matter, and
   compare the report with the CSV for up to a million pairs.
 - The boiling, against Rayleigh's equation and a slow, plain still. With realistic tables, amounts
-  agree to 0.1% of what went into the batch. With jagged ones, a single boil agrees to 1%.
+  agree to 0.1% of what went into the batch. With jagged ones, a single boil agrees to 1%. It can be
+  far off if the pot reaches a strength where alcohol's volatility is 1 and rises steeply just below.
 - That a recipe or a changeover is boiled in the study's own still and from its own charge, with each
   heat going to the right part of the run. The proofs would also pass with the wrong amounts.
 - That the lanes give the same answers, to the last bit, as a plain version that follows one pot and
