@@ -17,6 +17,7 @@ const staying_closest: Str = embed "../test/staying_closest.out"
 const staying_closer: Str = embed "../test/staying_closer.out"
 const staying_unlisted: Str = embed "../test/staying_unlisted.out"
 const staying_no_pair: Str = embed "../test/staying_no_pair.out"
+const absent_report: Str = embed "../test/absent.out"
 const staying_csv: Str = embed "../test/staying.csv"
 
 fn with_tool(scene: fn()) {
@@ -294,5 +295,34 @@ test "stay_within changes no pair's figures, status or place in the list" with s
     expected = list_and_tally(run_command("- --top 12", input: without).stdout)
     expect not expected.is_empty()
     expect list_and_tally(run_command("- --top 12", input: source).stdout) == expected
+  })
+}
+
+// Returns the example, without its changeover, and with a last compound that isn't in the charge.
+fn with_an_absent_compound() -> Text {
+  absent = `{"name": "absent", "mg_per_litre": 0, "volatility": [1000, 400, 30]}`
+  changing
+    .replace(`0.1]}`, `0.1]}, ` + absent)
+    .replace(`"changeover": {"first": 2, "second": 34}`, "")
+    .replace(`6.5}},`, `6.5}}`)
+}
+
+test "a compound that isn't there shows zeros, and changes no other figure" with scenarios {
+  with_tool(() => {
+    expect run_command("- --top 3", input: with_an_absent_compound())
+      == CommandResult { stdout: absent_report }
+  })
+}
+
+test "a limit or a target on a compound that isn't there still counts" with scenarios {
+  with_tool(() => {
+    limited = with_an_absent_compound().replace(`"limits": {`, `"limits": {"absent": {"min": 1}, `)
+    expect run_command("-", input: limited).stdout.contains("12 broke the limit on absent\n")
+
+    // It misses by 3 margins, and the other two targets hardly miss.
+    aimed = with_an_absent_compound()
+      .replace(`"house_style": {`, `"house_style": {"absent": {"target": 3, "margin": 1}, `)
+    expect run_command("-", input: aimed).stdout
+      .contains("    5      28        8     1.738  224.86")
   })
 }

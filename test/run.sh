@@ -27,6 +27,11 @@ expect_exit 0 "$PROGRAM" "$project/examples/glen.json"
 expect_text out 'Cut at minutes 36 and 155.'
 expect_text out 'Pairs of cuts tried: 20,230'
 
+absent='{"name": "absent", "mg_per_litre": 0, "volatility": [1000, 800, 600, 400, 250, 150, 60, 30]}'
+sed "s/\"compounds\": \[/&$absent,/" "$project/examples/glen.json" > absent.json
+expect_exit 0 "$PROGRAM" absent.json
+expect_text out 'Cut at minutes 36 and 155.'
+
 expect_exit 2 "$PROGRAM" missing
 expect_text err 'no such file or folder'
 
