@@ -1,10 +1,11 @@
+import random
 import sim
 import ./batches
 import ./ledger { Settling }
 import ./plain
 import ./pot { lanes }
-import ./samples { OddStill, cuts_at, made_up_recipe, small_still }
-import ./still { Still }
+import ./samples { OddStill, any_between, cuts_at, made_up_recipe, small_still, working_still }
+import ./still { Compound, Still, Volatility }
 
 // Returns the batches on the way to each goal, and whether they finished.
 fn follow(
@@ -99,4 +100,29 @@ test "the first limit that any batch breaks is the one that counts, whichever ba
   var course = Course(plan)
   for abv in strengths { course.add(made_up_recipe(abv), plan, cuts_at(0, 21), 1e-4) }
   expect course.outcome.limits_kept == kept
+}
+
+// Returns a recipe for today's cuts, and then each batch on the way to the goal.
+fn recipe_and_changeover(still: Still, from: Cuts, goal: Cuts) -> List<Recipe> {
+  settling = Settling { tolerance: 0.01, max_batches: 4 }
+  batches.settle(still, settling, [from]) + follow(still, settling, from, [goal], 2)[0].0
+}
+
+test "a compound that isn't there changes no other amount, whatever its table" (seed: u32) {
+  var rng = random.new(seed)
+  still = working_still(edit rng)
+  volatility = still.pot_abv.map(_ => Volatility(any_between(edit rng, 0.01, 9999.0)))
+  place = rng.below(still.compounds.size + 1)
+  var listed = copy still
+  listed.compounds.insert(place, Compound { name: "absent", mg_per_litre: 0.0, volatility })
+
+  from = cuts_at(rng.below(10), rng.between(10, still.run_minutes))
+  goal = cuts_at(rng.below(10), rng.between(10, still.run_minutes))
+  var found = recipe_and_changeover(listed, from, goal)
+  for edit batch in found {
+    expect batch.compounds.remove(place)
+      == Ledger { fresh: 0.0, returned: 0.0, collected: 0.0, recycled: 0.0, discarded: 0.0 }
+  }
+
+  expect found == recipe_and_changeover(still, from, goal)
 }
