@@ -17,6 +17,7 @@
 10. In every batch of a changeover the first cut is before the second, and neither moves more than `step` or passes its new minute.
 11. Today's cuts are never kept if an eligible pair is closer by more than `stay_within`.
 12. `stay_within` changes no pair's figures, status or place in the list.
+13. A compound that isn't in the charge changes no other figure, in a recipe or a changeover.
 
 ## Other rules
 - Every run lasts `run_minutes`, and what's then in the pot is discarded.
@@ -29,6 +30,7 @@
 - A changeover is refused if today's cuts are missing, aren't whole minutes within the run with the first before the second, or don't settle in `max_batches`; if `step` isn't a whole number of at least 1; if `stay_within` isn't a number from 0 to 1e9; or if one of its limits is on `peak_charge` or would be refused as an ordinary limit. The refusal mentions `changeover`.
 - A `changeover`, a `step` or a `stay_within` that's `null` is refused, and isn't taken as left out.
 - A compound's name can't be blank, another compound's, or a built-in measure's. A control character in it is printed as U+FFFD, in the report and the CSV.
+- A compound at 0 mg per litre shows zeros, and a target or a limit on it still counts.
 - A first cut at minute 0 leaves no foreshots, and a second cut at the end of the run leaves no feints.
 - A recipe's figures are from its first settled batch. In the CSV, an unsettled recipe has its last batch's figures.
 - A figure may equal its limit. It's compared before it's rounded for the report.

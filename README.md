@@ -218,6 +218,7 @@ settled one, is only tested.
   its first settled batch. The same goes for a changeover's batches, and so the table, for which
   they're boiled again, shows the ones that were judged.
 - That a report takes no more than a few times as long as the CSV, however long its list.
+- That a compound at 0 mg per litre changes no other figure, to the last bit.
 - That `stay_within` changes no pair's figures, status or place in the list.
 - Reading the study, including the changeover's cuts, step, limits and `stay_within`. The formulas for
   the measures, the distance and the `vatted` row.

@@ -47,7 +47,7 @@ pub fn Forecaster.of(still: Still, settling: Settling) -> Forecaster? {
   fresh_heat = heat_to_boil(still.charge.alcohol_litres(), still.charge.water_litres())
   var suspects = List<Size>()
   for c, compound in still.compounds {
-    if compound.mg_per_litre > 0.0 { suspects.push(c) }
+    if compound.is_present() { suspects.push(c) }
   }
 
   suspects.sort_by(c => -still.compounds[c].volatility.sum())

@@ -13,6 +13,7 @@ fn step_share(still: Still) -> F64 {
   for j in 1..still.pot_abv.size {
     var rise = 8.0 * (alcohol[j] - alcohol[j - 1]).abs()
     for compound in still.compounds {
+      if compound.mg_per_litre == 0.0 { continue }
       rise = max(rise, (compound.volatility[j] - compound.volatility[j - 1]).abs())
     }
 

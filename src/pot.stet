@@ -87,7 +87,8 @@ fn spans_of(still: Still) -> List<Span> {
 }
 
 // Returns the share of a pot's heat content that one step may use. A step reads the tables at just
-// one strength, so it has to be shorter where they're steep.
+// one strength, so it has to be shorter where they're steep. Every substance takes the same steps,
+// so a compound that isn't in the charge has no say in them.
 pub fn step_share(still: Still) -> F64 {
   alcohol = still.alcohol_volatility
   most_volatile = alcohol.max() else panic("a table has at least one row")
@@ -95,6 +96,7 @@ pub fn step_share(still: Still) -> F64 {
   for j in 1..still.pot_abv.size {
     var rise = alcohol_blur_weight * (alcohol[j] - alcohol[j - 1]).abs()
     for compound in still.compounds {
+      if not compound.is_present() { continue }
       rise = max(rise, (compound.volatility[j] - compound.volatility[j - 1]).abs())
     }
 

@@ -52,6 +52,8 @@ fn is_rising(strengths: [PotAbv]) -> Bool {
   not strengths.is_empty()
 }
 
+pub fn Compound.is_present(self) -> Bool { @mg_per_litre > 0.0 }
+
 pub fn Charge.alcohol_litres(self) -> F64 { @litres * @abv / 100.0 }
 pub fn Charge.water_litres(self) -> F64 { @litres - @alcohol_litres() }
 
