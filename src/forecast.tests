@@ -1,7 +1,9 @@
 import random
 import ./batches
 import ./criteria { Target }
-import ./samples { any_between, cuts_at, small_still, wide_still, working_still }
+import ./samples {
+  any_between, cuts_at, glen_like_still, small_still, wide_still, with_step, working_still,
+}
 import ./study { measures }
 
 // Checks all that's forecast for a group against the boiler, and returns the lanes left in doubt.
@@ -171,6 +173,22 @@ test "a compound that isn't there has a range, even if the heart may have no alc
 fn check_if_forecast(still: Still, settling: Settling, first: Int, second: Int) {
   forecaster = Forecaster.of(still, settling) else return
   _ = check_group(still, settling, forecaster, first, second)
+}
+
+// The step is anywhere that the pot passes, but most often just below its strongest, which the
+// fewest runs reach. A tight tolerance leaves the ranges no slack beyond the allowance for error.
+test "forecasts are right wherever alcohol's table has a step" (seed: u32) {
+  var rng = random.new(seed)
+  smooth = Still { ..glen_like_still(edit rng), compounds: [] }
+  settling = Settling { tolerance: 1e-7 }
+  first = rng.below(1 + rng.below(smooth.run_minutes / 8))
+  recipe = batches.settle(smooth, settling, [cuts_at(first, first + smooth.run_minutes / 30)])[0]
+  (alcohol, water) = (recipe.alcohol, recipe.water)
+  strongest = 100.0 / (1.0 + (water.fresh + water.returned) / (alcohol.fresh + alcohol.returned))
+
+  abv = strongest * (1.0 - any_between(edit rng, 0.005, 0.5))
+  stepped = with_step(smooth, abv, any_between(edit rng, 0.25, 2.0), 0.2 * rng.float())
+  check_if_forecast(stepped, settling, first, first + 1 + rng.below(smooth.run_minutes / 30))
 }
 
 // An hour's run with no compounds, whose alcohol is least volatile partway up its table.

@@ -12,7 +12,7 @@ pub fn fresh_amounts(still: Still) -> List<F64> {
   amounts
 }
 
-fn look_up(still: Still, abv: F64, value: fn(Int) -> F64) -> F64 {
+pub fn look_up(still: Still, abv: F64, value: fn(Int) -> F64) -> F64 {
   above = still.pot_abv.find_where(row => row > abv) else return value(still.pot_abv.size - 1)
   if above == 0 { return value(0) }
   share = (abv - still.pot_abv[above - 1]) / (still.pot_abv[above] - still.pot_abv[above - 1])

@@ -2,6 +2,7 @@
 import random
 import ./cuts { Cuts }
 import ./ledger { Ledger }
+import ./model
 import ./recipe { Recipe }
 import ./still { Charge, Compound, Still }
 
@@ -114,6 +115,56 @@ pub fn wide_still(edit rng: random.Rng) -> Still {
     charge,
     heating_kw: heat * (0.02 + 0.96 * rng.float()) / 60.0 / F64(base.run_minutes),
     compounds: if rng.below(2) == 0 { [] } else { base.compounds },
+  }
+}
+
+const glen_abv: [F64] = [0.0, 5.0, 10.0, 20.0, 30.0, 40.0, 60.0, 80.0]
+const glen_alcohol: [F64] = [11.5, 10.5, 9.6, 8.2, 6.7, 5.2, 3.2, 1.8]
+const glen_compounds: List<(Text, List<F64>)> = [
+  ("fusels", [42.0, 33.0, 26.0, 16.0, 9.5, 5.5, 1.9, 0.6]),
+  ("furfural", [7.0, 5.8, 4.8, 3.3, 2.3, 1.6, 0.8, 0.4]),
+  ("phenols", [2.2, 1.9, 1.6, 1.1, 0.8, 0.5, 0.2, 0.1]),
+]
+
+// Returns a still with glen's tables, but its own charge and run. It has none of the compounds that
+// a short heart would trap, so most of its recipes settle.
+pub fn glen_like_still(edit rng: random.Rng) -> Still {
+  charge = Charge { litres: 8000.0, abv: any_between(edit rng, 5.0, 40.0) }
+  heat = still.heat_to_boil(charge.alcohol_litres(), charge.water_litres())
+  run_minutes = rng.between(60, 1440)
+  Still {
+    charge,
+    heating_kw: heat * (0.1 + 0.85 * rng.float()) / 60.0 / F64(run_minutes),
+    run_minutes,
+    pot_abv: glen_abv.map(abv => still.PotAbv(abv)),
+    alcohol_volatility: glen_alcohol.map(value => still.AlcoholVolatility(value)),
+    compounds: glen_compounds.map(((name, values)) => Compound {
+      name,
+      mg_per_litre: 10.0,
+      volatility: values.map(value => still.Volatility(value)),
+    }),
+  }
+}
+
+// Returns the still with rows at `abv` and `width` above it, between which alcohol's volatility
+// loses a further share `drop`. No other table changes.
+pub fn with_step(smooth: Still, abv: F64, width: F64, drop: F64) -> Still {
+  below = smooth.pot_abv.filter(row => row < abv - 0.001)
+  above = smooth.pot_abv.filter(row => row > abv + width + 0.001)
+  pot_abv = below + [still.PotAbv(abv), still.PotAbv(abv + width)] + above
+  Still {
+    ..smooth,
+    alcohol_volatility: pot_abv.map(row => {
+      value = model.look_up(smooth, row, j => smooth.alcohol_volatility[j])
+      still.AlcoholVolatility(if row > abv { value * (1.0 - drop) } else { value })
+    }),
+    compounds: smooth.compounds.map(compound => Compound {
+      ..compound,
+      volatility: pot_abv.map(
+        row => still.Volatility(model.look_up(smooth, row, j => compound.volatility[j]))
+      ),
+    }),
+    pot_abv,
   }
 }
 
