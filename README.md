@@ -129,7 +129,7 @@ the run, on four cores with AVX-512.
 
 The CSV boils every pair in full. The report first **forecasts** each pair, by running its batches
 along a curve that's traced once for the still. That gives a range for each figure, which allows
-four times the worst error that's seen in 512 trial runs. A pair is then boiled in full if it's too
+four times the worst error that's seen in 1,024 trial runs. A pair is then boiled in full if it's too
 close to a limit or to settling to call, or if it may be close enough to list. That's usually fewer
 than 1 in 100, and the rest are only counted. So every figure that's printed is from a full boil.
 

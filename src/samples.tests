@@ -120,6 +120,7 @@ pub fn wide_still(edit rng: random.Rng) -> Still {
 
 const glen_abv: [F64] = [0.0, 5.0, 10.0, 20.0, 30.0, 40.0, 60.0, 80.0]
 const glen_alcohol: [F64] = [11.5, 10.5, 9.6, 8.2, 6.7, 5.2, 3.2, 1.8]
+
 const glen_compounds: List<(Text, List<F64>)> = [
   ("fusels", [42.0, 33.0, 26.0, 16.0, 9.5, 5.5, 1.9, 0.6]),
   ("furfural", [7.0, 5.8, 4.8, 3.3, 2.3, 1.6, 0.8, 0.4]),

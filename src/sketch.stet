@@ -10,7 +10,7 @@ import ./pot { Boiler, Liquids, lanes }
 import ./still { Still, alcohol_kj_per_litre, water_kj_per_litre }
 
 // The errors are measured on this many groups of runs, and we allow this many times the worst.
-const trial_groups = 16
+const trial_groups = 32
 const safety_factor = 4.0
 
 // This covers the rounding of an F32 that's about 1.
@@ -235,9 +235,17 @@ fn Sketch.trial(self, still: Still, seed: Int) -> Trial {
   for k in 0..lanes {
     (a, b) = (run_heat * rng.float(), run_heat * rng.float())
     (first, second) = (min(a, b), max(a, b))
-    leftovers = if k % 4 == 0 { 0.0 } else { run_heat - (second - first) }  // a first batch, or not
+    leftovers = if k % 8 == 0 { 0.0 } else { run_heat - (second - first) }  // a first batch, or not
     richest = 1.0 + leftovers * richest_vapor / @curve.fresh_alcohol
-    alcohol_heat = @curve.fresh_alcohol * richest.pow(rng.float())
+    alcohol_heat = if k % 2 == 0 {
+      @curve.fresh_alcohol * richest.pow(rng.float())
+    } else {
+      // A pot only weakens, so a run that starts near the strong end is the only kind that meets a
+      // bend there. Few cuts give such a charge, so half of the trials are made to crowd that end.
+      share = @curve.strongest * (@curve.weakest / @curve.strongest).pow(rng.float().powi(3))
+      share * (1.0 + leftovers)
+    }
+
     charge.alcohol[k] = alcohol_heat / alcohol_kj_per_litre
     charge.water[k] = (1.0 + leftovers - alcohol_heat) / water_kj_per_litre
     (heats[0][k], heats[1][k], heats[2][k]) = (first, second - first, run_heat - second)

@@ -73,11 +73,11 @@ fn expect_room_for(trial: Trial, sketch: Sketch, factor: F64) {
   for c, compound in sketch.compounds { expect F64(compound.error) >= factor * trial.falls[c] }
 }
 
-test "the allowance is four times the worst of 512 runs, and twice that of 512 others" {
+test "the allowance is four times the worst of 1,024 runs, and twice that of 1,024 others" {
   var rng = random.new(each(0..6))
   still = working_still(edit rng)
   sketch = Sketch.of(still) else return
-  for seed in 0..16 {
+  for seed in 0..32 {
     expect_room_for(sketch.trial(still, seed), sketch, 3.999)
     expect_room_for(sketch.trial(still, 1000 + seed), sketch, 2.0)
   }
