@@ -136,8 +136,9 @@ than 1 in 100, and the rest are only counted. So every figure that's printed is 
 The pairs that are boiled are checked against their forecasts. If one was wrong, the command says so
 on standard error, and makes its report by boiling every pair.
 
-A small study isn't forecast. Nor is one with an azeotrope in reach, with rows that are very close
-together or with a very weak charge, whose report takes about as long as its CSV.
+A small study isn't forecast. Nor is one with an azeotrope or a sharp step of a table in reach, with
+rows that are very close together or with a very weak charge, whose report takes about as long as its
+CSV.
 
 Nor is a study with a changeover, since the tally needs the changeover of every pair that's otherwise
 eligible. With the one above, the glen example takes 0.1 s. The 24-hour runs take about 4 s and 8 s,

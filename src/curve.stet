@@ -9,6 +9,7 @@
 // 1. A pot's share is the part of its heat content that's in alcohol.
 import parallel
 import cpu/simd
+import ./bends
 import ./pot { Boiler, Liquids, lanes }
 import ./still { Still, alcohol_kj_per_litre, heat_to_boil, water_kj_per_litre }
 
@@ -17,6 +18,9 @@ pub const cells = 1024
 
 // Closer than this to an azeotrope, a pot hardly moves along the curve.
 const min_alcohol_volatility = 1.1
+
+// Past this, a bend's error is in so short a stretch of the curve that trial runs could miss it.
+const max_bend = 30.0
 
 // Over a wider range of shares, `position` would be too coarse at the weak end.
 const max_share_ratio = 40.0
@@ -148,34 +152,25 @@ fn abv_of(share: F64) -> F64 {
   100.0 * alcohol / (alcohol + (1.0 - share) / water_kj_per_litre)
 }
 
-fn alcohol_volatility(still: Still, abv: F64) -> F64 {
-  (rows, values) = (still.pot_abv[..], still.alcohol_volatility[..])
-  above = rows.partition_point(row => row <= abv)
-  if above == 0 { return values[0] }
-  if above == rows.size { return values[above - 1] }
-  along = (abv - rows[above - 1]) / (rows[above] - rows[above - 1])
-  values[above - 1] + along * (values[above] - values[above - 1])
-}
-
 // Returns the share of the vapor that comes off a pot with this share.
 fn vapor_share(still: Still, share: F64) -> F64 {
-  weighted = alcohol_volatility(still, abv_of(share)) * share
+  weighted = still.alcohol_volatility_at(abv_of(share)) * share
   weighted / (weighted + 1.0 - share)
 }
 
-// Says whether, up to this strength, boiling weakens a pot, and no part of a table is so narrow
-// that the boiler's steps would only sometimes see it.
+// Says whether, up to this strength, boiling weakens a pot, no table bends sharply, and no part of
+// one is so narrow that the boiler's steps would only sometimes see it.
 fn is_regular(still: Still, top_abv: F64) -> Bool {
   (rows, values) = (still.pot_abv[..], still.alcohol_volatility[..])
   if values[0] < min_alcohol_volatility { return false }
+  if bends.sharpest(still, top_abv) > max_bend { return false }
   step_share = pot.step_share(still)
   for j in 1..rows.size {
     if rows[j - 1] >= top_abv { break }
     abv = min(rows[j], top_abv)
-    volatility = alcohol_volatility(still, abv)
+    volatility = still.alcohol_volatility_at(abv)
     width = rows[j] - rows[j - 1]
-    mixedness = abv * (1.0 - abv / 100.0)
-    abv_per_step = mixedness * (max(values[j - 1], volatility) - 1.0) * step_share
+    abv_per_step = bends.abv_per_share(abv, max(values[j - 1], volatility)) * step_share
     if volatility < min_alcohol_volatility { return false }
     if width < 0.5 * abv_per_step { return false }
   }

@@ -39,6 +39,11 @@ test "there's no curve through an azeotrope or a narrow spike" {
   expect not has_curve([0.0, 20.0, 20.01], [9.0, 9.0, 9.001])
 }
 
+test "there's no curve through a sharp step, even if it's wider than the boiler's steps" {
+  expect not has_curve([0.0, 30.0, 30.4, 80.0], [11.0, 7.0, 3.5, 2.0])
+  expect has_curve([0.0, 30.0, 35.0, 80.0], [11.0, 7.0, 3.5, 2.0])
+}
+
 test "a table may do anything at strengths that no charge reaches" {
   expect has_curve([30.0], [8.0])
   expect has_curve([0.0, 60.0, 90.0, 90.01], [11.0, 3.5, 1.0, 40.0])

@@ -57,7 +57,7 @@ pub fn Compound.is_present(self) -> Bool { @mg_per_litre > 0.0 }
 pub fn Charge.alcohol_litres(self) -> F64 { @litres * @abv / 100.0 }
 pub fn Charge.water_litres(self) -> F64 { @litres - @alcohol_litres() }
 
-fn Charge.heat_to_boil_dry(self) -> F64 { heat_to_boil(@alcohol_litres(), @water_litres()) }
+pub fn Charge.heat_to_boil_dry(self) -> F64 { heat_to_boil(@alcohol_litres(), @water_litres()) }
 
 // Returns the kilojoules that would boil off these litres.
 pub inline fn heat_to_boil(alcohol: F64, water: F64) -> F64 {
@@ -66,3 +66,24 @@ pub inline fn heat_to_boil(alcohol: F64, water: F64) -> F64 {
 
 // Returns the kilojoules that the still takes in over this time.
 pub fn Still.heat_in(self, minutes: Int) -> F64 { F64(minutes) * @heating_kw * 60.0 }
+
+// A strength that's this far along from one row of the tables to the next.
+pub data Place { below: Int, above: Int, along: F64 }
+
+// Beyond the tables, it's at the nearest row.
+pub fn Still.place_of(self, abv: F64) -> Place {
+  rows = @pot_abv[..]
+  above = rows.partition_point(row => row <= abv)
+  if above == 0 { return Place { below: 0, above: 0, along: 0.0 } }
+  below = above - 1
+  if above == rows.size { return Place { below, above: below, along: 0.0 } }
+  Place { below, above, along: (abv - rows[below]) / (rows[above] - rows[below]) }
+}
+
+pub inline fn Place.read(self, table: fn(Int) -> F64) -> F64 {
+  table(@below) + @along * (table(@above) - table(@below))
+}
+
+pub fn Still.alcohol_volatility_at(self, abv: F64) -> F64 {
+  @place_of(abv).read(row => @alcohol_volatility[row])
+}
