@@ -326,3 +326,25 @@ test "a limit or a target on a compound that isn't there still counts" with scen
       .contains("    5      28        8     1.738  224.86")
   })
 }
+
+// Alcohol's table has a step at 41%, where two sources join.
+const stepped = `
+  {"still": {"charge": {"litres": 8000, "abv": 15}, "heating_kw": 395, "run_minutes": 420,
+             "pot_abv":            [0,    6,  14.4, 20,   41,   41.3, 47,   63.3],
+             "alcohol_volatility": [11.5, 10, 7.33, 6.68, 4.57, 3.81, 2.99, 2.5],
+             "compounds": []},
+   "cuts": {"first": {"from": 35, "to": 36}, "second": {"from": 47, "to": 48}},
+   "house_style": {"yield": {"target": 210, "margin": 1}},
+   "limits": {"yield": {"min": 206, "max": 215}}}
+  `
+
+test "cuts whose true yield is under the limit aren't recommended" with scenarios {
+  with_tool(() => {
+    rows = csv.rows(run_command("- --csv", input: stepped).stdout, ',')
+    expect rows[1][..2] == ["35", "47"]
+    expect rows[1][5].to_float() is some(found) and found.is_near(204.69, 0.002 * 204.69)
+
+    result = run_command("-", input: stepped)
+    expect result.exit_code == 1 and result.stdout.ends_with("  4 broke the limit on yield\n")
+  })
+}
