@@ -1,7 +1,10 @@
+import random
 import sim
+import ./exact
 import ./model
 import ./plain
-import ./samples { OddStill, cuts_at, small_still }
+import ./samples { OddStill, any_between, cuts_at, glen_like_still, small_still, with_step }
+import ./study { measures }
 
 fn settle_one(first: Int, second: Int, settling: Settling = Settling {}) -> Recipe {
   settle(small_still(), settling, [cuts_at(first, second)])[0]
@@ -26,6 +29,56 @@ test "recipes agree with the plain still, batch for batch" {
       expect ledger.discarded.is_near(run.discarded[i], allowed)
     }
   }
+}
+
+test "the exact still agrees with the plain one, where a table has a step" {
+  still = with_step(small_still(), 18.0, 0.3, 0.2)
+  fresh = model.fresh_amounts(still)
+  expected = model.boil(still, fresh, 20, 300)
+  for i, left in exact.boil(still, fresh, 20) {
+    expect left.is_near(expected[i], 1e-6 * expected[i])
+  }
+}
+
+// Checks each figure against the true one for the same batch, as a share of that figure.
+fn expect_true_figures(still: Still, cuts: Cuts) {
+  recipe = settle(still, Settling { max_batches: 30 }, [cuts])[0]
+  truth = exact.run_batches(still, cuts.first, cuts.second, recipe.batches).figures
+  for i, measure in measures(still) {
+    expect measure.value_in(recipe).is_near(truth[i], 0.002 * truth[i])
+  }
+}
+
+// The heart is more often short than long.
+fn any_cuts(edit rng: random.Rng, still: Still) -> Cuts {
+  first = rng.below(1 + rng.below(still.run_minutes / 2))
+  longest = F64(still.run_minutes - first)
+  cuts_at(first, first + longest.pow(rng.float().powi(2)).to_int_clamped())
+}
+
+test "with glen's tables, each figure is within 0.2% for any charge, run and cuts" (seed: u32) {
+  var rng = random.new(seed)
+  still = glen_like_still(edit rng)
+  expect_true_figures(still, any_cuts(edit rng, still))
+}
+
+test "so it is with a step of up to a fifth, however sudden, in or near the heart" (seed: u32) {
+  var rng = random.new(seed)
+  smooth = glen_like_still(edit rng)
+  cuts = any_cuts(edit rng, smooth)
+  width = any_between(edit rng, 0.001, 3.0)
+  drop = if rng.below(2) == 0 { 0.2 } else { 0.4 * rng.float() - 0.2 }
+  along = 1.4 * rng.float() - 0.2
+
+  // A step moves the heart, so it's placed again a few times.
+  var still = copy smooth
+  for _ in 0..3 {
+    batch = exact.run_batches(still, cuts.first, cuts.second, 8)
+    abv = batch.abv_at_first + along * (batch.abv_at_second - batch.abv_at_first) - 0.5 * width
+    still = with_step(smooth, max(abv, 0.1), width, drop)
+  }
+
+  expect_true_figures(still, cuts)
 }
 
 test "with no leftovers, the first batch has settled" {
