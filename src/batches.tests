@@ -56,10 +56,18 @@ fn any_cuts(edit rng: random.Rng, still: Still) -> Cuts {
   cuts_at(first, first + longest.pow(rng.float().powi(2)).to_int_clamped())
 }
 
-test "with glen's tables, each figure is within 0.2% for any charge, run and cuts" (seed: u32) {
+fn expect_true_figures_with_glens_tables(seed: u32) {
   var rng = random.new(seed)
   still = glen_like_still(edit rng)
   expect_true_figures(still, any_cuts(edit rng, still))
+}
+
+test "a weak charge's figures are within 0.2%" {
+  expect_true_figures_with_glens_tables(2_329_704_251)
+}
+
+test "with glen's tables, each figure is within 0.2% for any charge, run and cuts" (seed: u32) {
+  expect_true_figures_with_glens_tables(seed)
 }
 
 test "so it is with a step of up to a fifth, however sudden, in or near the heart" (seed: u32) {

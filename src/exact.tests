@@ -18,7 +18,9 @@ fn weakened(still: Still, pot: [F64], from: F64, to: F64) -> List<F64> {
     left[0] *= (-alcohol * water_fall).exp()
     left[1] *= (-water_fall).exp()
     for c, compound in still.compounds {
-      left[2 + c] *= (-model.look_up(still, abv, row => compound.volatility[row]) * water_fall).exp()
+      left[2 + c] *= (
+        -model.look_up(still, abv, row => compound.volatility[row]) * water_fall
+      ).exp()
     }
   }
 

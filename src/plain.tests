@@ -10,6 +10,11 @@ fn step_share(still: Still) -> F64 {
   alcohol = still.alcohol_volatility
   var share = 0.02
   for volatility in alcohol { share = min(share, 0.1 / volatility) }
+
+  (litres, water) = (still.charge.alcohol_litres(), still.charge.water_litres())
+  at_charge = still.alcohol_volatility_at(still.charge.abv)
+  loss = at_charge * heat_to_boil(litres, water) / heat_to_boil(at_charge * litres, water)
+  share = min(share, 0.05 / loss)
   for j in 1..still.pot_abv.size {
     var rise = 8.0 * (alcohol[j] - alcohol[j - 1]).abs()
     for compound in still.compounds {

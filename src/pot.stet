@@ -20,6 +20,10 @@ pub data Liquids { alcohol: Row = [0.0; lanes], water: Row = [0.0; lanes] }
 const max_step_of_heat = 0.02
 const max_step_of_alcohol = 0.1
 
+// A weak charge loses its alcohol quickly from the start, so the errors of more steps add up. A
+// step from the fresh charge boils off at most this share of it.
+const max_step_of_fresh_alcohol = 0.05
+
 // The most that a volatility's change during a step, times the step's exposure, may come to.
 const max_step_blur = 0.04
 
@@ -93,6 +97,7 @@ pub fn step_share(still: Still) -> F64 {
   alcohol = still.alcohol_volatility
   most_volatile = alcohol.max() else panic("a table has at least one row")
   var share = min(max_step_of_heat, max_step_of_alcohol / most_volatile)
+  share = min(share, max_step_of_fresh_alcohol / fresh_alcohol_loss(still))
   for j in 1..still.pot_abv.size {
     var rise = alcohol_blur_weight * (alcohol[j] - alcohol[j - 1]).abs()
     for compound in still.compounds {
@@ -109,6 +114,14 @@ pub fn step_share(still: Still) -> F64 {
   }
 
   share
+}
+
+// Returns the share of its alcohol that the fresh charge loses, for each share of its heat content.
+fn fresh_alcohol_loss(still: Still) -> F64 {
+  charge = still.charge
+  volatility = still.alcohol_volatility_at(charge.abv)
+  weighted = heat_to_boil(volatility * charge.alcohol_litres(), charge.water_litres())
+  volatility * charge.heat_to_boil_dry() / weighted
 }
 
 // Puts `heat` kilojoules into each of the pots `before`. Sets `after` to what's left in them, and
