@@ -57,6 +57,18 @@ plausible but made up, so use your own still's.
 The still is a simple pot with no reflux, and volumes add without contraction. A litre of alcohol
 takes 668 kJ to boil off, and a litre of water 2,253 kJ.
 
+### How accurate the figures are
+**Each settled figure is within 0.2% of its true value,** however short the heart. The true value is
+what that simple pot would give in the same batch, with your tables, if it were worked out exactly.
+
+That covers tables like glen's, with a charge of 5% to 40%. Their volatilities fall steadily as the
+pot gets stronger, but alcohol's may also have a step of up to a fifth, however sudden, as where two
+sources join. Jagged tables, and those with an azeotrope in reach, can be further off.
+
+**A recipe that's nearer a limit than 0.2% may really fall on either side of it.** Glen's closest
+recipe is one: its yield is 1720.2, and the limit is 1720. So leave that much room in a limit that
+matters.
+
 ## The changeover
 A recipe starts from an empty receiver, but yours is full of today's leftovers. To see the batches on
 the way, and be offered only cuts that you can reach, add today's cuts to the study, as
@@ -144,6 +156,10 @@ Nor is a study with a changeover, since the tally needs the changeover of every 
 eligible. With the one above, the glen example takes 0.1 s. The 24-hour runs take about 4 s and 8 s,
 or twice that if there are no limits and the cuts move a minute at a time, and less than 15 MB.
 
+Where a table has a step, the boiler takes shorter steps too. With a drop of a fifth over 0.3% of
+strength, the 7-hour run takes 0.6 s, for the report or the CSV. If the drop is over 0.001%, it takes
+about 15 s.
+
 ## What's proved
 The proofs cover how the program judges and carries forward the amounts that it works out, in any run
 that finishes. **That those are the right amounts for your still is only tested.** So are reading the
@@ -209,9 +225,10 @@ settled one, is only tested.
 - That the forecasts are right. Their allowance for error is measured, and not derived. The tests
   compare them with the boiler, step by step and at the edges where their safeguards matter, and
   compare the report with the CSV for up to a million pairs.
-- The boiling, against Rayleigh's equation and a slow, plain still. With realistic tables, amounts
-  agree to 0.1% of what went into the batch. With jagged ones, a single boil agrees to 1%. It can be
-  far off if the pot reaches a strength where alcohol's volatility is 1 and rises steeply just below.
+- The 0.2%, against an exact still, with glen's tables and drawn charges, runs, cuts and steps.
+- The boiling, against Rayleigh's equation and a slow, plain still. With jagged tables, a single boil
+  agrees to 1% of what went into it, which can be much more of a short heart. It can be far off if the
+  pot reaches a strength where alcohol's volatility is 1 and rises steeply just below.
 - That a recipe or a changeover is boiled in the study's own still and from its own charge, with each
   heat going to the right part of the run. The proofs would also pass with the wrong amounts.
 - That the lanes give the same answers, to the last bit, as a plain version that follows one pot and

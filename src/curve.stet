@@ -164,7 +164,7 @@ fn is_regular(still: Still, top_abv: F64) -> Bool {
   (rows, values) = (still.pot_abv[..], still.alcohol_volatility[..])
   if values[0] < min_alcohol_volatility { return false }
   if bends.sharpest(still, top_abv) > max_bend { return false }
-  step_share = pot.step_share(still)
+  step_share = pot.Steps.of(still).share
   for j in 1..rows.size {
     if rows[j - 1] >= top_abv { break }
     abv = min(rows[j], top_abv)

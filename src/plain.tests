@@ -1,5 +1,6 @@
 // The plain version of `batches`. It takes the same steps with the same arithmetic, so its answers
 // are the same to the last bit, but it follows one pot and never skips any work.
+import ./bends
 import ./cuts { Cuts }
 import ./ledger { Ledger, Settling }
 import ./recipe { Recipe }
@@ -40,7 +41,9 @@ fn progress(still: Still, j: Int, strength: F64) -> F64 {
 // Returns what's left of alcohol, water and each compound.
 fn boil(still: Still, before: [F64], heat: F64) -> List<F64> {
   volatilities = still.alcohol_volatility
-  share = step_share(still)
+  bend = bends.sharpest(still)
+  share = min(step_share(still), (5e-4 / bend).sqrt())
+  near_cut = min(1.0, 0.0125 / (bend * share))
   var alcohol = before[0], water = before[1], alcohol_per_kj = 0.0, water_per_kj = 0.0
   var heat_left = heat, heat_content = heat_to_boil(alcohol, water), step = 0.0
   var exposure_from = List.filled(volatilities.size + 1, 0.0)
@@ -66,7 +69,8 @@ fn boil(still: Still, before: [F64], heat: F64) -> List<F64> {
       exposure_from[j + 1] = progress(still, j, strength).mul_add(exposure, exposure_from[j + 1])
     }
 
-    step = min(heat_left, share * heat_content)
+    (full, to_cut) = (share * heat_content, min(heat - heat_left, heat_left))
+    step = min(heat_left, min(full, near_cut * max(to_cut, full)))
     heat_left -= step
     heat_content -= step
     if step <= 0.0 { break }

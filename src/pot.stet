@@ -5,6 +5,7 @@
 // Volatilities depend on the pot's strength, and the compounds are too scarce to affect that. So
 // only alcohol and water are stepped through time, while we add up the exposure at each strength.
 // That then gives each compound's loss at once.
+import ./bends
 import ./still { Still, heat_to_boil }
 
 // A step waits on two divisions, so it takes several vectors' worth of lanes to keep a core busy.
@@ -31,6 +32,19 @@ const max_step_blur = 0.04
 // strength.
 const alcohol_blur_weight = 8.0
 
+// The steps' errors shift where a cut falls on the tables, and at a sharp bend that shows in the
+// heart. They go as the square of a step's share, and this is the most for that times the bend.
+const max_bend_shift = 5e-4
+
+// A step that crosses a bend is off by a share of what it boils. A short heart has no other steps
+// to dilute that, so next to a cut, this is the most for a step's share times the bend.
+const max_bend_at_cut = 0.0125
+
+// A step uses at most `share` of the pot's heat content. It also uses at most `near_cut` of the
+// heat from there to the nearer end of its boil, though it needn't be less than `near_cut` of a
+// full step.
+pub data Steps { share: F64, near_cut: F64 }
+
 // The strengths between two neighboring rows of the tables, as fractions.
 data Span {
   start: F64,
@@ -44,7 +58,7 @@ data Span {
 pub type Boiler {
   spans: List<Span>,
   compound_volatilities: List<List<F64>>,
-  step_share: F64,
+  steps: Steps,
 
   // The last boil read only the rows of the tables from `weakest_row` to `strongest_row`. Item j
   // is the exposure that counts toward row j.
@@ -57,7 +71,7 @@ pub fn Boiler.new(still: Still) -> Boiler {
   Boiler {
     spans: spans_of(still),
     compound_volatilities: still.compounds.map(compound => compound.volatility.map(v => F64(v))),
-    step_share: step_share(still),
+    steps: Steps.of(still),
     exposures: List.filled(still.pot_abv.size + 1, [0.0; lanes]),
   }
 }
@@ -90,10 +104,17 @@ fn spans_of(still: Still) -> List<Span> {
   spans
 }
 
+// With tables as smooth as glen's, the bend changes nothing, and `near_cut` is 1.
+pub fn Steps.of(still: Still) -> Steps {
+  bend = bends.sharpest(still)
+  share = min(step_share(still), (max_bend_shift / bend).sqrt())
+  Steps { share, near_cut: min(1.0, max_bend_at_cut / (bend * share)) }
+}
+
 // Returns the share of a pot's heat content that one step may use. A step reads the tables at just
 // one strength, so it has to be shorter where they're steep. Every substance takes the same steps,
 // so a compound that isn't in the charge has no say in them.
-pub fn step_share(still: Still) -> F64 {
+fn step_share(still: Still) -> F64 {
   alcohol = still.alcohol_volatility
   most_volatile = alcohol.max() else panic("a table has at least one row")
   var share = min(max_step_of_heat, max_step_of_alcohol / most_volatile)
@@ -211,7 +232,7 @@ simd fn Boiler.boil_liquids(edit self, before: Liquids, heat: Row, edit after: L
 
   // Until the boil ends, item j also has the exposure of every stronger row.
   edit exposure_from = @exposures[..]
-  step_share = @step_share
+  steps = @steps
   var top = 0
   while any_above(first_strength, spans[top].start) { top += 1 }
   var low = top
@@ -272,9 +293,19 @@ simd fn Boiler.boil_liquids(edit self, before: Liquids, heat: Row, edit after: L
       }
     }
 
+    var longest = [0.0; lanes]
+    for k in 0..lanes { longest[k] = steps.share * heat_content[k] }
+    if steps.near_cut < 1.0 {
+      for k in 0..lanes {
+        used = heat[k] - heat_left[k]
+        to_cut = if used < heat_left[k] { used } else { heat_left[k] }
+        graded = steps.near_cut * (if to_cut > longest[k] { to_cut } else { longest[k] })
+        longest[k] = if graded < longest[k] { graded } else { longest[k] }
+      }
+    }
+
     for k in 0..lanes {
-      longest = step_share * heat_content[k]
-      step[k] = if heat_left[k] < longest { heat_left[k] } else { longest }
+      step[k] = if heat_left[k] < longest[k] { heat_left[k] } else { longest[k] }
       heat_left[k] -= step[k]
       heat_content[k] -= step[k]
     }
