@@ -56,7 +56,7 @@ pub fn change_over(
     // A run that's remembered by its charge is no use under other cuts, so this starts afresh.
     if group != goals {
       group = List.filled_by(goals.size, k => group[k].toward(goals[k], plan.step))
-      still_runs = Runs.new(still, group)
+      still_runs = still_runs.afresh(still, group)
     }
 
     prove every k, cuts in group { cuts.is_step_from(earlier[k], goals[k], plan.step) }

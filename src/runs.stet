@@ -77,8 +77,25 @@ pub fn Runs.new(still: Still, group: [Cuts]) -> Runs {
   claim every k, cuts in group { result.has_cuts(still, k, cuts) }
   claim result.compounds == still.compounds.size and result.live == u64.max_value()
 
+  Runs.with_boiler(Boiler.new(still), still, group)
+}
+
+// The same as `new`, but keeps the boiler, whose steps take a while to choose.
+pub fn Runs.afresh(take self, still: Still, group: [Cuts]) -> Runs {
+  require 1 <= group.size <= lanes
+  claim every k, cuts in group { result.has_cuts(still, k, cuts) }
+  claim result.compounds == still.compounds.size and result.live == u64.max_value()
+
+  Runs.with_boiler(take @boiler, still, group)
+}
+
+fn Runs.with_boiler(take boiler: Boiler, still: Still, group: [Cuts]) -> Runs {
+  require 1 <= group.size <= lanes
+  claim every k, cuts in group { result.has_cuts(still, k, cuts) }
+  claim result.compounds == still.compounds.size and result.live == u64.max_value()
+
   Runs {
-    boiler: Boiler.new(still),
+    boiler,
     heats: Heats.of(still, group),
     compounds: still.compounds.size,
     recent: List.filled_by(remembered, _ => Run {
