@@ -17,8 +17,11 @@ const staying_closest: Str = embed "../test/staying_closest.out"
 const staying_closer: Str = embed "../test/staying_closer.out"
 const staying_unlisted: Str = embed "../test/staying_unlisted.out"
 const staying_no_pair: Str = embed "../test/staying_no_pair.out"
-const absent_report: Str = embed "../test/absent.out"
+const staying_breaks: Str = embed "../test/staying_breaks.out"
+const staying_breaks_changeover: Str = embed "../test/staying_breaks_changeover.out"
+const staying_breaks_too_far: Str = embed "../test/staying_breaks_too_far.out"
 const staying_csv: Str = embed "../test/staying.csv"
+const absent_report: Str = embed "../test/absent.out"
 
 fn with_tool(scene: fn()) {
   scenarios.run(main, autostart: false, files: [("small.json", small)], scene)
@@ -261,10 +264,32 @@ test "today's cuts aren't kept if no pair is eligible" with scenarios {
   })
 }
 
-test "if today's cuts break a limit, the report is the one without stay_within" with scenarios {
+test "if today's cuts break a limit, stay_within only adds a line that says so" with scenarios {
   with_tool(() => {
     source = changing_by(`"first": 2, "second": 34, "stay_within": 1e9`)
-    expect run_command("- --top 3", input: source) == CommandResult { stdout: at_once }
+    advice = "Cut at minutes 5 and 28.\n"
+    reason = "Today's cuts, at minutes 2 and 34, are close enough to keep, "
+      + "but broke the limit on phenols.\n"
+    expect run_command("- --top 3", input: source)
+      == CommandResult { stdout: at_once.replace(advice, advice + reason) }
+  })
+}
+
+test "the report says why today's cuts aren't kept, if they're close enough" with scenarios {
+  with_tool(() => {
+    (stay_within, top, stdout) = each((0.1, 2, staying_breaks), (0.05, 1, staying_breaks_too_far))
+    source = changing_by("\"first\": 4, \"second\": 27, \"stay_within\": {stay_within}")
+      .replace(`"max": 6.5}`, `"max": 6.5}, "yield": {"max": 225.5}`)
+    expect run_command("- --top {top}", input: source) == CommandResult { stdout }
+  })
+}
+
+test "the reason may be a limit of the changeover" with scenarios {
+  with_tool(() => {
+    limits = `"limits": {"fusels": {"max": 2870}}`
+    source = changing_by(`"first": 5, "second": 28, "stay_within": 0.5, ` + limits)
+    expect run_command("- --top 2", input: source)
+      == CommandResult { stdout: staying_breaks_changeover }
   })
 }
 

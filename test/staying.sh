@@ -19,6 +19,13 @@ grep -qx 'Cut at minutes 36 and 155.' moved
 list_and_tally moved > expected
 list_and_tally kept | diff expected -
 
+add_changeover '"first": 33, "second": 151, "stay_within": 1' < "$glen" | "$PROGRAM" - > moved
+head -n 2 moved > advice
+diff advice - <<'END'
+Cut at minutes 36 and 155.
+Today's cuts, at minutes 33 and 151, are close enough to keep, but broke the limit on yield.
+END
+
 # This is the study whose report changeover.sh checks against its CSV.
 fusels='"limits": {"fusels": {"max": 3100}}'
 sed -e '/"cuts": {/,/^  },/d' -e 's/"run_minutes": 420/"run_minutes": 1440/' \
