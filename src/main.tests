@@ -373,3 +373,45 @@ test "cuts whose true yield is under the limit aren't recommended" with scenario
     expect result.exit_code == 1 and result.stdout.ends_with("  4 broke the limit on yield\n")
   })
 }
+
+// Returns the tally's words for a status in the CSV.
+fn tally_words(status: Str) -> Text {
+  if status.strip_prefix("breaks ") is some(name) { return "broke the limit on {name}" }
+  if status.strip_prefix("changeover breaks ") is some(name) {
+    return "broke the limit on {name} in the changeover"
+  }
+
+  expect status == "changeover unfinished"
+  "didn't finish the changeover in 200 batches"
+}
+
+test "cuts within stay_within are kept, or the report gives the CSV's reason" with scenarios {
+  with_tool(() => {
+    // Some of these are outside the windows.
+    (first, second) = (each(2, 4, 6), each(26, 27, 29))
+    limits = each(`"fusels": {"max": 2900}`, `"yield": {"max": 226}`, `"abv": {"min": 1}`)
+    fields = "\"first\": {first}, \"second\": {second}, \"limits\": \{{limits}}"
+    source = changing_by(fields + `, "stay_within": 1`)
+    lines = run_command("-", input: source).stdout.lines()
+
+    alone = source
+      .replace(`"from": 3, "to": 5`, "\"from\": {first}, \"to\": {first}")
+      .replace(`"from": 26, "to": 29`, "\"from\": {second}, \"to\": {second}")
+    today = csv.rows(run_command("- --csv", input: alone).stdout, ',')[1]
+    (abv, phenols) = (today[6].to_float() else 0.0, today[9].to_float() else 0.0)
+    distance = (((abv - 72.0).powi(2) + ((phenols - 5.2) / 0.5).powi(2)) / 2.0).sqrt()
+    rows = csv.rows(run_command("- --csv", input: source).stdout, ',')
+    closest = rows.filter_map(row => row[4].to_float()).min()
+
+    cuts = "minutes {first} and {second}"
+    if closest is not some(least) or distance - least > 1.0 {
+      expect not lines[0].starts_with("Keep") and lines[1] == ""
+    } else if today[3] == "eligible" {
+      expect lines[0] == "Keep today's cuts, at {cuts}."
+    } else {
+      expect lines[0].starts_with("Cut at") and lines[2] == ""
+      expect lines[1]
+        == "Today's cuts, at {cuts}, are close enough to keep, but {tally_words(today[3])}."
+    }
+  })
+}
