@@ -1,8 +1,7 @@
 # Notes
 
 ## Open questions
-1. Should `stay_within` keep today's cuts when they break one of my limits? The ticket goes by distance alone, but doesn't lift rule 4. So they aren't kept, and the report is the one without `stay_within`.
-2. Should it keep them when they only fail their own changeover: when carrying on from today's leftovers doesn't settle, overfills the still or breaks one of `changeover.limits`? Staying could be seen as no changeover at all, but the CSV and the tally pass over such cuts, and the ticket doesn't lift rule 5. So they aren't kept either.
+None.
 
 ## Rules that must always hold
 1. Nothing is lost or made up. For alcohol, water and each compound, what goes into a batch equals what is collected, recycled and discarded, within tolerance.
@@ -18,6 +17,7 @@
 11. Today's cuts are never kept if an eligible pair is closer by more than `stay_within`.
 12. `stay_within` changes no pair's figures, status or place in the list.
 13. A compound that isn't in the charge changes no other figure, in a recipe or a changeover.
+14. When some pair is eligible and today's cuts are within `stay_within` of the closest, the report either keeps them or gives the true reason why not.
 
 ## Other rules
 - Every run lasts `run_minutes`, and what's then in the pot is discarded.

@@ -124,9 +124,14 @@ With that, the glen example's report begins like this, and exits with 0.
   The list, the tally and the CSV don't change.
 - **Today's cuts are judged like any other pair first.** They aren't kept if they break one of your
   limits, or if their own changeover, which just carries on from today's leftovers, doesn't finish,
-  overfills the still or breaks one of its `limits`. To see their status, put them in the windows and
-  use `--csv`.
-- If they aren't kept, or no pair is eligible, the report is the one without `stay_within`.
+  overfills the still or breaks one of its `limits`.
+- If they're too far, or no pair is eligible, the report is the one without `stay_within`.
+
+If they're close enough but aren't kept, the report gains a line with the tally's heading for them.
+This is glen with today's cuts at 33 and 151, and a `stay_within` of 1.
+
+    Cut at minutes 36 and 155.
+    Today's cuts, at minutes 33 and 151, are close enough to keep, but broke the limit on yield.
 
 ## Speed
 Each core boils 32 recipes at once, one in each SIMD lane. These times are for every pair of cuts in
@@ -209,8 +214,9 @@ settled one, is only tested.
   `stay_within`, or if no pair is eligible.
 - They're never kept if they break a limit, or if their own changeover doesn't finish or breaks one
   of its limits.
-- Otherwise, with a `stay_within`, the decision is always to keep them. That this decision reaches
-  the report is only tested.
+- If they're within `stay_within` of the closest eligible pair, the decision is always either to keep
+  them, or to pass them over under the heading that they'd be counted under. They're given no such
+  reason otherwise. That this decision reaches the report is only tested.
 
 ## What's checked at run time
 - In every run that's boiled, nothing in the pot grows or goes below zero. Each recipe's last batch,
@@ -241,5 +247,5 @@ settled one, is only tested.
 - Reading the study, including the changeover's cuts, step, limits and `stay_within`. The formulas for
   the measures, the distance and the `vatted` row.
 - Printing the report and the CSV, including that the report recommends today's cuts just when
-  they're kept. The CSV's blocks are proved to hold each pair once, but putting its lines in order
-  isn't.
+  they're kept, and words the reason when they're passed over. The CSV's blocks are proved to hold
+  each pair once, but putting its lines in order isn't.

@@ -293,6 +293,15 @@ test "the reason may be a limit of the changeover" with scenarios {
   })
 }
 
+// Cuts that have settled nearly always go on doing so, so this verdict is put in by hand.
+test "or that their own changeover doesn't finish" {
+  given = study.read(in_eight_batches(changing_by(`"first": 4, "second": 27, "stay_within": 1`)))
+  findings = Findings { ..search.search(given, 1), today: :passed_over(:changeover_unfinished) }
+  expect report.text(given, findings).lines()[1]
+    == "Today's cuts, at minutes 4 and 27, are close enough to keep, "
+      + "but didn't finish the changeover in 8 batches."
+}
+
 test "the CSV lists the same recipes when today's cuts are kept" with scenarios {
   with_tool(() => {
     source = changing_by(`"first": 4, "second": 27, "stay_within": 0.1`)

@@ -3,23 +3,25 @@ import printf
 import unicode
 import ./batches
 import ./changeover { Changeover, vat }
-import ./criteria { Limit, Measure }
+import ./criteria { Limit, Measure, Verdict }
 import ./cuts { Cuts }
 import ./ledger { Ledger }
 import ./recipe { Recipe }
 import ./search { Findings }
 import ./shortlist { Entry }
+import ./staying { Decision }
 import ./study { Study, measures, name_of }
 
 pub fn text(study: Study, findings: Findings) -> Text {
   entries = findings.shortlist.entries
   best = entries.first() else return "No cuts can be recommended.\n\n{tally(study, findings)}"
+  recommended = if findings.today is :kept(today) { today } else { best }
   var sections: List<Text> = [
-    advice(best, findings.kept),
+    advice(study, best, findings.today),
     ranking(study, entries),
-    balance(study, (findings.kept else best).recipe),
+    balance(study, recommended.recipe),
   ]
-  if findings.kept is none and study.criteria.changeover is some(plan) {
+  if findings.today is not :kept(_) and study.criteria.changeover is some(plan) {
     sections.push(changeover_to(best.recipe.cuts, study, plan))
   }
 
@@ -28,11 +30,21 @@ pub fn text(study: Study, findings: Findings) -> Text {
   sections.join("\n")
 }
 
-fn advice(best: Entry, kept: Entry?) -> Text {
-  today = kept else return "Cut at {minutes(best.recipe.cuts)}.\n"
-  distances = "{today.distance.to_fixed(3)}, against {best.distance.to_fixed(3)}"
-  "Keep today's cuts, at {minutes(today.recipe.cuts)}.\n"
-    + "Their distance is {distances} at {minutes(best.recipe.cuts)}.\n"
+fn advice(study: Study, best: Entry, decision: Decision) -> Text {
+  move = "Cut at {minutes(best.recipe.cuts)}.\n"
+  match decision {
+    :moved => move
+    :kept(today) => {
+      distances = "{today.distance.to_fixed(3)}, against {best.distance.to_fixed(3)}"
+      "Keep today's cuts, at {minutes(today.recipe.cuts)}.\n"
+        + "Their distance is {distances} at {minutes(best.recipe.cuts)}.\n"
+    }
+    :passed_over(verdict) => {
+      plan = study.criteria.changeover else panic("today's cuts come from a changeover")
+      "{move}Today's cuts, at {minutes(plan.today.cuts)}, are close enough to keep, "
+        + "but {heading(verdict, study)}.\n"
+    }
+  }
 }
 
 fn minutes(cuts: Cuts) -> Text { "minutes {cuts.first} and {cuts.second}" }
@@ -128,31 +140,42 @@ fn changeover_row(take start: List<Text>, study: Study, spirit: Recipe) -> List<
 }
 
 fn tally(study: Study, findings: Findings) -> Text {
-  patience = study.criteria.settling.max_batches.with_noun("batch", "batches")
-  var counts: List<(Int, Text)> = [
-    (findings.tally.eligible, "settled within every limit"),
-    (findings.tally.unsettled, "didn't settle in {patience}"),
+  var counts: List<(Int, Verdict)> = [
+    (findings.tally.eligible, :eligible),
+    (findings.tally.unsettled, :unsettled),
   ]
   for limit in study.criteria.limits {
     count = findings.tally.outside_limit.get(limit.measure) else 0
-    counts.push((count, broke(limit, study)))
+    counts.push((count, :breaks(limit)))
   }
 
   if study.criteria.changeover is some(plan) {
-    counts.push((findings.tally.unfinished, "didn't finish the changeover in {patience}"))
+    counts.push((findings.tally.unfinished, :changeover_unfinished))
     for limit in plan.limits {
       count = findings.tally.outside_changeover_limit.get(limit.measure) else 0
-      counts.push((count, "{broke(limit, study)} in the changeover"))
+      counts.push((count, :changeover_breaks(limit)))
     }
   }
 
   total = counts.sum(count => count.0).with_commas()
   var lines = "Pairs of cuts tried: {total}\n"
-  for (count, outcome) in counts {
-    lines.add("  {count.with_commas().pad_start(total.size)} {outcome}\n")
+  for (count, verdict) in counts {
+    lines.add("  {count.with_commas().pad_start(total.size)} {heading(verdict, study)}\n")
   }
 
   lines
+}
+
+// Returns the tally's words for the pairs with this verdict.
+fn heading(verdict: Verdict, study: Study) -> Text {
+  patience = study.criteria.settling.max_batches.with_noun("batch", "batches")
+  match verdict {
+    :eligible => "settled within every limit"
+    :unsettled => "didn't settle in {patience}"
+    :breaks(limit) => broke(limit, study)
+    :changeover_unfinished => "didn't finish the changeover in {patience}"
+    :changeover_breaks(limit) => "{broke(limit, study)} in the changeover"
+  }
 }
 
 fn broke(limit: Limit, study: Study) -> Text {

@@ -7,7 +7,7 @@ import ./forecast { Forecaster }
 import ./recipe { Recipe }
 import ./shortlist { Entry, Places, Shortlist }
 import ./sieve { Sieve, implies, is_ruled_out }
-import ./staying { gives_up_little, is_fit_to_keep }
+import ./staying { Decision, gives_up_little, is_fit_to_keep }
 import ./study { Study }
 import ./tally { Counted, Tally }
 
@@ -23,7 +23,7 @@ pub data Findings {
   shortlist: Shortlist,
   tally: Tally,
   has_wrong_forecast: Bool = false,
-  kept: Entry? = none,  // today's recipe, if it's recommended in place of the closest
+  today: Decision = :moved,
 }
 
 // These are the tally and the shortlist that boiling every pair would give, as long as the
@@ -70,7 +70,7 @@ pub fn search(study: Study, places: Places) -> Findings {
 
   // Today's cuts are only kept if they're fit to be recommended, and no eligible pair, whether it's
   // listed or not, is closer by more than `stay_within`.
-  claim if result.kept is some(today) {
+  claim if result.today is :kept(today) {
     is_fit_to_keep(today, study.criteria)
       and not result.shortlist.entries.is_empty()
       and every pair in result.tally.pairs {
@@ -87,7 +87,7 @@ pub fn search(study: Study, places: Places) -> Findings {
   // A forecast says nothing about a changeover, and the tally needs every eligible pair's.
   if study.criteria.changeover is not none {
     var findings = boil_all(study, places)
-    findings.kept = staying.kept(study, findings.shortlist)
+    findings.today = staying.decide(study, findings.shortlist)
     return findings
   }
 
@@ -101,7 +101,7 @@ pub fn search(study: Study, places: Places) -> Findings {
 
 fn search_with(forecaster: Forecaster, study: Study, places: Places) -> Findings {
   proved require study.criteria.changeover is none
-  claim result.are_right(study, places) and result.kept is none
+  claim result.are_right(study, places) and result.today is :moved
 
   sift_and_boil(study, places, forecaster)
     else Findings { ..boil_all(study, places), has_wrong_forecast: true }
@@ -109,7 +109,7 @@ fn search_with(forecaster: Forecaster, study: Study, places: Places) -> Findings
 
 fn boil_all(study: Study, places: Places, block_size: Int? = none) -> Findings {
   require (block_size else 1) >= 1
-  claim result.are_right(study, places) and result.kept is none
+  claim result.are_right(study, places) and result.today is :moved
   claim every pair in result.tally.pairs { pair.evidence is :boiled(_) }
 
   var boiled = Boiled(study.criteria, places)
@@ -138,7 +138,9 @@ fn sift_and_boil(
 ) -> Findings? {
   require band_size >= 1
   proved require study.criteria.changeover is none
-  claim if result is some(findings) { findings.are_right(study, places) and findings.kept is none }
+  claim if result is some(findings) {
+    findings.are_right(study, places) and findings.today is :moved
+  }
 
   grid = study.grid
   firsts_per_band = band_size.ceil_div(grid.second.size())

@@ -1,9 +1,15 @@
 // Whether today's cuts are close enough to the house style to keep.
 import ./blocks
 import ./changeover { what_is_eligible_is_reached }
-import ./criteria { Criteria }
+import ./criteria { Criteria, Verdict }
 import ./shortlist { Entry, Shortlist }
 import ./study { Study }
+
+// What becomes of today's cuts.
+pub type Decision =
+  | moved                 // There's no `stay_within` or no eligible pair, or they're too far.
+  | kept(Entry)           // Their recipe is recommended in place of the closest.
+  | passed_over(Verdict)  // They're close enough to keep, but this rules them out.
 
 // It's a recipe for today's cuts that has settled, keeps every limit, and gets through its own
 // changeover.
@@ -22,9 +28,8 @@ pub spec fn gives_up_little(today: Entry, other: Entry, criteria: Criteria) -> B
     and today.distance - other.distance <= most
 }
 
-// Returns today's recipe, if it's recommended in place of the closest on the list.
-pub fn kept(study: Study, shortlist: Shortlist) -> Entry? {
-  claim if result is some(today) {
+pub fn decide(study: Study, shortlist: Shortlist) -> Decision {
+  claim if result is :kept(today) {
     is_fit_to_keep(today, study.criteria)
       and not shortlist.entries.is_empty()
       and every other: Entry {
@@ -32,25 +37,36 @@ pub fn kept(study: Study, shortlist: Shortlist) -> Entry? {
       }
   }
 
-  // They're always kept if they're eligible and close enough.
+  // If they're close enough, they're always kept or given their true verdict, and never otherwise.
   claim if study.criteria.changeover is some(given)
       and given.stay_within is some(most)
       and shortlist.entries.first() is some(best) {
     recipe = blocks.settle_group(study, [given.today.cuts], 0)[0]
-    (result is not none)
-      == (study.criteria.is_met_by(recipe)
-        and study.criteria.distance_of(recipe) - best.distance <= most)
+    is_close = study.criteria.distance_of(recipe) - best.distance <= most
+    match result {
+      :moved => not is_close
+      :kept(_) => is_close and study.criteria.is_met_by(recipe)
+      :passed_over(reason) =>
+        is_close and not study.criteria.is_met_by(recipe) and study.criteria.gives(recipe, reason)
+    }
+  } else {
+    result is :moved
   }
 
-  plan = try study.criteria.changeover
-  stay_within = try plan.stay_within
-  closest = try shortlist.entries.first()
+  plan = study.criteria.changeover else return :moved
+  stay_within = plan.stay_within else return :moved
+  closest = shortlist.entries.first() else return :moved
 
   // Today's cuts are judged as any pair is, by the limits and by their own changeover. The search
   // can't say how that went, since they may be outside the windows or off the list.
   today = blocks.settle_group(study, [plan.today.cuts], 0)[0]
-  if study.criteria.verdict(today) is not :eligible { return none }
-
   distance = study.criteria.distance(today)
-  if distance - closest.distance <= stay_within { Entry { recipe: today, distance } } else { none }
+  if not distance - closest.distance <= stay_within { return :moved }
+
+  verdict = study.criteria.verdict(today)
+  if verdict is :eligible {
+    :kept(Entry { recipe: today, distance })
+  } else {
+    :passed_over(verdict)
+  }
 }

@@ -9,7 +9,10 @@ const example: Str = embed "../examples/changeover.json"
 // Returns the example with these fields in its changeover. Its closest pair is 5 and 28.
 fn changing_by(fields: Str) -> Text { example.replace(`"first": 2, "second": 34`, fields) }
 
-fn kept_cuts(source: Str) -> Cuts? { search.search(study.read(source), 1).kept?.recipe.cuts }
+fn kept_cuts(source: Str) -> Cuts? {
+  :kept(today) = search.search(study.read(source), 1).today else return none
+  today.recipe.cuts
+}
 
 test "the gain is compared before it's rounded, and may equal stay_within" {
   given = study.read(changing_by(`"first": 4, "second": 27`))
@@ -36,14 +39,14 @@ test "cuts that break a limit aren't kept, however close they are" {
   limit = each(`"fusels": {"max": 2875}`, `"yield": {"min": 224}`, `"peak_charge": {"min": 1420}`)
   strict = source.replace(`"limits": {`, `"limits": {` + limit + ", ")
   findings = search.search(study.read(strict), 1)
-  expect findings.tally.eligible > 0 and findings.kept is none
+  expect findings.tally.eligible > 0 and findings.today is :passed_over(:breaks(_))
 }
 
 test "cuts that overfill the still aren't kept, and their leftovers rule out every other pair" {
   source = changing_by(`"first": 6, "second": 29, "stay_within": 1e9`)
     .replace(`"limits": {`, `"limits": {"peak_charge": {"max": 1411}, `)
   findings = search.search(study.read(source), 1)
-  expect findings.tally.eligible == 0 and findings.kept is none
+  expect findings.tally.eligible == 0 and findings.today is :moved
 }
 
 // These cuts settle at 225.73 LPA, and their next batch gives 226.33.
@@ -53,7 +56,7 @@ test "cuts whose own changeover breaks one of its limits aren't kept" {
   expect kept_cuts(source) == cuts_at(4, 27)
 
   findings = search.search(study.read(source.replace("227", each("226", "225.5"))), 1)
-  expect findings.tally.eligible > 0 and findings.kept is none
+  expect findings.tally.eligible > 0 and findings.today is :passed_over(:changeover_breaks(_))
 }
 
 test "the cuts that are kept are those that the plain version would keep" {
@@ -71,8 +74,8 @@ test "the cuts that are kept are those that the plain version would keep" {
     and made.all(batch => batch.compounds[0].collected / batch.alcohol.collected >= 2800.0)
     and not eligible.is_empty()
     and eligible.all(entry => distance - entry.distance <= stay_within)
-  expect (findings.kept is not none) == is_kept
-  if findings.kept is some(entry) {
+  expect (findings.today is :kept(_)) == is_kept
+  if findings.today is :kept(entry) {
     expect Recipe { ..entry.recipe, changeover: none } == today and entry.distance == distance
   }
 }
