@@ -424,3 +424,14 @@ test "cuts within stay_within are kept, or the report gives the CSV's reason" wi
     }
   })
 }
+
+test "a compound can't be named like a column, with or without a changeover" with scenarios {
+  with_tool(() => {
+    name = each("first", "second", "batches", "status", "distance", "batch", "outside")
+    source = each(small, changing).replace("phenols", name)
+    expect run_command(each("-", "- --csv"), input: source) == CommandResult {
+      exit_code: 2,
+      stderr: "spirit-cut: -: the name \"{name}\" is already in use\n",
+    }
+  })
+}
