@@ -435,3 +435,20 @@ test "a compound can't be named like a column, with or without a changeover" wit
     }
   })
 }
+
+// The headings are taken from what's printed, so this also covers a column that's added later.
+test "no heading of any table is free to be a compound's name" with scenarios {
+  with_tool(() => {
+    var headings = copy csv.rows(run_command("- --csv", input: changing).stdout, ',')[0]
+    for line in run_command("-", input: changing).stdout.lines() {
+      if line.contains("peak_charge") { headings.append(line.words().map(word => Text(word))) }
+    }
+
+    expect headings.count(heading => heading == "fusels") == 3
+    for heading in headings {
+      if heading == "phenols" { continue }
+      result = run_command("-", input: changing.replace(`"phenols"`, "\"{heading}\""))
+      expect result.exit_code == 2 and result.stderr.contains(heading)
+    }
+  })
+}
