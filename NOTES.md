@@ -29,7 +29,7 @@ None.
 - A study is refused if it has an unknown or repeated name, a limit with no bound or a min above its max, a window past the end of the run, or no pair of cuts.
 - A changeover is refused if today's cuts are missing, aren't whole minutes within the run with the first before the second, or don't settle in `max_batches`; if `step` isn't a whole number of at least 1; if `stay_within` isn't a number from 0 to 1e9; or if one of its limits is on `peak_charge` or would be refused as an ordinary limit. The refusal mentions `changeover`.
 - A `changeover`, a `step` or a `stay_within` that's `null` is refused, and isn't taken as left out.
-- A compound's name can't be blank, another compound's, or a built-in measure's. A control character in it is printed as U+FFFD, in the report and the CSV.
+- A compound's name can't be blank, another compound's, a built-in measure's, or one of the headings `first`, `second`, `batches`, `status`, `distance`, `batch` and `outside`. Names are compared exactly, so `Status` is allowed. A control character in a name is printed as U+FFFD, in the report and the CSV.
 - A compound at 0 mg per litre shows zeros, and a target or a limit on it still counts.
 - A first cut at minute 0 leaves no foreshots, and a second cut at the end of the run leaves no feints.
 - A recipe's figures are from its first settled batch. In the CSV, an unsettled recipe has its last batch's figures.

@@ -7,7 +7,7 @@ import ./criteria { Limit, Measure }
 import ./cuts { Cuts }
 import ./pot { lanes }
 import ./recipe { Recipe }
-import ./study { Study, measures, name_of }
+import ./study { Study, csv_headings, measures, name_of }
 
 const bytes_per_piece = 64 * 1024
 const usual_cell_bytes = 20
@@ -37,7 +37,7 @@ pub fn write<E>(
 
   // Only the header has names from the study, which a spreadsheet mustn't run as formulas.
   var header = csv.Writer.for_people(',', line_ending: :lf)
-  for name in ["first", "second", "batches", "status", "distance"] { header.write_cell(name) }
+  for name in csv_headings { header.write_cell(name) }
   for measure in layout.shown { header.write_cell(safe_name(measure, study)) }
   header.end_row()
   add(header.take_text())

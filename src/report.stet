@@ -10,7 +10,7 @@ import ./recipe { Recipe }
 import ./search { Findings }
 import ./shortlist { Entry }
 import ./staying { Decision }
-import ./study { Study, measures, name_of }
+import ./study { Study, changeover_headings, measures, name_of, ranking_headings }
 
 pub fn text(study: Study, findings: Findings) -> Text {
   entries = findings.shortlist.entries
@@ -52,7 +52,7 @@ fn minutes(cuts: Cuts) -> Text { "minutes {cuts.first} and {cuts.second}" }
 fn ranking(study: Study, entries: [Entry]) -> Text {
   shown = measures(study.still)
   var rows = List<List<Text>>()
-  rows.push(row(["first", "second", "batches", "distance"], shown, m => name_of(m, study.still)))
+  rows.push(row(ranking_headings, shown, m => name_of(m, study.still)))
   rows.push(row(["min", "min", "", ""], shown, unit))
   for entry in entries {
     recipe = entry.recipe
@@ -118,7 +118,7 @@ fn changeover_to(goal: Cuts, study: Study, plan: Changeover) -> Text {
 
   (shown, from) = (measures(study.still), plan.today.cuts)
   var rows: List<List<Text>> = [
-    row(["batch", "first", "second", "distance", "outside"], shown, m => name_of(m, study.still)),
+    row(changeover_headings, shown, m => name_of(m, study.still)),
     row(["", "min", "min", "", ""], shown, unit),
     changeover_row(["today", "{from.first}", "{from.second}"], study, plan.today),
   ]
