@@ -41,8 +41,8 @@ test "the exact still agrees with the plain one, where a table has a step" {
 }
 
 // Checks each figure against the true one for the same batch, as a share of that figure.
-fn expect_true_figures(still: Still, cuts: Cuts) {
-  recipe = settle(still, Settling { max_batches: 30 }, [cuts])[0]
+fn expect_true_figures(still: Still, cuts: Cuts, max_batches: Int = 30) {
+  recipe = settle(still, Settling { max_batches }, [cuts])[0]
   truth = exact.run_batches(still, cuts.first, cuts.second, recipe.batches).figures
   for i, measure in measures(still) {
     expect measure.value_in(recipe).is_near(truth[i], 0.002 * truth[i])
@@ -68,6 +68,18 @@ test "a weak charge's figures are within 0.2%" {
 
 test "with glen's tables, each figure is within 0.2% for any charge, run and cuts" (seed: u32) {
   expect_true_figures_with_glens_tables(seed)
+}
+
+// Over this stretch a stronger pot has a weaker vapor, which magnifies the error of every batch.
+test "so it is with a drop of a fifth over 4% of strength" {
+  var rng = random.new(0)
+  charge = still.Charge { litres: 8000.0, abv: 16.132 }
+  heating_kw = 0.815 * charge.heat_to_boil_dry() / 60.0 / 73.0
+  smooth = Still { ..glen_like_still(edit rng), charge, heating_kw, run_minutes: 73 }
+  still = with_step(smooth, 36.291, 4.18, 0.2)
+  for first in 0..=4 {
+    for second in 8..=14 { expect_true_figures(still, cuts_at(first, second), 200) }
+  }
 }
 
 test "so it is with a step of up to a fifth, however sudden, in or near the heart" (seed: u32) {
