@@ -162,7 +162,7 @@ eligible. With the one above, the glen example takes 0.1 s. The 24-hour runs tak
 or twice that if there are no limits and the cuts move a minute at a time, and less than 15 MB.
 
 Where a table has a step, the boiler takes shorter steps too. With a drop of a fifth over 0.3% of
-strength, the 7-hour run takes 0.6 s, for the report or the CSV. If the drop is over 0.001%, it takes
+strength, the 7-hour run takes under 2 s, for the report or the CSV. If the drop is over 0.001%, it takes
 about 15 s.
 
 ## What's proved

@@ -86,7 +86,7 @@ test "so it is with a step of up to a fifth, however sudden, in or near the hear
   var rng = random.new(seed)
   smooth = glen_like_still(edit rng)
   cuts = any_cuts(edit rng, smooth)
-  width = any_between(edit rng, 0.001, 3.0)
+  width = any_between(edit rng, 0.001, 6.0)
   drop = if rng.below(2) == 0 { 0.2 } else { 0.4 * rng.float() - 0.2 }
   along = 1.4 * rng.float() - 0.2
 

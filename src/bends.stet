@@ -6,8 +6,11 @@ import ./still { Place, Still }
 
 // A bend is measured across this much boiling, as a share of the pot's heat content, or across this
 // part of a minute if that's less. A table that jumps in less looks the same to any heart.
-const max_stretch = 1e-4
-const max_stretch_in_minutes = 0.125
+const max_stretch = 3e-4
+const max_stretch_in_minutes = 0.4
+
+// A bend in alcohol's table counts for more, since it shows in every figure.
+const alcohol_weight = 3.5
 
 // Returns half the most that any table's slope changes, at a row that's no stronger than `top_abv`.
 // A slope is in shares of the table's value, for each share of the pot's heat content that's used.
@@ -21,7 +24,7 @@ pub fn sharpest(still: Still, top_abv: F64 = 100.0) -> F64 {
     reach = 0.5 * stretch * abv_per_share(abv, still.alcohol_volatility[row])
     (weaker, stronger) = (still.place_of(abv - reach), still.place_of(abv + reach))
     around = Around { row, last_row: still.pot_abv.size - 1, weaker, stronger }
-    sharpest = max(sharpest, around.bend(j => still.alcohol_volatility[j]))
+    sharpest = max(sharpest, alcohol_weight * around.bend(j => still.alcohol_volatility[j]))
     for compound in still.compounds {
       if not compound.is_present() { continue }
       sharpest = max(sharpest, around.bend(j => compound.volatility[j]))

@@ -20,6 +20,11 @@ test "a bend is half the change in slope, whichever way the table turns" {
   expect sharpest(with_table(table)).is_near(0.5, 1e-9)
 }
 
+test "a bend in alcohol's table counts for more" {
+  bent = Still { ..with_table([1.0, 1.0, 1.0, 1.0]), alcohol_volatility: [5.0, 5.0, 5.0, 2.5] }
+  expect sharpest(bent).is_near(3.5 * 0.5, 1e-9)
+}
+
 test "a bend doesn't count if it's too strong, or its compound isn't there" {
   expect sharpest(with_table([10.0, 10.0, 10.0, 5.0]), 49.0) == 0.0
   expect sharpest(with_table([10.0, 10.0, 10.0, 5.0], 0.0)) == 0.0

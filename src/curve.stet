@@ -20,7 +20,7 @@ pub const cells = 1024
 const min_alcohol_volatility = 1.1
 
 // Past this, a bend's error is in so short a stretch of the curve that trial runs could miss it.
-const max_bend = 30.0
+const max_bend = 100.0
 
 // Over a wider range of shares, `position` would be too coarse at the weak end.
 const max_share_ratio = 40.0

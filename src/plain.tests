@@ -41,9 +41,9 @@ fn progress(still: Still, j: Int, strength: F64) -> F64 {
 // Returns what's left of alcohol, water and each compound.
 fn boil(still: Still, before: [F64], heat: F64) -> List<F64> {
   volatilities = still.alcohol_volatility
-  bend = bends.sharpest(still)
-  share = min(step_share(still), (5e-4 / bend).sqrt())
-  near_cut = min(1.0, 0.0125 / (bend * share))
+  shortening = max(1.0, step_share(still) * bends.sharpest(still) / 0.0125)
+  share = step_share(still) / shortening.pow(0.4)
+  near_cut = shortening.pow(0.4) / shortening
   var alcohol = before[0], water = before[1], alcohol_per_kj = 0.0, water_per_kj = 0.0
   var heat_left = heat, heat_content = heat_to_boil(alcohol, water), step = 0.0
   var exposure_from = List.filled(volatilities.size + 1, 0.0)

@@ -32,13 +32,13 @@ const max_step_blur = 0.04
 // strength.
 const alcohol_blur_weight = 8.0
 
-// The steps' errors shift where a cut falls on the tables, and at a sharp bend that shows in the
-// heart. They go as the square of a step's share, and this is the most for that times the bend.
-const max_bend_shift = 5e-4
-
-// A step that crosses a bend is off by a share of what it boils. A short heart has no other steps
-// to dilute that, so next to a cut, this is the most for a step's share times the bend.
+// A step that crosses a bend is off by a share of what it boils, and a short heart has no other
+// steps to dilute that. So next to a cut, this is the most for a step's share times the bend.
 const max_bend_at_cut = 0.0125
+
+// If the steps at a cut have to be some times shorter, all are shorter by this power of that. Their
+// errors shift where a cut falls on the tables, which at a bend shows in the heart.
+const shortening_power = 0.4
 
 // A step uses at most `share` of the pot's heat content. It also uses at most `near_cut` of the
 // heat from there to the nearer end of its boil, though it needn't be less than `near_cut` of a
@@ -106,9 +106,10 @@ fn spans_of(still: Still) -> List<Span> {
 
 // With tables as smooth as glen's, the bend changes nothing, and `near_cut` is 1.
 pub fn Steps.of(still: Still) -> Steps {
-  bend = bends.sharpest(still)
-  share = min(step_share(still), (max_bend_shift / bend).sqrt())
-  Steps { share, near_cut: min(1.0, max_bend_at_cut / (bend * share)) }
+  usual = step_share(still)
+  at_cut = max(1.0, usual * bends.sharpest(still) / max_bend_at_cut)
+  everywhere = at_cut.pow(shortening_power)
+  Steps { share: usual / everywhere, near_cut: everywhere / at_cut }
 }
 
 // Returns the share of a pot's heat content that one step may use. A step reads the tables at just
