@@ -191,6 +191,23 @@ test "forecasts are right wherever alcohol's table has a step" (seed: u32) {
   check_if_forecast(stepped, settling, first, first + 1 + rng.below(smooth.run_minutes / 30))
 }
 
+test "forecasts are right at a small step that's narrower than a cell of the curve" {
+  stepped = Still {
+    charge: still.Charge { litres: 8000.0, abv: 5.595_206 },
+    heating_kw: 598.869_58,
+    run_minutes: 332,
+    pot_abv: [0.0123, 4.868, 20.8555, 28.2148, 36.672_65, 36.756_82, 43.7371, 52.8772],
+    alcohol_volatility: [11.68, 9.6917, 6.8885, 5.9425, 4.951_13, 4.750_81, 4.1597, 3.4352],
+    compounds: [],
+  }
+
+  settling = Settling { tolerance: 4.7e-5 }
+  forecaster = Forecaster.of(stepped, settling) else panic("the tables are regular")
+  for first in 0..6 {
+    _ = check_group(stepped, settling, forecaster, first, first + 1)
+  }
+}
+
 // An hour's run with no compounds, whose alcohol is least volatile partway up its table.
 fn dipping_still(abv: F64, heating_kw: F64, alcohol_volatility: [F64]) -> Still {
   rows = alcohol_volatility.size
