@@ -146,9 +146,10 @@ the run, on four cores with AVX-512.
 
 The CSV boils every pair in full. The report first **forecasts** each pair, by running its batches
 along a curve that's traced once for the still. That gives a range for each figure, which allows
-four times the worst error that's seen in 1,024 trial runs. A pair is then boiled in full if it's too
-close to a limit or to settling to call, or if it may be close enough to list. That's usually fewer
-than 1 in 100, and the rest are only counted. So every figure that's printed is from a full boil.
+four times the worst error that's seen in 1,024 trial runs, or more where the curve bends sharply. A
+pair is then boiled in full if it's too close to a limit or to settling to call, or if it may be
+close enough to list. That's usually fewer than 1 in 100, and the rest are only counted. So every
+figure that's printed is from a full boil.
 
 The pairs that are boiled are checked against their forecasts. If one was wrong, the command says so
 on standard error, and makes its report by boiling every pair.
@@ -228,9 +229,9 @@ settled one, is only tested.
   boiled, such as one that's wrongly forecast never to settle.
 
 ## What's only tested
-- That the forecasts are right. Their allowance for error is measured, and not derived. The tests
-  compare them with the boiler, step by step and at the edges where their safeguards matter, and
-  compare the report with the CSV for up to a million pairs.
+- That the forecasts are right. Their allowance for error is mostly measured, and not derived. The
+  tests compare them with the boiler, step by step, at steps in a table and at the edges where their
+  safeguards matter, and compare the report with the CSV for up to a million pairs.
 - The 0.2%, against an exact still, with glen's tables and drawn charges, runs, cuts and steps.
 - The boiling, against Rayleigh's equation and a slow, plain still. With jagged tables, a single boil
   agrees to 1% of what went into it, which can be much more of a short heart. It can be far off if the

@@ -13,6 +13,10 @@ import ./still { Still, alcohol_kj_per_litre, water_kj_per_litre }
 const trial_groups = 32
 const safety_factor = 4.0
 
+// A graph is straight within a cell, so a reading can be off by half of its bend there. An amount
+// takes up to four readings.
+const error_per_bend: F32 = 2.0
+
 // This covers the rounding of an F32 that's about 1.
 pub const rounding: F32 = 1e-6
 
@@ -43,7 +47,7 @@ pub type Sketch {
   pub readonly curve: Curve,
 
   // What's collected, what's discarded and their sum are each within this of the boiler's.
-  pub readonly alcohol_error: F32 = 0.0,
+  pub readonly alcohol_error: F32,
   pub readonly response_error: F32 = 0.0,
   compounds: List<Accuracy>,
   cells_per_share: F32,
@@ -72,8 +76,15 @@ pub simd fn Plan.of(curve: Curve, by_first: Row, by_second: Row, returned: Row) 
 pub fn Sketch.of(still: Still) -> Sketch? {
   curve = try Curve.of(still)
   cells_per_share = F64(cells) / (curve.strongest - curve.weakest)
+
+  // The trials may never land in the cell where a graph bends most, so that's allowed for apart.
+  fullest_charge = F32(1.0 + curve.run_heat)
   var sketch = Sketch {
-    compounds: curve.falls.map(falls => Accuracy { error: 0.0, bend: bend_of(falls) }),
+    alcohol_error: error_per_bend * fullest_charge * bend_of(curve.share),
+    compounds: curve.falls.map(falls => {
+      bend = bend_of(falls)
+      Accuracy { error: error_per_bend * bend, bend }
+    }),
     response_error: 1.5 * relative_bend_of(curve.share),
     cells_per_share: F32(cells_per_share),
     weakest_cell: F32(curve.weakest * cells_per_share),
