@@ -1,7 +1,7 @@
 # Notes
 
 ## Open questions
-None.
+1. Should two compounds be refused if their names differ but are printed alike, as when they differ only in a control character? Their headings then repeat. The ticket only lists seven names to refuse, so they're still accepted.
 
 ## Rules that must always hold
 1. Nothing is lost or made up. For alcohol, water and each compound, what goes into a batch equals what is collected, recycled and discarded, within tolerance.
