@@ -1,27 +1,10 @@
 // These tests run the real main on a simulated machine.
 import csv
 import server/scenarios { CommandResult, run_command, start_command }
+import ./expected { expected_output }
 
 const small: Str = embed "../examples/small.json"
-const small_report: Str = embed "../test/small.out"
 const changing: Str = embed "../examples/changeover.json"
-const at_once: Str = embed "../test/changeover_at_once.out"
-const in_steps: Str = embed "../test/changeover_in_steps.out"
-const overfills: Str = embed "../test/changeover_overfills.out"
-const still_moving: Str = embed "../test/changeover_still_moving.out"
-const unreachable: Str = embed "../test/changeover_unreachable.out"
-const statuses: Str = embed "../test/changeover_statuses.csv"
-const staying_close: Str = embed "../test/staying_close.out"
-const staying_too_far: Str = embed "../test/staying_too_far.out"
-const staying_closest: Str = embed "../test/staying_closest.out"
-const staying_closer: Str = embed "../test/staying_closer.out"
-const staying_unlisted: Str = embed "../test/staying_unlisted.out"
-const staying_no_pair: Str = embed "../test/staying_no_pair.out"
-const staying_breaks: Str = embed "../test/staying_breaks.out"
-const staying_breaks_changeover: Str = embed "../test/staying_breaks_changeover.out"
-const staying_breaks_too_far: Str = embed "../test/staying_breaks_too_far.out"
-const staying_csv: Str = embed "../test/staying.csv"
-const absent_report: Str = embed "../test/absent.out"
 
 fn with_tool(scene: fn()) {
   scenarios.run(main, autostart: false, files: [("small.json", small)], scene)
@@ -29,8 +12,9 @@ fn with_tool(scene: fn()) {
 
 test "a study is read from a file or from standard input" with scenarios {
   with_tool(() => {
-    expect run_command("small.json -n 2") == CommandResult { stdout: small_report }
-    expect run_command("- --top 2", input: small) == CommandResult { stdout: small_report }
+    expect run_command("small.json -n 2") == CommandResult { stdout: expected_output("small.out") }
+    expect run_command("- --top 2", input: small)
+      == CommandResult { stdout: expected_output("small.out") }
   })
 }
 
@@ -141,7 +125,7 @@ fn report_after_a_wrong_forecast() -> u8 {
 test "a wrong forecast is noted on standard error, and the report is as usual" with scenarios {
   scenarios.run(report_after_a_wrong_forecast, autostart: false, () => {
     expect run_command("") == CommandResult {
-      stdout: small_report,
+      stdout: expected_output("small.out"),
       stderr: "spirit-cut: a forecast was wrong, so every pair was boiled in full\n",
     }
   })
@@ -156,7 +140,8 @@ fn in_eight_batches(source: Str) -> Text {
 
 test "the report shows the changeover to the recommended cuts" with scenarios {
   with_tool(() => {
-    expect run_command("- --top 3", input: changing) == CommandResult { stdout: at_once }
+    expect run_command("- --top 3", input: changing)
+      == CommandResult { stdout: expected_output("changeover_at_once.out") }
   })
 }
 
@@ -164,7 +149,8 @@ test "a changeover's limits pass over the closest recipes" with scenarios {
   with_tool(() => {
     limits = `"limits": {"yield": {"min": 205}, "fusels": {"max": 2870}}`
     source = changing_by(`"first": 2, "second": 34, "step": 2, ` + limits)
-    expect run_command("- --top 3", input: source) == CommandResult { stdout: in_steps }
+    expect run_command("- --top 3", input: source)
+      == CommandResult { stdout: expected_output("changeover_in_steps.out") }
   })
 }
 
@@ -172,7 +158,8 @@ test "so does a batch of the changeover that would overfill the still" with scen
   with_tool(() => {
     source = changing_by(`"first": 0, "second": 22, "step": 1`)
       .replace(`"max": 6.5}`, `"max": 6.5}, "peak_charge": {"max": 1420}`)
-    expect run_command("- --top 3", input: source) == CommandResult { stdout: overfills }
+    expect run_command("- --top 3", input: source)
+      == CommandResult { stdout: expected_output("changeover_overfills.out") }
   })
 }
 
@@ -184,7 +171,8 @@ test "the changeover goes on while the cuts are still moving" with scenarios {
       .replace(`"from": 3, "to": 5`, `"from": 40, "to": 40`)
       .replace(`"from": 26, "to": 29`, `"from": 270, "to": 270`)
       .replace(`"limits": {"phenols": {"max": 6.5}},`, "")
-    expect run_command("-", input: source) == CommandResult { stdout: still_moving }
+    expect run_command("-", input: source)
+      == CommandResult { stdout: expected_output("changeover_still_moving.out") }
   })
 }
 
@@ -192,7 +180,7 @@ test "nothing is recommended if no changeover finishes" with scenarios {
   with_tool(() => {
     source = changing_by(`"first": 2, "second": 34, "step": 1, "limits": {"abv": {"min": 65}}`)
     expect run_command("-", input: in_eight_batches(source))
-      == CommandResult { exit_code: 1, stdout: unreachable }
+      == CommandResult { exit_code: 1, stdout: expected_output("changeover_unreachable.out") }
   })
 }
 
@@ -200,7 +188,7 @@ test "the CSV says why a pair can't be reached, and gives it no distance" with s
   with_tool(() => {
     source = changing_by(`"first": 2, "second": 34, "step": 2, "limits": {"yield": {"min": 212}}`)
     expect run_command("- --csv", input: in_eight_batches(source))
-      == CommandResult { stdout: statuses }
+      == CommandResult { stdout: expected_output("changeover_statuses.csv") }
   })
 }
 
@@ -243,14 +231,15 @@ test "a compound's name is as safe in a changeover's table, tally and statuses" 
 
 test "today's cuts are kept unless moving gains more than stay_within" with scenarios {
   with_tool(() => {
-    (fields, top, stdout) = each(
-      (`"first": 4, "second": 27, "stay_within": 0.1`, 3, staying_close),
-      (`"first": 4, "second": 27, "stay_within": 0.08`, 3, staying_too_far),
-      (`"first": 5, "second": 28, "stay_within": 0`, 2, staying_closest),
-      (`"first": 6, "second": 29, "stay_within": 0`, 1, staying_closer),
-      (`"first": 4, "second": 26, "step": 1, "stay_within": 1`, 1, staying_unlisted),
+    (fields, top, report) = each(
+      (`"first": 4, "second": 27, "stay_within": 0.1`, 3, "staying_close.out"),
+      (`"first": 4, "second": 27, "stay_within": 0.08`, 3, "staying_too_far.out"),
+      (`"first": 5, "second": 28, "stay_within": 0`, 2, "staying_closest.out"),
+      (`"first": 6, "second": 29, "stay_within": 0`, 1, "staying_closer.out"),
+      (`"first": 4, "second": 26, "step": 1, "stay_within": 1`, 1, "staying_unlisted.out"),
     )
-    expect run_command("- --top {top}", input: changing_by(fields)) == CommandResult { stdout }
+    expect run_command("- --top {top}", input: changing_by(fields))
+      == CommandResult { stdout: expected_output(report) }
   })
 }
 
@@ -260,7 +249,7 @@ test "today's cuts aren't kept if no pair is eligible" with scenarios {
       .replace(`"from": 3, "to": 5`, `"from": 2, "to": 3`)
       .replace(`"from": 26, "to": 29`, `"from": 29, "to": 31`)
     expect run_command("-", input: source)
-      == CommandResult { exit_code: 1, stdout: staying_no_pair }
+      == CommandResult { exit_code: 1, stdout: expected_output("staying_no_pair.out") }
   })
 }
 
@@ -270,17 +259,20 @@ test "if today's cuts break a limit, stay_within only adds a line that says so" 
     advice = "Cut at minutes 5 and 28.\n"
     reason = "Today's cuts, at minutes 2 and 34, are close enough to keep, "
       + "but broke the limit on phenols.\n"
-    expect run_command("- --top 3", input: source)
-      == CommandResult { stdout: at_once.replace(advice, advice + reason) }
+    expect run_command("- --top 3", input: source) == CommandResult {
+      stdout: expected_output("changeover_at_once.out").replace(advice, advice + reason),
+    }
   })
 }
 
 test "the report says why today's cuts aren't kept, if they're close enough" with scenarios {
   with_tool(() => {
-    (stay_within, top, stdout) = each((0.1, 2, staying_breaks), (0.05, 1, staying_breaks_too_far))
+    (stay_within, top, report) =
+      each((0.1, 2, "staying_breaks.out"), (0.05, 1, "staying_breaks_too_far.out"))
     source = changing_by("\"first\": 4, \"second\": 27, \"stay_within\": {stay_within}")
       .replace(`"max": 6.5}`, `"max": 6.5}, "yield": {"max": 225.5}`)
-    expect run_command("- --top {top}", input: source) == CommandResult { stdout }
+    expect run_command("- --top {top}", input: source)
+      == CommandResult { stdout: expected_output(report) }
   })
 }
 
@@ -289,7 +281,7 @@ test "the reason may be a limit of the changeover" with scenarios {
     limits = `"limits": {"fusels": {"max": 2870}}`
     source = changing_by(`"first": 5, "second": 28, "stay_within": 0.5, ` + limits)
     expect run_command("- --top 2", input: source)
-      == CommandResult { stdout: staying_breaks_changeover }
+      == CommandResult { stdout: expected_output("staying_breaks_changeover.out") }
   })
 }
 
@@ -307,7 +299,8 @@ test "the CSV lists the same recipes when today's cuts are kept" with scenarios 
     source = changing_by(`"first": 4, "second": 27, "stay_within": 0.1`)
       .replace(`"from": 3, "to": 5`, `"from": 4, "to": 5`)
       .replace(`"from": 26, "to": 29`, `"from": 27, "to": 28`)
-    expect run_command("- --csv", input: source) == CommandResult { stdout: staying_csv }
+    expect run_command("- --csv", input: source)
+      == CommandResult { stdout: expected_output("staying.csv") }
   })
 }
 
@@ -344,7 +337,7 @@ fn with_an_absent_compound() -> Text {
 test "a compound that isn't there shows zeros, and changes no other figure" with scenarios {
   with_tool(() => {
     expect run_command("- --top 3", input: with_an_absent_compound())
-      == CommandResult { stdout: absent_report }
+      == CommandResult { stdout: expected_output("absent.out") }
   })
 }
 

@@ -21,7 +21,7 @@ expect_text() {
 project=$(dirname "$0")/..
 
 expect_exit 0 "$PROGRAM" "$project/examples/small.json" --top 2
-diff "$project/test/small.out" out
+diff "$project/test/expected/small.out" out
 
 expect_exit 0 "$PROGRAM" "$project/examples/glen.json"
 expect_text out 'Cut at minutes 36 and 155.'
