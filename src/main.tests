@@ -1,12 +1,13 @@
 // These tests run the real main on a simulated machine.
 import csv
 import server/scenarios { CommandResult, run_command, start_command }
+import ./drafts { Draft, at_most, edited }
 import ./expected { expected_output }
 
 const small: Str = embed "../examples/small.json"
 const changing: Str = embed "../examples/changeover.json"
 
-fn with_tool(scene: fn()) {
+pub fn with_tool(scene: fn()) {
   scenarios.run(main, autostart: false, files: [("small.json", small)], scene)
 }
 
@@ -87,6 +88,27 @@ test "bad input exits with 2, and says what's wrong" with scenarios {
 
     expect run_command("small.json -n 0").exit_code == 2
     expect run_command("--help").stdout.contains("usage")
+  })
+}
+
+test "a run that would boil the charge dry is refused" with scenarios {
+  // No `Still` can have this run, so the example's text is changed.
+  source = edited(small, `"run_minutes": 60`, `"run_minutes": 123`)
+  with_tool(() => {
+    expect run_command("-", input: source) == CommandResult {
+      exit_code: 2,
+      stderr: "spirit-cut: -: still: this much heating for this long would boil the charge dry\n",
+    }
+  })
+}
+
+test "a limit on an unknown name is refused before any of the CSV is written" with scenarios {
+  mistyped = Draft { ..drafts.small, limits: [at_most("phenol", 6.0)] }
+  with_tool(() => {
+    expect run_command("- --csv", input: mistyped.text()) == CommandResult {
+      exit_code: 2,
+      stderr: "spirit-cut: -: limits: \"phenol\" isn't one of yield, abv, peak_charge, phenols\n",
+    }
   })
 }
 
