@@ -1,10 +1,6 @@
 // Shares out pairs of cuts among the cores and their lanes.
-import ./batches
-import ./changeover { has_own_outcome }
 import ./cuts { Cuts, Grid, is_before }
 import ./pot { lanes }
-import ./recipe { Recipe }
-import ./study { Study }
 
 // Only one block's results are in memory at a time, however many pairs there are.
 pub const pairs_per_block = 64 * lanes
@@ -67,39 +63,9 @@ pub fn lane_order(block: [Cuts]) -> List<Int> {
   positions
 }
 
-// Returns the recipes of one group, when the pairs are taken `lanes` at a time.
-pub fn settle_group(study: Study, pairs: [Cuts], index: Int) -> List<Recipe> {
+// Returns one group, when the pairs are taken `lanes` at a time.
+pub fn group_at(pairs: [Cuts], index: Int) -> [Cuts] {
   require 0 <= index * lanes < pairs.size
-  claim result.size == min(lanes, pairs.size - index * lanes)
-  claim every k, recipe in result {
-    recipe.is_outcome_of(study.criteria.settling, pairs[index * lanes + k])
-  }
 
-  claim every recipe in result { has_own_outcome(recipe, study.criteria) }
-
-  group = pairs[index * lanes..].first_items(lanes)
-  var recipes = batches.settle(study.still, study.criteria.settling, group)
-  add_changeovers(study, edit recipes)
-  recipes
-}
-
-// If the study has a changeover, follows it to each recipe that would otherwise be eligible.
-fn add_changeovers(study: Study, edit recipes: [Recipe]) {
-  proved require every recipe in recipes { recipe.changeover is none }
-  claim every k, recipe in recipes {
-    identical(Recipe { ..recipe, changeover: none }, (old recipes)[k])
-      and has_own_outcome(recipe, study.criteria)
-  }
-
-  criteria = study.criteria
-  plan = criteria.changeover else return
-  var chosen = List<Size>()
-  for k, recipe in recipes {
-    if criteria.settled_verdict(recipe) is :eligible { chosen.push(k) }
-  }
-
-  if chosen.is_empty() { return }
-  goals = chosen.map(k => recipes[k].cuts)
-  courses = batches.change_over(study.still, criteria.settling, plan, goals, (_, _) => {})
-  for lane, k in chosen { recipes[k].changeover = courses[lane].outcome }
+  pairs[index * lanes..min((index + 1) * lanes, pairs.size)]
 }

@@ -10,6 +10,7 @@ import ./recipe { Recipe }
 import ./shortlist { Entry, Places, Shortlist }
 import ./study { Study }
 import ./tally { Counted, Tally }
+import ./trying { try_group }
 
 pub type Boiled {
   pub readonly shortlist: Shortlist,
@@ -70,7 +71,7 @@ fn Boiled.add_block(edit self, study: Study, pairs: [Cuts], forecaster: read For
   (arranged, places) = (blocks.arrange(pairs), @shortlist.places)
   groups = parallel.filled_by(
     pairs.size.ceil_div(lanes),
-    index => Boiled.of_group(study, places, arranged, index, forecaster),
+    index => Boiled.of_group(study, places, blocks.group_at(arranged, index), forecaster),
   )
   prove every done in 0..=groups.size {
     every cuts: Cuts {
@@ -102,17 +103,15 @@ fn Boiled.of_all(take groups: List<Boiled>) -> Boiled {
 fn Boiled.of_group(
   study: Study,
   places: Places,
-  pairs: [Cuts],
-  index: Int,
+  group: [Cuts],
   forecaster: read Forecaster?,
 ) -> Boiled {
-  require 0 <= index * lanes < pairs.size
-  spec group = pairs[index * lanes..min((index + 1) * lanes, pairs.size)]
+  require 1 <= group.size <= lanes
   claim result.shortlist.is_for(study.criteria, places)
   claim every cuts: Cuts { result.tally.times_counted(cuts) == group.count_of(cuts) }
 
   var boiled = Boiled(study.criteria, places)
-  recipes = blocks.settle_group(study, pairs, index)
+  recipes = try_group(study, group)
   boiled.has_wrong_forecast =
     forecaster is some(used) and not used.agrees_with(study.criteria, recipes)
   for k, recipe in take recipes {

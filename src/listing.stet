@@ -8,6 +8,7 @@ import ./cuts { Cuts }
 import ./pot { lanes }
 import ./recipe { Recipe }
 import ./study { Study, csv_headings, measures, name_of }
+import ./trying { try_group }
 
 const bytes_per_piece = 64 * 1024
 const usual_cell_bytes = 20
@@ -87,7 +88,7 @@ fn Page.fill(edit self, study: Study, layout: Layout, block: [Cuts]) {
   groups = block.size.ceil_div(lanes)
   @groups.grow_to(groups, Lines {})
   @groups[..groups].parallel_each((index, edit lines) => {
-    recipes = blocks.settle_group(study, arranged, index)
+    recipes = try_group(study, blocks.group_at(arranged, index))
     lines.text.clear()
     lines.text.reserve(recipes.size * (layout.shown.size + 2) * usual_cell_bytes)
     for k, recipe in recipes {

@@ -1,9 +1,9 @@
 // Whether today's cuts are close enough to the house style to keep.
-import ./blocks
 import ./changeover { what_is_eligible_is_reached }
 import ./criteria { Criteria, Verdict }
 import ./shortlist { Entry, Shortlist }
 import ./study { Study }
+import ./trying { try_pair }
 
 // What becomes of today's cuts.
 pub type Decision =
@@ -41,7 +41,7 @@ pub fn decide(study: Study, shortlist: Shortlist) -> Decision {
   claim if study.criteria.changeover is some(given)
       and given.stay_within is some(most)
       and shortlist.entries.first() is some(best) {
-    recipe = blocks.settle_group(study, [given.today.cuts], 0)[0]
+    recipe = try_pair(study, given.today.cuts)
     is_close = study.criteria.distance_of(recipe) - best.distance <= most
     match result {
       :moved => not is_close
@@ -59,7 +59,7 @@ pub fn decide(study: Study, shortlist: Shortlist) -> Decision {
 
   // Today's cuts are judged as any pair is, by the limits and by their own changeover. The search
   // can't say how that went, since they may be outside the windows or off the list.
-  today = blocks.settle_group(study, [plan.today.cuts], 0)[0]
+  today = try_pair(study, plan.today.cuts)
   distance = study.criteria.distance(today)
   if not distance - closest.distance <= stay_within { return :moved }
 
