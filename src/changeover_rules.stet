@@ -89,7 +89,6 @@ pub spec fn Changeover.safely_reaches(self, goal: Cuts, settling: Settling) -> B
 }
 
 pub proof fn what_is_eligible_is_reached(recipe: Recipe, criteria: Criteria) {
-  about has_own_outcome(recipe, criteria)
   claim if has_own_outcome(recipe, criteria)
       and criteria.is_met_by(recipe)
       and criteria.changeover is some(plan) {

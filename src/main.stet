@@ -6,6 +6,7 @@ import ./listing
 import ./report
 import ./search { Findings }
 import ./shortlist { Places }
+import ./staying { Decision }
 import ./study { Study }
 
 const no_recommendation_code: u8 = 1
@@ -39,16 +40,17 @@ fn print_results(given: Study, options: Options) -> u8 {
     return 0
   }
 
-  print_report(given, search.search(given, options.top))
+  findings = search.search(given, options.top)
+  print_report(given, findings, staying.decide(given, findings))
 }
 
 // Returns the exit code.
-fn print_report(given: Study, findings: Findings) -> u8 {
+fn print_report(given: Study, findings: Findings, decision: Decision?) -> u8 {
   if findings.has_wrong_forecast {
     io.print_error("spirit-cut: a forecast was wrong, so every pair was boiled in full")
   }
 
-  print(report.text(given, findings))
+  print(report.text(given, findings, decision))
   if findings.shortlist.entries.is_empty() { no_recommendation_code } else { 0 }
 }
 

@@ -3,6 +3,7 @@ import csv
 import server/scenarios { CommandResult, run_command, start_command }
 import ./drafts { Draft, at_most, edited }
 import ./expected { expected_output }
+import ./samples { cuts_at }
 
 const small: Str = embed "../examples/small.json"
 const changing: Str = embed "../examples/changeover.json"
@@ -139,7 +140,11 @@ test "a reader that goes away ends the tool with 141" with scenarios {
 
 fn report_after_a_wrong_forecast() -> u8 {
   given = study.read(small) catch _ { return bad_input_code }
-  print_report(given, Findings { ..search.search(given, 2), has_wrong_forecast: true }) catch _ {
+  print_report(
+    given,
+    Findings { ..search.search(given, 2), has_wrong_forecast: true },
+    none,
+  ) catch _ {
     lost_output_code
   }
 }
@@ -310,8 +315,8 @@ test "the reason may be a limit of the changeover" with scenarios {
 // Cuts that have settled nearly always go on doing so, so this verdict is put in by hand.
 test "or that their own changeover doesn't finish" {
   given = study.read(in_eight_batches(changing_by(`"first": 4, "second": 27, "stay_within": 1`)))
-  findings = Findings { ..search.search(given, 1), today: :passed_over(:changeover_unfinished) }
-  expect report.text(given, findings).lines()[1]
+  decision = Decision.passed_over(cuts_at(4, 27), :changeover_unfinished)
+  expect report.text(given, search.search(given, 1), decision).lines()[1]
     == "Today's cuts, at minutes 4 and 27, are close enough to keep, "
       + "but didn't finish the changeover in 8 batches."
 }

@@ -12,16 +12,16 @@ import ./shortlist { Entry }
 import ./staying { Decision }
 import ./study { Study, changeover_headings, measures, name_of, ranking_headings }
 
-pub fn text(study: Study, findings: Findings) -> Text {
+pub fn text(study: Study, findings: Findings, decision: Decision?) -> Text {
   entries = findings.shortlist.entries
   best = entries.first() else return "No cuts can be recommended.\n\n{tally(study, findings)}"
-  recommended = if findings.today is :kept(today) { today } else { best }
+  recommended = if decision is some(:kept(today)) { today } else { best }
   var sections: List<Text> = [
-    advice(study, best, findings.today),
+    advice(study, best, decision),
     ranking(study, entries),
     balance(study, recommended.recipe),
   ]
-  if findings.today is not :kept(_) and study.criteria.changeover is some(plan) {
+  if decision is not some(:kept(_)) and study.criteria.changeover is some(plan) {
     sections.push(changeover_to(best.recipe.cuts, study, plan))
   }
 
@@ -30,20 +30,18 @@ pub fn text(study: Study, findings: Findings) -> Text {
   sections.join("\n")
 }
 
-fn advice(study: Study, best: Entry, decision: Decision) -> Text {
+fn advice(study: Study, best: Entry, decision: Decision?) -> Text {
   move = "Cut at {minutes(best.recipe.cuts)}.\n"
   match decision {
-    :moved => move
-    :kept(today) => {
+    none => move
+    some(:kept(today)) => {
       distances = "{today.distance.to_fixed(3)}, against {best.distance.to_fixed(3)}"
       "Keep today's cuts, at {minutes(today.recipe.cuts)}.\n"
         + "Their distance is {distances} at {minutes(best.recipe.cuts)}.\n"
     }
-    :passed_over(verdict) => {
-      plan = study.criteria.changeover else panic("today's cuts come from a changeover")
-      "{move}Today's cuts, at {minutes(plan.today.cuts)}, are close enough to keep, "
+    some(:passed_over(today, verdict)) =>
+      "{move}Today's cuts, at {minutes(today)}, are close enough to keep, "
         + "but {heading(verdict, study)}.\n"
-    }
   }
 }
 

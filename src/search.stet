@@ -7,7 +7,6 @@ import ./forecast { Forecaster }
 import ./recipe { Recipe }
 import ./shortlist { Entry, Places, Shortlist }
 import ./sieve { Sieve, implies, is_ruled_out }
-import ./staying { Decision, gives_up_little, is_fit_to_keep }
 import ./study { Study }
 import ./tally { Counted, Tally }
 
@@ -19,16 +18,11 @@ const pairs_per_band = 1 << 18
 const max_waiting = 1 << 15
 
 // After a wrong forecast, the rest is from boiling every pair.
-pub data Findings {
-  shortlist: Shortlist,
-  tally: Tally,
-  has_wrong_forecast: Bool = false,
-  today: Decision = :moved,
-}
+pub data Findings { shortlist: Shortlist, tally: Tally, has_wrong_forecast: Bool = false }
 
 // These are the tally and the shortlist that boiling every pair would give, as long as the
 // forecasts are right about the pairs that weren't boiled.
-spec fn Findings.are_right(self, study: Study, places: Places) -> Bool {
+pub spec fn Findings.are_right(self, study: Study, places: Places) -> Bool {
   @shortlist.is_for(study.criteria, places)
     // Each pair in the windows is counted once, and no other is.
     and (every cuts: Cuts { @tally.times_counted(cuts) == Int(study.grid.has(cuts)) })
@@ -68,26 +62,15 @@ pub fn search(study: Study, places: Places) -> Findings {
     }) and every pair in result.tally.pairs { pair.evidence is :boiled(_) }
   }
 
-  // Today's cuts are only kept if they're fit to be recommended, and no eligible pair, whether it's
-  // listed or not, is closer by more than `stay_within`.
-  claim if result.today is :kept(today) {
-    is_fit_to_keep(today, study.criteria)
-      and not result.shortlist.entries.is_empty()
-      and every pair in result.tally.pairs {
-        every other: Entry {
-          if pair.verdict is :eligible
-              and pair.describes(study.criteria, other.recipe)
-              and other.is_measured_by(study.criteria) {
-            gives_up_little(today, other, study.criteria)
-          }
-        }
-      }
-  }
-
   // A forecast says nothing about a changeover, and the tally needs every eligible pair's.
-  if study.criteria.changeover is not none {
-    var findings = boil_all(study, places)
-    findings.today = staying.decide(study, findings.shortlist)
+  if study.criteria.changeover is some(plan) {
+    findings = boil_all(study, places)
+    prove every entry in findings.shortlist.entries {
+      plan.safely_reaches(entry.recipe.cuts, study.criteria.settling)
+    } by {
+      what_is_eligible_is_reached(entry.recipe, study.criteria)
+    }
+
     return findings
   }
 
@@ -101,7 +84,7 @@ pub fn search(study: Study, places: Places) -> Findings {
 
 fn search_with(forecaster: Forecaster, study: Study, places: Places) -> Findings {
   proved require study.criteria.changeover is none
-  claim result.are_right(study, places) and result.today is :moved
+  claim result.are_right(study, places)
 
   sift_and_boil(study, places, forecaster)
     else Findings { ..boil_all(study, places), has_wrong_forecast: true }
@@ -109,7 +92,7 @@ fn search_with(forecaster: Forecaster, study: Study, places: Places) -> Findings
 
 fn boil_all(study: Study, places: Places, block_size: Int? = none) -> Findings {
   require (block_size else 1) >= 1
-  claim result.are_right(study, places) and result.today is :moved
+  claim result.are_right(study, places)
   claim every pair in result.tally.pairs { pair.evidence is :boiled(_) }
 
   var boiled = Boiled(study.criteria, places)
@@ -138,9 +121,7 @@ fn sift_and_boil(
 ) -> Findings? {
   require band_size >= 1
   proved require study.criteria.changeover is none
-  claim if result is some(findings) {
-    findings.are_right(study, places) and findings.today is :moved
-  }
+  claim if result is some(findings) { findings.are_right(study, places) }
 
   grid = study.grid
   firsts_per_band = band_size.ceil_div(grid.second.size())

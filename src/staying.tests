@@ -1,16 +1,21 @@
-import ./cuts { Cuts }
 import ./plain
 import ./recipe { Recipe }
 import ./samples { cuts_at }
-import ./search
 
 const example: Str = embed "../examples/changeover.json"
 
 // Returns the example with these fields in its changeover. Its closest pair is 5 and 28.
 fn changing_by(fields: Str) -> Text { example.replace(`"first": 2, "second": 34`, fields) }
 
+// Returns how many pairs are eligible, and what becomes of today's cuts.
+fn eligible_and_decision(source: Str) -> (Int, Decision?) {
+  given = study.read(source)
+  findings = search.search(given, 1)
+  (findings.tally.eligible, decide(given, findings))
+}
+
 fn kept_cuts(source: Str) -> Cuts? {
-  :kept(today) = search.search(study.read(source), 1).today else return none
+  (_, some(:kept(today))) = eligible_and_decision(source) else return none
   today.recipe.cuts
 }
 
@@ -38,15 +43,15 @@ test "cuts that break a limit aren't kept, however close they are" {
 
   limit = each(`"fusels": {"max": 2875}`, `"yield": {"min": 224}`, `"peak_charge": {"min": 1420}`)
   strict = source.replace(`"limits": {`, `"limits": {` + limit + ", ")
-  findings = search.search(study.read(strict), 1)
-  expect findings.tally.eligible > 0 and findings.today is :passed_over(:breaks(_))
+  (eligible, decision) = eligible_and_decision(strict)
+  expect eligible > 0 and decision is some(:passed_over(_, :breaks(_)))
 }
 
 test "cuts that overfill the still aren't kept, and their leftovers rule out every other pair" {
   source = changing_by(`"first": 6, "second": 29, "stay_within": 1e9`)
     .replace(`"limits": {`, `"limits": {"peak_charge": {"max": 1411}, `)
-  findings = search.search(study.read(source), 1)
-  expect findings.tally.eligible == 0 and findings.today is :moved
+  (eligible, decision) = eligible_and_decision(source)
+  expect eligible == 0 and decision is none
 }
 
 // These cuts settle at 225.73 LPA, and their next batch gives 226.33.
@@ -55,8 +60,8 @@ test "cuts whose own changeover breaks one of its limits aren't kept" {
   source = changing_by(`"first": 4, "second": 27, "stay_within": 1, ` + limits)
   expect kept_cuts(source) == cuts_at(4, 27)
 
-  findings = search.search(study.read(source.replace("227", each("226", "225.5"))), 1)
-  expect findings.tally.eligible > 0 and findings.today is :passed_over(:changeover_breaks(_))
+  (eligible, decision) = eligible_and_decision(source.replace("227", each("226", "225.5")))
+  expect eligible > 0 and decision is some(:passed_over(_, :changeover_breaks(_)))
 }
 
 test "the cuts that are kept are those that the plain version would keep" {
@@ -74,8 +79,9 @@ test "the cuts that are kept are those that the plain version would keep" {
     and made.all(batch => batch.compounds[0].collected / batch.alcohol.collected >= 2800.0)
     and not eligible.is_empty()
     and eligible.all(entry => distance - entry.distance <= stay_within)
-  expect (findings.today is :kept(_)) == is_kept
-  if findings.today is :kept(entry) {
+  decision = decide(given, findings)
+  expect (decision is some(:kept(_))) == is_kept
+  if decision is some(:kept(entry)) {
     expect Recipe { ..entry.recipe, changeover: none } == today and entry.distance == distance
   }
 }
