@@ -9,8 +9,8 @@
 // 1. A pot's share is the part of its heat content that's in alcohol.
 import parallel
 import cpu/simd
-import ./bends
 import ./pot { Boiler, Liquids, lanes }
+import ./steps { Steps, sharpest_bend }
 import ./still { Still, alcohol_kj_per_litre, heat_to_boil, water_kj_per_litre }
 
 // A position on the curve is a number of cells from its strong end.
@@ -163,14 +163,14 @@ fn vapor_share(still: Still, share: F64) -> F64 {
 fn is_regular(still: Still, top_abv: F64) -> Bool {
   (rows, values) = (still.pot_abv[..], still.alcohol_volatility[..])
   if values[0] < min_alcohol_volatility { return false }
-  if bends.sharpest(still, top_abv) > max_bend { return false }
-  step_share = pot.Steps.of(still).share
+  if sharpest_bend(still, top_abv) > max_bend { return false }
+  steps = Steps.of(still)
   for j in 1..rows.size {
     if rows[j - 1] >= top_abv { break }
     abv = min(rows[j], top_abv)
     volatility = still.alcohol_volatility_at(abv)
     width = rows[j] - rows[j - 1]
-    abv_per_step = bends.abv_per_share(abv, max(values[j - 1], volatility)) * step_share
+    abv_per_step = steps.abv_lost(abv, max(values[j - 1], volatility))
     if volatility < min_alcohol_volatility { return false }
     if width < 0.5 * abv_per_step { return false }
   }

@@ -1,13 +1,13 @@
 // The plain version of `batches`. It takes the same steps with the same arithmetic, so its answers
 // are the same to the last bit, but it follows one pot and never skips any work.
-import ./bends
 import ./cuts { Cuts }
 import ./ledger { Ledger, Settling }
 import ./recipe { Recipe }
 import ./samples { cuts_at }
+import ./steps { sharpest_bend }
 import ./still { Still, heat_to_boil }
 
-fn step_share(still: Still) -> F64 {
+fn smooth_share(still: Still) -> F64 {
   alcohol = still.alcohol_volatility
   var share = 0.02
   for volatility in alcohol { share = min(share, 0.1 / volatility) }
@@ -24,8 +24,8 @@ fn step_share(still: Still) -> F64 {
     }
 
     if rise == 0.0 { continue }
-    abv_per_share = still.pot_abv[j] * max(alcohol[j], alcohol[j - 1])
-    rise_per_share = rise * abv_per_share / (still.pot_abv[j] - still.pot_abv[j - 1])
+    fastest = still.pot_abv[j] * max(alcohol[j], alcohol[j - 1])
+    rise_per_share = rise * fastest / (still.pot_abv[j] - still.pot_abv[j - 1])
     share = min(share, max((0.04 / rise_per_share).sqrt(), 0.04 / rise))
   }
 
@@ -41,9 +41,9 @@ fn progress(still: Still, j: Int, strength: F64) -> F64 {
 // Returns what's left of alcohol, water and each compound.
 fn boil(still: Still, before: [F64], heat: F64) -> List<F64> {
   volatilities = still.alcohol_volatility
-  shortening = max(1.0, step_share(still) * bends.sharpest(still) / 0.0125)
-  share = step_share(still) / shortening.pow(0.4)
-  near_cut = shortening.pow(0.4) / shortening
+  shortening = max(1.0, smooth_share(still) * sharpest_bend(still) / 0.0125)
+  full_share = smooth_share(still) / shortening.pow(0.4)
+  scale_at_cut = shortening.pow(0.4) / shortening
   var alcohol = before[0], water = before[1], alcohol_per_kj = 0.0, water_per_kj = 0.0
   var heat_left = heat, heat_content = heat_to_boil(alcohol, water), step = 0.0
   var exposure_from = List.filled(volatilities.size + 1, 0.0)
@@ -69,8 +69,8 @@ fn boil(still: Still, before: [F64], heat: F64) -> List<F64> {
       exposure_from[j + 1] = progress(still, j, strength).mul_add(exposure, exposure_from[j + 1])
     }
 
-    (full, to_cut) = (share * heat_content, min(heat - heat_left, heat_left))
-    step = min(heat_left, min(full, near_cut * max(to_cut, full)))
+    (full, to_cut) = (full_share * heat_content, min(heat - heat_left, heat_left))
+    step = min(heat_left, min(full, scale_at_cut * max(to_cut, full)))
     heat_left -= step
     heat_content -= step
     if step <= 0.0 { break }

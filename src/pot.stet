@@ -4,8 +4,8 @@
 // the water's logarithm falls by d, which we call the exposure, the substance's falls by v * d.
 // Volatilities depend on the pot's strength, and the compounds are too scarce to affect that. So
 // only alcohol and water are stepped through time, while we add up the exposure at each strength.
-// That then gives each compound's loss at once.
-import ./bends
+// That then gives each compound's loss at once. steps.stet chooses how long the steps are.
+import ./steps { Steps }
 import ./still { Still, heat_to_boil }
 
 // A step waits on two divisions, so it takes several vectors' worth of lanes to keep a core busy.
@@ -16,34 +16,6 @@ pub type Row = [F64; lanes]
 
 // The litres in each pot.
 pub data Liquids { alcohol: Row = [0.0; lanes], water: Row = [0.0; lanes] }
-
-// A step boils off at most these shares of the pot's heat content and of its alcohol.
-const max_step_of_heat = 0.02
-const max_step_of_alcohol = 0.1
-
-// A weak charge loses its alcohol quickly from the start, so the errors of more steps add up. A
-// step from the fresh charge boils off at most this share of it.
-const max_step_of_fresh_alcohol = 0.05
-
-// The most that a volatility's change during a step, times the step's exposure, may come to.
-const max_step_blur = 0.04
-
-// A change in alcohol's volatility counts for more, since an error there feeds back on the
-// strength.
-const alcohol_blur_weight = 8.0
-
-// A step that crosses a bend is off by a share of what it boils, and a short heart has no other
-// steps to dilute that. So next to a cut, this is the most for a step's share times the bend.
-const max_bend_at_cut = 0.0125
-
-// If the steps at a cut have to be some times shorter, all are shorter by this power of that. Their
-// errors shift where a cut falls on the tables, which at a bend shows in the heart.
-const shortening_power = 0.4
-
-// A step uses at most `share` of the pot's heat content. It also uses at most `near_cut` of the
-// heat from there to the nearer end of its boil, though it needn't be less than `near_cut` of a
-// full step.
-pub data Steps { share: F64, near_cut: F64 }
 
 // The strengths between two neighboring rows of the tables, as fractions.
 data Span {
@@ -102,48 +74,6 @@ fn spans_of(still: Still) -> List<Span> {
   })
 
   spans
-}
-
-// With tables as smooth as glen's, the bend changes nothing, and `near_cut` is 1.
-pub fn Steps.of(still: Still) -> Steps {
-  usual = step_share(still)
-  at_cut = max(1.0, usual * bends.sharpest(still) / max_bend_at_cut)
-  everywhere = at_cut.pow(shortening_power)
-  Steps { share: usual / everywhere, near_cut: everywhere / at_cut }
-}
-
-// Returns the share of a pot's heat content that one step may use. A step reads the tables at just
-// one strength, so it has to be shorter where they're steep. Every substance takes the same steps,
-// so a compound that isn't in the charge has no say in them.
-fn step_share(still: Still) -> F64 {
-  alcohol = still.alcohol_volatility
-  most_volatile = alcohol.max() else panic("a table has at least one row")
-  var share = min(max_step_of_heat, max_step_of_alcohol / most_volatile)
-  share = min(share, max_step_of_fresh_alcohol / fresh_alcohol_loss(still))
-  for j in 1..still.pot_abv.size {
-    var rise = alcohol_blur_weight * (alcohol[j] - alcohol[j - 1]).abs()
-    for compound in still.compounds {
-      if not compound.is_present() { continue }
-      rise = max(rise, (compound.volatility[j] - compound.volatility[j - 1]).abs())
-    }
-
-    if rise == 0.0 { continue }
-
-    // A step sees the part of the rise that it crosses, and at most all of it.
-    abv_per_share = still.pot_abv[j] * max(alcohol[j], alcohol[j - 1])
-    rise_per_share = rise * abv_per_share / (still.pot_abv[j] - still.pot_abv[j - 1])
-    share = min(share, max((max_step_blur / rise_per_share).sqrt(), max_step_blur / rise))
-  }
-
-  share
-}
-
-// Returns the share of its alcohol that the fresh charge loses, for each share of its heat content.
-fn fresh_alcohol_loss(still: Still) -> F64 {
-  charge = still.charge
-  volatility = still.alcohol_volatility_at(charge.abv)
-  weighted = heat_to_boil(volatility * charge.alcohol_litres(), charge.water_litres())
-  volatility * charge.heat_to_boil_dry() / weighted
 }
 
 // Puts `heat` kilojoules into each of the pots `before`. Sets `after` to what's left in them, and
@@ -294,17 +224,7 @@ simd fn Boiler.boil_liquids(edit self, before: Liquids, heat: Row, edit after: L
       }
     }
 
-    var longest = [0.0; lanes]
-    for k in 0..lanes { longest[k] = steps.share * heat_content[k] }
-    if steps.near_cut < 1.0 {
-      for k in 0..lanes {
-        used = heat[k] - heat_left[k]
-        to_cut = if used < heat_left[k] { used } else { heat_left[k] }
-        graded = steps.near_cut * (if to_cut > longest[k] { to_cut } else { longest[k] })
-        longest[k] = if graded < longest[k] { graded } else { longest[k] }
-      }
-    }
-
+    longest = steps.longest(heat_content, heat, heat_left)
     for k in 0..lanes {
       step[k] = if heat_left[k] < longest[k] { heat_left[k] } else { longest[k] }
       heat_left[k] -= step[k]
