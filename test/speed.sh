@@ -3,6 +3,7 @@
 # and in whatever order its recipes turn up. They're compared by processor time, which doesn't
 # depend on what else the machine is doing.
 set -eu
+. "$(dirname "$0")/helpers.sh"
 
 # Sets `spent` to the whole seconds of processor time that this script's commands have used.
 read_clock() {
@@ -10,46 +11,38 @@ read_clock() {
   spent=$(awk 'NR == 2 { split($1, user, "m"); print int(60 * user[1] + user[2]) }' clock)
 }
 
-# Tries every pair of cuts in a twelve-hour run, with no limits. It takes the measure to aim at, its
-# target, and the aldehydes in the charge.
-check() {
-  cat > study.json <<END
-{
-$(sed -e '1d' -e '/"cuts"/,$d' -e "s/\"mg_per_litre\": 15,/\"mg_per_litre\": $3,/" \
-    -e 's/"run_minutes": 420/"run_minutes": 720/' -e 's/"heating_kw": 400/"heating_kw": 233/' \
-    "$(dirname "$0")/../examples/glen.json")
-  "house_style": {"$1": {"target": $2, "margin": 1}}
+# Prints glen with a twelve-hour run, no windows and no limits. It takes the one measure to aim at,
+# and its target.
+aiming_at() {
+  remove_windows < "$glen" | stretch_run 720 233 | edit_study '/"house_style"/,$d'
+  printf '"house_style": {"%s": {"target": %s, "margin": 1}}}\n' "$1" "$2"
 }
-END
 
+set_aldehydes() { edit_study "s/\"mg_per_litre\": 15,/\"mg_per_litre\": $1,/"; }
+
+# Takes a name for the study, which is on standard input.
+check() {
+  echo "checking $1"
+  cat > study.json
   read_clock
   before=$spent
   "$PROGRAM" study.json --csv > all.csv
   read_clock
   allowed=$((4 * (spent - before + 1)))
 
-  awk -F, '$4 == "eligible" { printf "%.17f %d %d\n", $5, $1, $2 }' all.csv \
-    | LC_ALL=C sort -n -k1,1 -k2,2 -k3,3 | cut -d ' ' -f 2- > ranked
+  rank_csv
   for top in 3000 100000 9223372036854775807; do
-    if (ulimit -t "$allowed" && exec "$PROGRAM" study.json --top "$top" > report); then
-      head -n "$top" ranked > closest
-      awk '$1 == "target" { exit } NR >= 6 { print $1, $2 }' report | cmp closest -
-    else
-      echo "$*: listing $top failed, or took more than $allowed s"
-      exit_code=1
-    fi
+    (ulimit -t "$allowed" && exec "$PROGRAM" study.json --top "$top" > report) \
+      || fail "listing $top failed, or took more than $allowed s"
+    expect_ranked_list "$top"
   done
 }
 
-exit_code=0
-
 # Later cuts are closer, so most recipes go near the top of the list.
-check phenols 1000 15
+aiming_at phenols 1000 | check 'later cuts first'
 
 # The same, but a trace that's this faint can't be forecast, so every pair is boiled.
-check phenols 1000 1e-40
+aiming_at phenols 1000 | set_aldehydes 1e-40 | check 'no forecast'
 
 # Every recipe ties.
-check aldehydes 1 0
-
-exit "$exit_code"
+aiming_at aldehydes 1 | set_aldehydes 0 | check 'all tied'

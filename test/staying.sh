@@ -1,11 +1,7 @@
 #!/bin/sh
 # Keeps today's cuts in the glen example, and then against every pair of cuts in a slow day's run.
 set -eu
-
-glen=$(dirname "$0")/../examples/glen.json
-
-# Takes the changeover's fields, and adds them to the study on standard input.
-add_changeover() { sed "s/^  \"house_style\"/  \"changeover\": {$1}, &/"; }
+. "$(dirname "$0")/helpers.sh"
 
 list_and_tally() { sed -n '/^Closest/,/^$/p; /^Pairs/,$p' "$1"; }
 
@@ -27,12 +23,18 @@ Today's cuts, at minutes 33 and 151, are close enough to keep, but broke the lim
 END
 
 # This is the study whose report changeover.sh checks against its CSV.
-fusels='"limits": {"fusels": {"max": 3100}}'
-sed -e '/"cuts": {/,/^  },/d' -e 's/"run_minutes": 420/"run_minutes": 1440/' \
-  -e 's/"heating_kw": 400/"heating_kw": 116.7/' "$glen" \
-  | add_changeover "\"first\": 69, \"second\": 617, \"step\": 12, $fusels, \"stay_within\": 12" \
-  | "$PROGRAM" - > kept
+slow_day | add_changeover "$slow_day_changeover, \"stay_within\": 12" | "$PROGRAM" - > kept
 grep -qx "Keep today's cuts, at minutes 69 and 617." kept
 grep -qx 'Their distance is 12.685, against 0.971 at minutes 98 and 503.' kept
-tail -n 9 kept | sed 's/Pairs of cuts tried://; s/,//g' | awk '{ print $1 }' | paste -s -d " " - \
-  | grep -qx '1037520 255592 573596 195038 0 0 6417 0 6877'
+report_tally kept > tally
+diff - tally <<'END'
+1037520 tried
+255592 eligible
+573596 unsettled
+195038 breaks yield
+0 breaks peak_charge
+0 breaks fusels
+6417 changeover unfinished
+0 changeover breaks peak_charge
+6877 changeover breaks fusels
+END

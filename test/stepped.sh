@@ -2,25 +2,16 @@
 # Checks the report against the CSV where alcohol's table has a step, and a limit is very near the
 # closest recipe's yield.
 set -eu
-
-exit_code=0
+. "$(dirname "$0")/helpers.sh"
 
 # Takes a name for the study, which is on standard input and has a limit on yield and no other.
 check() {
+  echo "checking $1"
   cat > study.json
-  "$PROGRAM" study.json --top 40 > report
-  "$PROGRAM" study.json --csv > all.csv
-
-  awk -F, '$4 == "eligible" { printf "%.17f %d %d\n", $5, $1, $2 }' all.csv \
-    | LC_ALL=C sort -n -k1,1 -k2,2 -k3,3 | cut -d ' ' -f 2- > ranked
-  head -n 40 ranked > expected
-  awk -F, '{ count[$4]++ }
-    END { printf "%d\n%d\n%d\n", count["eligible"], count["unsettled"], count["breaks yield"] }
-  ' all.csv >> expected
-
-  awk 'NR >= 6 && NR <= 45 { print $1, $2 }' report > found
-  tail -n 3 report | awk '{ gsub(",", ""); print $1 }' >> found
-  diff expected found || { echo "$1: the report and the CSV disagree"; exit_code=1; }
+  run_both
+  rank_csv
+  expect_ranked_list 40
+  expect_csv_tally eligible unsettled 'breaks yield'
 }
 
 check 'a step at 41%' <<'END'
@@ -41,5 +32,3 @@ check 'a step at 53%' <<'END'
  "house_style": {"abv": {"target": 82, "margin": 1}},
  "limits": {"yield": {"min": 676}}}
 END
-
-exit "$exit_code"
