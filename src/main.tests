@@ -12,61 +12,23 @@ pub fn with_tool(scene: fn()) {
   scenarios.run(main, autostart: false, files: [("small.json", small)], scene)
 }
 
+// Runs the command with the study on standard input.
+pub fn run_study(study: Draft, options: Str = "") -> CommandResult {
+  run_command("- {options}", input: study.text())
+}
+
+// Returns the cells of the study's CSV, with its header as row 0.
+pub fn csv_rows(study: Draft) -> List<List<Text>> {
+  result = run_study(study, "--csv")
+  expect result.exit_code == 0
+  csv.rows(result.stdout, ',')
+}
+
 test "a study is read from a file or from standard input" with scenarios {
   with_tool(() => {
     expect run_command("small.json -n 2") == CommandResult { stdout: expected_output("small.out") }
     expect run_command("- --top 2", input: small)
       == CommandResult { stdout: expected_output("small.out") }
-  })
-}
-
-test "a limit passes over the closest recipe" with scenarios {
-  with_tool(() => {
-    result = run_command("-", input: small.replace(`"max": 6`, `"max": 4.35`))
-    expect result.exit_code == 0 and result.stdout.starts_with("Cut at minutes 3 and 24.\n")
-  })
-}
-
-fn refusal(unsettled: Str, over_limit: Str) -> CommandResult {
-  lines = [
-    "No cuts can be recommended.\n",
-    "Pairs of cuts tried: 15",
-    "   0 settled within every limit",
-    "  {unsettled}",
-    "  {over_limit} broke the limit on phenols\n",
-  ]
-  CommandResult { exit_code: 1, stdout: lines.join("\n") }
-}
-
-test "nothing is recommended if every recipe breaks a limit, or none settles" with scenarios {
-  with_tool(() => {
-    expect run_command("-", input: small.replace(`"max": 6`, `"max": 1`))
-      == refusal(" 0 didn't settle in 200 batches", "15")
-
-    impatient = small.replace(`"limits"`, `"settling": {"max_batches": 3}, "limits"`)
-    expect run_command("-", input: impatient) == refusal("15 didn't settle in 3 batches", " 0")
-  })
-}
-
-test "--csv lists every recipe, and gives a distance only to the eligible ones" with scenarios {
-  with_tool(() => {
-    strict = small.replace(`"max": 6}}`, `"max": 4.35}}`)
-    result = run_command("- --csv", input: strict)
-    expect result.exit_code == 0
-    rows = csv.rows(result.stdout, ',')
-    expect rows[0].join(" ") == "first second batches status distance yield abv peak_charge phenols"
-    expect rows.size == 16
-    expect rows[5][..5] == ["2", "24", "17", "breaks phenols", ""]
-
-    // This is the second recipe in the report.
-    expect rows[10][..4] == ["3", "24", "18", "eligible"]
-    for i, expected in [4.639, 219.74, 74.639, 1445.2, 4.3025] {
-      expect rows[10][4 + i].to_float() is some(value) and value.is_near(expected, 1e-4 * expected)
-    }
-
-    impatient = small.replace(`"limits"`, `"settling": {"max_batches": 17}, "limits"`)
-    cut_short = csv.rows(run_command("- --csv", input: impatient).stdout, ',')
-    expect cut_short[10][..5] == ["3", "24", "17", "unsettled", ""]
   })
 }
 
@@ -349,57 +311,6 @@ test "stay_within changes no pair's figures, status or place in the list" with s
     expected = list_and_tally(run_command("- --top 12", input: without).stdout)
     expect not expected.is_empty()
     expect list_and_tally(run_command("- --top 12", input: source).stdout) == expected
-  })
-}
-
-// Returns the example, without its changeover, and with a last compound that isn't in the charge.
-fn with_an_absent_compound() -> Text {
-  absent = `{"name": "absent", "mg_per_litre": 0, "volatility": [1000, 400, 30]}`
-  changing
-    .replace(`0.1]}`, `0.1]}, ` + absent)
-    .replace(`"changeover": {"first": 2, "second": 34}`, "")
-    .replace(`6.5}},`, `6.5}}`)
-}
-
-test "a compound that isn't there shows zeros, and changes no other figure" with scenarios {
-  with_tool(() => {
-    expect run_command("- --top 3", input: with_an_absent_compound())
-      == CommandResult { stdout: expected_output("absent.out") }
-  })
-}
-
-test "a limit or a target on a compound that isn't there still counts" with scenarios {
-  with_tool(() => {
-    limited = with_an_absent_compound().replace(`"limits": {`, `"limits": {"absent": {"min": 1}, `)
-    expect run_command("-", input: limited).stdout.contains("12 broke the limit on absent\n")
-
-    // It misses by 3 margins, and the other two targets hardly miss.
-    aimed = with_an_absent_compound()
-      .replace(`"house_style": {`, `"house_style": {"absent": {"target": 3, "margin": 1}, `)
-    expect run_command("-", input: aimed).stdout
-      .contains("    5      28        8     1.738  224.86")
-  })
-}
-
-// Alcohol's table has a step at 41%, where two sources join.
-const stepped = `
-  {"still": {"charge": {"litres": 8000, "abv": 15}, "heating_kw": 395, "run_minutes": 420,
-             "pot_abv":            [0,    6,  14.4, 20,   41,   41.3, 47,   63.3],
-             "alcohol_volatility": [11.5, 10, 7.33, 6.68, 4.57, 3.81, 2.99, 2.5],
-             "compounds": []},
-   "cuts": {"first": {"from": 35, "to": 36}, "second": {"from": 47, "to": 48}},
-   "house_style": {"yield": {"target": 210, "margin": 1}},
-   "limits": {"yield": {"min": 206, "max": 215}}}
-  `
-
-test "cuts whose true yield is under the limit aren't recommended" with scenarios {
-  with_tool(() => {
-    rows = csv.rows(run_command("- --csv", input: stepped).stdout, ',')
-    expect rows[1][..2] == ["35", "47"]
-    expect rows[1][5].to_float() is some(found) and found.is_near(204.69, 0.002 * 204.69)
-
-    result = run_command("-", input: stepped)
-    expect result.exit_code == 1 and result.stdout.ends_with("  4 broke the limit on yield\n")
   })
 }
 

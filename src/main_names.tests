@@ -1,8 +1,8 @@
 // Which names a compound may have, and how the command prints them.
-import server/scenarios { CommandResult, run_command }
+import server/scenarios { CommandResult }
 import ./drafts { Draft, aim, at_most, fusels, phenols, still_with, windows }
 import ./expected { expected_output }
-import ./main { with_tool }
+import ./main { run_study, with_tool }
 import ./still { Compound }
 
 test "names that differ are accepted, even if they're printed alike" with scenarios {
@@ -19,7 +19,7 @@ test "names that differ are accepted, even if they're printed alike" with scenar
   }
 
   with_tool(() => {
-    expect run_command("- --top 1", input: study.text())
+    expect run_study(study, "--top 1")
       == CommandResult { stdout: expected_output("names_alike.out") }
   })
 }
