@@ -73,6 +73,25 @@ pub fn aim(name: Str, target: F64, margin: F64) -> DraftTarget {
 pub fn at_least(name: Str, min: F64) -> DraftLimit { DraftLimit { name, min } }
 pub fn at_most(name: Str, max: F64) -> DraftLimit { DraftLimit { name, max } }
 
+// Returns the same study with a compound under another name, in its targets and limits too.
+pub fn Draft.renamed(take self, from: Str, to: Str) -> Draft {
+  expect @still.compounds.any(compound => compound.name == from)
+  var draft = self, compounds = copy draft.still.compounds
+  for edit compound in compounds { rename(edit compound.name, from, to) }
+  draft.still = Still { ..draft.still, compounds }
+  for edit target in draft.house_style { rename(edit target.name, from, to) }
+  for edit limit in draft.limits { rename(edit limit.name, from, to) }
+  if edit draft.changeover is some(today) {
+    for edit limit in today.limits { rename(edit limit.name, from, to) }
+  }
+
+  draft
+}
+
+fn rename(edit name: Text, from: Str, to: Str) {
+  if name == from { name = to }
+}
+
 pub fn Draft.text(self) -> Text {
   has_settling = @tolerance is not none or @max_batches is not none
   json.encode(File {

@@ -1,7 +1,6 @@
+import ./drafts { Draft, at_most, small, windows }
 import ./plain
 import ./samples { cuts_at }
-
-const small: Str = embed "../examples/small.json"
 
 // Returns every line but the header, written a cell at a time by the CSV library.
 fn plain_rows(given: Study) -> Text {
@@ -27,15 +26,14 @@ fn plain_rows(given: Study) -> Text {
 }
 
 test "every pair has the plain version's line, in order, whatever the size of a block" {
-  source = small
-    .replace(
-      `"to": 4}, "second": {"from": 20, "to": 24}`,
-      `"to": 8}, "second": {"from": 7, "to": 12}`,
-    )
-    .replace(`"limits"`, `"settling": {"max_batches": 14}, "limits"`)
-    .replace(`"max": 6`, `"max": 1.7`)
-    .replace("phenols", `say \"smoke\", please`)
-  given = study.read(source)
+  draft = Draft {
+    ..small,
+    cuts: windows((2, 8), (7, 12)),
+    max_batches: 14,
+    limits: [at_most("phenols", 1.7)],
+  }
+
+  given = study.read(draft.renamed("phenols", `say "smoke", please`).text())
   expected = plain_rows(given)
   for status in ["eligible", "unsettled", "breaks"] { expect expected.contains(status) }
 

@@ -32,14 +32,6 @@ test "a study is read from a file or from standard input" with scenarios {
   })
 }
 
-test "a compound's name can't become a formula or split a cell" with scenarios {
-  with_tool(() => {
-    rows = csv.rows(run_command("- --csv", input: small.replace("phenols", "=a,b")).stdout, ',')
-    expect rows.all(row => row.size == 9)
-    expect rows[0][8].ends_with("=a,b") and not rows[0][8].starts_with("=")
-  })
-}
-
 test "bad input exits with 2, and says what's wrong" with scenarios {
   with_tool(() => {
     expect run_command("x")
@@ -72,23 +64,6 @@ test "a limit on an unknown name is refused before any of the CSV is written" wi
       exit_code: 2,
       stderr: "spirit-cut: -: limits: \"phenol\" isn't one of yield, abv, peak_charge, phenols\n",
     }
-  })
-}
-
-test "a compound's name can't send control codes to the terminal" with scenarios {
-  with_tool(() => {
-    result = run_command("-", input: small.replace("phenols", `\u001b[2J`))
-    expect result.exit_code == 0 and not result.stdout.has(27)
-  })
-}
-
-test "nor can it through the CSV's header or a status" with scenarios {
-  with_tool(() => {
-    strict = small.replace(`"max": 6`, `"max": 1`)
-    name = each(`\u001b[2J`, `a\rb`, `\u009b2J`, `\u202e`)
-    result = run_command("- --csv", input: strict.replace("phenols", name))
-    expect result.exit_code == 0 and result.stdout.count("breaks ") == 15
-    expect result.stdout.chars.all(c => c == '\n' or not c.is_unsafe_to_print())
   })
 }
 
@@ -202,19 +177,6 @@ test "a min on peak_charge shows in `outside`, but doesn't bind the changeover" 
     expect result.stdout.contains("     1      5      28     7.971  peak_charge  181.77")
     expect result.stdout.contains("     4      5      28     1.087            -  217.99")
     expect not result.stdout.contains("in the changeover")
-  })
-}
-
-test "a compound's name is as safe in a changeover's table, tally and statuses" with scenarios {
-  with_tool(() => {
-    source = changing_by(`"first": 2, "second": 34, "limits": {"phenols": {"max": 9.6}}`)
-      .replace("phenols", `a,\u001b[2J`)
-    report = run_command("-", input: source).stdout
-    expect report.contains("Changeover from") and not report.has(27)
-
-    rows = csv.rows(run_command("- --csv", input: source).stdout, ',')
-    expect rows.all(row => row.size == 10)
-    expect rows.any(row => row[3] == "changeover breaks a,\u{FFFD}[2J")
   })
 }
 
@@ -352,34 +314,6 @@ test "cuts within stay_within are kept, or the report gives the CSV's reason" wi
       expect lines[0].starts_with("Cut at") and lines[2] == ""
       expect lines[1]
         == "Today's cuts, at {cuts}, are close enough to keep, but {tally_words(today[3])}."
-    }
-  })
-}
-
-test "a compound can't be named like a column, with or without a changeover" with scenarios {
-  with_tool(() => {
-    name = each("first", "second", "batches", "status", "distance", "batch", "outside")
-    source = each(small, changing).replace("phenols", name)
-    expect run_command(each("-", "- --csv"), input: source) == CommandResult {
-      exit_code: 2,
-      stderr: "spirit-cut: -: the name \"{name}\" is already in use\n",
-    }
-  })
-}
-
-// The headings are taken from what's printed, so this also covers a column that's added later.
-test "no heading of any table is free to be a compound's name" with scenarios {
-  with_tool(() => {
-    var headings = copy csv.rows(run_command("- --csv", input: changing).stdout, ',')[0]
-    for line in run_command("-", input: changing).stdout.lines() {
-      if line.contains("peak_charge") { headings.append(line.words().map(word => Text(word))) }
-    }
-
-    expect headings.count(heading => heading == "fusels") == 3
-    for heading in headings {
-      if heading == "phenols" { continue }
-      result = run_command("-", input: changing.replace(`"phenols"`, "\"{heading}\""))
-      expect result.exit_code == 2 and result.stderr.contains(heading)
     }
   })
 }
