@@ -59,6 +59,8 @@ pub const changing = Draft {
   changeover: Today { first: 2, second: 34 },
 }
 
+pub fn changing_from(take today: Today) -> Draft { Draft { ..changing, changeover: today } }
+
 pub fn windows(first: (Int, Int), second: (Int, Int)) -> Grid {
   Grid {
     first: Window { from: first.0, to: first.1 },

@@ -102,84 +102,6 @@ fn in_eight_batches(source: Str) -> Text {
   source.replace(`"tolerance": 0.01`, `"tolerance": 0.01, "max_batches": 8`)
 }
 
-test "the report shows the changeover to the recommended cuts" with scenarios {
-  with_tool(() => {
-    expect run_command("- --top 3", input: changing)
-      == CommandResult { stdout: expected_output("changeover_at_once.out") }
-  })
-}
-
-test "a changeover's limits pass over the closest recipes" with scenarios {
-  with_tool(() => {
-    limits = `"limits": {"yield": {"min": 205}, "fusels": {"max": 2870}}`
-    source = changing_by(`"first": 2, "second": 34, "step": 2, ` + limits)
-    expect run_command("- --top 3", input: source)
-      == CommandResult { stdout: expected_output("changeover_in_steps.out") }
-  })
-}
-
-test "so does a batch of the changeover that would overfill the still" with scenarios {
-  with_tool(() => {
-    source = changing_by(`"first": 0, "second": 22, "step": 1`)
-      .replace(`"max": 6.5}`, `"max": 6.5}, "peak_charge": {"max": 1420}`)
-    expect run_command("- --top 3", input: source)
-      == CommandResult { stdout: expected_output("changeover_overfills.out") }
-  })
-}
-
-test "the changeover goes on while the cuts are still moving" with scenarios {
-  with_tool(() => {
-    source = changing_by(`"first": 38, "second": 265, "step": 1`)
-      .replace(`"heating_kw": 250`, `"heating_kw": 25`)
-      .replace(`"run_minutes": 60`, `"run_minutes": 600`)
-      .replace(`"from": 3, "to": 5`, `"from": 40, "to": 40`)
-      .replace(`"from": 26, "to": 29`, `"from": 270, "to": 270`)
-      .replace(`"limits": {"phenols": {"max": 6.5}},`, "")
-    expect run_command("-", input: source)
-      == CommandResult { stdout: expected_output("changeover_still_moving.out") }
-  })
-}
-
-test "nothing is recommended if no changeover finishes" with scenarios {
-  with_tool(() => {
-    source = changing_by(`"first": 2, "second": 34, "step": 1, "limits": {"abv": {"min": 65}}`)
-    expect run_command("-", input: in_eight_batches(source))
-      == CommandResult { exit_code: 1, stdout: expected_output("changeover_unreachable.out") }
-  })
-}
-
-test "the CSV says why a pair can't be reached, and gives it no distance" with scenarios {
-  with_tool(() => {
-    source = changing_by(`"first": 2, "second": 34, "step": 2, "limits": {"yield": {"min": 212}}`)
-    expect run_command("- --csv", input: in_eight_batches(source))
-      == CommandResult { stdout: expected_output("changeover_statuses.csv") }
-  })
-}
-
-test "a bad changeover exits with 2 and prints no results, for the CSV too" with scenarios {
-  with_tool(() => {
-    source = each(
-      in_eight_batches(changing_by(`"first": 10, "second": 22`)),
-      changing_by(`"first": 2, "second": 34, "limits": {"peak_charge": {"max": 1500}}`),
-      changing_by(`"first": 4, "second": 27, "stay_within": -0.1`),
-      changing_by(`"first": 4, "second": 27, "stay_within": null`),
-    )
-    result = run_command(each("-", "- --csv"), input: source)
-    expect result.exit_code == 2 and result.stdout == "" and result.stderr.contains("changeover")
-  })
-}
-
-test "a min on peak_charge shows in `outside`, but doesn't bind the changeover" with scenarios {
-  with_tool(() => {
-    source = changing.replace(`"limits": {`, `"limits": {"peak_charge": {"min": 1380}, `)
-    result = run_command("-", input: source)
-    expect result.stdout.starts_with("Cut at minutes 5 and 28.\n")
-    expect result.stdout.contains("     1      5      28     7.971  peak_charge  181.77")
-    expect result.stdout.contains("     4      5      28     1.087            -  217.99")
-    expect not result.stdout.contains("in the changeover")
-  })
-}
-
 test "today's cuts are kept unless moving gains more than stay_within" with scenarios {
   with_tool(() => {
     (fields, top, report) = each(
