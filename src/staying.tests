@@ -1,73 +1,75 @@
+import ./drafts { Draft, Today, at_least, at_most, changing_from }
 import ./plain
 import ./recipe { Recipe }
 import ./samples { cuts_at }
 
-const example: Str = embed "../examples/changeover.json"
-
-// Returns the example with these fields in its changeover. Its closest pair is 5 and 28.
-fn changing_by(fields: Str) -> Text { example.replace(`"first": 2, "second": 34`, fields) }
-
 // Returns how many pairs are eligible, and what becomes of today's cuts.
-fn eligible_and_decision(source: Str) -> (Int, Decision?) {
-  given = study.read(source)
+fn eligible_and_decision(draft: Draft) -> (Int, Decision?) {
+  given = study.read(draft.text())
   findings = search.search(given, 1)
   (findings.tally.eligible, decide(given, findings))
 }
 
-fn kept_cuts(source: Str) -> Cuts? {
-  (_, some(:kept(today))) = eligible_and_decision(source) else return none
+fn kept_cuts(draft: Draft) -> Cuts? {
+  (_, some(:kept(today))) = eligible_and_decision(draft) else return none
   today.recipe.cuts
 }
 
 test "the gain is compared before it's rounded, and may equal stay_within" {
-  given = study.read(changing_by(`"first": 4, "second": 27`))
-  entries = search.search(given, 2).shortlist.entries
+  today = Today { first: 4, second: 27 }
+  entries = search.search(study.read(changing_from(today).text()), 2).shortlist.entries
   expect entries[1].recipe.cuts == cuts_at(4, 27)
 
   gain = entries[1].distance - entries[0].distance
   just_short = F64.from_bits(gain.bits() - 1)
-  fields = `"first": 4, "second": 27, "stay_within": `
-  expect kept_cuts(changing_by("{fields}{gain}")) == cuts_at(4, 27)
-  expect kept_cuts(changing_by("{fields}{just_short}")) is none
+  expect kept_cuts(changing_from(Today { ..today, stay_within: gain })) == cuts_at(4, 27)
+  expect kept_cuts(changing_from(Today { ..today, stay_within: just_short })) is none
 }
 
 test "even the closest cuts are only kept by a stay_within" {
-  expect kept_cuts(changing_by(`"first": 5, "second": 28`)) is none
-  expect kept_cuts(changing_by(`"first": 5, "second": 28, "stay_within": 0`)) == cuts_at(5, 28)
+  expect kept_cuts(changing_from(Today { first: 5, second: 28 })) is none
+  expect kept_cuts(changing_from(Today { first: 5, second: 28, stay_within: 0.0 }))
+    == cuts_at(5, 28)
 }
 
 test "cuts that break a limit aren't kept, however close they are" {
   // These are outside the windows, and are closer than any pair in them.
-  source = changing_by(`"first": 6, "second": 29, "stay_within": 1e9`)
-  expect kept_cuts(source) == cuts_at(6, 29)
+  var draft = changing_from(Today { first: 6, second: 29, stay_within: 1e9 })
+  expect kept_cuts(draft) == cuts_at(6, 29)
 
-  limit = each(`"fusels": {"max": 2875}`, `"yield": {"min": 224}`, `"peak_charge": {"min": 1420}`)
-  strict = source.replace(`"limits": {`, `"limits": {` + limit + ", ")
-  (eligible, decision) = eligible_and_decision(strict)
+  limit = each(at_most("fusels", 2875.0), at_least("yield", 224.0), at_least("peak_charge", 1420.0))
+  draft.limits.insert(0, limit)
+  (eligible, decision) = eligible_and_decision(draft)
   expect eligible > 0 and decision is some(:passed_over(_, :breaks(_)))
 }
 
 test "cuts that overfill the still aren't kept, and their leftovers rule out every other pair" {
-  source = changing_by(`"first": 6, "second": 29, "stay_within": 1e9`)
-    .replace(`"limits": {`, `"limits": {"peak_charge": {"max": 1411}, `)
-  (eligible, decision) = eligible_and_decision(source)
+  var draft = changing_from(Today { first: 6, second: 29, stay_within: 1e9 })
+  draft.limits.insert(0, at_most("peak_charge", 1411.0))
+  (eligible, decision) = eligible_and_decision(draft)
   expect eligible == 0 and decision is none
 }
 
 // These cuts settle at 225.73 LPA, and their next batch gives 226.33.
 test "cuts whose own changeover breaks one of its limits aren't kept" {
-  limits = `"limits": {"yield": {"max": 227}}`
-  source = changing_by(`"first": 4, "second": 27, "stay_within": 1, ` + limits)
-  expect kept_cuts(source) == cuts_at(4, 27)
+  today = Today { first: 4, second: 27, limits: [at_most("yield", 227.0)], stay_within: 1.0 }
+  expect kept_cuts(changing_from(today)) == cuts_at(4, 27)
 
-  (eligible, decision) = eligible_and_decision(source.replace("227", each("226", "225.5")))
+  strict = Today { ..today, limits: [at_most("yield", each(226.0, 225.5))] }
+  (eligible, decision) = eligible_and_decision(changing_from(strict))
   expect eligible > 0 and decision is some(:passed_over(_, :changeover_breaks(_)))
 }
 
 test "the cuts that are kept are those that the plain version would keep" {
   (cuts, stay_within) = (cuts_at(each(2..=7), each(25..=31)), each(0.0, 0.2, 1.0, 1e9))
-  fields = "\"first\": {cuts.first}, \"second\": {cuts.second}, \"stay_within\": {stay_within}"
-  given = study.read(changing_by(fields + `, "limits": {"fusels": {"min": 2800}}`))
+  draft = changing_from(Today {
+    first: cuts.first,
+    second: cuts.second,
+    limits: [at_least("fusels", 2800.0)],
+    stay_within,
+  })
+
+  given = study.read(draft.text())
   findings = search.search(given, 12)
   eligible = findings.shortlist.entries
 
