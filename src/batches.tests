@@ -71,7 +71,7 @@ test "with glen's tables, each figure is within 0.2% for any charge, run and cut
 }
 
 // Over this stretch a stronger pot has a weaker vapor, which magnifies the error of every batch.
-test "so it is with a drop of a fifth over 4% of strength" {
+test "each figure is within 0.2% where alcohol's table drops by a fifth over 4% of strength" {
   var rng = random.new(0)
   charge = still.Charge { litres: 8000.0, abv: 16.132 }
   heating_kw = 0.815 * charge.heat_to_boil_dry() / 60.0 / 73.0
@@ -82,7 +82,7 @@ test "so it is with a drop of a fifth over 4% of strength" {
   }
 }
 
-test "so it is with a step of up to a fifth, however sudden, in or near the heart" (seed: u32) {
+test "each figure is within 0.2% with any step of up to a fifth near the heart" (seed: u32) {
   var rng = random.new(seed)
   smooth = glen_like_still(edit rng)
   cuts = any_cuts(edit rng, smooth)
@@ -154,7 +154,7 @@ test "a recipe is the same in any lane of any group as it is alone" {
   }
 }
 
-test "with odd tables too, a recipe doesn't depend on its neighbors" (odd: OddStill) {
+test "with odd tables, a recipe doesn't depend on its neighbors" (odd: OddStill) {
   settling = Settling { max_batches: 3 }
   group = [cuts_at(0, 6), cuts_at(5, 6), cuts_at(0, 1), cuts_at(2, 4)]
   for k, recipe in settle(odd.still(), settling, group) {
@@ -177,7 +177,7 @@ test "neighbors and scattered cuts get the plain version's answers, to the last 
   expect_the_plain_answers(small_still(), Settling { max_batches: 120 }, group)
 }
 
-test "odd tables get the plain version's answers too" (odd: OddStill) {
+test "recipes with odd tables get the plain version's answers" (odd: OddStill) {
   group = [cuts_at(0, 6), cuts_at(5, 6), cuts_at(0, 1), cuts_at(2, 4)]
   expect_the_plain_answers(odd.still(), Settling { max_batches: 3 }, group)
 }

@@ -1,4 +1,5 @@
 import ./batches
+import ./forecast { forecaster_for }
 import ./ledger { Settling }
 import ./samples { cuts_at, small_still }
 
@@ -28,7 +29,7 @@ test "a distance is between its bounds, and they're close, whichever side the ta
     ],
   }
 
-  forecaster = Forecaster.of(small_still(), Settling {}) else panic("the tables are regular")
+  forecaster = forecaster_for(small_still(), Settling {})
   var forecast = Forecast.new()
   forecaster.run(cuts_at(3, 20), lanes, edit forecast)
   expect forecast.settles == Lanes.max_value()

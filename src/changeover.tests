@@ -32,13 +32,13 @@ fn expect_the_plain_batches(
     == goals.map(goal => plain.change_over(still, settling, from, goal, step))
 }
 
-test "every lane gets the plain version's batches, to the last bit" {
+test "every lane's changeover gets the plain version's batches, to the last bit" {
   goals = List.filled_by(lanes, k => cuts_at(k * 7 % 23, 60 - k))
   settling = Settling { max_batches: 40 }
   expect_the_plain_batches(small_still(), settling, cuts_at(3, 18), goals, each(1, 4, 60))
 }
 
-test "odd tables get the plain version's batches too" (odd: OddStill) {
+test "a changeover with odd tables gets the plain version's batches" (odd: OddStill) {
   goals = [cuts_at(0, 6), cuts_at(5, 6), cuts_at(0, 1), cuts_at(2, 4)]
   from = goals[Sim.below(4)]
   expect_the_plain_batches(odd.still(), Settling { max_batches: 3 }, from, goals, 1 + Sim.below(3))

@@ -6,6 +6,10 @@ import ./samples {
 }
 import ./study { measures }
 
+pub fn forecaster_for(still: Still, settling: Settling) -> Forecaster {
+  Forecaster.of(still, settling) else panic("the test's still can be forecast")
+}
+
 // Checks all that's forecast for a group against the boiler, and returns the lanes left in doubt.
 fn check_group(
   still: Still,
@@ -50,7 +54,7 @@ fn aiming_at_every_measure(still: Still, settling: Settling) -> Criteria {
 
 test "a recipe that's forecast on the wrong side of settling is noticed, in any lane" {
   (still, settling) = (small_still(), Settling {})
-  forecaster = Forecaster.of(still, settling) else panic("the tables are regular")
+  forecaster = forecaster_for(still, settling)
   criteria = aiming_at_every_measure(still, settling)
   group = List.filled_by(lanes, k => if k % 2 == 0 { cuts_at(3, 18 + k) } else { cuts_at(40, 50) })
   var recipes = batches.settle(still, settling, group)
@@ -79,7 +83,7 @@ test "scattered pairs of any still agree with their forecasts" (seed: u32) {
 
 test "with realistic tables, forecasts are right, and few lanes are left in doubt" {
   still = small_still()
-  forecaster = Forecaster.of(still, Settling {}) else panic("the tables are regular")
+  forecaster = forecaster_for(still, Settling {})
   var doubtful = 0
   for first in 0..28 {
     doubtful += check_group(still, Settling {}, forecaster, first, first + 1)
@@ -115,7 +119,7 @@ test "a trapped compound is noticed at any rank among more compounds than there 
     compounds: List.filled_by(lanes + 3, c => if c == rank { trapped } else { quick }),
   }
 
-  var forecaster = Forecaster.of(crowded, Settling {}) else panic("the tables are regular")
+  var forecaster = forecaster_for(crowded, Settling {})
   forecaster.suspects = List.filled_by(lanes + 3, c => c)
   var forecast = Forecast.new()
   forecaster.run(cuts_at(40, 50), 8, edit forecast)
@@ -148,7 +152,7 @@ test "the yield can peak within the range of charges that a loose tolerance allo
   }
 
   settling = Settling { tolerance: 0.009_934_692, max_batches: 534 }
-  forecaster = Forecaster.of(bumpy, settling) else panic("the tables are regular")
+  forecaster = forecaster_for(bumpy, settling)
   for first in 0..6 {
     _ = check_group(bumpy, settling, forecaster, first, first + 1)
   }
@@ -165,7 +169,7 @@ test "a compound that isn't there has a range, even if the heart may have no alc
   }
 
   settling = Settling { tolerance: 0.01 }
-  forecaster = Forecaster.of(slow, settling) else panic("the tables are regular")
+  forecaster = forecaster_for(slow, settling)
   _ = check_group(slow, settling, forecaster, 1, 2)
 }
 
@@ -202,7 +206,7 @@ test "forecasts are right at a small step that's narrower than a cell of the cur
   }
 
   settling = Settling { tolerance: 4.7e-5 }
-  forecaster = Forecaster.of(stepped, settling) else panic("the tables are regular")
+  forecaster = forecaster_for(stepped, settling)
   for first in 0..6 {
     _ = check_group(stepped, settling, forecaster, first, first + 1)
   }
@@ -223,7 +227,7 @@ fn dipping_still(abv: F64, heating_kw: F64, alcohol_volatility: [F64]) -> Still 
 
 fn check_at_the_loosest_tolerance(still: Still, first: Int, second: Int) {
   settling = Settling { tolerance: 0.01 }
-  forecaster = Forecaster.of(still, settling) else panic("the tables are regular")
+  forecaster = forecaster_for(still, settling)
   _ = check_group(still, settling, forecaster, first, second)
 }
 
@@ -262,7 +266,7 @@ test "with next to no leftovers, the first batch may settle, and then it's the f
   settling = Settling { tolerance: 0.01 }
   expect batches.settle(slow, settling, [cuts_at(0, 597)])[0].batches == 1
 
-  forecaster = Forecaster.of(slow, settling) else panic("the tables are regular")
+  forecaster = forecaster_for(slow, settling)
   _ = check_group(slow, settling, forecaster, each(0, 1), 600 - lanes + 1)
 }
 
@@ -281,7 +285,7 @@ test "a compound that's so scarce that rounding decides whether it settles isn't
 }
 
 test "a lane whose charges would be off either end of the curve is left in doubt" {
-  var forecaster = Forecaster.of(small_still(), Settling {}) else panic("the tables are regular")
+  var forecaster = forecaster_for(small_still(), Settling {})
   curve = forecaster.sketch.curve
   forecaster.fresh = F32(each(0.3 * curve.weakest, 1.6 * curve.strongest))
   var forecast = Forecast.new()
@@ -310,7 +314,7 @@ fn projected(
 }
 
 test "a compound's gap is projected safely while its share is still changing" {
-  var forecaster = Forecaster.of(small_still(), Settling {}) else panic("the tables are regular")
+  var forecaster = forecaster_for(small_still(), Settling {})
   (end, pace) = (each(0.02, 0.1, 0.3), each(0.05, 0.2, 0.7))
   for start in [0.5 * end, 0.95 * end, end, 1.05 * end, 2.0 * end] {
     for first_held in [1.0, 0.5 / end, 1.0 / end, 1.5 / end] {
@@ -372,7 +376,7 @@ test "the boiler's charges, pace and shares are within the forecast's, batch by 
   }
 }
 
-test "they are for any still too" (seed: u32) {
+test "any still's charges, pace and shares are within the forecast's" (seed: u32) {
   var rng = random.new(seed)
   still = working_still(edit rng)
   first = rng.below(1 + rng.below(still.run_minutes))
@@ -381,7 +385,7 @@ test "they are for any still too" (seed: u32) {
 
 // Says whether the alcohol is pinned down by a guess that's this far off, with this response.
 fn is_pinned(offset: F32, response: F32) -> Bool {
-  forecaster = Forecaster.of(small_still(), Settling {}) else panic("the tables are regular")
+  forecaster = forecaster_for(small_still(), Settling {})
   var forecast = Forecast.new()
   forecaster.run(cuts_at(3, 20), 1, edit forecast)
   recipe = batches.settle(small_still(), Settling {}, [cuts_at(3, 20)])[0]
@@ -405,7 +409,7 @@ test is_pinned {
 
 test "a quick compound isn't taken to settle if the alcohol may close in too slowly" {
   settling = Settling { tolerance: 0.01 }
-  forecaster = Forecaster.of(small_still(), settling) else panic("the tables are regular")
+  forecaster = forecaster_for(small_still(), settling)
   var forecast = Forecast.new()
   forecaster.run(cuts_at(3, 20), 1, edit forecast)
   expect forecast.settles != 0

@@ -83,13 +83,8 @@ test "a reader that goes away ends the tool with 141" with scenarios {
 
 fn report_after_a_wrong_forecast() -> u8 {
   given = study.read(small_example) catch _ { return bad_input_code }
-  print_report(
-    given,
-    Findings { ..search.search(given, 2), has_wrong_forecast: true },
-    none,
-  ) catch _ {
-    lost_output_code
-  }
+  findings = Findings { ..search.search(given, 2), has_wrong_forecast: true }
+  print_report(given, findings, none) catch _ { lost_output_code }
 }
 
 test "a wrong forecast is noted on standard error, and the report is as usual" with scenarios {

@@ -75,7 +75,7 @@ fn expect_near_the_plain_still(odd: OddStill) {
   }
 }
 
-test "odd tables agree with the plain still too" (odd: OddStill) {
+test "a boil with odd tables agrees with the plain still" (odd: OddStill) {
   expect_near_the_plain_still(odd)
 }
 
@@ -97,7 +97,7 @@ test "a steep alcohol table is followed closely" {
   })
 }
 
-test "a charge on an unstable azeotrope" {
+test "a charge on an unstable azeotrope boils as one just beside it would" {
   expect_near_the_plain_still(OddStill {
     abv: 2,
     percent_boiled: 95,
@@ -106,7 +106,7 @@ test "a charge on an unstable azeotrope" {
   })
 }
 
-test "a charge that stays on an azeotrope" {
+test "a charge that stays on an azeotrope follows Rayleigh's equation" {
   expect_near_the_plain_still(OddStill {
     abv: 95,
     percent_boiled: 68,

@@ -2,6 +2,7 @@ import random
 import ./batches
 import ./changeover { Changeover }
 import ./criteria { Criteria, Limit, Measure, Target }
+import ./forecast { forecaster_for }
 import ./ledger { Settling }
 import ./model
 import ./plain
@@ -161,7 +162,7 @@ test "a wrong forecast is caught by the pairs that are boiled, and then every pa
 
   // The slow recipes aren't the closest, so they're only boiled if the list is long.
   places = if mistake is :too_patient { 1000 } else { 3 }
-  forecaster = Forecaster.of(still, settling) else panic("the tables are regular")
+  forecaster = forecaster_for(still, settling)
   findings = search_with(forecaster, Study { ..study, criteria }, places)
   expect findings.has_wrong_forecast == (mistake is not :no_mistake)
   expect_the_same(findings, boil_all(Study { ..study, criteria }, places))
@@ -230,7 +231,7 @@ fn plain_verdict(study: Study, plan: Changeover, recipe: Recipe) -> criteria.Ver
 }
 
 // It's large enough that it would be forecast, but for the changeover.
-test "the search offers only the cuts that can be reached, in the same order as before" {
+test "the search offers only the cuts that can be reached, in their usual order" {
   var study = small_study([Limit { measure: :compound(1), max: 9.0 }])
   study.grid = Grid { first: Window { from: 0, to: 15 }, second: Window { from: 14, to: 45 } }
   study.criteria.settling = Settling { tolerance: 0.01, max_batches: 16 }

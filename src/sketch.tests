@@ -1,6 +1,6 @@
 import ./plain
 import ./ledger { Settling }
-import ./samples { cuts_at, working_still }
+import ./samples { cuts_at, small_still, working_still }
 import ./still { heat_to_boil }
 
 // Checks a run of the plain version, which none of the trials has seen.
@@ -46,14 +46,18 @@ test "a sketch of a run is within its errors of the boiler" (seed: u32) {
   }
 }
 
-test "with realistic tables, the errors are small enough to be of use" {
-  sketch = Sketch.of(samples.small_still()) else panic("the tables are regular")
+fn small_sketch() -> Sketch {
+  Sketch.of(small_still()) else panic("the small still has a curve")
+}
+
+test "with realistic tables, a sketch's errors are small enough to be of use" {
+  sketch = small_sketch()
   expect sketch.alcohol_error < 5e-4 * F32(sketch.curve.fresh_alcohol)
   expect sketch.compounds.all(compound => compound.error < 5e-3)
 }
 
 test "only charges between the curve's ends are covered" {
-  sketch = Sketch.of(samples.small_still()) else panic("the tables are regular")
+  sketch = small_sketch()
   plan = Plan.of(sketch.curve, zeros, zeros, [0.5; lanes])
   (weakest, strongest) = (1.5 * F32(sketch.curve.weakest), 1.5 * F32(sketch.curve.strongest))
   for (least, most, is_covered) in [
@@ -84,7 +88,7 @@ test "the allowance is four times the worst of 1,024 runs, and twice that of 1,0
 }
 
 test "a fall's error covers every charge in a wide range" {
-  sketch = Sketch.of(samples.small_still()) else panic("the tables are regular")
+  sketch = small_sketch()
   fresh = F32(sketch.curve.fresh_alcohol)
   plan = Plan.of(
     sketch.curve,

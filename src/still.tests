@@ -1,4 +1,5 @@
 import json
+import ./drafts { edited }
 
 const sample = """
   \{
@@ -13,7 +14,7 @@ const sample = """
 
 // Returns why the sample is refused once `from` is changed to `to`.
 fn refusal(from: Str, to: Str) -> Text {
-  _ = json.decode_strict<Still>(sample.replace(from, to)) catch e { return "{e.path}: {e.reason}" }
+  _ = json.decode_strict<Still>(edited(sample, from, to)) catch e { return "{e.path}: {e.reason}" }
   "accepted"
 }
 

@@ -1,8 +1,10 @@
-const glen: [u8] = embed "../examples/glen.json"
+import ./drafts { edited }
+
+const glen: Str = embed "../examples/glen.json"
 
 // Returns why the example is refused once `from` is changed to `to`.
 fn refusal(from: Str, to: Str) -> Text {
-  _ = read(glen.replace(from, to)) catch e { return e.message }
+  _ = read(edited(glen, from, to)) catch e { return e.message }
   "accepted"
 }
 
@@ -42,7 +44,7 @@ test "the house style can't be empty" {
 }
 
 test "recipes are judged by the file's tolerance" {
-  expect read(glen.replace("0.0001", "0.002")).criteria.settling.tolerance == 0.002
+  expect read(edited(glen, "0.0001", "0.002")).criteria.settling.tolerance == 0.002
 }
 
 test "cuts are whole minutes within the run, with a first before a second" {
@@ -73,8 +75,7 @@ test "each compound has a name of its own" {
 }
 
 fn with_changeover(changeover: Str) -> Text {
-  glen_text = glen.utf8() else panic("the example is text")
-  glen_text.replace(`"house_style"`, `"changeover": ` + changeover + `, "house_style"`)
+  edited(glen, `"house_style"`, `"changeover": ` + changeover + `, "house_style"`)
 }
 
 fn changeover_refusal(changeover: Str) -> Text {
@@ -94,9 +95,9 @@ test "a changeover's limits are the still's capacity, and then its own in the or
   full: List<Limit> = [Limit { measure: :peak_charge, max: 13_000.0 }]
   plan = changeover_in(source)
   expect plan.step == 2 and plan.today.cuts == Cuts.of(20, 180) and plan.limits == full + own
-  expect changeover_in(source.replace(`"max": 13000`, `"min": 1, "max": 13000`)).limits
+  expect changeover_in(edited(source, `"max": 13000`, `"min": 1, "max": 13000`)).limits
     == full + own
-  expect changeover_in(source.replace(`"max": 13000`, `"min": 1`)).limits == own
+  expect changeover_in(edited(source, `"max": 13000`, `"min": 1`)).limits == own
 }
 
 test "today's cuts are whole minutes within the run, the first before the second, that settle" {
@@ -139,7 +140,7 @@ test "stay_within is a number from 0 to 1e9, or is left out" {
   expect changeover_in(source).stay_within is some(within) and within == value
 }
 
-test "any other stay_within is refused" {
+test "a stay_within that isn't one number from 0 to 1e9 is refused" {
   for written in ["-0.1", "-1e-300", "1000000000.001", `"NaN"`, `"Infinity"`] {
     expect refusal_of_extra(`"stay_within": ` + written)
       == "changeover.stay_within: must be 0 to 1e9"
@@ -169,7 +170,7 @@ test "a changeover's limits and names are checked as the study's are" {
   }
 }
 
-test "a window or a bound that's null is still taken as left out" {
+test "a window or a bound that's null is taken as left out" {
   expect refusal(`{"from": 5, "to": 90}`, "null") == "accepted"
   expect refusal(`"max": 3100`, `"min": null, "max": 3100`) == "accepted"
   expect refusal_of_extra(`"limits": {"abv": {"min": null, "max": 90}}`) == "accepted"
