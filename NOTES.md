@@ -32,6 +32,6 @@
 - The changeover to today's own cuts has at least one batch.
 
 ### What's printed
-- A control character in a name is printed as U+FFFD, in the report and the CSV.
+- A control character in a name is printed as U+FFFD, in the report and the CSV. So is an invisible direction mark, such as U+200E, except that the report's tables leave it out.
 - The CSV is in order of cuts, ignores `--top`, and gives a distance only to eligible recipes. An unsettled recipe has its last batch's figures.
 - A run in which a forecast is caught being wrong exits with the usual code for its report.

@@ -1,10 +1,10 @@
 import random
 import sim
+import ./columns { measures }
 import ./exact
 import ./model
 import ./plain
 import ./samples { OddStill, any_between, cuts_at, glen_like_still, small_still, with_step }
-import ./study { measures }
 
 fn settle_one(first: Int, second: Int, settling: Settling = Settling {}) -> Recipe {
   settle(small_still(), settling, [cuts_at(first, second)])[0]

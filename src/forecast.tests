@@ -1,10 +1,10 @@
 import random
 import ./batches
+import ./columns { measures }
 import ./criteria { Target }
 import ./samples {
   any_between, cuts_at, glen_like_still, small_still, wide_still, with_step, working_still,
 }
-import ./study { measures }
 
 pub fn forecaster_for(still: Still, settling: Settling) -> Forecaster {
   Forecaster.of(still, settling) else panic("the test's still can be forecast")

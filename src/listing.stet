@@ -1,13 +1,13 @@
 // Lists every recipe as CSV, for a plot or a spreadsheet.
 import csv
 import parallel
-import printf
 import ./blocks { Blocks, pairs_per_block }
+import ./columns { Column, measures, safe_name }
 import ./criteria { Limit, Measure }
 import ./cuts { Cuts }
 import ./pot { lanes }
 import ./recipe { Recipe }
-import ./study { Study, csv_headings, measures, name_of }
+import ./study { Study }
 import ./trying { try_group }
 
 const bytes_per_piece = 64 * 1024
@@ -37,9 +37,10 @@ pub fn write<E>(
   layout = Layout.of(study)
 
   // Only the header has names from the study, which a spreadsheet mustn't run as formulas.
+  // The CSV may also go straight to a terminal.
   var header = csv.Writer.for_people(',', line_ending: :lf)
-  for name in csv_headings { header.write_cell(name) }
-  for measure in layout.shown { header.write_cell(safe_name(measure, study)) }
+  for column in csv_columns { header.write_cell(column.name) }
+  for measure in layout.shown { header.write_cell(safe_name(measure, study.still)) }
   header.end_row()
   add(header.take_text())
 
@@ -51,11 +52,6 @@ pub fn write<E>(
   }
 
   page.write(add)
-}
-
-// The CSV may go straight to a terminal.
-fn safe_name(measure: Measure, study: Study) -> Text {
-  printf.replace_control_chars(name_of(measure, study.still))
 }
 
 fn Layout.of(study: Study) -> Layout {
@@ -73,7 +69,7 @@ fn Layout.of(study: Study) -> Layout {
 fn status_cells(status: Str, limits: [Limit], study: Study) -> Map<Measure, Text> {
   Map.of(limits, limit => {
     var row = csv.Writer.for_programs(',', :lf)
-    row.write_row(["{status} {safe_name(limit.measure, study)}"])
+    row.write_row(["{status} {safe_name(limit.measure, study.still)}"])
     var cell = row.take_text()
     _ = cell.pop()  // This drops the line's ending.
     (limit.measure, cell)
@@ -112,6 +108,8 @@ fn Page.write<E>(self, add: nonblocking fn([u8]) fails E) {
 
   add(piece)
 }
+
+const csv_columns: [Column] = [:first, :second, :batches, :status, :distance]
 
 // Only an eligible recipe has a distance, so that sorting by it can't put another on top.
 fn write_recipe(edit out: Text, study: Study, layout: Layout, recipe: Recipe) {

@@ -1,3 +1,4 @@
+import ./columns { name_of }
 import ./drafts { Draft, at_most, small, windows }
 import ./plain
 import ./samples { cuts_at }

@@ -91,3 +91,13 @@ test "a compound's name is made safe in a changeover's table, tally and statuses
     expect rows.any(row => row[3] == "changeover breaks a,\u{FFFD}[2J")
   })
 }
+
+test "a direction mark is left out of the report's tables, and replaced elsewhere" with scenarios {
+  study = small.renamed("phenols", "a\u{200e}b")
+  with_tool(() => {
+    report = run_study(study).stdout
+    expect report.contains(" ab\n") and report.contains("\nab, mg ")
+    expect report.ends_with("broke the limit on a\u{FFFD}b\n")
+    expect csv_rows(study)[0][8] == "a\u{FFFD}b"
+  })
+}

@@ -1,8 +1,8 @@
 // Lays out the findings for a person to read.
-import printf
 import unicode
 import ./batches
 import ./changeover { Changeover, vat }
+import ./columns { Column, measures, name_of, safe_name, unit_of }
 import ./criteria { Limit, Measure, Verdict }
 import ./cuts { Cuts }
 import ./ledger { Ledger }
@@ -10,7 +10,8 @@ import ./recipe { Recipe }
 import ./search { Findings }
 import ./shortlist { Entry }
 import ./staying { Decision }
-import ./study { Study, changeover_headings, measures, name_of, ranking_headings }
+import ./still { Still }
+import ./study { Study }
 
 pub fn text(study: Study, findings: Findings, decision: Decision?) -> Text {
   entries = findings.shortlist.entries
@@ -41,44 +42,48 @@ fn advice(study: Study, best: Entry, decision: Decision?) -> Text {
     }
     some(:passed_over(today, verdict)) =>
       "{move}Today's cuts, at {minutes(today)}, are close enough to keep, "
-        + "but {heading(verdict, study)}.\n"
+        + "but {tally_words(verdict, study)}.\n"
   }
 }
 
 fn minutes(cuts: Cuts) -> Text { "minutes {cuts.first} and {cuts.second}" }
 
+// A table with some columns of its own, and then one for each measure.
+type MeasureTable { shown: List<Measure>, rows: List<List<Text>> = [] }
+
+// It starts with a row of headings and a row of units.
+fn MeasureTable.new(own: [Column], still: Still) -> MeasureTable {
+  var table = MeasureTable { shown: measures(still) }
+  table.add(own.map(column => Text(column.name)), measure => name_of(measure, still))
+  table.add(own.map(column => Text(column.unit)), unit_of)
+  table
+}
+
+fn MeasureTable.add(edit self, take own: List<Text>, cell: fn(Measure) -> Text) {
+  @rows.push(own + @shown.map(cell))
+}
+
+fn MeasureTable.add_recipe(edit self, take own: List<Text>, recipe: Recipe) {
+  @add(own, measure => figure(measure.value_in(recipe)))
+}
+
+fn MeasureTable.text(self) -> Text {
+  unicode.format_table(@rows, List.filled(@rows[0].size, unicode.Align.right))
+}
+
 fn ranking(study: Study, entries: [Entry]) -> Text {
-  shown = measures(study.still)
-  var rows = List<List<Text>>()
-  rows.push(row(ranking_headings, shown, m => name_of(m, study.still)))
-  rows.push(row(["min", "min", "", ""], shown, unit))
+  var table = MeasureTable([:first, :second, :batches, :distance], study.still)
   for entry in entries {
     recipe = entry.recipe
-    start: List<Text> = [
-      "{recipe.cuts.first}",
-      "{recipe.cuts.second}",
-      "{recipe.batches}",
-      entry.distance.to_fixed(3),
-    ]
-    rows.push(row(start, shown, measure => figure(measure.value_in(recipe))))
+    cuts = recipe.cuts
+    table.add_recipe(
+      ["{cuts.first}", "{cuts.second}", "{recipe.batches}", entry.distance.to_fixed(3)],
+      recipe,
+    )
   }
 
-  rows.push(row(["", "", "", "target"], shown, measure => target(study, measure)))
-  aligned = unicode.format_table(rows, List.filled(rows[0].size, unicode.Align.right))
-  "Closest to the house style, once settled (LPA is litres of pure alcohol):\n{aligned}"
-}
-
-fn row(take start: List<Text>, shown: [Measure], cell: fn(Measure) -> Text) -> List<Text> {
-  start + shown.map(cell)
-}
-
-fn unit(measure: Measure) -> Text {
-  match measure {
-    :yield => "LPA"
-    :abv => "%"
-    :peak_charge => "L"
-    :compound(_) => "mg/LPA"
-  }
+  table.add(["", "", "", "target"], measure => target(study, measure))
+  "Closest to the house style, once settled (LPA is litres of pure alcohol):\n{table.text()}"
 }
 
 fn target(study: Study, measure: Measure) -> Text {
@@ -114,27 +119,23 @@ fn changeover_to(goal: Cuts, study: Study, plan: Changeover) -> Text {
   settling = study.criteria.settling
   _ = batches.change_over(study.still, settling, plan, [goal], (_, batch) => made.push(batch))
 
-  (shown, from) = (measures(study.still), plan.today.cuts)
-  var rows: List<List<Text>> = [
-    row(changeover_headings, shown, m => name_of(m, study.still)),
-    row(["", "min", "min", "", ""], shown, unit),
-    changeover_row(["today", "{from.first}", "{from.second}"], study, plan.today),
-  ]
+  from = plan.today.cuts
+  var table = MeasureTable([:batch, :first, :second, :distance, :outside], study.still)
+  table.add_spirit(["today", "{from.first}", "{from.second}"], study, plan.today)
   for batch in made {
-    start: List<Text> = ["{batch.batches}", "{batch.cuts.first}", "{batch.cuts.second}"]
-    rows.push(changeover_row(start, study, batch))
+    table.add_spirit(["{batch.batches}", "{batch.cuts.first}", "{batch.cuts.second}"], study, batch)
   }
 
-  rows.push(changeover_row(["vatted", "-", "-"], study, vat(made)))
-  aligned = unicode.format_table(rows, List.filled(rows[0].size, unicode.Align.right))
-  "Changeover from {minutes(from)}:\n{aligned}"
+  table.add_spirit(["vatted", "-", "-"], study, vat(made))
+  "Changeover from {minutes(from)}:\n{table.text()}"
 }
 
-fn changeover_row(take start: List<Text>, study: Study, spirit: Recipe) -> List<Text> {
+// Adds a row of a changeover, given its cells before `distance` and `outside`.
+fn MeasureTable.add_spirit(edit self, take own: List<Text>, study: Study, spirit: Recipe) {
   broken = study.criteria.first_broken(spirit)
-  start.push(study.criteria.distance(spirit).to_fixed(3))
-  start.push(if broken is some(limit) { name_of(limit.measure, study.still) } else { "-" })
-  row(start, measures(study.still), measure => figure(measure.value_in(spirit)))
+  own.push(study.criteria.distance(spirit).to_fixed(3))
+  own.push(if broken is some(limit) { name_of(limit.measure, study.still) } else { "-" })
+  @add_recipe(own, spirit)
 }
 
 fn tally(study: Study, findings: Findings) -> Text {
@@ -158,14 +159,13 @@ fn tally(study: Study, findings: Findings) -> Text {
   total = counts.sum(count => count.0).with_commas()
   var lines = "Pairs of cuts tried: {total}\n"
   for (count, verdict) in counts {
-    lines.add("  {count.with_commas().pad_start(total.size)} {heading(verdict, study)}\n")
+    lines.add("  {count.with_commas().pad_start(total.size)} {tally_words(verdict, study)}\n")
   }
 
   lines
 }
 
-// Returns the tally's words for the pairs with this verdict.
-fn heading(verdict: Verdict, study: Study) -> Text {
+fn tally_words(verdict: Verdict, study: Study) -> Text {
   patience = study.criteria.settling.max_batches.with_noun("batch", "batches")
   match verdict {
     :eligible => "settled within every limit"
@@ -177,7 +177,7 @@ fn heading(verdict: Verdict, study: Study) -> Text {
 }
 
 fn broke(limit: Limit, study: Study) -> Text {
-  "broke the limit on {printf.replace_control_chars(name_of(limit.measure, study.still))}"
+  "broke the limit on {safe_name(limit.measure, study.still)}"
 }
 
 fn figure(value: F64) -> Text { value.to_fixed(places_for(value)) }

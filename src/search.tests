@@ -1,6 +1,7 @@
 import random
 import ./batches
 import ./changeover { Changeover }
+import ./columns { measures }
 import ./criteria { Criteria, Limit, Measure, Target }
 import ./forecast { forecaster_for }
 import ./ledger { Settling }
@@ -8,7 +9,6 @@ import ./model
 import ./plain
 import ./samples { any_between, cuts_at, small_still, working_still }
 import ./still { Charge, Compound, Still, heat_to_boil }
-import ./study { measures }
 
 // It has 39 pairs, which is a full group of lanes and part of a second.
 fn small_study(limits: List<Limit> = []) -> Study {

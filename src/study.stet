@@ -2,6 +2,7 @@
 import json { Json }
 import ./batches
 import ./changeover { Changeover }
+import ./columns { Column, measures, name_of }
 import ./criteria { Criteria, Figure, Limit, Margin, Measure, Target }
 import ./cuts { Cuts, Grid, Minute, Step, Window }
 import ./ledger { Settling }
@@ -70,33 +71,12 @@ fn describe(error: json.Error) -> Text {
   if error.path.is_empty() { "{error.reason}" } else { "{error.path}: {error.reason}" }
 }
 
-// The columns that come before the measures in each table. A compound can't share their names.
-pub const csv_headings: List<Text> = ["first", "second", "batches", "status", "distance"]
-pub const ranking_headings: List<Text> = ["first", "second", "batches", "distance"]
-pub const changeover_headings: List<Text> = ["batch", "first", "second", "distance", "outside"]
-const headings: List<Text> = csv_headings + ranking_headings + changeover_headings
-
-// Returns every measure, in the order that a report shows them.
-pub fn measures(still: Still) -> List<Measure> {
-  first: List<Measure> = [:yield, :abv, :peak_charge]
-  first + List.filled_by(still.compounds.size, index => Measure.compound(index))
-}
-
-pub fn name_of(measure: Measure, still: Still) -> Str {
-  match measure {
-    :yield => "yield"
-    :abv => "abv"
-    :peak_charge => "peak_charge"
-    :compound(index) => still.compounds[index].name
-  }
-}
-
 fn measures_by_name(still: Still) -> Map<Text, Measure> {
   var named = Map<Text, Measure>()
   for measure in measures(still) {
     name = name_of(measure, still)
     if name.is_blank() { fail Invalid { message: "a compound has no name" } }
-    if named.has(name) or headings.has(name) {
+    if named.has(name) or Column.from_name(name) is not none {
       fail Invalid { message: "the name {json.quote(name)} is already in use" }
     }
 
