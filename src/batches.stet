@@ -5,13 +5,13 @@ import masks { Lane32 }
 import ./changeover { Changeover, Course, follows, inherits }
 import ./cuts { Cuts }
 import ./ledger { Ledger, Settling }
-import ./pot { Liquids, Row, lanes }
+import ./pot { Liquids, F64Row, lanes }
 import ./recipe { Recipe }
 import ./runs { Run, Runs }
 import ./still { Still }
 
 // The foreshots and feints of a batch in every lane. Compounds are in milligrams.
-data Leftovers { liquids: Liquids = Liquids {}, compounds: List<Row> }
+data Leftovers { liquids: Liquids = Liquids {}, compounds: List<F64Row> }
 
 // What goes into the current batch in every lane.
 type Batch {
@@ -19,7 +19,7 @@ type Batch {
   fresh_water: F64,
   fresh_compounds: List<F64>,
   returned: Leftovers,
-  peak_litres: Row = [0.0; lanes],
+  peak_litres: F64Row = [0.0; lanes],
 }
 
 // Returns a recipe for each pair of cuts, in the same order.
@@ -235,7 +235,7 @@ inline fn recycle_one(
   ledger: fn(Int) -> Ledger,
   tolerance: F64,
   in_doubt: u64,
-  edit recycled: Row,
+  edit recycled: F64Row,
 ) -> u64 {
   claim every k in 0..lanes { identical(recycled[k], ledger(k).recycled) }
   claim every k in 0..lanes {

@@ -6,7 +6,7 @@ import cpu/simd512
 import ./criteria { Criteria, Limit, Target }
 import ./curve { Lanes, lanes_where }
 import ./forecast { Forecast, Forecaster, Ranges }
-import ./pot { Row, lanes }
+import ./pot { F64Row, lanes }
 import ./recipe { Recipe }
 
 // Returns the lanes that surely keep the limit, and those that surely break it.
@@ -29,7 +29,7 @@ pub inline fn against(limit: Limit, figures: Ranges) -> (Lanes, Lanes) {
 }
 
 // The least and the most that each lane's distance can be.
-pub data Distances { nearest: Row = [0.0; lanes], farthest: Row = [0.0; lanes] }
+pub data Distances { nearest: F64Row = [0.0; lanes], farthest: F64Row = [0.0; lanes] }
 
 pub simd fn Distances.of(
   criteria: Criteria,

@@ -9,7 +9,7 @@
 // 1. A pot's share is the part of its heat content that's in alcohol.
 import parallel
 import cpu/simd
-import ./pot { Boiler, Liquids, lanes }
+import ./pot { Boiler, F64Row, Liquids, lanes }
 import ./steps { Steps, sharpest_bend }
 import ./still { Still, alcohol_kj_per_litre, heat_to_boil, water_kj_per_litre }
 
@@ -34,15 +34,15 @@ type Line = u64
 // A function on 0 to `cells`, which is straight within each cell.
 pub type Graph = [Line; cells]
 
-// One number for each lane.
-pub type Row = [F32; lanes]
+// One number for each lane, in the precision that's enough for a forecast.
+pub type F32Row = [F32; lanes]
 
 // A bit for each lane.
 pub type Lanes = u32
 
-pub const zeros: Row = [0.0; lanes]
+pub const zeros: F32Row = [0.0; lanes]
 
-pub data Readings { value: Row = zeros, slope: Row = zeros }
+pub data Readings { value: F32Row = zeros, slope: F32Row = zeros }
 
 pub data Curve {
   fresh_alcohol: F64,
@@ -73,7 +73,7 @@ pub inline fn read_edge(graph: Graph, edge: Int) -> F32 {
 }
 
 // The first and last lines carry on past the ends.
-pub inline fn read_graph(graph: Graph, at: Row) -> Readings {
+pub inline fn read_graph(graph: Graph, at: F32Row) -> Readings {
   simd.enable_gathers()
   var cell = [u32(0); lanes], lines = [u64(0); lanes], found = Readings {}
   for k in 0..lanes { cell[k] = u32(at[k].to_int_clamped(0, cells - 1)) }
@@ -97,7 +97,7 @@ pub inline fn lanes_where(test: fn(Int) -> Bool) -> Lanes {
   found
 }
 
-pub inline fn row_of(value: fn(Int) -> F32) -> Row {
+pub inline fn row_of(value: fn(Int) -> F32) -> F32Row {
   var row = zeros
   for k in 0..lanes { row[k] = value(k) }
   row
@@ -192,7 +192,7 @@ fn logs_between(still: Still, stronger: F64, weaker: F64) -> F64 {
 }
 
 // The curve at `lanes` positions in a row.
-data Points { shares: pot.Row, falls: List<pot.Row> }
+data Points { shares: F64Row, falls: List<F64Row> }
 
 // Each point is boiled from the strong end, so that it has the same errors as a real boil.
 fn trace_points(still: Still, strongest: F64, cells_per_log: F64) -> List<Points> {

@@ -6,7 +6,7 @@ part forecast_alcohol, forecast_settling, forecast_figures, forecast_check
 import masks { Lane32 }
 import cpu/simd512
 import ./criteria { Criteria, Measure }
-import ./curve { Lanes, Row, lanes_where, row_of, zeros }
+import ./curve { Lanes, F32Row, lanes_where, row_of, zeros }
 import ./cuts { Cuts }
 import ./ledger { Settling }
 import ./pot { lanes }
@@ -17,8 +17,9 @@ import ./still { Still, alcohol_kj_per_litre, heat_to_boil, water_kj_per_litre }
 // Below this, the boiler's own rounding could decide whether a compound settles.
 const min_mg_per_litre = 1e-30
 
-data Bounds { low: F32, high: F32 }
-pub data Ranges { low: Row = zeros, high: Row = zeros }
+// The least and the most that a figure can be, in one lane and in every lane.
+data Range { low: F32, high: F32 }
+pub data Ranges { low: F32Row = zeros, high: F32Row = zeros }
 
 pub spec fn Ranges.has(self, k: Lane32, value: F64) -> Bool {
   F64(@low[k]) <= value <= F64(@high[k])
@@ -70,8 +71,8 @@ pub type Forecast {
   pub readonly pairs: ProofOnly<List<Cuts>> = proof_only([]),
   pub readonly settles: Lanes = 0,
   pub readonly never_settles: Lanes = 0,
-  heart_heat: Row = zeros,
-  returned_heat: Row = zeros,
+  heart_heat: F32Row = zeros,
+  returned_heat: F32Row = zeros,
   first_plan: Plan = Plan {},
   plan: Plan = Plan {},
 
@@ -89,7 +90,7 @@ pub type Forecast {
   // These hold from the last batch that was followed. Each batch closes at least `pace` of the
   // alcohol's distance from its final amount.
   later_start: Start = Start {},
-  pace: Row = zeros,
+  pace: F32Row = zeros,
 }
 
 // Unlike `min` and `max`, these are one instruction. They return `b` if either is a NaN.
@@ -132,14 +133,14 @@ fn Forecaster.run_pairs(self, pairs: [Cuts], edit forecast: Forecast) {
   forecast.pairs = proof_only(pairs)
 }
 
-const lane_numbers: Row = row_of(k => F32(k))
+const lane_numbers: F32Row = row_of(k => F32(k))
 
-simd fn seconds_from(second: Int, count: Int) -> Row {
+simd fn seconds_from(second: Int, count: Int) -> F32Row {
   row_of(k => F32(second) + lesser(lane_numbers[k], F32(count - 1)))
 }
 
 // The cuts are in minutes.
-simd fn Forecaster.plan_runs(self, firsts: Row, seconds: Row, edit forecast: Forecast) {
+simd fn Forecaster.plan_runs(self, firsts: F32Row, seconds: F32Row, edit forecast: Forecast) {
   (run, minute_heat) = (F32(@run_minutes), F32(@minute_heat))
   var by_first = zeros, by_second = zeros
   for k in 0..lanes {

@@ -64,10 +64,10 @@ simd fn Forecaster.follow_alcohol(self, edit forecast: Forecast) {
 // would be unsettled, and would move toward it.
 inline fn Forecaster.pin_alcohol(
   self,
-  charge: Row,
+  charge: F32Row,
   last: Ranges,
-  change: Row,
-  response: Row,
+  change: F32Row,
+  response: F32Row,
   edit forecast: Forecast,
 ) {
   (fresh, error) = (@fresh, @sketch.alcohol_error)

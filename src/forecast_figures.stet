@@ -6,25 +6,22 @@ pub simd fn Forecaster.figures(self, measure: Measure, forecast: Forecast) -> Ra
   simd512.enable()
   collected = forecast.collected
   match measure {
-    :yield => padded(k => Bounds {
+    :yield => padded(k => Range {
       low: collected.low[k] * @litres_per_alcohol,
       high: collected.high[k] * @litres_per_alcohol,
     })
-    :abv => padded(k => Bounds {
+    :abv => padded(k => Range {
       low: @abv(greater(0.0, collected.low[k]), forecast.heart_heat[k]),
       high: @abv(collected.high[k], forecast.heart_heat[k]),
     })
     :peak_charge => padded(k => {
       heat = 1.0 + forecast.returned_heat[k]
-      Bounds {
-        low: @litres(forecast.peak.low[k], heat),
-        high: @litres(forecast.peak.high[k], heat),
-      }
+      Range { low: @litres(forecast.peak.low[k], heat), high: @litres(forecast.peak.high[k], heat) }
     })
     :compound(c) => {
       mg_per_litre = @fresh_mg[c] / @litres_per_alcohol
       share = @collected_share(c, forecast)
-      padded(k => Bounds {
+      padded(k => Range {
         low: mg_per_litre * (1.0 - @tolerance) * share.low[k] / collected.high[k],
         high: mg_per_litre * (1.0 + @tolerance) * share.high[k] / greater(0.0, collected.low[k]),
       })
@@ -32,11 +29,11 @@ pub simd fn Forecaster.figures(self, measure: Measure, forecast: Forecast) -> Ra
   }
 }
 
-// Widens the bounds to cover their own rounding and underflow. One that's a NaN becomes no bound.
-inline fn padded(bounds: fn(Int) -> Bounds) -> Ranges {
+// Widens each range to cover its own rounding and underflow. An end that's a NaN becomes no bound.
+inline fn padded(range: fn(Int) -> Range) -> Ranges {
   var ranges = Ranges {}
   for k in 0..lanes {
-    found = bounds(k)
+    found = range(k)
     ranges.low[k] = greater(found.low.mul_add(1.0 - 2.0 * rounding, -1e-20), -F32.infinity())
     ranges.high[k] = lesser(found.high.mul_add(1.0 + 2.0 * rounding, 1e-20), F32.infinity())
   }

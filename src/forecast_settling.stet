@@ -6,7 +6,7 @@ const max_fall: F32 = 25.0
 
 // Returns the share of a compound that stays in the pot through each fall. The low end needs no
 // `exp` of its own, since exp(-x) is at least 1 - x.
-inline fn kept_through(falls: Row, errors: Row) -> Ranges {
+inline fn kept_through(falls: F32Row, errors: F32Row) -> Ranges {
   least = row_of(k => falls[k] - errors[k])
   high = row_of(k => (-lesser(max_fall, greater(0.0, least[k]))).exp())
   low = row_of(k => {
@@ -30,7 +30,7 @@ simd fn Forecaster.leaving(self, c: Int, plan: Plan, start: Start) -> Ranges {
 }
 
 // Returns the least share of each of these compounds that leaves, in any lane from `later_start`.
-simd fn Forecaster.least_leaving(self, compounds: [Size], forecast: Forecast) -> Row {
+simd fn Forecaster.least_leaving(self, compounds: [Size], forecast: Forecast) -> F32Row {
   simd512.enable()
   falls = @sketch.worst_falls(compounds, forecast.plan, forecast.later_start)
   foreshots = kept_through(falls.foreshots, zeros)
@@ -141,7 +141,7 @@ simd fn Forecaster.project_gap(
   var last_gap = Ranges {}
   for k in 0..lanes {
     (least, most, pace) = (settled.low[k], settled.high[k], forecast.pace[k])
-    gap = Bounds { low: 1.0 - later.high[k] * held.high[k], high: 1.0 - later.low[k] * held.low[k] }
+    gap = Range { low: 1.0 - later.high[k] * held.high[k], high: 1.0 - later.low[k] * held.low[k] }
 
     // The share's remaining changes push the gap about, for as long as the alcohol takes to settle.
     swing = if later.low[k] > 0.0 { later.high[k] / later.low[k] } else { F32.infinity() }

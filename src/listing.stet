@@ -20,8 +20,8 @@ data Layout {
   changeover_breaks: Map<Measure, Text>,
 }
 
-// One group's lines. Lane k's runs from `bounds[k]` to `bounds[k + 1]`.
-data Lines { text: Text = "", bounds: [Int; lanes + 1] = [0; lanes + 1] }
+// One group's lines. Lane k's runs from `starts[k]` to `starts[k + 1]`.
+data Lines { text: Text = "", starts: [Int; lanes + 1] = [0; lanes + 1] }
 
 // One block's lines. `places` says where each pair's is, counting through the groups' lanes.
 data Page { groups: List<Lines> = [], places: List<Int> = [] }
@@ -89,7 +89,7 @@ fn Page.fill(edit self, study: Study, layout: Layout, block: [Cuts]) {
     lines.text.reserve(recipes.size * (layout.shown.size + 2) * usual_cell_bytes)
     for k, recipe in recipes {
       write_recipe(edit lines.text, study, layout, recipe)
-      lines.bounds[k + 1] = lines.text.size
+      lines.starts[k + 1] = lines.text.size
     }
   })
 }
@@ -99,7 +99,7 @@ fn Page.write<E>(self, add: nonblocking fn([u8]) fails E) {
   piece.reserve(2 * bytes_per_piece)
   for place in @places {
     lines = @groups[place / lanes]
-    piece.extend(lines.text.bytes[lines.bounds[place % lanes]..lines.bounds[place % lanes + 1]])
+    piece.extend(lines.text.bytes[lines.starts[place % lanes]..lines.starts[place % lanes + 1]])
     if piece.size >= bytes_per_piece {
       add(piece)
       piece.clear()

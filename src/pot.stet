@@ -12,10 +12,10 @@ import ./still { Still, heat_to_boil }
 pub const lanes = 32
 
 // One number for each lane.
-pub type Row = [F64; lanes]
+pub type F64Row = [F64; lanes]
 
 // The litres in each pot.
-pub data Liquids { alcohol: Row = [0.0; lanes], water: Row = [0.0; lanes] }
+pub data Liquids { alcohol: F64Row = [0.0; lanes], water: F64Row = [0.0; lanes] }
 
 // The strengths between two neighboring rows of the tables, as fractions.
 data Span {
@@ -34,7 +34,7 @@ pub type Boiler {
 
   // The last boil read only the rows of the tables from `weakest_row` to `strongest_row`. Item j
   // is the exposure that counts toward row j.
-  exposures: List<Row>,
+  exposures: List<F64Row>,
   weakest_row: Size = 0,
   strongest_row: Size = 0,
 }
@@ -79,7 +79,13 @@ fn spans_of(still: Still) -> List<Span> {
 // Puts `heat` kilojoules into each of the pots `before`. Sets `after` to what's left in them, and
 // `kept` to the share of each compound that's left. The heat must be less than would boil a pot
 // dry.
-pub fn Boiler.boil(edit self, before: Liquids, heat: Row, edit after: Liquids, edit kept: [Row]) {
+pub fn Boiler.boil(
+  edit self,
+  before: Liquids,
+  heat: F64Row,
+  edit after: Liquids,
+  edit kept: [F64Row],
+) {
   @boil_for_falls(before, heat, edit after, edit kept)
   falls_to_shares(edit kept)
 }
@@ -88,9 +94,9 @@ pub fn Boiler.boil(edit self, before: Liquids, heat: Row, edit after: Liquids, e
 pub fn Boiler.boil_for_falls(
   edit self,
   before: Liquids,
-  heat: Row,
+  heat: F64Row,
   edit after: Liquids,
-  edit falls: [Row],
+  edit falls: [F64Row],
 ) {
   @boil_liquids(before, heat, edit after)
   @find_falls(edit falls)
@@ -106,7 +112,7 @@ inline fn Span.progress(self, strength: F64) -> F64 {
 // Testing every lane is slow, so a row is first folded into one vector of its extremes.
 const vector_lanes = 8
 
-inline fn any_above(row: Row, bound: F64) -> Bool {
+inline fn any_above(row: F64Row, bound: F64) -> Bool {
   var highest = [0.0; vector_lanes], found: u8 = 0
   for k in 0..vector_lanes { highest[k] = row[k] }
   for part in 1..lanes / vector_lanes {
@@ -123,7 +129,7 @@ inline fn any_above(row: Row, bound: F64) -> Bool {
   found != 0
 }
 
-inline fn any_below(row: Row, bound: F64) -> Bool {
+inline fn any_below(row: F64Row, bound: F64) -> Bool {
   var lowest = [0.0; vector_lanes], found: u8 = 0
   for k in 0..vector_lanes { lowest[k] = row[k] }
   for part in 1..lanes / vector_lanes {
@@ -147,7 +153,7 @@ inline fn any_below(row: Row, bound: F64) -> Bool {
 // A table's value is its first row plus each span's rise times the progress along it. Neighboring
 // lanes have nearly the same strength, so a step visits only the one or two spans that they're in.
 // Progress has been 1 all along in the spans before `low`, and is 0 in those from `high` on.
-simd fn Boiler.boil_liquids(edit self, before: Liquids, heat: Row, edit after: Liquids) {
+simd fn Boiler.boil_liquids(edit self, before: Liquids, heat: F64Row, edit after: Liquids) {
   var alcohol = before.alcohol, water = before.water
   var heat_left = heat, step = [0.0; lanes]
   var alcohol_per_kj = [0.0; lanes], water_per_kj = [0.0; lanes]
@@ -244,7 +250,7 @@ simd fn Boiler.boil_liquids(edit self, before: Liquids, heat: Row, edit after: L
   after = Liquids { alcohol, water }
 }
 
-simd fn Boiler.find_falls(self, edit falls: [Row]) {
+simd fn Boiler.find_falls(self, edit falls: [F64Row]) {
   exposures = @exposures[@weakest_row..@strongest_row + 1]
   for c, all_rows in @compound_volatilities {
     volatilities = all_rows[@weakest_row..@strongest_row + 1]
@@ -258,7 +264,7 @@ simd fn Boiler.find_falls(self, edit falls: [Row]) {
   }
 }
 
-simd fn falls_to_shares(edit rows: [Row]) {
+simd fn falls_to_shares(edit rows: [F64Row]) {
   for edit row in rows {
     for k in 0..lanes { row[k] = (-row[k]).exp() }
   }

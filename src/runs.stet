@@ -8,14 +8,14 @@ part runs_copying, runs_falling
 import masks { Lane32 }
 import cpu/simd512
 import ./cuts { Cuts }
-import ./pot { Boiler, Liquids, Row, lanes }
+import ./pot { Boiler, Liquids, F64Row, lanes }
 import ./still { Still }
 
 // Cycles of up to this many batches are found, which is nearly all of them.
 const remembered = 6
 
 // The heat that goes into each portion of a run.
-data Heats { foreshots: Row, heart: Row, feints: Row }
+data Heats { foreshots: F64Row, heart: F64Row, feints: F64Row }
 
 // Each list has a row for each compound, with the share of it that stays in the pot through that
 // portion.
@@ -24,9 +24,9 @@ pub data Run {
   at_first_cut: Liquids = Liquids {},
   at_second_cut: Liquids = Liquids {},
   at_end: Liquids = Liquids {},
-  kept_by_foreshots: List<Row>,
-  kept_by_heart: List<Row>,
-  kept_by_feints: List<Row>,
+  kept_by_foreshots: List<F64Row>,
+  kept_by_heart: List<F64Row>,
+  kept_by_feints: List<F64Row>,
 }
 
 pub spec fn Run.has_compounds(self, count: Int) -> Bool {

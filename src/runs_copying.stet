@@ -16,7 +16,7 @@ spec fn is_copied(a: Liquids, b: Liquids, k: Lane32) -> Bool {
   identical(a.alcohol[k], b.alcohol[k]) and identical(a.water[k], b.water[k])
 }
 
-spec fn are_copied(a: [Row], b: [Row], k: Lane32) -> Bool {
+spec fn are_copied(a: [F64Row], b: [F64Row], k: Lane32) -> Bool {
   a.size == b.size and every c in 0..a.size { identical(a[c][k], b[c][k]) }
 }
 
@@ -76,7 +76,7 @@ fn copy_liquids(edit to: Liquids, from: Liquids, lane: Lane32) {
   to.water[lane] = from.water[lane]
 }
 
-inline fn copy_shares(edit to: [Row], from: [Row], lane: Lane32) {
+inline fn copy_shares(edit to: [F64Row], from: [F64Row], lane: Lane32) {
   proved require to.size == from.size
   claim are_copied(to, from, lane)
   claim every k in 0..lanes { k == lane or are_copied(to, old to, k) }

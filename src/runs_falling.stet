@@ -16,7 +16,7 @@ spec fn liquids_fall(before: Liquids, after: Liquids, k: Lane32) -> Bool {
   0.0 <= after.alcohol[k] <= before.alcohol[k] and 0.0 <= after.water[k] <= before.water[k]
 }
 
-spec fn are_shares(rows: [Row], k: Lane32) -> Bool {
+spec fn are_shares(rows: [F64Row], k: Lane32) -> Bool {
   every row in rows { 0.0 <= row[k] <= 1.0 }
 }
 
@@ -35,14 +35,14 @@ simd fn Run.falling_lanes(self) -> u32 {
     & lanes_of_shares(@kept_by_feints)
 }
 
-inline fn lanes_up_to(row: Row, most: Row) -> u32 {
+inline fn lanes_up_to(row: F64Row, most: F64Row) -> u32 {
   claim every k in 0..lanes { has_bit32(result, k) == (0.0 <= row[k] <= most[k]) }
 
   masks.bitmask_x32(k => (0.0 <= row[k]) & (row[k] <= most[k]))
 }
 
 // Making a mask is slow, so the rows are first folded into one, which has 1 for a lane that passes.
-inline fn lanes_of_shares(rows: [Row]) -> u32 {
+inline fn lanes_of_shares(rows: [F64Row]) -> u32 {
   claim every k in 0..lanes { has_bit32(result, k) == are_shares(rows, k) }
 
   var passes = [1.0; lanes]

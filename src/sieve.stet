@@ -9,7 +9,7 @@ import ./criteria { Criteria, Verdict }
 import ./curve { Lanes, lanes_where }
 import ./cuts { Cuts, Grid }
 import ./forecast { Forecast, Forecaster, Prediction }
-import ./pot { Row, lanes }
+import ./pot { F64Row, lanes }
 import ./recipe { Recipe }
 import ./shortlist { Places }
 import ./tally { Counted, Tally, times_in }

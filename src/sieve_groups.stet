@@ -144,7 +144,7 @@ simd fn Sieve.rank_lanes(
   @keep_lanes(group, doubtful | (eligible & ~distant), doubtful, distances.nearest)
 }
 
-inline fn Sieve.keep_lanes(edit self, group: Group, kept: Lanes, doubtful: Lanes, nearest: Row) {
+inline fn Sieve.keep_lanes(edit self, group: Group, kept: Lanes, doubtful: Lanes, nearest: F64Row) {
   proved require group.is_whole() and group.uses(kept)
   proved require every k in 0..lanes {
     if has_bit32(kept, k) and not has_bit32(doubtful, k) {
@@ -186,7 +186,7 @@ inline fn Sieve.count_lanes(
   group: Group,
   chosen: Lanes,
   verdict: Verdict,
-  nearest: ProofOnly<Row>,
+  nearest: ProofOnly<F64Row>,
 ) {
   proved require group.is_whole() and group.uses(chosen)
   proved require every k in 0..lanes {
@@ -206,7 +206,13 @@ inline fn Sieve.count_lanes(
 }
 
 // The pairs of the chosen lanes before `end`.
-spec fn Group.counted(self, chosen: Lanes, verdict: Verdict, nearest: Row, end: Int) -> [Counted] {
+spec fn Group.counted(
+  self,
+  chosen: Lanes,
+  verdict: Verdict,
+  nearest: F64Row,
+  end: Int,
+) -> [Counted] {
   require 0 <= end <= lanes, @is_whole(), @uses(chosen)
   claim result.size == range_list(0, end).count(k => has_bit32(chosen, k))
   claim every cuts: Cuts {

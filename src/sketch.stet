@@ -3,10 +3,10 @@ import parallel
 import random
 import cpu/simd512
 import ./curve {
-  Curve, Graph, Lanes, Readings, Row, cells, lanes_where, read_edge, read_graph, row_of, slope_of,
-  zeros,
+  Curve, Graph, Lanes, Readings, F32Row, cells, lanes_where, read_edge, read_graph, row_of,
+  slope_of, zeros,
 }
-import ./pot { Boiler, Liquids, lanes }
+import ./pot { Boiler, F64Row, Liquids, lanes }
 import ./still { Still, alcohol_kj_per_litre, water_kj_per_litre }
 
 // The errors are measured on this many groups of runs, and we allow this many times the worst.
@@ -22,23 +22,23 @@ pub const rounding: F32 = 1e-6
 
 // A run in each lane: its heat content at each stage, and the cells that the pot has moved by then.
 pub data Plan {
-  per_charge: Row = zeros,
-  at_first_cut: Row = zeros,
-  at_second_cut: Row = zeros,
-  at_end: Row = zeros,
-  to_first_cut: Row = zeros,
-  to_second_cut: Row = zeros,
-  to_end: Row = zeros,
+  per_charge: F32Row = zeros,
+  at_first_cut: F32Row = zeros,
+  at_second_cut: F32Row = zeros,
+  at_end: F32Row = zeros,
+  to_first_cut: F32Row = zeros,
+  to_second_cut: F32Row = zeros,
+  to_end: F32Row = zeros,
 }
 
 // Where a run's alcohol goes. Of any more in the charge, about `response` would leave too.
-pub data Outflow { collected: Row, discarded: Row, response: Row }
+pub data Outflow { collected: F32Row, discarded: F32Row, response: F32Row }
 
 // How far a compound's logarithm falls in each portion of a run.
-pub data Falls { foreshots: Row, heart: Row, feints: Row }
+pub data Falls { foreshots: F32Row, heart: F32Row, feints: F32Row }
 
 // A charge's position is within `spread` cells of `middle`.
-pub data Start { middle: Row = zeros, spread: Row = zeros }
+pub data Start { middle: F32Row = zeros, spread: F32Row = zeros }
 
 // `error` is for any one fall. A graph's slope changes by at most `bend` from a cell to the next.
 data Accuracy { error: F32, bend: F32 }
@@ -55,7 +55,7 @@ pub type Sketch {
 }
 
 // The heats are those put in by each cut, and the heat content of the leftovers in the charge.
-pub simd fn Plan.of(curve: Curve, by_first: Row, by_second: Row, returned: Row) -> Plan {
+pub simd fn Plan.of(curve: Curve, by_first: F32Row, by_second: F32Row, returned: F32Row) -> Plan {
   (run_heat, cells_per_log) = (F32(curve.run_heat), F32(curve.cells_per_log))
   var plan = Plan {}
   for k in 0..lanes {
@@ -123,21 +123,21 @@ fn relative_bend_of(graph: Graph) -> F32 {
   bend
 }
 
-inline fn Sketch.share_cells(self, plan: Plan, alcohol: Row) -> Row {
+inline fn Sketch.share_cells(self, plan: Plan, alcohol: F32Row) -> F32Row {
   row_of(k => (alcohol[k] * plan.per_charge[k]).mul_add(@cells_per_share, -@weakest_cell))
 }
 
 // Returns the lanes in which every charge from `least` to `most` alcohol is on the curve.
-pub inline fn Sketch.covers(self, plan: Plan, least: Row, most: Row) -> Lanes {
+pub inline fn Sketch.covers(self, plan: Plan, least: F32Row, most: F32Row) -> Lanes {
   (low, high) = (@share_cells(plan, least), @share_cells(plan, most))
   lanes_where(k => (0.0 <= low[k]) & (low[k] <= high[k]) & (high[k] <= F32(cells)))
 }
 
-inline fn read_after(graph: Graph, start: Row, moved: Row) -> Readings {
+inline fn read_after(graph: Graph, start: F32Row, moved: F32Row) -> Readings {
   read_graph(graph, row_of(k => start[k] + moved[k]))
 }
 
-pub inline fn Sketch.outflow(self, plan: Plan, alcohol: Row) -> Outflow {
+pub inline fn Sketch.outflow(self, plan: Plan, alcohol: F32Row) -> Outflow {
   start = read_graph(@curve.position, @share_cells(plan, alcohol))
   first = read_after(@curve.share, start.value, plan.to_first_cut)
   second = read_after(@curve.share, start.value, plan.to_second_cut)
@@ -159,7 +159,7 @@ pub inline fn Sketch.outflow(self, plan: Plan, alcohol: Row) -> Outflow {
 pub inline fn Outflow.total(self, k: Int) -> F32 { @collected[k] + @discarded[k] }
 
 // Returns where a charge starts if its alcohol is from `least` to `most`.
-pub inline fn Sketch.start(self, plan: Plan, least: Row, most: Row) -> Start {
+pub inline fn Sketch.start(self, plan: Plan, least: F32Row, most: F32Row) -> Start {
   earliest = read_graph(@curve.position, @share_cells(plan, most)).value
   latest = read_graph(@curve.position, @share_cells(plan, least)).value
   Start {
@@ -191,7 +191,7 @@ pub inline fn Sketch.falls(self, c: Int, plan: Plan, start: Start) -> (Falls, Fa
 }
 
 // Moving the start moves both ends of a portion, so only the difference in slope matters.
-inline fn Accuracy.between(self, from: Readings, to: Readings, spread: Row) -> Row {
+inline fn Accuracy.between(self, from: Readings, to: Readings, spread: F32Row) -> F32Row {
   row_of(k => {
     per_cell = (to.slope[k] - from.slope[k]).abs() + 2.0 * @bend * (1.0 + spread[k])
     per_cell.mul_add(spread[k], @error)
@@ -201,7 +201,7 @@ inline fn Accuracy.between(self, from: Readings, to: Readings, spread: Row) -> R
 // The edges of the cells that hold every lane's pot, at one stage of a run.
 data Reach { earliest: Int, latest: Int }
 
-inline fn Reach.of(start: Start, moved: Row) -> Reach {
+inline fn Reach.of(start: Start, moved: F32Row) -> Reach {
   var earliest: u32 = cells, latest: u32 = 0
   for k in 0..lanes {
     middle = start.middle[k] + moved[k]
@@ -278,9 +278,9 @@ fn Sketch.trial(self, still: Still, seed: Int) -> Trial {
 simd fn Sketch.compare(
   self,
   plan: Plan,
-  alcohol: Row,
+  alcohol: F32Row,
   left: [Liquids; 3],
-  falls: [List<pot.Row>],
+  falls: [List<F64Row>],
 ) -> Trial {
   simd512.enable()
   var worst = Trial { alcohol: 0.0, falls: List.filled(@compounds.size, 0.0) }

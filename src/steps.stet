@@ -11,7 +11,7 @@
 // 3. As the pot boils, `Steps.longest` turns that into the heat for the next step.
 //
 // Every substance takes the same steps, so a compound that isn't in the charge has no say in them.
-import ./pot { Row, lanes }
+import ./pot { F64Row, lanes }
 import ./still { Place, Still, heat_to_boil }
 
 // A step boils off at most these shares of the pot's heat content and of its alcohol.
@@ -67,7 +67,7 @@ pub fn Steps.of(still: Still) -> Steps {
 
 // Returns the most heat that each lane's next step may use, in a boil that has `heat_left` of its
 // `heat`. Both ends of a boil count as cuts, even the start and the end of the run.
-pub inline fn Steps.longest(self, heat_content: Row, heat: Row, heat_left: Row) -> Row {
+pub inline fn Steps.longest(self, heat_content: F64Row, heat: F64Row, heat_left: F64Row) -> F64Row {
   var longest = [0.0; lanes]
   for k in 0..lanes { longest[k] = @full_share * heat_content[k] }
   if @scale_at_cut < 1.0 {

@@ -18,7 +18,7 @@ data StudyFile {
   cuts: Windows = Windows {},
   settling: Settling = Settling {},
   house_style: Map<Text, Aim>,
-  limits: Map<Text, Bounds> = Map(),
+  limits: Map<Text, MinAndMax> = Map(),
   changeover: ChangeoverFile? = none,
 }
 
@@ -27,13 +27,13 @@ data ChangeoverFile {
   first: Minute,
   second: Minute,
   step: Step = Int.max_value(),
-  limits: Map<Text, Bounds> = Map(),
+  limits: Map<Text, MinAndMax> = Map(),
   stay_within: Figure? = none,
 }
 
 data Windows { first: Window? = none, second: Window? = none }
 data Aim { target: Figure, margin: Margin }
-data Bounds { min: Figure?, max: Figure? }
+data MinAndMax { min: Figure?, max: Figure? }
 
 StudyFile is Json { null_is_none = false }
 ChangeoverFile is Json { null_is_none = false }
@@ -104,17 +104,17 @@ fn targets(aims: Map<Text, Aim>, named: Map<Text, Measure>) -> List<Target> {
   })
 }
 
-fn limits(all_bounds: Map<Text, Bounds>, named: Map<Text, Measure>, section: Str) -> List<Limit> {
-  all_bounds.map((name, bounds) => {
-    if bounds.min is none and bounds.max is none {
+fn limits(written: Map<Text, MinAndMax>, named: Map<Text, Measure>, section: Str) -> List<Limit> {
+  written.map((name, ends) => {
+    if ends.min is none and ends.max is none {
       fail Invalid { message: "{section}: {json.quote(name)} needs a min or a max" }
     }
 
-    if bounds.min is some(lowest) and bounds.max is some(highest) and lowest > highest {
+    if ends.min is some(lowest) and ends.max is some(highest) and lowest > highest {
       fail Invalid { message: "{section}: {json.quote(name)} has a min above its max" }
     }
 
-    Limit { measure: look_up(name, named, section), min: bounds.min, max: bounds.max }
+    Limit { measure: look_up(name, named, section), min: ends.min, max: ends.max }
   })
 }
 
