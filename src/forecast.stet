@@ -11,7 +11,7 @@ import ./cuts { Cuts }
 import ./ledger { Settling }
 import ./pot { lanes }
 import ./recipe { Recipe }
-import ./sketch { Plan, Sketch, Start, rounding }
+import ./sketch { Stages, Sketch, Start, rounding }
 import ./still { Still, alcohol_kj_per_litre, heat_to_boil, water_kj_per_litre }
 
 // Below this, the boiler's own rounding could decide whether a compound settles.
@@ -73,8 +73,8 @@ pub type Forecast {
   pub readonly never_settles: Lanes = 0,
   heart_heat: F32Row = zeros,
   returned_heat: F32Row = zeros,
-  first_plan: Plan = Plan {},
-  plan: Plan = Plan {},
+  first_stages: Stages = Stages {},
+  stages: Stages = Stages {},
 
   // The alcohol in each batch that has been followed, and the most in any batch until it settles.
   charges: List<Ranges> = [],
@@ -115,7 +115,7 @@ pub fn Forecaster.run(self, cuts: Cuts, count: Int, edit forecast: Forecast) {
   require 1 <= count <= lanes, cuts.second + count - 1 <= @run_minutes
   claim forecast.is_for(cuts, count) and forecast.settles & forecast.never_settles == 0
 
-  @plan_runs([F32(cuts.first); lanes], seconds_from(cuts.second, count), edit forecast)
+  @set_stages([F32(cuts.first); lanes], seconds_from(cuts.second, count), edit forecast)
   @follow_alcohol(edit forecast)
   @decide_settling(edit forecast)
   forecast.pairs = proof_only(range_list(0, count).map(k => cuts.later_by(k)))
@@ -127,7 +127,7 @@ fn Forecaster.run_pairs(self, pairs: [Cuts], edit forecast: Forecast) {
 
   firsts = row_of(k => F32(pairs[min(k, pairs.size - 1)].first))
   seconds = row_of(k => F32(pairs[min(k, pairs.size - 1)].second))
-  @plan_runs(firsts, seconds, edit forecast)
+  @set_stages(firsts, seconds, edit forecast)
   @follow_alcohol(edit forecast)
   @decide_settling(edit forecast)
   forecast.pairs = proof_only(pairs)
@@ -140,7 +140,7 @@ simd fn seconds_from(second: Int, count: Int) -> F32Row {
 }
 
 // The cuts are in minutes.
-simd fn Forecaster.plan_runs(self, firsts: F32Row, seconds: F32Row, edit forecast: Forecast) {
+simd fn Forecaster.set_stages(self, firsts: F32Row, seconds: F32Row, edit forecast: Forecast) {
   (run, minute_heat) = (F32(@run_minutes), F32(@minute_heat))
   var by_first = zeros, by_second = zeros
   for k in 0..lanes {
@@ -150,6 +150,6 @@ simd fn Forecaster.plan_runs(self, firsts: F32Row, seconds: F32Row, edit forecas
     forecast.returned_heat[k] = (run - (seconds[k] - firsts[k])) * minute_heat
   }
 
-  forecast.first_plan = Plan.of(@sketch.curve, by_first, by_second, zeros)
-  forecast.plan = Plan.of(@sketch.curve, by_first, by_second, forecast.returned_heat)
+  forecast.first_stages = Stages.of(@sketch.curve, by_first, by_second, zeros)
+  forecast.stages = Stages.of(@sketch.curve, by_first, by_second, forecast.returned_heat)
 }

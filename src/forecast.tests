@@ -363,7 +363,7 @@ fn check_reasoning(still: Still, first: Int, second: Int) {
     for c in forecaster.suspects {
       ledger = recipes[batch].compounds[c]
       share = (ledger.collected + ledger.discarded) / (ledger.fresh + ledger.returned)
-      range = forecaster.leaving(c, forecast.plan, forecast.later_start)
+      range = forecaster.leaving(c, forecast.stages, forecast.later_start)
       expect F64(range.low[0]) <= share <= F64(range.high[0])
       expect F64(forecaster.least_leaving([c], forecast)[0]) <= share
     }

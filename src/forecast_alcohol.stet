@@ -20,10 +20,10 @@ simd fn Forecaster.follow_alcohol(self, edit forecast: Forecast) {
   leeway = @tolerance * fresh + error
   forecast.charges.clear()
   forecast.charges.push(Ranges { low: [fresh; lanes], high: [fresh; lanes] })
-  first = @sketch.outflow(forecast.first_plan, [fresh; lanes])
+  first = @sketch.outflow(forecast.first_stages, [fresh; lanes])
   var charge = row_of(k => 2.0 * fresh - first.total(k)), drift = [error; lanes], peak = Ranges {}
 
-  // With next to no leftovers, the first batch could settle, and it has a plan of its own.
+  // With next to no leftovers, the first batch could settle, and it has stages of its own.
   var steady = lanes_where(k => forecast.returned_heat[k] > 2.0 * @tolerance)
   loop {
     range = Ranges {
@@ -38,7 +38,7 @@ simd fn Forecaster.follow_alcohol(self, edit forecast: Forecast) {
     }
 
     // A batch that might have settled mustn't be one that the alcohol is only passing through.
-    outflow = @sketch.outflow(forecast.plan, charge)
+    outflow = @sketch.outflow(forecast.stages, charge)
     change = row_of(k => fresh - outflow.total(k))
     steady &= lanes_where(k => {
       (change[k].abs() > leeway + drift[k]) | (outflow.response[k] > min_response)
@@ -80,7 +80,7 @@ inline fn Forecaster.pin_alcohol(
     (least[k], most[k]) = (middle - radius, middle + radius)
   }
 
-  (lean, rich) = (@sketch.outflow(forecast.plan, least), @sketch.outflow(forecast.plan, most))
+  (lean, rich) = (@sketch.outflow(forecast.stages, least), @sketch.outflow(forecast.stages, most))
   slowest = row_of(k => lesser(response[k], lesser(lean.response[k], rich.response[k])))
   fastest = row_of(k => greater(response[k], greater(lean.response[k], rich.response[k])))
 
@@ -96,14 +96,14 @@ inline fn Forecaster.pin_alcohol(
     forecast.peak.high[k] = greater(forecast.peak.high[k], most[k])
   }
 
-  forecast.settled_start = @sketch.start(forecast.plan, least, most)
-  forecast.later_start = @sketch.start(forecast.plan, later.low, later.high)
+  forecast.settled_start = @sketch.start(forecast.stages, least, most)
+  forecast.later_start = @sketch.start(forecast.stages, later.low, later.high)
 
   // Between the charges that were tried, the response can change by this much. The boiler's own
   // wavers about the curve's too, so the pace leaves it a fifth to spare.
   unseen = row_of(k => @sketch.response_error * forecast.later_start.spread[k])
   forecast.pace = row_of(k => 0.8 * slowest[k] - @sketch.response_error - unseen[k])
-  forecast.pinned = @sketch.covers(forecast.plan, later.low, forecast.peak.high)
+  forecast.pinned = @sketch.covers(forecast.stages, later.low, forecast.peak.high)
     & lanes_where(k => (fresh - lean.total(k) > leeway) & (rich.total(k) - fresh > leeway))
     & lanes_where(k => (slowest[k] - unseen[k] > min_response) & (fastest[k] < max_response))
 

@@ -51,7 +51,7 @@ inline fn Forecaster.abv(self, alcohol: F32, heat: F32) -> F32 {
 
 // In a settled batch, what comes fresh of a compound leaves. Returns the heart's share of it.
 inline fn Forecaster.collected_share(self, c: Int, forecast: Forecast) -> Ranges {
-  (falls, errors) = @sketch.falls(c, forecast.plan, forecast.settled_start)
+  (falls, errors) = @sketch.falls(c, forecast.stages, forecast.settled_start)
   heart = kept_through(falls.heart, errors.heart)
   feints = kept_through(falls.feints, errors.feints)
   least = row_of(k => greater(0.0, 1.0 - rounding - heart.high[k]))

@@ -17,9 +17,9 @@ inline fn kept_through(falls: F32Row, errors: F32Row) -> Ranges {
 }
 
 // Returns the share of a compound's charge that's collected or discarded, and so doesn't return.
-simd fn Forecaster.leaving(self, c: Int, plan: Plan, start: Start) -> Ranges {
+simd fn Forecaster.leaving(self, c: Int, stages: Stages, start: Start) -> Ranges {
   simd512.enable()
-  (falls, errors) = @sketch.falls(c, plan, start)
+  (falls, errors) = @sketch.falls(c, stages, start)
   foreshots = kept_through(falls.foreshots, errors.foreshots)
   heart = kept_through(falls.heart, errors.heart)
   feints = kept_through(falls.feints, errors.feints)
@@ -32,7 +32,7 @@ simd fn Forecaster.leaving(self, c: Int, plan: Plan, start: Start) -> Ranges {
 // Returns the least share of each of these compounds that leaves, in any lane from `later_start`.
 simd fn Forecaster.least_leaving(self, compounds: [Size], forecast: Forecast) -> F32Row {
   simd512.enable()
-  falls = @sketch.worst_falls(compounds, forecast.plan, forecast.later_start)
+  falls = @sketch.worst_falls(compounds, forecast.stages, forecast.later_start)
   foreshots = kept_through(falls.foreshots, zeros)
   heart = kept_through(falls.heart, zeros)
   feints = kept_through(falls.feints, zeros)
@@ -80,7 +80,7 @@ simd fn Forecaster.decide_settling(self, edit forecast: Forecast) {
       }
     }
 
-    later = @leaving(c, forecast.plan, forecast.later_start)
+    later = @leaving(c, forecast.stages, forecast.later_start)
     never_settles |= forecast.pinned & lanes_where(k => later.high[k] < trapped_share)
     is_quick = is_brisk & lanes_where(k => later.low[k] > ample_share)
     slow = forecast.pinned & ~never_settles & ~is_quick
@@ -103,7 +103,7 @@ fn Forecaster.judge_slow_compound(
   later: Ranges,
   slow: Lanes,
 ) -> (Lanes, Lanes) {
-  settled = @leaving(c, forecast.plan, forecast.settled_start)
+  settled = @leaving(c, forecast.stages, forecast.settled_start)
   any_amount = Ranges { low: [1.0; lanes], high: [F32(forecast.charges.size); lanes] }
   (closes, stays_open) = @project_gap(forecast, any_amount, later, settled)
   if slow & ~closes & ~stays_open == 0 { return (closes, stays_open) }
@@ -115,9 +115,9 @@ simd fn Forecaster.follow_compound(self, c: Int, forecast: Forecast) -> Ranges {
   simd512.enable()
   var held = Ranges { low: [1.0; lanes], high: [1.0; lanes] }
   for batch in 0..forecast.charges.size - 1 {
-    plan = if batch == 0 { forecast.first_plan } else { forecast.plan }
-    start = @sketch.start(plan, forecast.charges[batch].low, forecast.charges[batch].high)
-    shares = @leaving(c, plan, start)
+    stages = if batch == 0 { forecast.first_stages } else { forecast.stages }
+    start = @sketch.start(stages, forecast.charges[batch].low, forecast.charges[batch].high)
+    shares = @leaving(c, stages, start)
     for k in 0..lanes {
       held.low[k] = held.low[k].mul_add(1.0 - shares.high[k], 1.0)
       held.high[k] = held.high[k].mul_add(1.0 - shares.low[k], 1.0)

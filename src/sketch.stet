@@ -21,7 +21,7 @@ const error_per_bend: F32 = 2.0
 pub const rounding: F32 = 1e-6
 
 // A run in each lane: its heat content at each stage, and the cells that the pot has moved by then.
-pub data Plan {
+pub data Stages {
   per_charge: F32Row = zeros,
   at_first_cut: F32Row = zeros,
   at_second_cut: F32Row = zeros,
@@ -55,21 +55,26 @@ pub type Sketch {
 }
 
 // The heats are those put in by each cut, and the heat content of the leftovers in the charge.
-pub simd fn Plan.of(curve: Curve, by_first: F32Row, by_second: F32Row, returned: F32Row) -> Plan {
+pub simd fn Stages.of(
+  curve: Curve,
+  by_first: F32Row,
+  by_second: F32Row,
+  returned: F32Row,
+) -> Stages {
   (run_heat, cells_per_log) = (F32(curve.run_heat), F32(curve.cells_per_log))
-  var plan = Plan {}
+  var stages = Stages {}
   for k in 0..lanes {
     charge = 1.0 + returned[k]
-    plan.per_charge[k] = 1.0 / charge
-    plan.at_first_cut[k] = charge - by_first[k]
-    plan.at_second_cut[k] = charge - by_second[k]
-    plan.at_end[k] = charge - run_heat
-    plan.to_first_cut[k] = -(plan.at_first_cut[k] * plan.per_charge[k]).ln() * cells_per_log
-    plan.to_second_cut[k] = -(plan.at_second_cut[k] * plan.per_charge[k]).ln() * cells_per_log
-    plan.to_end[k] = -(plan.at_end[k] * plan.per_charge[k]).ln() * cells_per_log
+    stages.per_charge[k] = 1.0 / charge
+    stages.at_first_cut[k] = charge - by_first[k]
+    stages.at_second_cut[k] = charge - by_second[k]
+    stages.at_end[k] = charge - run_heat
+    stages.to_first_cut[k] = -(stages.at_first_cut[k] * stages.per_charge[k]).ln() * cells_per_log
+    stages.to_second_cut[k] = -(stages.at_second_cut[k] * stages.per_charge[k]).ln() * cells_per_log
+    stages.to_end[k] = -(stages.at_end[k] * stages.per_charge[k]).ln() * cells_per_log
   }
 
-  plan
+  stages
 }
 
 // Returns none if the still has no curve.
@@ -123,13 +128,13 @@ fn relative_bend_of(graph: Graph) -> F32 {
   bend
 }
 
-inline fn Sketch.share_cells(self, plan: Plan, alcohol: F32Row) -> F32Row {
-  row_of(k => (alcohol[k] * plan.per_charge[k]).mul_add(@cells_per_share, -@weakest_cell))
+inline fn Sketch.share_cells(self, stages: Stages, alcohol: F32Row) -> F32Row {
+  row_of(k => (alcohol[k] * stages.per_charge[k]).mul_add(@cells_per_share, -@weakest_cell))
 }
 
 // Returns the lanes in which every charge from `least` to `most` alcohol is on the curve.
-pub inline fn Sketch.covers(self, plan: Plan, least: F32Row, most: F32Row) -> Lanes {
-  (low, high) = (@share_cells(plan, least), @share_cells(plan, most))
+pub inline fn Sketch.covers(self, stages: Stages, least: F32Row, most: F32Row) -> Lanes {
+  (low, high) = (@share_cells(stages, least), @share_cells(stages, most))
   lanes_where(k => (0.0 <= low[k]) & (low[k] <= high[k]) & (high[k] <= F32(cells)))
 }
 
@@ -137,21 +142,21 @@ inline fn read_after(graph: Graph, start: F32Row, moved: F32Row) -> Readings {
   read_graph(graph, row_of(k => start[k] + moved[k]))
 }
 
-pub inline fn Sketch.outflow(self, plan: Plan, alcohol: F32Row) -> Outflow {
-  start = read_graph(@curve.position, @share_cells(plan, alcohol))
-  first = read_after(@curve.share, start.value, plan.to_first_cut)
-  second = read_after(@curve.share, start.value, plan.to_second_cut)
-  end = read_after(@curve.share, start.value, plan.to_end)
+pub inline fn Sketch.outflow(self, stages: Stages, alcohol: F32Row) -> Outflow {
+  start = read_graph(@curve.position, @share_cells(stages, alcohol))
+  first = read_after(@curve.share, start.value, stages.to_first_cut)
+  second = read_after(@curve.share, start.value, stages.to_second_cut)
+  end = read_after(@curve.share, start.value, stages.to_end)
   Outflow {
     collected: row_of(
-      k => plan.at_first_cut[k] * first.value[k] - plan.at_second_cut[k] * second.value[k]
+      k => stages.at_first_cut[k] * first.value[k] - stages.at_second_cut[k] * second.value[k]
     ),
-    discarded: row_of(k => plan.at_end[k] * end.value[k]),
+    discarded: row_of(k => stages.at_end[k] * end.value[k]),
     response: row_of(k => {
-      per_cell = plan.at_first_cut[k] * first.slope[k]
-        - plan.at_second_cut[k] * second.slope[k]
-        + plan.at_end[k] * end.slope[k]
-      per_cell * start.slope[k] * @cells_per_share * plan.per_charge[k]
+      per_cell = stages.at_first_cut[k] * first.slope[k]
+        - stages.at_second_cut[k] * second.slope[k]
+        + stages.at_end[k] * end.slope[k]
+      per_cell * start.slope[k] * @cells_per_share * stages.per_charge[k]
     }),
   }
 }
@@ -159,9 +164,9 @@ pub inline fn Sketch.outflow(self, plan: Plan, alcohol: F32Row) -> Outflow {
 pub inline fn Outflow.total(self, k: Int) -> F32 { @collected[k] + @discarded[k] }
 
 // Returns where a charge starts if its alcohol is from `least` to `most`.
-pub inline fn Sketch.start(self, plan: Plan, least: F32Row, most: F32Row) -> Start {
-  earliest = read_graph(@curve.position, @share_cells(plan, most)).value
-  latest = read_graph(@curve.position, @share_cells(plan, least)).value
+pub inline fn Sketch.start(self, stages: Stages, least: F32Row, most: F32Row) -> Start {
+  earliest = read_graph(@curve.position, @share_cells(stages, most)).value
+  latest = read_graph(@curve.position, @share_cells(stages, least)).value
   Start {
     middle: row_of(k => 0.5 * (earliest[k] + latest[k])),
     spread: row_of(k => 0.5 * (latest[k] - earliest[k]).abs()),
@@ -169,12 +174,12 @@ pub inline fn Sketch.start(self, plan: Plan, least: F32Row, most: F32Row) -> Sta
 }
 
 // Returns a compound's falls, and how far off each can be.
-pub inline fn Sketch.falls(self, c: Int, plan: Plan, start: Start) -> (Falls, Falls) {
+pub inline fn Sketch.falls(self, c: Int, stages: Stages, start: Start) -> (Falls, Falls) {
   graph = @curve.falls[c]
   charge = read_graph(graph, start.middle)
-  first = read_after(graph, start.middle, plan.to_first_cut)
-  second = read_after(graph, start.middle, plan.to_second_cut)
-  end = read_after(graph, start.middle, plan.to_end)
+  first = read_after(graph, start.middle, stages.to_first_cut)
+  second = read_after(graph, start.middle, stages.to_second_cut)
+  end = read_after(graph, start.middle, stages.to_end)
   accuracy = @compounds[c]
   (
     Falls {
@@ -214,11 +219,11 @@ inline fn Reach.of(start: Start, moved: F32Row) -> Reach {
 
 // Here item k is for the kth of `compounds`, and holds for the whole group. Returns the greatest
 // falls in the foreshots and feints and the least in the heart, which would return the most.
-pub inline fn Sketch.worst_falls(self, compounds: [Size], plan: Plan, start: Start) -> Falls {
+pub inline fn Sketch.worst_falls(self, compounds: [Size], stages: Stages, start: Start) -> Falls {
   require compounds.size <= lanes
 
-  (charge, first) = (Reach.of(start, zeros), Reach.of(start, plan.to_first_cut))
-  (second, end) = (Reach.of(start, plan.to_second_cut), Reach.of(start, plan.to_end))
+  (charge, first) = (Reach.of(start, zeros), Reach.of(start, stages.to_first_cut))
+  (second, end) = (Reach.of(start, stages.to_second_cut), Reach.of(start, stages.to_end))
   var falls = Falls { foreshots: zeros, heart: zeros, feints: zeros }
   for k, c in compounds {
     graph = @curve.falls[c]
@@ -271,20 +276,20 @@ fn Sketch.trial(self, still: Still, seed: Int) -> Trial {
     charge = left[portion]
   }
 
-  @compare(Plan.of(@curve, by_first, by_second, returned), alcohol, left, falls)
+  @compare(Stages.of(@curve, by_first, by_second, returned), alcohol, left, falls)
 }
 
 // `left` and `falls` are the boiler's, for each portion.
 simd fn Sketch.compare(
   self,
-  plan: Plan,
+  stages: Stages,
   alcohol: F32Row,
   left: [Liquids; 3],
   falls: [List<F64Row>],
 ) -> Trial {
   simd512.enable()
   var worst = Trial { alcohol: 0.0, falls: List.filled(@compounds.size, 0.0) }
-  outflow = @outflow(plan, alcohol)
+  outflow = @outflow(stages, alcohol)
   for k in 0..lanes {
     collected = (left[0].alcohol[k] - left[1].alcohol[k]) * alcohol_kj_per_litre
     collected_error = F64(outflow.collected[k]) - collected
@@ -292,9 +297,9 @@ simd fn Sketch.compare(
     worst.alcohol = max(worst.alcohol, collected_error.abs() + discarded_error.abs())
   }
 
-  start = @start(plan, alcohol, alcohol)
+  start = @start(stages, alcohol, alcohol)
   for c, edit error in worst.falls {
-    (found, _) = @falls(c, plan, start)
+    (found, _) = @falls(c, stages, start)
     for portion, fall in [found.foreshots, found.heart, found.feints] {
       for k in 0..lanes {
         error = max(error, (F64(fall[k]) - falls[portion][c][k]).abs())

@@ -8,7 +8,7 @@ fn expect_within_the_errors(still: Still, sketch: Sketch, first: Int, second: In
   recipe = plain.settle(still, Settling { max_batches: batches }, cuts_at(first, second))
   (alcohol, water) = (recipe.alcohol, recipe.water)
   fresh_heat = heat_to_boil(alcohol.fresh, water.fresh)
-  plan = Plan.of(
+  stages = Stages.of(
     sketch.curve,
     [F32(still.heat_in(first) / fresh_heat); lanes],
     [F32(still.heat_in(second) / fresh_heat); lanes],
@@ -17,15 +17,15 @@ fn expect_within_the_errors(still: Still, sketch: Sketch, first: Int, second: In
 
   heat_per_litre = alcohol_kj_per_litre / fresh_heat
   charge = F32((alcohol.fresh + alcohol.returned) * heat_per_litre)
-  expect sketch.covers(plan, [charge; lanes], [charge; lanes]) != 0
-  outflow = sketch.outflow(plan, [charge; lanes])
+  expect sketch.covers(stages, [charge; lanes], [charge; lanes]) != 0
+  outflow = sketch.outflow(stages, [charge; lanes])
   expect outflow.collected[0].is_near(F32(alcohol.collected * heat_per_litre), sketch.alcohol_error)
   expect outflow.discarded[0].is_near(F32(alcohol.discarded * heat_per_litre), sketch.alcohol_error)
 
   // The charge is at one end of the range that the sketch is given.
-  start = sketch.start(plan, [charge; lanes], [1.001 * charge; lanes])
+  start = sketch.start(stages, [charge; lanes], [1.001 * charge; lanes])
   for c, ledger in recipe.compounds {
-    (falls, errors) = sketch.falls(c, plan, start)
+    (falls, errors) = sketch.falls(c, stages, start)
     if ledger.discarded < 1e-200 { continue }
     total = ((ledger.fresh + ledger.returned) / ledger.discarded).ln()
     expect F32(total).is_near(
@@ -58,7 +58,7 @@ test "with realistic tables, a sketch's errors are small enough to be of use" {
 
 test "only charges between the curve's ends are covered" {
   sketch = small_sketch()
-  plan = Plan.of(sketch.curve, zeros, zeros, [0.5; lanes])
+  stages = Stages.of(sketch.curve, zeros, zeros, [0.5; lanes])
   (weakest, strongest) = (1.5 * F32(sketch.curve.weakest), 1.5 * F32(sketch.curve.strongest))
   for (least, most, is_covered) in [
     (1.001 * weakest, 0.999 * strongest, true),
@@ -68,7 +68,7 @@ test "only charges between the curve's ends are covered" {
     (F32.nan(), 0.999 * strongest, false),
     (1.001 * weakest, F32.nan(), false),
   ] {
-    expect (sketch.covers(plan, [least; lanes], [most; lanes]) != 0) == is_covered
+    expect (sketch.covers(stages, [least; lanes], [most; lanes]) != 0) == is_covered
   }
 }
 
@@ -90,18 +90,18 @@ test "the allowance is four times the worst of 1,024 runs, and twice that of 1,0
 test "a fall's error covers every charge in a wide range" {
   sketch = small_sketch()
   fresh = F32(sketch.curve.fresh_alcohol)
-  plan = Plan.of(
+  stages = Stages.of(
     sketch.curve,
     row_of(k => 0.002 * F32(k)),
     row_of(k => 0.1 + 0.01 * F32(k)),
     [0.2; lanes],
   )
-  wide = sketch.start(plan, [1.2 * fresh; lanes], [2.0 * fresh; lanes])
+  wide = sketch.start(stages, [1.2 * fresh; lanes], [2.0 * fresh; lanes])
   for c in 0..2 {
-    (falls, errors) = sketch.falls(c, plan, wide)
+    (falls, errors) = sketch.falls(c, stages, wide)
     for step in 0..=8 {
       charge = [(1.2 + 0.1 * F32(step)) * fresh; lanes]
-      (found, _) = sketch.falls(c, plan, sketch.start(plan, charge, charge))
+      (found, _) = sketch.falls(c, stages, sketch.start(stages, charge, charge))
       for k in 0..lanes {
         expect found.foreshots[k].is_near(falls.foreshots[k], errors.foreshots[k])
         expect found.heart[k].is_near(falls.heart[k], errors.heart[k])
