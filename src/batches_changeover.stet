@@ -6,16 +6,16 @@ part of batches
 pub fn change_over(
   still: Still,
   settling: Settling,
-  plan: Changeover,
+  changeover: Changeover,
   goals: [Cuts],
   watch: fn(Int, Recipe),
 ) -> List<Course> {
   require 1 <= goals.size <= lanes
   require goals.all(goal => goal.second <= still.run_minutes)
-  require plan.today.cuts.second <= still.run_minutes
-  require plan.today.compounds.size == still.compounds.size
+  require changeover.today.cuts.second <= still.run_minutes
+  require changeover.today.compounds.size == still.compounds.size
   claim result.size == goals.size
-  claim every k, course in result { course.is_whole(goals[k], plan, settling) }
+  claim every k, course in result { course.is_whole(goals[k], changeover, settling) }
 
   // Each batch is drawn from a run of its own charge, under its own cuts.
   claim before Batch.on_its_own(batch, runs, lane, cuts, _) {
@@ -24,10 +24,10 @@ pub fn change_over(
       and batch.is_charge_of(runs.latest(), lane)
   }
 
-  var group = List.filled(goals.size, plan.today.cuts)
-  var still_runs = Runs.new(still, group), batch = Batch.after(plan.today)
+  var group = List.filled(goals.size, changeover.today.cuts)
+  var still_runs = Runs.new(still, group), batch = Batch.after(changeover.today)
   var recycled = copy batch.returned
-  var courses = List.filled(goals.size, Course(plan))
+  var courses = List.filled(goals.size, Course(changeover))
   var running = unfinished_lanes(courses)
   var count = 0
   while running != 0 and count < settling.max_batches {
@@ -39,15 +39,15 @@ pub fn change_over(
     }
 
     invariant every k, course in courses {
-      course.leads_to(goals[k], plan, settling.tolerance) and course.batches.size <= count
+      course.leads_to(goals[k], changeover, settling.tolerance) and course.batches.size <= count
     }
 
     // A lane that's still running has had every batch so far, and starts from the last of them.
     invariant every k, course in courses {
       if not course.outcome.is_finished {
         course.batches.size == count
-          and group[k] == course.latest(plan).cuts
-          and batch.comes_after(course.latest(plan), k)
+          and group[k] == course.latest(changeover).cuts
+          and batch.comes_after(course.latest(changeover), k)
       }
     }
 
@@ -55,18 +55,18 @@ pub fn change_over(
 
     // A run that's remembered by its charge is no use under other cuts, so this starts afresh.
     if group != goals {
-      group = List.filled_by(goals.size, k => group[k].toward(goals[k], plan.step))
+      group = List.filled_by(goals.size, k => group[k].toward(goals[k], changeover.step))
       still_runs = still_runs.afresh(still, group)
     }
 
-    prove every k, cuts in group { cuts.is_step_from(earlier[k], goals[k], plan.step) }
+    prove every k, cuts in group { cuts.is_step_from(earlier[k], goals[k], changeover.step) }
 
     count += 1
     still_runs.run(batch.charge(), running)
     run = still_runs.latest()
     spec before = courses
     prove every k, course in courses {
-      if not course.outcome.is_finished { batch.comes_after(course.latest(plan), k) }
+      if not course.outcome.is_finished { batch.comes_after(course.latest(changeover), k) }
     }
 
     for k, edit course in courses {
@@ -76,28 +76,28 @@ pub fn change_over(
 
       invariant every j in 0..k {
         if not before[j].outcome.is_finished {
-          courses[j].leads_to(goals[j], plan, settling.tolerance)
+          courses[j].leads_to(goals[j], changeover, settling.tolerance)
             and courses[j].batches.size == count
-            and courses[j].latest(plan).cuts == group[j]
-            and batch.gives(courses[j].latest(plan), run, j)
+            and courses[j].latest(changeover).cuts == group[j]
+            and batch.gives(courses[j].latest(changeover), run, j)
         }
       }
 
       if course.outcome.is_finished { continue }
       made = batch.on_its_own(still_runs, k, group[k], count)
-      prove follows(made, course.latest(plan), goals[k], plan.step)
+      prove follows(made, course.latest(changeover), goals[k], changeover.step)
       watch(k, made)
-      course.add(made, plan, goals[k], settling.tolerance)
+      course.add(made, changeover, goals[k], settling.tolerance)
     }
 
     running = unfinished_lanes(courses)
     _ = batch.recycle(run, settling.tolerance, running, edit recycled)
     prove every k, course in courses {
       if not course.outcome.is_finished {
-        Batch { ..batch, returned: recycled }.comes_after(course.latest(plan), k)
+        Batch { ..batch, returned: recycled }.comes_after(course.latest(changeover), k)
       }
     } by {
-      leftovers_carry_over(batch, run, recycled, course.latest(plan), k)
+      leftovers_carry_over(batch, run, recycled, course.latest(changeover), k)
     }
 
     swap(edit batch.returned, edit recycled)

@@ -25,27 +25,33 @@ pub type Course {
   pub readonly batches: ProofOnly<List<Recipe>> = proof_only([]),
 }
 
-pub fn Course.new(plan: Changeover) -> Course {
+pub fn Course.new(changeover: Changeover) -> Course {
   claim result.batches.is_empty() and not result.outcome.is_finished
   claim every goal: Cuts {
-    every tolerance: F64 { result.leads_to(goal, plan, tolerance) }
+    every tolerance: F64 { result.leads_to(goal, changeover, tolerance) }
   }
 
-  Course { outcome: Outcome { is_finished: false, limits_kept: plan.limits.size } }
+  Course { outcome: Outcome { is_finished: false, limits_kept: changeover.limits.size } }
 }
 
 // Takes in the next batch on the way to `goal`.
-pub fn Course.add(edit self, batch: Recipe, plan: Changeover, goal: Cuts, tolerance: Tolerance) {
+pub fn Course.add(
+  edit self,
+  batch: Recipe,
+  changeover: Changeover,
+  goal: Cuts,
+  tolerance: Tolerance,
+) {
   claim identical(@batches, old @batches + [batch])
-  claim if (old self).leads_to(goal, plan, tolerance)
+  claim if (old self).leads_to(goal, changeover, tolerance)
       and not (old @outcome).is_finished
-      and follows(batch, (old self).latest(plan), goal, plan.step) {
-    @leads_to(goal, plan, tolerance)
+      and follows(batch, (old self).latest(changeover), goal, changeover.step) {
+    @leads_to(goal, changeover, tolerance)
   }
 
   @outcome = Outcome {
     is_finished: batch.cuts == goal and batch.is_settled(tolerance),
-    limits_kept: count_kept(plan.limits[..@outcome.limits_kept], batch),
+    limits_kept: count_kept(changeover.limits[..@outcome.limits_kept], batch),
   }
 
   @batches = proof_only(@batches + [batch])

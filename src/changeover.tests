@@ -15,9 +15,10 @@ fn follow(
   goals: [Cuts],
   step: Step,
 ) -> List<(List<Recipe>, Bool)> {
-  plan = Changeover { today: batches.settle(still, settling, [from])[0], step, limits: [] }
+  changeover = Changeover { today: batches.settle(still, settling, [from])[0], step, limits: [] }
   var seen = List.filled(goals.size, List<Recipe>())
-  courses = batches.change_over(still, settling, plan, goals, (k, batch) => seen[k].push(batch))
+  courses =
+    batches.change_over(still, settling, changeover, goals, (k, batch) => seen[k].push(batch))
   List.filled_by(goals.size, k => (seen[k], courses[k].outcome.is_finished))
 }
 
@@ -85,7 +86,7 @@ test "today's leftovers and all that came fresh were collected, discarded or are
 }
 
 test "the first limit that any batch breaks is the one that counts, whichever batch came first" {
-  plan = Changeover {
+  changeover = Changeover {
     today: made_up_recipe(70.0),
     step: 1,
     limits: [Limit { measure: :yield, min: 120.0 }, Limit { measure: :abv, max: 75.0 }],
@@ -97,8 +98,11 @@ test "the first limit that any batch breaks is the one that counts, whichever ba
     ([76.0, 59.0, 70.0], 0),
     ([59.0, 76.0, 70.0], 0),
   )
-  var course = Course(plan)
-  for abv in strengths { course.add(made_up_recipe(abv), plan, cuts_at(0, 21), 1e-4) }
+  var course = Course(changeover)
+  for abv in strengths {
+    course.add(made_up_recipe(abv), changeover, cuts_at(0, 21), 1e-4)
+  }
+
   expect course.outcome.limits_kept == kept
 }
 

@@ -24,18 +24,20 @@ pub spec fn inherits(batch: Recipe, earlier: Recipe) -> Bool {
 }
 
 // The batch with this number. Batch 0 is today's.
-pub spec fn Course.batch(self, plan: Changeover, number: Int) -> Recipe {
-  if 1 <= number <= @batches.size { @batches[number - 1] } else { plan.today }
+pub spec fn Course.batch(self, changeover: Changeover, number: Int) -> Recipe {
+  if 1 <= number <= @batches.size { @batches[number - 1] } else { changeover.today }
 }
 
-pub spec fn Course.latest(self, plan: Changeover) -> Recipe { @batch(plan, @batches.size) }
+pub spec fn Course.latest(self, changeover: Changeover) -> Recipe {
+  @batch(changeover, @batches.size)
+}
 
 // These are the batches so far on the way from today's cuts to `goal`, and this is their outcome.
-pub spec fn Course.leads_to(self, goal: Cuts, plan: Changeover, tolerance: F64) -> Bool {
+pub spec fn Course.leads_to(self, goal: Cuts, changeover: Changeover, tolerance: F64) -> Bool {
   opaque
-  (every i, batch in @batches { follows(batch, @batch(plan, i), goal, plan.step) })
+  (every i, batch in @batches { follows(batch, @batch(changeover, i), goal, changeover.step) })
     and @ends_rightly(goal, tolerance)
-    and @is_judged_by(plan.limits)
+    and @is_judged_by(changeover.limits)
 }
 
 // It finishes with the first batch that has the new cuts and has settled.
@@ -58,8 +60,8 @@ spec fn Course.is_judged_by(self, limits: [Limit]) -> Bool {
 }
 
 // It's the whole changeover to `goal`, which was only given up on after the last batch allowed.
-pub spec fn Course.is_whole(self, goal: Cuts, plan: Changeover, settling: Settling) -> Bool {
-  @leads_to(goal, plan, settling.tolerance)
+pub spec fn Course.is_whole(self, goal: Cuts, changeover: Changeover, settling: Settling) -> Bool {
+  @leads_to(goal, changeover, settling.tolerance)
     and @batches.size <= settling.max_batches
     and (@outcome.is_finished or @batches.size == settling.max_batches)
 }
@@ -67,9 +69,9 @@ pub spec fn Course.is_whole(self, goal: Cuts, plan: Changeover, settling: Settli
 // If the recipe has an outcome, it's that of a whole changeover to the recipe's own cuts.
 pub spec fn has_own_outcome(recipe: Recipe, criteria: Criteria) -> Bool {
   opaque
-  if criteria.changeover is some(plan) and recipe.changeover is some(outcome) {
+  if criteria.changeover is some(changeover) and recipe.changeover is some(outcome) {
     any course: Course {
-      course.is_whole(recipe.cuts, plan, criteria.settling) and course.outcome == outcome
+      course.is_whole(recipe.cuts, changeover, criteria.settling) and course.outcome == outcome
     }
   }
 }
@@ -91,7 +93,7 @@ pub spec fn Changeover.safely_reaches(self, goal: Cuts, settling: Settling) -> B
 pub proof fn what_is_eligible_is_reached(recipe: Recipe, criteria: Criteria) {
   claim if has_own_outcome(recipe, criteria)
       and criteria.is_met_by(recipe)
-      and criteria.changeover is some(plan) {
-    plan.safely_reaches(recipe.cuts, criteria.settling)
+      and criteria.changeover is some(changeover) {
+    changeover.safely_reaches(recipe.cuts, criteria.settling)
   }
 }

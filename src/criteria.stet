@@ -77,10 +77,10 @@ pub spec fn Criteria.is_met_by(self, recipe: Recipe) -> Bool {
     and recipe.water.is_settled(@settling.tolerance)
     and (every ledger in recipe.compounds { ledger.is_settled(@settling.tolerance) })
     and (every limit in @limits { limit.is_kept_by(recipe) })
-    and if @changeover is some(plan) {
+    and if @changeover is some(changeover) {
       recipe.changeover is some(outcome)
         and outcome.is_finished
-        and outcome.limits_kept >= plan.limits.size
+        and outcome.limits_kept >= changeover.limits.size
     }
 }
 
@@ -104,11 +104,11 @@ pub spec fn Criteria.gives(self, recipe: Recipe, verdict: Verdict) -> Bool {
       and recipe.changeover is some(outcome)
       and not outcome.is_finished
     :changeover_breaks(broken) => @passes(recipe, @limits.size)
-      and @changeover is some(plan)
+      and @changeover is some(changeover)
       and recipe.changeover is some(outcome)
       and outcome.is_finished
-      and outcome.limits_kept < plan.limits.size
-      and identical(plan.limits[outcome.limits_kept], broken)
+      and outcome.limits_kept < changeover.limits.size
+      and identical(changeover.limits[outcome.limits_kept], broken)
   }
 }
 
@@ -119,10 +119,10 @@ pub fn Criteria.verdict(self, recipe: Recipe) -> Verdict {
 
   settled = @settled_verdict(recipe)
   if settled is not :eligible { return settled }
-  plan = @changeover else return :eligible
+  changeover = @changeover else return :eligible
   outcome = recipe.changeover else panic("an eligible recipe's changeover has been followed")
   if not outcome.is_finished { return :changeover_unfinished }
-  if plan.limits.get(outcome.limits_kept) is some(limit) { return :changeover_breaks(limit) }
+  if changeover.limits.get(outcome.limits_kept) is some(limit) { return :changeover_breaks(limit) }
   :eligible
 }
 

@@ -22,8 +22,8 @@ pub fn text(study: Study, findings: Findings, decision: Decision?) -> Text {
     ranking(study, entries),
     balance(study, recommended.recipe),
   ]
-  if decision is not some(:kept(_)) and study.criteria.changeover is some(plan) {
-    sections.push(changeover_to(best.recipe.cuts, study, plan))
+  if decision is not some(:kept(_)) and study.criteria.changeover is some(changeover) {
+    sections.push(changeover_to(best.recipe.cuts, study, changeover))
   }
 
   sections.push(tally(study, findings))
@@ -114,14 +114,14 @@ fn ledger_row(take label: Text, ledger: Ledger) -> List<Text> {
 }
 
 // The search keeps none of a changeover's batches, so this boils them again.
-fn changeover_to(goal: Cuts, study: Study, plan: Changeover) -> Text {
+fn changeover_to(goal: Cuts, study: Study, changeover: Changeover) -> Text {
   var made = List<Recipe>()
   settling = study.criteria.settling
-  _ = batches.change_over(study.still, settling, plan, [goal], (_, batch) => made.push(batch))
+  _ = batches.change_over(study.still, settling, changeover, [goal], (_, batch) => made.push(batch))
 
-  from = plan.today.cuts
+  from = changeover.today.cuts
   var table = MeasureTable([:batch, :first, :second, :distance, :outside], study.still)
-  table.add_spirit(["today", "{from.first}", "{from.second}"], study, plan.today)
+  table.add_spirit(["today", "{from.first}", "{from.second}"], study, changeover.today)
   for batch in made {
     table.add_spirit(["{batch.batches}", "{batch.cuts.first}", "{batch.cuts.second}"], study, batch)
   }
@@ -148,9 +148,9 @@ fn tally(study: Study, findings: Findings) -> Text {
     counts.push((count, :breaks(limit)))
   }
 
-  if study.criteria.changeover is some(plan) {
+  if study.criteria.changeover is some(changeover) {
     counts.push((findings.tally.unfinished, :changeover_unfinished))
-    for limit in plan.limits {
+    for limit in changeover.limits {
       count = findings.tally.outside_changeover_limit.get(limit.measure) else 0
       counts.push((count, :changeover_breaks(limit)))
     }

@@ -56,17 +56,17 @@ pub fn search(study: Study, places: Places) -> Findings {
   claim result.are_right(study, places)
 
   // With a changeover, what's recommended can be reached, and nothing rests on a forecast.
-  claim if study.criteria.changeover is some(plan) {
+  claim if study.criteria.changeover is some(changeover) {
     (every entry in result.shortlist.entries {
-      plan.safely_reaches(entry.recipe.cuts, study.criteria.settling)
+      changeover.safely_reaches(entry.recipe.cuts, study.criteria.settling)
     }) and every pair in result.tally.pairs { pair.evidence is :boiled(_) }
   }
 
   // A forecast says nothing about a changeover, and the tally needs every eligible pair's.
-  if study.criteria.changeover is some(plan) {
+  if study.criteria.changeover is some(changeover) {
     findings = boil_all(study, places)
     prove every entry in findings.shortlist.entries {
-      plan.safely_reaches(entry.recipe.cuts, study.criteria.settling)
+      changeover.safely_reaches(entry.recipe.cuts, study.criteria.settling)
     } by {
       what_is_eligible_is_reached(entry.recipe, study.criteria)
     }

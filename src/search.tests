@@ -218,12 +218,12 @@ fn is_within(limit: Limit, recipe: Recipe) -> Bool {
 }
 
 // Judges the changeover to an eligible recipe by the plain version's batches.
-fn plain_verdict(study: Study, plan: Changeover, recipe: Recipe) -> criteria.Verdict {
+fn plain_verdict(study: Study, changeover: Changeover, recipe: Recipe) -> criteria.Verdict {
   settling = study.criteria.settling
   (made, is_finished) =
-    plain.change_over(study.still, settling, plan.today.cuts, recipe.cuts, plan.step)
+    plain.change_over(study.still, settling, changeover.today.cuts, recipe.cuts, changeover.step)
   if not is_finished { return :changeover_unfinished }
-  for limit in plan.limits {
+  for limit in changeover.limits {
     if made.any(batch => not is_within(limit, batch)) { return :changeover_breaks(limit) }
   }
 
@@ -239,18 +239,18 @@ test "the search offers only the cuts that can be reached, in their usual order"
   before = without.shortlist.entries
 
   (still, settling) = (study.still, study.criteria.settling)
-  plan = Changeover {
+  changeover = Changeover {
     today: batches.settle(still, settling, [cuts_at(2, 34)])[0],
     step: 1,
     limits: [Limit { measure: :peak_charge, max: 1450.0 }, Limit { measure: :yield, min: 205.0 }],
   }
 
-  study.criteria.changeover = plan
-  judged = before.map(entry => (entry, plain_verdict(study, plan, entry.recipe)))
+  study.criteria.changeover = changeover
+  judged = before.map(entry => (entry, plain_verdict(study, changeover, entry.recipe)))
   reached = judged.filter(pair => pair.1 == :eligible).map(pair => pair.0)
   unfinished = judged.count(pair => pair.1 == :changeover_unfinished)
   broken = Map.of(
-    plan.limits,
+    changeover.limits,
     limit => (limit.measure, judged.count(pair => pair.1 == :changeover_breaks(limit))),
   )
   expect reached.size > 3 and reached[0] != before[0]

@@ -15,17 +15,17 @@ pub type Decision =
 // It's a recipe for today's cuts that has settled, keeps every limit, and gets through its own
 // changeover.
 pub spec fn is_fit_to_keep(today: Entry, criteria: Criteria) -> Bool {
-  criteria.changeover is some(plan)
-    and today.recipe.cuts == plan.today.cuts
+  criteria.changeover is some(changeover)
+    and today.recipe.cuts == changeover.today.cuts
     and today.is_measured_by(criteria)
     and criteria.is_met_by(today.recipe)
-    and plan.safely_reaches(today.recipe.cuts, criteria.settling)
+    and changeover.safely_reaches(today.recipe.cuts, criteria.settling)
 }
 
 // The study has a `stay_within`, and moving to the other recipe would gain no more than that.
 pub spec fn gives_up_little(today: Entry, other: Entry, criteria: Criteria) -> Bool {
-  criteria.changeover is some(plan)
-    and plan.stay_within is some(most)
+  criteria.changeover is some(changeover)
+    and changeover.stay_within is some(most)
     and today.distance - other.distance <= most
 }
 
@@ -76,18 +76,18 @@ pub fn decide(study: Study, findings: Findings) -> Decision? {
     result is none
   }
 
-  plan = try study.criteria.changeover
-  stay_within = try plan.stay_within
+  changeover = try study.criteria.changeover
+  stay_within = try changeover.stay_within
   closest = try findings.shortlist.entries.first()
 
   // Today's cuts are judged as any pair is, by the limits and by their own changeover. The search
   // can't say how that went, since they may be outside the windows or off the list.
-  today = try_pair(study, plan.today.cuts)
+  today = try_pair(study, changeover.today.cuts)
   distance = study.criteria.distance(today)
   if not distance - closest.distance <= stay_within { return none }
 
   verdict = study.criteria.verdict(today)
-  if verdict is not :eligible { return :passed_over(plan.today.cuts, verdict) }
+  if verdict is not :eligible { return :passed_over(changeover.today.cuts, verdict) }
 
   prove every other: Entry {
     if findings.shortlist.accounts_for(other) { distance - other.distance <= stay_within }

@@ -42,11 +42,11 @@ pub fn read(source: [u8]) -> Study {
   claim if succeeds { result.grid.second.to <= result.still.run_minutes }
 
   // A changeover starts from cuts that have settled, and is held to what the still holds.
-  claim if succeeds and result.criteria.changeover is some(plan) {
-    plan.today.is_settled(result.criteria.settling.tolerance)
+  claim if succeeds and result.criteria.changeover is some(changeover) {
+    changeover.today.is_settled(result.criteria.settling.tolerance)
       and every limit in result.criteria.limits {
         if limit.measure is :peak_charge and limit.max is not none {
-          any kept in plan.limits {
+          any kept in changeover.limits {
             kept.measure is :peak_charge and identical(kept.max, limit.max)
           }
         }
@@ -60,7 +60,7 @@ pub fn read(source: [u8]) -> Study {
   var criteria = Criteria { settling: file.settling, limits: ordinary, house_style }
   grid = file.cuts.grid(file.still)
   if file.changeover is some(written) {
-    criteria.changeover = written.plan(file.still, criteria, named)
+    criteria.changeover = written.resolve(file.still, criteria, named)
   }
 
   Study { still: file.still, grid, criteria }
@@ -134,7 +134,7 @@ fn Windows.grid(self, still: Still) -> Grid {
 }
 
 // This boils today's cuts, since they're refused if they don't settle.
-fn ChangeoverFile.plan(
+fn ChangeoverFile.resolve(
   self,
   still: Still,
   criteria: Criteria,

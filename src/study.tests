@@ -93,8 +93,10 @@ test "a changeover's limits are the still's capacity, and then its own in the or
   )
   own: List<Limit> = [Limit { measure: :compound(2), max: 9.0 }, Limit { measure: :abv, min: 1.0 }]
   full: List<Limit> = [Limit { measure: :peak_charge, max: 13_000.0 }]
-  plan = changeover_in(source)
-  expect plan.step == 2 and plan.today.cuts == Cuts.of(20, 180) and plan.limits == full + own
+  changeover = changeover_in(source)
+  expect changeover.step == 2
+    and changeover.today.cuts == Cuts.of(20, 180)
+    and changeover.limits == full + own
   expect changeover_in(edited(source, `"max": 13000`, `"min": 1, "max": 13000`)).limits
     == full + own
   expect changeover_in(edited(source, `"max": 13000`, `"min": 1`)).limits == own

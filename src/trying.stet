@@ -34,7 +34,7 @@ fn add_changeovers(study: Study, edit recipes: [Recipe]) {
   }
 
   criteria = study.criteria
-  plan = criteria.changeover else return
+  changeover = criteria.changeover else return
   var chosen = List<Size>()
   for k, recipe in recipes {
     if criteria.settled_verdict(recipe) is :eligible { chosen.push(k) }
@@ -42,6 +42,6 @@ fn add_changeovers(study: Study, edit recipes: [Recipe]) {
 
   if chosen.is_empty() { return }
   goals = chosen.map(k => recipes[k].cuts)
-  courses = batches.change_over(study.still, criteria.settling, plan, goals, (_, _) => {})
+  courses = batches.change_over(study.still, criteria.settling, changeover, goals, (_, _) => {})
   for lane, k in chosen { recipes[k].changeover = courses[lane].outcome }
 }
