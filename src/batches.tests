@@ -15,7 +15,7 @@ fn Recipe.ledgers(self) -> List<Ledger> {
   liquids + @compounds
 }
 
-test "recipes agree with the plain still, batch for batch" {
+test "recipes agree with the model, batch for batch" {
   still = small_still()
   group = [cuts_at(0, 20), cuts_at(3, 18), cuts_at(5, 60), cuts_at(20, 21), cuts_at(59, 60)]
   for recipe in settle(still, Settling { max_batches: each(1, 2, 40) }, group) {
@@ -31,7 +31,7 @@ test "recipes agree with the plain still, batch for batch" {
   }
 }
 
-test "the exact still agrees with the plain one, where a table has a step" {
+test "the exact still agrees with the model, where a table has a step" {
   still = with_step(small_still(), 18.0, 0.3, 0.2)
   fresh = model.fresh_amounts(still)
   expected = model.boil(still, fresh, 20, 300)

@@ -3,7 +3,7 @@ import ./samples { small_still }
 
 fn read(graph: Graph, x: F64) -> F64 { F64(read_graph(graph, [F32(x); lanes]).value[0]) }
 
-test "moving along the curve from the fresh charge agrees with the plain still" {
+test "moving along the curve from the fresh charge agrees with the model" {
   still = small_still()
   minutes = each(0, 1, 17, 60)
   curve = Curve.of(still) else panic("the tables are regular")

@@ -1,5 +1,6 @@
-// A slow, plain still, which shares no code with the real one. It follows one pot, and moves every
-// substance through many small steps of time. Amounts are alcohol, water and then each compound.
+// The model: a slow, simple still, which shares no code with the real one. It follows one pot, and
+// moves every substance through many small steps of time, so it agrees only to a tolerance. Amounts
+// are alcohol, water and then each compound.
 import ./still { Still }
 
 pub fn fresh_amounts(still: Still) -> List<F64> {

@@ -36,7 +36,7 @@ test "constant volatilities follow Rayleigh's equation" {
   }
 }
 
-test "every lane agrees with the plain still" {
+test "every lane agrees with the model" {
   still = small_still()
   fresh = model.fresh_amounts(still)
   for k, left in boil_for(still, k => 2 * k) {
@@ -46,7 +46,7 @@ test "every lane agrees with the plain still" {
   }
 }
 
-fn expect_near_the_plain_still(odd: OddStill) {
+fn expect_near_the_model(odd: OddStill) {
   still = odd.still()
   fresh = model.fresh_amounts(still)
   left = boil_for(still, _ => 2)[0]
@@ -75,12 +75,10 @@ fn expect_near_the_plain_still(odd: OddStill) {
   }
 }
 
-test "a boil with odd tables agrees with the plain still" (odd: OddStill) {
-  expect_near_the_plain_still(odd)
-}
+test "a boil with odd tables agrees with the model" (odd: OddStill) { expect_near_the_model(odd) }
 
 test "a step doesn't leap over a steep part of a table" {
-  expect_near_the_plain_still(OddStill {
+  expect_near_the_model(OddStill {
     abv: 2,
     percent_boiled: 2,
     rows: [(2, 19, 0), (2, 1, 0), (1, 1, 204)],
@@ -89,7 +87,7 @@ test "a step doesn't leap over a steep part of a table" {
 }
 
 test "a steep alcohol table is followed closely" {
-  expect_near_the_plain_still(OddStill {
+  expect_near_the_model(OddStill {
     abv: 6,
     percent_boiled: 5,
     rows: [(5, 50, 0), (1, 1, 0), (6, 2, 0)],
@@ -98,7 +96,7 @@ test "a steep alcohol table is followed closely" {
 }
 
 test "a charge on an unstable azeotrope boils as one just beside it would" {
-  expect_near_the_plain_still(OddStill {
+  expect_near_the_model(OddStill {
     abv: 2,
     percent_boiled: 95,
     rows: [(2, 1, 0), (2, 1, 0), (1, 45, 0)],
@@ -107,7 +105,7 @@ test "a charge on an unstable azeotrope boils as one just beside it would" {
 }
 
 test "a charge that stays on an azeotrope follows Rayleigh's equation" {
-  expect_near_the_plain_still(OddStill {
+  expect_near_the_model(OddStill {
     abv: 95,
     percent_boiled: 68,
     rows: [(94, 47, 0), (96, 49, 0), (95, 1, 0)],

@@ -64,7 +64,7 @@ test "the search recommends the closest recipe that has settled within the limit
   by_miss = allowed.sorted_by(recipe => (Measure.abv.value_in(recipe) - 80.0).abs())
   expect findings.shortlist.entries.map(entry => entry.recipe) == by_miss[..3]
 
-  // Left to run far longer on the plain still, it still gives the same spirit.
+  // Left to run far longer in the model, it still gives the same spirit.
   best = by_miss[0]
   run = model.run_batches(study.still, best.cuts.first, best.cuts.second, 300)
   expect run.collected[0].is_near(best.alcohol.collected, 0.1)
