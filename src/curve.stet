@@ -105,7 +105,7 @@ pub inline fn row_of(value: fn(Int) -> F32) -> F32Row {
 
 // Returns none if the still's tables aren't regular enough for a curve to stand in for the boiler.
 pub fn Curve.of(still: Still) -> Curve? {
-  fresh_heat = heat_to_boil(still.charge.alcohol_litres(), still.charge.water_litres())
+  fresh_heat = still.charge.heat_to_boil_dry()
   fresh_alcohol = still.charge.alcohol_litres() * alcohol_kj_per_litre / fresh_heat
   run_heat = still.heat_in(still.run_minutes) / fresh_heat
 

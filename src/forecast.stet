@@ -12,7 +12,7 @@ import ./ledger { Settling }
 import ./pot { lanes }
 import ./recipe { Recipe }
 import ./sketch { Stages, Sketch, Start, rounding }
-import ./still { Still, alcohol_kj_per_litre, heat_to_boil, water_kj_per_litre }
+import ./still { Still, alcohol_kj_per_litre, water_kj_per_litre }
 
 // Below this, the boiler's own rounding could decide whether a compound settles.
 const min_mg_per_litre = 1e-30
@@ -45,7 +45,7 @@ pub type Forecaster {
 pub fn Forecaster.of(still: Still, settling: Settling) -> Forecaster? {
   if still.compounds.any(compound => 0.0 < compound.mg_per_litre < min_mg_per_litre) { return none }
   sketch = try Sketch.of(still)
-  fresh_heat = heat_to_boil(still.charge.alcohol_litres(), still.charge.water_litres())
+  fresh_heat = still.charge.heat_to_boil_dry()
   var suspects = List<Size>()
   for c, compound in still.compounds {
     if compound.is_present() { suspects.push(c) }

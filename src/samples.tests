@@ -34,7 +34,7 @@ pub data OddStill {
 
 pub fn OddStill.still(self) -> Still {
   charge = Charge { litres: 500.0, abv: F64(@abv) }
-  heat = still.heat_to_boil(charge.alcohol_litres(), charge.water_litres())
+  heat = charge.heat_to_boil_dry()
   var rows = @rows.sorted_by(row => row.0)
   rows.dedup_by(row => row.0)
   Still {
@@ -88,7 +88,7 @@ pub fn working_still(edit rng: random.Rng) -> Still {
   abv = if rng.below(4) == 0 { any_between(edit rng, 1.0, 70.0) } else { 18.0 + 10.0 * rng.float() }
   charge = Charge { litres: any_between(edit rng, 1000.0, 30000.0), abv }
   run_minutes = rng.between(30, 600)
-  heat = still.heat_to_boil(charge.alcohol_litres(), charge.water_litres())
+  heat = charge.heat_to_boil_dry()
   Still {
     charge,
     heating_kw: heat * (0.1 + 0.88 * rng.float()) / 60.0 / F64(run_minutes),
@@ -109,7 +109,7 @@ pub fn wide_still(edit rng: random.Rng) -> Still {
   }
 
   charge = Charge { litres: base.charge.litres, abv }
-  heat = still.heat_to_boil(charge.alcohol_litres(), charge.water_litres())
+  heat = charge.heat_to_boil_dry()
   Still {
     ..base,
     charge,
@@ -131,7 +131,7 @@ const glen_compounds: List<(Text, List<F64>)> = [
 // a short heart would trap, so most of its recipes settle.
 pub fn glen_like_still(edit rng: random.Rng) -> Still {
   charge = Charge { litres: 8000.0, abv: any_between(edit rng, 5.0, 40.0) }
-  heat = still.heat_to_boil(charge.alcohol_litres(), charge.water_litres())
+  heat = charge.heat_to_boil_dry()
   run_minutes = rng.between(60, 1440)
   Still {
     charge,

@@ -8,7 +8,7 @@ import ./ledger { Settling }
 import ./model
 import ./plain
 import ./samples { any_between, cuts_at, small_still, working_still }
-import ./still { Charge, Compound, Still, heat_to_boil }
+import ./still { Charge, Compound, Still }
 
 // It has 39 pairs, which is a full group of lanes and part of a second.
 fn small_study(limits: List<Limit> = []) -> Study {
@@ -74,8 +74,7 @@ test "the search recommends the closest recipe that has settled within the limit
 test "every corner of the allowed ranges balances and gives finite figures" {
   charge = Charge { litres: each(0.1, 1e6), abv: each(0.1, 96.0) }
   run_minutes = each(2, 100, 1_000_000)
-  kw_to_boil_dry =
-    heat_to_boil(charge.alcohol_litres(), charge.water_litres()) / 60.0 / F64(run_minutes)
+  kw_to_boil_dry = charge.heat_to_boil_dry() / 60.0 / F64(run_minutes)
   heating_kw = each(0.01, min(1e6, 0.9899 * kw_to_boil_dry))
   if not 0.01 <= heating_kw < 0.99 * kw_to_boil_dry { return }  // A study file can't have these.
 
