@@ -11,8 +11,6 @@
 
 ## Other rules
 ### The still
-- Every run lasts `run_minutes`, and what's then in the pot is discarded.
-- The fresh charge doesn't shrink to make room for leftovers. They go on top, and a `max` on `peak_charge` says what the still holds.
 - A table is read along straight lines between its rows, and keeps its end values beyond them.
 - A first cut at minute 0 leaves no foreshots, and a second cut at the end of the run leaves no feints.
 
